@@ -1,0 +1,12 @@
+# Notes
+
+## Open questions about the spec
+- **Which polygon lists count as manifolds?** We ask that a mesh can always be written out as a polygon list and read back. So a face has three or more different corners, two vertices share at most one edge, and every vertex has a face. We also refuse two triangles back to back on the same three corners, which subdivision couldn't split without doubling an edge.
+
+## Rules that must always hold
+1. My mesh is always a consistently oriented manifold: an edge has one face, or two that run along it in opposite directions, and the faces at a vertex form one fan.
+2. An edit that's refused tells me why, and leaves my mesh and its data exactly as they were.
+3. Splitting, collapsing, subdividing and decimating never change how many components, boundary loops and tunnels I have. Filling closes just the hole that I named.
+4. An id of something that was removed is always caught, and never leads to whatever took its place.
+5. My data stays on its element. It changes only where elements appear or merge, and only through my functions.
+6. A local edit takes no longer on a huge mesh than on a small one.
