@@ -1,0 +1,64 @@
+// Holds the user's data for one kind of element, and decides which indexes are in use.
+//
+// An index is reused after its element is removed, but a stamp never is. So an index and a stamp
+// together name one element for good.
+
+// The stamp of an index that isn't in use. Real stamps start at 1.
+const no_stamp = 0
+
+type Slot<T: Owned> { stamp: Size, value: T? }
+
+pub type Pool<T: Owned> { slots: List<Slot<T>>, vacant: List<Size>, last_stamp: Size }
+
+pub fn Pool.new() -> Pool<T> { Pool { slots: [], vacant: [], last_stamp: no_stamp } }
+
+// How many elements there are.
+pub fn Pool.count(self) -> Int { @slots.size - @vacant.size }
+
+// Every index that's in use is less than this.
+pub fn Pool.index_limit(self) -> Size { @slots.size }
+
+pub fn Pool.has(self, index: Int) -> Bool {
+  0 <= index < @slots.size and @slots[index].stamp != no_stamp
+}
+
+// Whether the element that was given this index and stamp is still here.
+pub fn Pool.has_stamped(self, index: Int, stamp: Int) -> Bool {
+  @has(index) and @slots[index].stamp == stamp
+}
+
+pub fn Pool.stamp(self, index: Int) -> Size { @slots[index].stamp }
+
+// The indexes that are in use, in rising order.
+pub fn Pool.indexes(self) -> List<Int> {
+  var indexes = List<Int>()
+  for index, slot in @slots {
+    if slot.stamp != no_stamp { indexes.push(index) }
+  }
+
+  indexes
+}
+
+pub fn Pool.at(self, index: Int) -> edit T {
+  @slots[index].value else panic("a mesh only links to elements that it has")
+}
+
+// Stores a value, and returns its index. Until something is removed, those count up from 0.
+pub fn Pool.add(edit self, take value: T) -> Size {
+  @last_stamp += 1
+  slot = Slot { stamp: @last_stamp, value }
+  if @vacant.pop() is some(index) {
+    @slots[index] = slot
+    return index
+  }
+
+  @slots.push(slot)
+  @slots.size - 1
+}
+
+pub fn Pool.remove(edit self, index: Size) {
+  require @has(index)
+
+  @slots[index] = Slot { stamp: no_stamp, value: none }
+  @vacant.push(index)
+}
