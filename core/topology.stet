@@ -1,0 +1,94 @@
+// The links between a mesh's elements, with none of the user's data.
+//
+// Edge e is made of the half-edges 2e and 2e + 1, which run in opposite directions. Each half-edge
+// is in one loop, which goes around either a face or a hole.
+
+// The face of a half-edge that runs along a hole.
+pub const no_face = -1
+
+// Marks a link that leads nowhere, since its element has been removed or isn't wired up yet.
+pub const unlinked = -1
+
+pub data Link {
+  next: Int = unlinked,
+  previous: Int = unlinked,
+  origin: Int = unlinked,
+  face: Int = no_face,
+}
+
+pub data Topology {
+  // One for each half-edge.
+  links: List<Link> = [],
+  // For each vertex, a half-edge that leaves it.
+  vertex_starts: List<Int> = [],
+  // For each face, a half-edge in its loop.
+  face_starts: List<Int> = [],
+}
+
+pub fn twin(halfedge: Int) -> Int {
+  if halfedge % 2 == 0 { halfedge + 1 } else { halfedge - 1 }
+}
+
+pub fn edge_of(halfedge: Int) -> Int { halfedge / 2 }
+pub fn first_half(edge: Int) -> Int { edge * 2 }
+
+pub fn Topology.next(self, halfedge: Int) -> Int { @links[halfedge].next }
+pub fn Topology.previous(self, halfedge: Int) -> Int { @links[halfedge].previous }
+pub fn Topology.origin(self, halfedge: Int) -> Int { @links[halfedge].origin }
+pub fn Topology.target(self, halfedge: Int) -> Int { @links[twin(halfedge)].origin }
+pub fn Topology.face(self, halfedge: Int) -> Int { @links[halfedge].face }
+
+pub fn Topology.is_on_hole(self, halfedge: Int) -> Bool { @face(halfedge) == no_face }
+
+// The next half-edge that leaves the same vertex, turning the way that the faces wind.
+pub fn Topology.rotate(self, halfedge: Int) -> Int { twin(@previous(halfedge)) }
+
+// Visits the half-edges around a face or a hole, beginning with start.
+pub fn Topology.each_in_loop(self, start: Int, visit: fn(Int)) {
+  var halfedge = start
+  loop {
+    visit(halfedge)
+    halfedge = @next(halfedge)
+    if halfedge == start { return }
+  }
+}
+
+// Visits the half-edges that leave the same vertex as start, beginning with that one.
+pub fn Topology.each_in_fan(self, start: Int, visit: fn(Int)) {
+  var halfedge = start
+  loop {
+    visit(halfedge)
+    halfedge = @rotate(halfedge)
+    if halfedge == start { return }
+  }
+}
+
+pub fn Topology.loop_from(self, start: Int) -> List<Int> {
+  var halfedges = List<Int>()
+  @each_in_loop(start, halfedge => halfedges.push(halfedge))
+  halfedges
+}
+
+pub fn Topology.valence(self, vertex: Int) -> Int {
+  var count = 0
+  @each_in_fan(@vertex_starts[vertex], _ => { count += 1 })
+  count
+}
+
+// Whether the half-edge's loop has three sides, be it a face or a hole.
+pub fn Topology.has_three_sides(self, halfedge: Int) -> Bool {
+  @next(@next(halfedge)) == @previous(halfedge)
+}
+
+// Whether the half-edge's loop is a triangle that has the same loop across all three of its edges.
+pub fn Topology.is_back_to_back(self, halfedge: Int) -> Bool {
+  @has_three_sides(halfedge)
+    and @has_three_sides(twin(halfedge))
+    and @next(twin(halfedge)) == twin(@previous(halfedge))
+}
+
+// Makes second follow first in their loop.
+pub fn Topology.chain(edit self, first: Int, second: Int) {
+  @links[first].next = second
+  @links[second].previous = first
+}

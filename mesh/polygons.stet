@@ -1,0 +1,55 @@
+// Getting meshes in and out as polygon lists.
+part of halfedge
+
+// A surface as most file formats hold it. Each polygon lists its corners as positions in vertices,
+// and has its data at the same position in faces.
+pub data Polygons<V: Owned + Copy, F: Owned + Copy> {
+  vertices: List<V>,
+  polygons: List<List<Int>>,
+  faces: List<F>,
+}
+
+// Builds a mesh that has data only on its vertices. Each polygon lists its corners as positions in
+// vertices, and they all have to wind the same way.
+pub fn from_polygons<V: Owned + Copy>(vertices: [V], polygons: [List<Int>]) -> Mesh<V, (), ()>
+    fails BuildError {
+  from_polygons_with(vertices, polygons, (_, _) => (), _ => ())
+}
+
+// Builds a mesh that has data on its edges and faces too. edge_data is given the positions of an
+// edge's two vertices, with the lower first, and face_data is given the position of a polygon.
+pub fn from_polygons_with<V: Owned + Copy, E: Owned + Copy, F: Owned + Copy>(
+  vertices: [V],
+  polygons: [List<Int>],
+  edge_data: fn(Int, Int) -> E,
+  face_data: fn(Int) -> F,
+) -> Mesh<V, E, F> fails BuildError {
+  topology = wiring.wire(vertices.size, polygons)
+  var vertex_pool = Pool<V>.new(), edge_pool = Pool<E>.new(), face_pool = Pool<F>.new()
+  for vertex in vertices { _ = vertex_pool.add(vertex) }
+  for edge in 0..topology.links.size / 2 {
+    halfedge = first_half(edge)
+    _ = edge_pool.add(edge_data(topology.origin(halfedge), topology.target(halfedge)))
+  }
+
+  for face in 0..polygons.size { _ = face_pool.add(face_data(face)) }
+  Mesh { topology, vertex_pool, edge_pool, face_pool }
+}
+
+// Copies the mesh out. One that hasn't been edited gives back the lists that it was built from.
+pub fn Mesh.to_polygons(self) -> Polygons<V, F> {
+  var out = Polygons<V, F> { vertices: [], polygons: [], faces: [] }
+  var positions = List.filled(@vertex_pool.index_limit(), 0)
+  for vertex in @vertex_pool.indexes() {
+    positions[vertex] = out.vertices.size
+    out.vertices.push(@vertex_pool.at(vertex))
+  }
+
+  for face in @face_pool.indexes() {
+    sides = @topology.loop_from(@topology.face_starts[face])
+    out.polygons.push(sides.map(side => positions[@topology.origin(side)]))
+    out.faces.push(@face_pool.at(face))
+  }
+
+  out
+}

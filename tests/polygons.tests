@@ -1,0 +1,40 @@
+import halfedge { from_polygons, from_polygons_with }
+
+fn build(vertex_count: Size, polygons: [List<Int>]) {
+  _ = from_polygons(List.filled(vertex_count, ()), polygons)
+}
+
+test "a mesh gives back the lists that it was built from" {
+  polygons: List<List<Int>> = [[3, 0, 1, 2], [4, 3, 2]]
+  mesh = from_polygons_with(["a", "b", "c", "d", "e"], polygons, (_, _) => (), at => at * 10)
+  expect (mesh.vertex_count(), mesh.edge_count(), mesh.face_count()) == (5, 6, 2)
+  out = mesh.to_polygons()
+  expect out.vertices == ["a", "b", "c", "d", "e"] and out.polygons == polygons
+  expect out.faces == [0, 10]
+}
+
+test "a mesh may be empty" { expect build(0, []) succeeds }
+
+test "a list that isn't a manifold is refused with the place that's wrong" {
+  expect build(3, [[0, 1, 2], [0, 1]]) fails :too_few_corners(1)
+  expect build(3, [[0, 1, 3]]) fails :unknown_vertex(0, 3)
+  expect build(3, [[0, -1, 2]]) fails :unknown_vertex(0, -1)
+  expect build(3, [[0, 1, 2, 1]]) fails :repeated_corner(0, 1)
+  expect build(4, [[0, 1, 3]]) fails :unused_vertex(2)
+  expect build(5, [[0, 1, 2], [0, 1, 3], [1, 0, 4]]) fails :crowded_edge(0, 1)
+  expect build(4, [[0, 1, 2], [0, 1, 3]]) fails :opposite_windings(0, 1)
+  expect build(5, [[0, 1, 2], [0, 3, 4]]) fails :pinched_vertex(0)
+  expect build(3, [[0, 1, 2], [2, 1, 0]]) fails :back_to_back(0, 1)
+}
+
+test "a closed surface can't touch another surface at a vertex" {
+  tetrahedron: List<List<Int>> = [[0, 1, 2], [0, 2, 3], [0, 3, 1], [1, 3, 2]]
+  expect build(6, tetrahedron + [[3, 4, 5]]) fails :pinched_vertex(3)
+
+  second = tetrahedron.map(corners => corners.map(corner => corner + 3))
+  expect build(7, tetrahedron + second) fails :pinched_vertex(3)
+}
+
+test "a Möbius strip can't be oriented" {
+  expect build(6, [[0, 1, 4, 3], [1, 2, 5, 4], [2, 3, 0, 5]]) fails :opposite_windings(_, _)
+}
