@@ -1,4 +1,7 @@
 import halfedge { from_polygons, from_polygons_with }
+import random
+import ./model
+import ./samples { Sample }
 
 fn build(vertex_count: Size, polygons: [List<Int>]) {
   _ = from_polygons(List.filled(vertex_count, ()), polygons)
@@ -37,4 +40,59 @@ test "a closed surface can't touch another surface at a vertex" {
 
 test "a Möbius strip can't be oriented" {
   expect build(6, [[0, 1, 4, 3], [1, 2, 5, 4], [2, 3, 0, 5]]) fails :opposite_windings(_, _)
+}
+
+// Builds the polygons, with a vertex for each number that they use.
+fn expect_accepted_if_manifold(polygons: [List<Int>]) {
+  used = Set.of(polygons.flat_map(corners => corners)).keys()
+  packed = polygons.map(corners => corners.map(corner => Int(used.find(corner) else panic("used"))))
+  mesh = from_polygons(used, packed) catch _ {
+    expect not model.is_manifold(polygons)
+    return
+  }
+
+  expect model.is_manifold(polygons) and mesh.to_polygons().polygons == packed
+}
+
+test "of all sets of up to four triangles on five vertices, just the manifolds are accepted" {
+  var triangles = List<List<Int>>()
+  for a in 0..5 {
+    for b in a + 1..5 {
+      for c in b + 1..5 { triangles.extend([[a, b, c].list(), [c, b, a].list()]) }
+    }
+  }
+
+  for chosen in 0..1 << triangles.size {
+    if u32(chosen).count_ones() > 4 { continue }
+    var polygons = List<List<Int>>()
+    for at, triangle in triangles {
+      if (chosen >> at) & 1 == 1 { polygons.push(triangle) }
+    }
+
+    expect_accepted_if_manifold(polygons)
+  }
+}
+
+type Damage = drop | flip | weld | add
+
+test "a damaged surface is accepted just if it's still a manifold" (
+  sample: Sample,
+  damages: List<Damage>,
+  seed: u64,
+) {
+  var polygons = sample.polygons(), rng = random.new(seed)
+  limit = samples.vertex_count(polygons)
+  for damage in damages {
+    if polygons.is_empty() { break }
+    (at, a, b, c) = (rng.below(polygons.size), rng.below(limit), rng.below(limit), rng.below(limit))
+    match damage {
+      :drop => _ = polygons.remove(at)
+      :flip => polygons[at].reverse()
+      :weld => polygons =
+        polygons.map(corners => corners.map(corner => if corner == a { b } else { corner }))
+      :add => polygons.push([a, b, c])
+    }
+
+    expect_accepted_if_manifold(polygons)
+  }
 }
