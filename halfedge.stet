@@ -5,10 +5,10 @@
 
 pub module
 
-part mesh/polygons
+part mesh/ids, mesh/polygons, mesh/walks
 
 import ./core/pool { Pool }
-import ./core/topology { Topology, first_half }
+import ./core/topology { Topology, edge_of, first_half, twin }
 import ./core/wiring
 
 pub type BuildError = wiring.BuildError
@@ -19,6 +19,19 @@ pub type Mesh<V: Owned + Copy, E: Owned + Copy, F: Owned + Copy> {
   vertex_pool: Pool<V>,
   edge_pool: Pool<E>,
   face_pool: Pool<F>,
+}
+
+// Why a call was refused.
+pub type Refusal = removed_vertex | removed_edge | removed_face
+
+pub Refusal is Shown {
+  fn text(self) -> Text {
+    match self {
+      :removed_vertex => "the vertex is no longer in the mesh"
+      :removed_edge => "the edge is no longer in the mesh"
+      :removed_face => "the face is no longer in the mesh"
+    }
+  }
 }
 
 pub fn Mesh.vertex_count(self) -> Int { @vertex_pool.count() }

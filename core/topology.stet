@@ -40,6 +40,11 @@ pub fn Topology.face(self, halfedge: Int) -> Int { @links[halfedge].face }
 
 pub fn Topology.is_on_hole(self, halfedge: Int) -> Bool { @face(halfedge) == no_face }
 
+// Whether the half-edge's edge has a hole on either side.
+pub fn Topology.is_on_boundary(self, halfedge: Int) -> Bool {
+  @is_on_hole(halfedge) or @is_on_hole(twin(halfedge))
+}
+
 // The next half-edge that leaves the same vertex, turning the way that the faces wind.
 pub fn Topology.rotate(self, halfedge: Int) -> Int { twin(@previous(halfedge)) }
 
@@ -67,6 +72,43 @@ pub fn Topology.loop_from(self, start: Int) -> List<Int> {
   var halfedges = List<Int>()
   @each_in_loop(start, halfedge => halfedges.push(halfedge))
   halfedges
+}
+
+pub fn Topology.sides(self, face: Int) -> List<Int> { @loop_from(@face_starts[face]) }
+
+// The half-edges that leave a vertex. If one runs along a hole, it comes last.
+pub fn Topology.fan(self, vertex: Int) -> List<Int> {
+  start = if @hole_at(vertex) is some(last) { @rotate(last) } else { @vertex_starts[vertex] }
+  var halfedges = List<Int>()
+  @each_in_fan(start, halfedge => halfedges.push(halfedge))
+  halfedges
+}
+
+// Turns around a vertex until a half-edge that leaves it passes the test.
+pub fn Topology.find_in_fan(self, vertex: Int, passes: fn(Int) -> Bool) -> Int? {
+  start = @vertex_starts[vertex]
+  var halfedge = start
+  loop {
+    if passes(halfedge) { return halfedge }
+    halfedge = @rotate(halfedge)
+    if halfedge == start { return none }
+  }
+}
+
+// The half-edge that leaves a vertex along a hole. A manifold has at most one.
+pub fn Topology.hole_at(self, vertex: Int) -> Int? {
+  @find_in_fan(vertex, halfedge => @is_on_hole(halfedge))
+}
+
+// Turns around both vertices in step, so that the one with more edges doesn't set the cost.
+pub fn Topology.between(self, origin: Int, target: Int) -> Int? {
+  var forward = @vertex_starts[origin], backward = @vertex_starts[target]
+  loop {
+    if @target(forward) == target { return forward }
+    if @target(backward) == origin { return twin(backward) }
+    (forward, backward) = (@rotate(forward), @rotate(backward))
+    if forward == @vertex_starts[origin] or backward == @vertex_starts[target] { return none }
+  }
 }
 
 pub fn Topology.valence(self, vertex: Int) -> Int {

@@ -46,8 +46,7 @@ pub fn Mesh.to_polygons(self) -> Polygons<V, F> {
   }
 
   for face in @face_pool.indexes() {
-    sides = @topology.loop_from(@topology.face_starts[face])
-    out.polygons.push(sides.map(side => positions[@topology.origin(side)]))
+    out.polygons.push(@topology.sides(face).map(side => positions[@topology.origin(side)]))
     out.faces.push(@face_pool.at(face))
   }
 

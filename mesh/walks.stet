@@ -1,0 +1,89 @@
+// Moving around a mesh. A single step takes constant time, and doesn't allocate.
+part of halfedge
+
+// The half-edge that follows this one around its face or hole.
+pub fn Mesh.next(self, halfedge: HalfedgeId) -> HalfedgeId fails Refusal {
+  @halfedge_id(@topology.next(@halfedge_index(halfedge)))
+}
+
+pub fn Mesh.previous(self, halfedge: HalfedgeId) -> HalfedgeId fails Refusal {
+  @halfedge_id(@topology.previous(@halfedge_index(halfedge)))
+}
+
+pub fn Mesh.origin(self, halfedge: HalfedgeId) -> VertexId fails Refusal {
+  @vertex_id(@topology.origin(@halfedge_index(halfedge)))
+}
+
+pub fn Mesh.target(self, halfedge: HalfedgeId) -> VertexId fails Refusal {
+  @vertex_id(@topology.target(@halfedge_index(halfedge)))
+}
+
+// Returns none if the half-edge runs along a hole.
+pub fn Mesh.face_of(self, halfedge: HalfedgeId) -> FaceId? fails Refusal {
+  index = @halfedge_index(halfedge)
+  if @topology.is_on_hole(index) { none } else { @face_id(@topology.face(index)) }
+}
+
+// Takes time in proportion to the fewer of the two vertices' edges.
+pub fn Mesh.halfedge_between(self, origin: VertexId, target: VertexId) -> HalfedgeId?
+    fails Refusal {
+  @halfedge_id(try @topology.between(@vertex_index(origin), @vertex_index(target)))
+}
+
+// The half-edges that leave a vertex, turning the way that faces wind. On a boundary, they go from
+// one side of the fan to the other, so the last one runs along the hole.
+pub fn Mesh.outgoing(self, vertex: VertexId) -> List<HalfedgeId> fails Refusal {
+  @topology.fan(@vertex_index(vertex)).map(halfedge => @halfedge_id(halfedge))
+}
+
+// The vertices that share an edge with this one, in the order of outgoing.
+pub fn Mesh.neighbors(self, vertex: VertexId) -> List<VertexId> fails Refusal {
+  @topology.fan(@vertex_index(vertex)).map(halfedge => @vertex_id(@topology.target(halfedge)))
+}
+
+// The faces that meet at a vertex, in the order of outgoing.
+pub fn Mesh.faces_around(self, vertex: VertexId) -> List<FaceId> fails Refusal {
+  @topology.fan(@vertex_index(vertex))
+    .filter(halfedge => not @topology.is_on_hole(halfedge))
+    .map(halfedge => @face_id(@topology.face(halfedge)))
+}
+
+// A face's half-edges, in order.
+pub fn Mesh.sides(self, face: FaceId) -> List<HalfedgeId> fails Refusal {
+  @topology.sides(@face_index(face)).map(side => @halfedge_id(side))
+}
+
+// A face's vertices, which are the origins of its sides.
+pub fn Mesh.corners(self, face: FaceId) -> List<VertexId> fails Refusal {
+  @topology.sides(@face_index(face)).map(side => @vertex_id(@topology.origin(side)))
+}
+
+// The half-edges around a face or a hole, beginning with this one.
+pub fn Mesh.loop_from(self, start: HalfedgeId) -> List<HalfedgeId> fails Refusal {
+  @topology.loop_from(@halfedge_index(start)).map(halfedge => @halfedge_id(halfedge))
+}
+
+pub fn Mesh.is_boundary_vertex(self, vertex: VertexId) -> Bool fails Refusal {
+  @topology.hole_at(@vertex_index(vertex)) is not none
+}
+
+pub fn Mesh.is_boundary_edge(self, edge: EdgeId) -> Bool fails Refusal {
+  @topology.is_on_boundary(first_half(@edge_index(edge)))
+}
+
+// The half-edges around each hole, in order. An open surface's outer rim counts as a hole. This
+// looks at the whole mesh.
+pub fn Mesh.boundary_loops(self) -> List<List<HalfedgeId>> {
+  var loops = List<List<HalfedgeId>>(), is_seen = List.filled(@topology.links.size, false)
+  for start in 0..@topology.links.size {
+    if is_seen[start] or not @edge_pool.has(edge_of(start)) or not @topology.is_on_hole(start) {
+      continue
+    }
+
+    rim = @topology.loop_from(start)
+    for halfedge in rim { is_seen[halfedge] = true }
+    loops.push(rim.map(halfedge => @halfedge_id(halfedge)))
+  }
+
+  loops
+}
