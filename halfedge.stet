@@ -6,6 +6,7 @@
 pub module
 
 part mesh/ids, mesh/polygons, mesh/walks
+part mesh/blend, mesh/splits
 
 import ./core/pool { Pool }
 import ./core/topology { Topology, edge_of, first_half, twin }
@@ -22,7 +23,14 @@ pub type Mesh<V: Owned + Copy, E: Owned + Copy, F: Owned + Copy> {
 }
 
 // Why a call was refused.
-pub type Refusal = removed_vertex | removed_edge | removed_face
+pub type Refusal =
+  | removed_vertex
+  | removed_edge
+  | removed_face
+  | fraction_out_of_range
+  | not_a_corner
+  | same_corner
+  | already_joined
 
 pub Refusal is Shown {
   fn text(self) -> Text {
@@ -30,6 +38,10 @@ pub Refusal is Shown {
       :removed_vertex => "the vertex is no longer in the mesh"
       :removed_edge => "the edge is no longer in the mesh"
       :removed_face => "the face is no longer in the mesh"
+      :fraction_out_of_range => "the fraction isn't from 0 to 1"
+      :not_a_corner => "the vertex isn't a corner of the face"
+      :same_corner => "an edge can't join a corner to itself"
+      :already_joined => "the two vertices already share an edge"
     }
   }
 }

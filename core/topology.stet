@@ -3,6 +3,8 @@
 // Edge e is made of the half-edges 2e and 2e + 1, which run in opposite directions. Each half-edge
 // is in one loop, which goes around either a face or a hole.
 
+part surgery
+
 // The face of a half-edge that runs along a hole.
 pub const no_face = -1
 
@@ -120,6 +122,10 @@ pub fn Topology.valence(self, vertex: Int) -> Int {
 // Whether the half-edge's loop has three sides, be it a face or a hole.
 pub fn Topology.has_three_sides(self, halfedge: Int) -> Bool {
   @next(@next(halfedge)) == @previous(halfedge)
+}
+
+pub fn Topology.is_on_triangle(self, halfedge: Int) -> Bool {
+  not @is_on_hole(halfedge) and @has_three_sides(halfedge)
 }
 
 // Whether the half-edge's loop is a triangle that has the same loop across all three of its edges.
