@@ -6,10 +6,10 @@
 pub module
 
 part mesh/ids, mesh/polygons, mesh/walks
-part mesh/blend, mesh/splits
+part mesh/blend, mesh/splits, mesh/collapses
 
 import ./core/pool { Pool }
-import ./core/topology { Topology, edge_of, first_half, twin }
+import ./core/topology { Topology, edge_of, first_half, no_face, twin }
 import ./core/wiring
 
 pub type BuildError = wiring.BuildError
@@ -31,6 +31,11 @@ pub type Refusal =
   | not_a_corner
   | same_corner
   | already_joined
+  | would_pinch_boundary
+  | would_close_hole
+  | would_double_edge
+  | would_pinch_face
+  | would_flatten
 
 pub Refusal is Shown {
   fn text(self) -> Text {
@@ -42,6 +47,11 @@ pub Refusal is Shown {
       :not_a_corner => "the vertex isn't a corner of the face"
       :same_corner => "an edge can't join a corner to itself"
       :already_joined => "the two vertices already share an edge"
+      :would_pinch_boundary => "the edge crosses the surface between two boundary vertices"
+      :would_close_hole => "the edge is on a hole that has only three sides"
+      :would_double_edge => "the edge's ends share a neighbor that isn't on a triangle with it"
+      :would_pinch_face => "the edge's ends are both corners of another face"
+      :would_flatten => "the result would be two triangles back to back"
     }
   }
 }

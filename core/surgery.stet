@@ -43,6 +43,45 @@ pub fn Topology.split_face(edit self, first: Int, rest: Int, edge: Int, face: In
   @give_loop(first, face)
 }
 
+// Removes a half-edge's edge and its origin, whose other edges go to its target. A triangle beside
+// the edge is left with two sides, and has to be dissolved.
+pub fn Topology.contract(edit self, halfedge: Int) {
+  back = twin(halfedge)
+  (gone, kept) = (@origin(halfedge), @origin(back))
+  var leaving = @rotate(halfedge)
+  while leaving != halfedge {
+    @links[leaving].origin = kept
+    leaving = @rotate(leaving)
+  }
+
+  @vertex_starts[kept] = @next(halfedge)
+  @vertex_starts[gone] = unlinked
+  @unchain(halfedge)
+  @unchain(back)
+}
+
+// Removes a face that has only two sides, along with the edge of one of them. The other side takes
+// that edge's place in the loop across it.
+pub fn Topology.dissolve(edit self, side: Int) {
+  (back, heir) = (twin(side), @next(side))
+  @face_starts[@face(side)] = unlinked
+  @vertex_starts[@origin(side)] = twin(heir)
+  @vertex_starts[@origin(back)] = heir
+  @links[heir].face = @face(back)
+  @chain(heir, @next(back))
+  @chain(back, heir)
+  @unchain(back)
+  @links[side] = Link {}
+}
+
+// Takes a half-edge out of its loop.
+fn Topology.unchain(edit self, halfedge: Int) {
+  Link { next, previous, face, .. } = @links[halfedge]
+  @chain(previous, next)
+  if face != no_face and @face_starts[face] == halfedge { @face_starts[face] = next }
+  @links[halfedge] = Link {}
+}
+
 // Makes a half-edge's whole loop the sides of a new face.
 pub fn Topology.give_loop(edit self, start: Int, face: Int) {
   put(edit @face_starts, face, start)

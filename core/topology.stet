@@ -113,6 +113,27 @@ pub fn Topology.between(self, origin: Int, target: Int) -> Int? {
   }
 }
 
+// Whether a vertex's component has no boundary and at most four vertices. That's settled by the
+// first few half-edges that it looks at.
+pub fn Topology.is_in_closed_four(self, vertex: Int) -> Bool {
+  var found = [vertex; 4], count = 1, at = 0
+  while at < count {
+    way_out = @find_in_fan(found[at], halfedge => {
+      if @is_on_hole(halfedge) { return true }
+      if found.has(@target(halfedge)) { return false }
+      if count == found.size { return true }
+      found[count] = @target(halfedge)
+      count += 1
+      false
+    })
+
+    if way_out is not none { return false }
+    at += 1
+  }
+
+  true
+}
+
 pub fn Topology.valence(self, vertex: Int) -> Int {
   var count = 0
   @each_in_fan(@vertex_starts[vertex], _ => { count += 1 })
