@@ -6,13 +6,18 @@
 pub module
 
 part mesh/ids, mesh/polygons, mesh/walks
-part mesh/blend, mesh/splits, mesh/collapses
+part mesh/blend, mesh/splits, mesh/collapses, mesh/filling
 
+import ./core/ears
+import ./core/geometry
 import ./core/pool { Pool }
 import ./core/topology { Topology, edge_of, first_half, no_face, twin }
 import ./core/wiring
 
 pub type BuildError = wiring.BuildError
+
+// A position, which is a Vec3<F64> from std's vectors.
+pub type Point = geometry.Point
 
 // V, E and F are the data on each vertex, edge and face. Use () for one that needs none.
 pub type Mesh<V: Owned + Copy, E: Owned + Copy, F: Owned + Copy> {
@@ -36,6 +41,8 @@ pub type Refusal =
   | would_double_edge
   | would_pinch_face
   | would_flatten
+  | not_a_hole
+  | position_not_finite
 
 pub Refusal is Shown {
   fn text(self) -> Text {
@@ -52,6 +59,8 @@ pub Refusal is Shown {
       :would_double_edge => "the edge's ends share a neighbor that isn't on a triangle with it"
       :would_pinch_face => "the edge's ends are both corners of another face"
       :would_flatten => "the result would be two triangles back to back"
+      :not_a_hole => "the half-edge runs along a face, not a hole"
+      :position_not_finite => "a vertex's position isn't finite"
     }
   }
 }

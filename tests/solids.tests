@@ -1,0 +1,73 @@
+// Meshes whose vertices are positions, for tests of geometry.
+import halfedge { Blend, Mesh, Point, blend_vertices, from_polygons }
+import math { tau }
+import random
+import vectors { Vec3, vec3 }
+import ./model { Shape }
+import ./samples { Sample }
+
+pub type Solid = Mesh<Point, (), ()>
+
+pub fn linear() -> Blend<Point, (), ()> { blend_vertices(Vec3.mix) }
+pub fn itself(point: Point) -> Point { point }
+
+pub fn shape_of(mesh: Solid) -> Shape { model.shape(mesh.to_polygons().polygons) }
+pub fn points_of(mesh: Solid) -> List<Point> { mesh.to_polygons().vertices }
+
+pub fn is_all_triangles(mesh: Solid) -> Bool {
+  mesh.to_polygons().polygons.all(corners => corners.size == 3)
+}
+
+// A sample whose vertices are at random, so that it passes through itself all over.
+pub fn crumpled(sample: Sample, seed: u64) -> Solid {
+  var rng = random.new(seed)
+  polygons = sample.polygons()
+  points =
+    List.filled_by(samples.vertex_count(polygons), _ => vec3(rng.float(), rng.float(), rng.float()))
+  from_polygons(points, polygons)
+}
+
+// From -1 to 1 on each axis.
+pub fn cube() -> Solid {
+  points = List.filled_by(8, at => vec3(F64(at % 2), F64(at / 2 % 2), F64(at / 4)) * 2.0 - 1.0)
+  from_polygons(points, Sample.cube.polygons())
+}
+
+// The points of a grid of unit squares, which face up.
+pub fn sheet_points(size: Int) -> List<Point> {
+  List.filled_by(
+    (size + 1) * (size + 1),
+    at => vec3(F64(at % (size + 1)), F64(at / (size + 1)), 0.0),
+  )
+}
+
+pub fn sheet(size: Int) -> Solid {
+  from_polygons(sheet_points(size), samples.halved(samples.grid(size, size)))
+}
+
+// A tube of radius 1 around a circle of radius 3.
+pub fn torus(across: Int, up: Int) -> Solid {
+  points = List.filled_by(across * up, at => {
+    (around, over) = (tau * F64(at % across) / F64(across), tau * F64(at / across) / F64(up))
+    vec3((3.0 + over.cos()) * around.cos(), (3.0 + over.cos()) * around.sin(), over.sin())
+  })
+
+  from_polygons(
+    points,
+    samples.halved(samples.grid(across, up, wraps_across: true, wraps_up: true)),
+  )
+}
+
+pub fn triangles_of(mesh: Solid) -> List<(Point, Point, Point)> {
+  out = mesh.to_polygons()
+  out.polygons.map(at => (out.vertices[at[0]], out.vertices[at[1]], out.vertices[at[2]]))
+}
+
+// The area of each triangle as it's seen from above, which is negative if it faces down.
+pub fn areas_from_above(mesh: Solid) -> List<F64> {
+  triangles_of(mesh).map(((a, b, c)) => (b - a).cross(c - a).z / 2.0)
+}
+
+pub fn volume(mesh: Solid) -> F64 {
+  math.sum(triangles_of(mesh).map(((a, b, c)) => a.dot(b.cross(c)) / 6.0))
+}
