@@ -6,8 +6,9 @@
 pub module
 
 part mesh/ids, mesh/polygons, mesh/walks
-part mesh/blend, mesh/splits, mesh/collapses, mesh/filling
+part mesh/blend, mesh/splits, mesh/collapses, mesh/filling, mesh/subdivision
 
+import math
 import ./core/ears
 import ./core/geometry
 import ./core/pool { Pool }
@@ -43,6 +44,7 @@ pub type Refusal =
   | would_flatten
   | not_a_hole
   | position_not_finite
+  | not_all_triangles
 
 pub Refusal is Shown {
   fn text(self) -> Text {
@@ -61,6 +63,7 @@ pub Refusal is Shown {
       :would_flatten => "the result would be two triangles back to back"
       :not_a_hole => "the half-edge runs along a face, not a hole"
       :position_not_finite => "a vertex's position isn't finite"
+      :not_all_triangles => "the mesh has a face that isn't a triangle"
     }
   }
 }

@@ -28,12 +28,20 @@ pub fn no_data<F: Owned + Copy>(_face: F) -> () { () }
 fn copied<T: Owned + Copy>(whole: T, _share: F64) -> T { whole }
 fn first_of<T: Owned + Copy>(first: T, _second: T) -> T { first }
 
-// The mean of some vertices' data. There has to be at least one.
-fn Mesh.mean_of(self, vertices: [Int], blend: Blend<V, E, F>) -> V {
-  var mean = copy @vertex_pool.at(vertices[0])
-  for at in 1..vertices.size {
-    mean = blend.mix_vertices(mean, @vertex_pool.at(vertices[at]), 1.0 / F64(at + 1))
+// There has to be at least one value.
+fn mean<V: Owned + Copy, E: Owned + Copy, F: Owned + Copy>(
+  values: [V],
+  blend: Blend<V, E, F>,
+) -> V {
+  var so_far = copy values[0]
+  for at in 1..values.size {
+    so_far = blend.mix_vertices(so_far, values[at], 1.0 / F64(at + 1))
   }
 
-  mean
+  so_far
+}
+
+// The mean of the vertices that some half-edges leave.
+fn Mesh.center_of(self, sides: [Int], blend: Blend<V, E, F>) -> V {
+  mean(sides.map(side => @vertex_pool.at(@topology.origin(side))), blend)
 }

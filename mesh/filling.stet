@@ -100,6 +100,6 @@ fn Mesh.cut_into_triangles(
 
   if not needs_center { return triangles + [face] }
   rest = @topology.sides(face)
-  _ = @fan_out(rest, @mean_of(rest.map(side => @topology.origin(side)), blend), pieces)
+  _ = @fan_out(rest, @center_of(rest, blend), pieces)
   triangles + rest.map(side => @topology.face(side))
 }

@@ -53,7 +53,7 @@ pub fn Mesh.split_face_at_center(edit self, face: FaceId, blend: Blend<V, E, F>)
     fails Refusal {
   index = @face_index(face)
   sides = @topology.sides(index)
-  center = @mean_of(sides.map(side => @topology.origin(side)), blend)
+  center = @center_of(sides, blend)
   @vertex_id(@fan_out(sides, center, @pieces_of(index, sides.size, blend)))
 }
 
