@@ -6,10 +6,12 @@
 pub module
 
 part mesh/ids, mesh/polygons, mesh/walks
-part mesh/blend, mesh/splits, mesh/collapses, mesh/filling, mesh/subdivision
+part mesh/blend, mesh/splits, mesh/collapses, mesh/filling, mesh/subdivision, mesh/decimation
 
 import math
+import ./core/decimator { Collapse, Decimator }
 import ./core/ears
+import ./core/edge_queue { EdgeQueue }
 import ./core/geometry
 import ./core/pool { Pool }
 import ./core/topology { Topology, edge_of, first_half, no_face, twin }

@@ -1,0 +1,140 @@
+// The geometry of decimation: what each collapse would cost, and where it would put its vertex.
+import arrays
+import ./geometry { Point }
+import ./quadric { Quadric }
+import ./topology { Topology, first_half, twin }
+
+// How much more it costs to move a boundary sideways than to move off the surface.
+const boundary_weight = 10.0
+
+// On a flat part every collapse is free, and one vertex would swallow all the others. A cost that's
+// just above rounding error puts short edges first there, and keeps their vertices in the middle.
+const tie_breaker = 1e-12
+
+// One collapse may turn a triangle by up to about 78 degrees.
+const least_cosine = 0.2
+
+// A triangle whose height is less than this fraction of its length has no normal worth keeping.
+const sliver_ratio = 1e-6
+
+// The lists are by vertex, and points and quadrics are measured in units.
+pub type Decimator {
+  unit: F64,
+  points: List<Point>,
+  quadrics: List<Quadric>,
+  is_pinned: List<Bool>,
+}
+
+// The half-edge's origin would merge into its target, which would then be at the point.
+pub data Collapse { halfedge: Int, point: Point, quadric: Quadric, cost: F64 }
+
+// The faces have to be triangles, and the positions have to be finite.
+pub fn Decimator.new(
+  topology: Topology,
+  faces: [Int],
+  positions: [Point],
+  pins_boundary: Bool,
+) -> Decimator {
+  unit = geometry.unit_for(positions)
+  points = positions.map(position => position / unit)
+  var quadrics = List.filled(points.size, Quadric.zero())
+  var is_pinned = List.filled(points.size, false)
+  for face in faces {
+    start = topology.face_starts[face]
+    sides = [start, topology.next(start), topology.previous(start)]
+    area = geometry.area_vector(arrays.map(sides, side => points[topology.origin(side)]))
+    normal = area.normalize_or_zero()
+    plane = Quadric.of_plane(normal, area.length() / 2.0)
+    for side in sides {
+      (origin, target) = (topology.origin(side), topology.target(side))
+      quadrics[origin] += plane
+      if not topology.is_on_hole(twin(side)) { continue }
+
+      // A plane that stands on a boundary edge keeps the outline in place.
+      along = points[target] - points[origin]
+      wall = Quadric.of_plane(
+        along.cross(normal).normalize_or_zero(),
+        boundary_weight * along.length_squared(),
+      )
+      quadrics[origin] += wall
+      quadrics[target] += wall
+      is_pinned[origin] = pins_boundary
+    }
+  }
+
+  Decimator { unit, points, quadrics, is_pinned }
+}
+
+pub fn Decimator.is_pinned_at(self, vertex: Int) -> Bool { @is_pinned[vertex] }
+
+// The best way to collapse an edge, or none if both of its ends are pinned.
+pub fn Decimator.plan(self, topology: Topology, edge: Int) -> Collapse? {
+  first = first_half(edge)
+  halfedge = if @is_pinned[topology.origin(first)] { twin(first) } else { first }
+  (origin, target) = (topology.origin(halfedge), topology.target(halfedge))
+  if @is_pinned[origin] { return none }
+
+  along = @points[target] - @points[origin]
+  at_target = @quadrics[target] + @quadrics[origin].moved(along)
+  best = best_offset(at_target, -along)
+  can_move = not @is_pinned[target] and ((@points[target] + best) * @unit).is_finite()
+  offset = if can_move { best } else { Point.zero() }
+  quadric = at_target.moved(offset)
+  cost = quadric.error + tie_breaker * along.length_squared().powi(2)
+  Collapse { halfedge, point: @points[target] + offset, quadric, cost }
+}
+
+// The search is damped, so it starts from the better end if that beats the middle. That leaves a
+// sharp corner exactly where it was.
+fn best_offset(quadric: Quadric, other_end: Point) -> Point {
+  var start = other_end / 2.0
+  var least = quadric.moved(start).error - tie_breaker * quadric.weight() * start.length_squared()
+  for end in [Point.zero(), other_end] {
+    error = quadric.moved(end).error
+    if error < least { (start, least) = (end, error) }
+  }
+
+  start + quadric.moved(start).best_offset()
+}
+
+// Whether a collapse would turn any triangle over, or squash it into a line.
+pub fn Decimator.would_fold(self, topology: Topology, collapse: Collapse) -> Bool {
+  ends = [topology.origin(collapse.halfedge), topology.target(collapse.halfedge)]
+  ends.any(
+    end => topology.find_in_fan(end, side => {
+      (second, third) = (topology.target(side), topology.origin(topology.previous(side)))
+      is_kept = not (topology.is_on_hole(side) or ends.has(second) or ends.has(third))
+      is_kept and folds(@points[end], collapse.point, @points[second], @points[third])
+    }) is not none
+  )
+}
+
+// Whether a triangle is spoiled when its first corner moves.
+fn folds(before: Point, after: Point, second: Point, third: Point) -> Bool {
+  old_normal = clear_normal(before, second, third) else return false
+  new_normal = clear_normal(after, second, third) else return true
+  old_normal.dot(new_normal) < least_cosine
+}
+
+fn clear_normal(a: Point, b: Point, c: Point) -> Point? {
+  area = (b - a).cross(c - a)
+  longest = max((b - a).length_squared(), max((c - b).length_squared(), (a - c).length_squared()))
+  length = area.length()
+  if length > sliver_ratio * longest { area / length } else { none }
+}
+
+// The collapse's point, in the mesh's own units.
+pub fn Decimator.position(self, collapse: Collapse) -> Point { collapse.point * @unit }
+
+// How far along the half-edge the nearest place to the collapse's point is.
+pub fn Decimator.fraction(self, topology: Topology, collapse: Collapse) -> F64 {
+  origin = @points[topology.origin(collapse.halfedge)]
+  along = @points[topology.target(collapse.halfedge)] - origin
+  if along.length_squared() == 0.0 { return 0.5 }
+  ((collapse.point - origin).dot(along) / along.length_squared()).clamp(0.0, 1.0)
+}
+
+pub fn Decimator.record(edit self, kept: Int, collapse: Collapse) {
+  @points[kept] = collapse.point
+  @quadrics[kept] = collapse.quadric
+}

@@ -1,0 +1,76 @@
+// Simplifying a triangle mesh by quadric error.
+part of halfedge
+
+// A decimation stops short when every collapse that's left would change the surface's components,
+// boundary loops or tunnels, fold a triangle over, or move a pinned boundary.
+pub type Decimation = reached_target | stopped_short
+
+// Collapses edges, starting with those that change the surface least, until there are at most
+// target_faces. Every face has to be a triangle. A merged vertex's data is mixed along its edge,
+// and then move_to gives it its best position.
+//
+// With pin_boundary, boundary vertices stay exactly as they are, so that no crack opens at a seam.
+pub fn Mesh.decimate(
+  edit self,
+  target_faces: Int,
+  position: fn(V) -> Point,
+  move_to: fn(edit V, Point),
+  blend: Blend<V, E, F>,
+  pin_boundary: Bool = false,
+) -> Decimation fails Refusal {
+  @check_triangles()
+  var decimator = Decimator(@topology, @face_pool.indexes(), @positions(position), pin_boundary)
+
+  // A collapse that was turned down may be fine once its surroundings have changed.
+  while @face_count() > target_faces {
+    before = @face_count()
+    @decimate_once(edit decimator, target_faces, move_to, blend)
+    if @face_count() == before { return :stopped_short }
+  }
+
+  :reached_target
+}
+
+// Tries each edge, cheapest first. One that's turned down is tried again if an end of it moves.
+fn Mesh.decimate_once(
+  edit self,
+  edit decimator: Decimator,
+  target_faces: Int,
+  move_to: fn(edit V, Point),
+  blend: Blend<V, E, F>,
+) {
+  var queue = EdgeQueue(@edge_pool.index_limit())
+  for edge in @edge_pool.indexes() { offer(edit queue, decimator, @topology, edge) }
+  while @face_count() > target_faces {
+    edge = queue.pop() else return
+    if not @edge_pool.has(edge) { continue }
+    collapse = decimator.plan(@topology, edge) else continue
+    if decimator.would_fold(@topology, collapse) { continue }
+    if collapse_refusal(@topology, collapse.halfedge) is not none { continue }
+
+    kept =
+      @merge_ends(collapse.halfedge, @merged_vertex(decimator, collapse, move_to, blend), blend)
+    decimator.record(kept, collapse)
+    @topology.each_in_fan(@topology.vertex_starts[kept], halfedge => {
+      offer(edit queue, decimator, @topology, edge_of(halfedge))
+    })
+  }
+}
+
+fn offer(edit queue: EdgeQueue, decimator: Decimator, topology: Topology, edge: Int) {
+  if decimator.plan(topology, edge) is some(collapse) { queue.put(edge, collapse.cost) }
+}
+
+fn Mesh.merged_vertex(
+  self,
+  decimator: Decimator,
+  collapse: Collapse,
+  move_to: fn(edit V, Point),
+  blend: Blend<V, E, F>,
+) -> V {
+  target = @topology.target(collapse.halfedge)
+  if decimator.is_pinned_at(target) { return @vertex_pool.at(target) }
+  var merged = @mix_along(collapse.halfedge, decimator.fraction(@topology, collapse), blend)
+  move_to(edit merged, decimator.position(collapse))
+  merged
+}

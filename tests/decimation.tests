@@ -1,0 +1,135 @@
+import halfedge { Decimation, Point, blend_vertices, from_polygons }
+import math
+import vectors { vec3 }
+import ./checks { expect_sound }
+import ./samples { Sample }
+import ./solids { Solid, crumpled, is_all_triangles, itself, linear, points_of, shape_of }
+
+fn decimate(edit mesh: Solid, target: Int, pin_boundary: Bool = false) -> Decimation {
+  mesh.decimate(target, itself, (edit vertex, point) => { vertex = point }, linear(), pin_boundary)
+}
+
+test "a flat sheet comes down to two triangles on its own corners" {
+  var mesh = solids.sheet(8)
+  expect decimate(edit mesh, 2) == :reached_target
+  expect points_of(mesh).map(at => (at.x, at.y, at.z)).sorted_by(at => at)
+    == [(0.0, 0.0, 0.0), (0.0, 8.0, 0.0), (8.0, 0.0, 0.0), (8.0, 8.0, 0.0)]
+}
+
+test "no triangle of a flat sheet is turned over on the way" {
+  var mesh = solids.sheet(12)
+  expect decimate(edit mesh, each(200, 100, 40, 10)) == :reached_target
+  areas = solids.areas_from_above(mesh)
+  expect areas.all(area => area > 0.01) and (math.sum(areas) - 144.0).abs() < 1e-9
+}
+
+test "a finely cut cube becomes that cube again, at any scale and far from the origin" {
+  var mesh = solids.cube()
+  mesh.triangulate(itself, linear())
+  for _ in 0..3 {
+    for edge in mesh.edges() { _ = mesh.split_edge(edge.halfedge(), 0.5, linear()) }
+  }
+
+  (scale, shift) = each((1.0, 0.0), (1e-150, 0.0), (1e150, 0.0), (1.0, 1e8))
+  for vertex in mesh.vertices() {
+    mesh.vertex(vertex) = mesh.vertex(vertex) * scale + vec3(shift, 0.0, 0.0)
+  }
+
+  expect decimate(edit mesh, 12) == :reached_target
+  corners = points_of(mesh).map(point => (point - vec3(shift, 0.0, 0.0)) / scale)
+  expect corners.size == 8 and corners.all(point => (point.abs() - 1.0).length() < 1e-6)
+}
+
+test "a torus with a tenth of its triangles is still close to the torus" {
+  var mesh = solids.torus(60, 24)
+  volume = solids.volume(mesh)
+  expect decimate(edit mesh, 288) == :reached_target and mesh.face_count() == 288
+  expect (solids.volume(mesh) / volume - 1.0).abs() < 0.03
+  expect points_of(mesh)
+    .all(at => (vec3(at.xy().length() - 3.0, at.z, 0.0).length() - 1.0).abs() < 0.15)
+}
+
+test "decimation stops short before it would close a tunnel" {
+  var mesh = solids.torus(12, 8)
+  expect decimate(edit mesh, 4) == :stopped_short
+  expect_sound(mesh)
+  expect shape_of(mesh).tunnels == 1 and mesh.face_count() < 40
+}
+
+test "a pinned boundary stays exactly as it was" {
+  var mesh = solids.sheet(6)
+  for vertex in mesh.vertices() { mesh.vertex(vertex).z = (mesh.vertex(vertex).x / 3.0).sin() }
+  before = copy mesh
+  expect decimate(edit mesh, 0, pin_boundary: true) == :stopped_short
+  rim = before.boundary_loops()[0].map(side => before.origin(side))
+  expect rim.all(vertex => mesh.vertex(vertex) == before.vertex(vertex))
+  expect mesh.boundary_loops()[0].size == 24 and mesh.vertex_count() <= 26
+}
+
+data Painted { at: Point, red: F64 }
+
+fn mix(a: Painted, b: Painted, fraction: F64) -> Painted {
+  Painted { at: a.at.mix(b.at, fraction), red: a.red + (b.red - a.red) * fraction }
+}
+
+test "other data follows the merged vertex along its edge" {
+  vertices = solids.sheet_points(8).map(at => Painted { at, red: at.x + 2.0 * at.y })
+  var mesh = from_polygons(vertices, samples.halved(samples.grid(8, 8)))
+  _ = mesh.decimate(20, v => v.at, (edit v, at) => { v.at = at }, blend_vertices(mix))
+  expect mesh.to_polygons().vertices.all(v => (v.red - v.at.x - 2.0 * v.at.y).abs() < 1e-9)
+}
+
+test "a mesh that already meets the target is left alone" {
+  var mesh = solids.sheet(2)
+  expect decimate(edit mesh, 8) == :reached_target
+  expect mesh.to_polygons() == solids.sheet(2).to_polygons()
+}
+
+test "other polygons and positions that aren't finite are refused" {
+  var cube = solids.cube(), sheet = solids.sheet(2)
+  expect decimate(edit cube, 4) fails :not_all_triangles
+  sheet.vertex(sheet.vertices()[8]).z = each(F64.nan(), F64.infinity())
+  expect decimate(edit sheet, 4) fails :position_not_finite
+  expect cube.face_count() == 6 and sheet.face_count() == 8
+}
+
+type Layout = scattered | on_a_line | at_one_point | near_overflow
+
+test "decimation keeps the shape, wherever the vertices are" (
+  sample: Sample,
+  layout: Layout,
+  target: u8,
+  pins: Bool,
+  seed: u64,
+) {
+  var mesh = crumpled(sample, seed)
+  mesh.triangulate(itself, linear())
+  mesh.subdivide_loop(linear())
+  for vertex in mesh.vertices() {
+    edit point = mesh.vertex(vertex)
+    match layout {
+      :scattered => {}
+      :on_a_line => point = vec3(0.3, 0.7, 0.1) * point.x
+      :at_one_point => point = Point.zero()
+      :near_overflow => point = (point * 100.0).map(x => x.sin()) * F64.max_value()
+    }
+  }
+
+  (shape, faces) = (shape_of(mesh), mesh.face_count())
+  outcome = decimate(edit mesh, target, pins)
+  expect_sound(mesh)
+  expect shape_of(mesh) == shape and is_all_triangles(mesh)
+  expect points_of(mesh).all(point => point.is_finite())
+  expect (outcome == :reached_target) == (mesh.face_count() <= target)
+  expect mesh.face_count() >= min(faces, Int(target) - 1)
+}
+
+test "no vertex is placed beyond the largest float" {
+  var mesh = solids.torus(12, 8)
+  for vertex in mesh.vertices() {
+    mesh.vertex(vertex) = mesh.vertex(vertex) / 4.0 * F64.max_value()
+  }
+
+  _ = decimate(edit mesh, 0)
+  expect points_of(mesh).all(point => point.is_finite())
+}
