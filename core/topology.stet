@@ -134,6 +134,17 @@ pub fn Topology.is_in_closed_four(self, vertex: Int) -> Bool {
   true
 }
 
+// Looks at no more than limit + 1 of the vertex's edges.
+pub fn Topology.has_more_edges_than(self, vertex: Int, limit: Int) -> Bool {
+  var count = 0
+  extra = @find_in_fan(vertex, _ => {
+    count += 1
+    count > limit
+  })
+
+  extra is not none
+}
+
 pub fn Topology.valence(self, vertex: Int) -> Int {
   var count = 0
   @each_in_fan(@vertex_starts[vertex], _ => { count += 1 })

@@ -5,6 +5,11 @@ part of halfedge
 // boundary loops or tunnels, fold a triangle over, or move a pinned boundary.
 pub type Decimation = reached_target | stopped_short
 
+// Trying a collapse takes time in proportion to its ends' edges, so trying each edge of the tip of
+// a fine cone would be quadratic. The edges of a vertex that has more than this wait for it to thin
+// out.
+const crowded_valence = 64
+
 // Collapses edges, starting with those that change the surface least, until there are at most
 // target_faces. Every face has to be a triangle. A merged vertex's data is mixed along its edge,
 // and then move_to gives it its best position.
@@ -21,11 +26,15 @@ pub fn Mesh.decimate(
   @check_triangles()
   var decimator = Decimator(@topology, @face_pool.indexes(), @positions(position), pin_boundary)
 
-  // A collapse that was turned down may be fine once its surroundings have changed.
+  // A collapse that was turned down may be fine once its surroundings have changed. Crowded
+  // vertices get their turn when nothing else can be done.
+  var valence_limit = crowded_valence
   while @face_count() > target_faces {
     before = @face_count()
-    @decimate_once(edit decimator, target_faces, move_to, blend)
-    if @face_count() == before { return :stopped_short }
+    @decimate_once(edit decimator, target_faces, valence_limit, move_to, blend)
+    if @face_count() < before { continue }
+    if valence_limit > crowded_valence { return :stopped_short }
+    valence_limit = Int.max_value()
   }
 
   :reached_target
@@ -36,6 +45,7 @@ fn Mesh.decimate_once(
   edit self,
   edit decimator: Decimator,
   target_faces: Int,
+  valence_limit: Int,
   move_to: fn(edit V, Point),
   blend: Blend<V, E, F>,
 ) {
@@ -44,6 +54,8 @@ fn Mesh.decimate_once(
   while @face_count() > target_faces {
     edge = queue.pop() else return
     if not @edge_pool.has(edge) { continue }
+    ends = [@topology.origin(first_half(edge)), @topology.target(first_half(edge))]
+    if ends.any(end => @topology.has_more_edges_than(end, valence_limit)) { continue }
     collapse = decimator.plan(@topology, edge) else continue
     if decimator.would_fold(@topology, collapse) { continue }
     if collapse_refusal(@topology, collapse.halfedge) is not none { continue }

@@ -66,6 +66,14 @@ test "a pinned boundary stays exactly as it was" {
   expect mesh.boundary_loops()[0].size == 24 and mesh.vertex_count() <= 26
 }
 
+test "a vertex with very many edges is merged too, if nothing else can be" {
+  rim = List.filled_by(100, at => vec3((F64(at) * 0.0628).cos(), (F64(at) * 0.0628).sin(), 0.0))
+  triangles = List.filled_by(100, at => [Int(at), (at + 1) % 100, 100].list())
+  var mesh = from_polygons(rim + [Point.zero()], triangles)
+  expect decimate(edit mesh, 98, pin_boundary: true) == :reached_target
+  expect points_of(mesh) == rim
+}
+
 data Painted { at: Point, red: F64 }
 
 fn mix(a: Painted, b: Painted, fraction: F64) -> Painted {

@@ -1,0 +1,129 @@
+// Runs and times each operation at a real size, and on shapes that tend to show up a quadratic
+// cost.
+import halfedge { Blend, Mesh, Point, blend_vertices, from_polygons }
+import math { tau }
+import random
+import vectors { Vec3, vec3 }
+
+type Solid = Mesh<Point, (), ()>
+
+fn linear() -> Blend<Point, (), ()> { blend_vertices(Vec3.mix) }
+fn itself(point: Point) -> Point { point }
+fn move_to(edit vertex: Point, point: Point) { vertex = point }
+
+fn check(is_true: Bool, what: Str) {
+  if not is_true { panic("wrong: {what}") }
+}
+
+fn timed<E>(label: Str, work: fn() fails E) -> Duration fails E {
+  start = Clock.monotonic()
+  work()
+  taken = Clock.monotonic() - start
+  Console.print("{label}: {taken.ms()} ms")
+  taken
+}
+
+fn euler(mesh: Solid) -> Int { mesh.vertex_count() - mesh.edge_count() + mesh.face_count() }
+
+// The builder refuses anything that isn't a manifold.
+fn check_manifold(mesh: Solid) {
+  out = mesh.to_polygons()
+  check(from_polygons(out.vertices, out.polygons).edge_count() == mesh.edge_count(), "edge count")
+}
+
+fn on_circle(step: Int, steps: Int) -> Point {
+  angle = tau * F64(step) / F64(steps)
+  vec3(angle.cos(), angle.sin(), 0.0)
+}
+
+// A bumpy torus of 2 * size * size triangles.
+fn torus(size: Int) -> Solid {
+  var points = List<Point>(), triangles = List<List<Int>>()
+  for at in 0..size * size {
+    (x, y) = (at % size, at / size)
+    tube = on_circle(y, size) * (1.0 + 0.1 * on_circle(9 * x + 4 * y, size).x)
+    points.push(on_circle(x, size) * (3.0 + tube.x) + vec3(0.0, 0.0, tube.y))
+
+    (right, row_above) = ((x + 1) % size, (y + 1) % size * size)
+    triangles.push([at, y * size + right, row_above + right])
+    triangles.push([at, row_above + right, row_above + x])
+  }
+
+  from_polygons(points, triangles)
+}
+
+// Triangles around one tip, with an open rim.
+fn cone(size: Int, height: F64, roughness: F64) -> Solid {
+  var rng = random.new(1)
+  points = List.filled_by(size, at => on_circle(at, size) * (1.0 + roughness * rng.float()))
+  triangles = List.filled_by(size, at => [Int(at), (at + 1) % size, size].list())
+  from_polygons(points + [vec3(0.0, 0.0, height)], triangles)
+}
+
+fn whole_mesh_operations() {
+  var mesh = torus(3)
+  _ = timed("build 1,000,000 triangles", () => { mesh = torus(708) })
+  _ = timed("decimate them to 60,000", () => {
+    check(mesh.decimate(60_000, itself, move_to, linear()) == :reached_target, "target")
+  })
+
+  mesh.subdivide_loop(linear())
+  _ = timed("Loop to 960,000", () => mesh.subdivide_loop(linear()))
+  check_manifold(mesh)
+  check(euler(mesh) == 0, "tunnels")
+
+  mesh = torus(408)
+  _ = timed("Catmull-Clark to 1,000,000", () => mesh.subdivide_catmull_clark(linear()))
+  _ = timed("triangulate those", () => mesh.triangulate(itself, linear()))
+  check(euler(mesh) == 0, "tunnels")
+}
+
+fn time_local_edits(size: Int) -> Duration {
+  var mesh = torus(size)
+  corner = mesh.vertices()[0]
+  timed("600,000 local edits among {mesh.face_count()} triangles", () => {
+    for _ in 0..100_000 {
+      middle = mesh.split_edge(mesh.outgoing(corner)[0], 0.5, linear())
+      center = mesh.split_face_at_center(mesh.faces_around(middle)[0], linear())
+      tip = mesh.split_face_at_center(mesh.faces_around(center)[0], linear())
+      for (gone, kept) in [(tip, center), (center, middle), (middle, corner)] {
+        halfedge = mesh.halfedge_between(gone, kept) else panic("those were joined")
+        _ = mesh.collapse_edge(halfedge, 1.0, linear())
+      }
+    }
+  })
+}
+
+fn crowded_neighborhoods() {
+  for (height, roughness) in [(1.0, 0.0), (0.0, 0.0), (1.0, 0.001), (0.0, 0.5)] {
+    var mesh = cone(100_000, height, roughness)
+    _ = timed("fill a hole of 100,000 sides, of roughness {roughness}", () => {
+      _ = mesh.fill_hole(mesh.boundary_loops()[0][0], (), itself, linear())
+    })
+
+    check(euler(mesh) == 2, "closed")
+    _ = timed("decimate that cone, of height {height}", () => {
+      check(mesh.decimate(100, itself, move_to, linear()) == :reached_target, "target")
+    })
+
+    check_manifold(mesh)
+  }
+
+  var mesh = cone(100_000, 1.0, 0.0)
+  lid = mesh.cap_hole(mesh.boundary_loops()[0][0], ())
+  tip = mesh.vertices()[100_000]
+  _ = timed("edits at vertices of 100,000 edges", () => {
+    center = mesh.split_face_at_center(lid, linear())
+    hub = mesh.collapse_edge(mesh.outgoing(center)[0], 1.0, linear())
+    spoke = mesh.halfedge_between(hub, tip) else panic("the tip is joined to the whole rim")
+    check(mesh.collapse_refusal(spoke.edge()) == :would_double_edge, "common neighbors")
+  })
+}
+
+fn main() {
+  whole_mesh_operations()
+
+  // The margin is for a busy machine. The second mesh is 10,000 times the size of the first.
+  check(time_local_edits(7) * 20 > time_local_edits(700), "local edits slow down with size")
+  crowded_neighborhoods()
+}
