@@ -1,5 +1,4 @@
 // The geometry of decimation: what each collapse would cost, and where it would put its vertex.
-import arrays
 import ./geometry { Point }
 import ./quadric { Quadric }
 import ./topology { Topology, first_half, twin }
@@ -42,7 +41,9 @@ pub fn Decimator.new(
   for face in faces {
     start = topology.face_starts[face]
     sides = [start, topology.next(start), topology.previous(start)]
-    area = geometry.area_vector(arrays.map(sides, side => points[topology.origin(side)]))
+    corner = points[topology.origin(start)]
+    area =
+      (points[topology.origin(sides[1])] - corner).cross(points[topology.origin(sides[2])] - corner)
     normal = area.normalize_or_zero()
     plane = Quadric.of_plane(normal, area.length() / 2.0)
     for side in sides {

@@ -1,4 +1,3 @@
-import arrays
 import math { tau }
 import random
 
@@ -11,11 +10,11 @@ fn expect_covered(outline: [(F64, F64)], scale: F64 = 1.0) {
   ears = plan(corners, (_, _) => false)
   expect ears.size == corners.size - 3
 
+  flat = outline.map(((x, y)) => vec2(x, y))
   clipped = Set.of(ears.map(ear => ear.corner))
   last = List.filled_by(corners.size, at => Int(at)).filter(at => not clipped.has(at))
   for ear in ears + [Ear { previous: last[0], corner: last[1], next: last[2] }] {
-    [a, b, c] =
-      arrays.map([ear.previous, ear.corner, ear.next], at => vec2(outline[at].0, outline[at].1))
+    (a, b, c) = (flat[ear.previous], flat[ear.corner], flat[ear.next])
     expect (b - a).cross(c - a) > 1e-9
   }
 }
