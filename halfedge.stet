@@ -29,6 +29,8 @@ pub type Mesh<V: Owned + Copy, E: Owned + Copy, F: Owned + Copy> {
   edge_pool: Pool<E>,
   face_pool: Pool<F>,
 }
+  // No edit brings an id back. The methods that are left out only lend the user's data.
+  claim every method except [vertex, edge, face] { @follows(old self) }
 
 // Why a call was refused.
 pub type Refusal =
@@ -73,3 +75,16 @@ pub Refusal is Shown {
 pub fn Mesh.vertex_count(self) -> Int { @vertex_pool.count() }
 pub fn Mesh.edge_count(self) -> Int { @edge_pool.count() }
 pub fn Mesh.face_count(self) -> Int { @face_pool.count() }
+
+// Vertices, less edges, plus faces. That's twice the components, less twice the tunnels, less the
+// boundary loops.
+pub spec fn Mesh.euler_characteristic(self) -> Int {
+  @vertex_pool.count() - @edge_pool.count() + @face_pool.count()
+}
+
+// Whether each element here either was in the earlier mesh, or has an id that's newer than it.
+pub spec fn Mesh.follows(self, earlier: Mesh<V, E, F>) -> Bool {
+  @vertex_pool.follows(earlier.vertex_pool)
+    and @edge_pool.follows(earlier.edge_pool)
+    and @face_pool.follows(earlier.face_pool)
+}

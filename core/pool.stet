@@ -9,6 +9,11 @@ const no_stamp = 0
 type Slot<T: Owned> { stamp: Size, value: T? }
 
 pub type Pool<T: Owned> { slots: List<Slot<T>>, vacant: List<Size>, last_stamp: Size }
+  claim every slot in @slots { slot.stamp <= @last_stamp }
+  claim every index in @vacant { index < @slots.size and @slots[index].stamp == no_stamp }
+  claim every i in 0..@vacant.size {
+    every j in 0..i { @vacant[i] != @vacant[j] }
+  }
 
 pub fn Pool.new() -> Pool<T> { Pool { slots: [], vacant: [], last_stamp: no_stamp } }
 
@@ -45,6 +50,10 @@ pub fn Pool.at(self, index: Int) -> edit T {
 
 // Stores a value, and returns its index. Until something is removed, those count up from 0.
 pub fn Pool.add(edit self, take value: T) -> Size {
+  claim not (old self).has(result) and @has(result) and identical(@at(result), old value)
+  claim @count() == (old self).count() + 1 and @follows(old self)
+  claim @differs_only_at(result, old self)
+
   @last_stamp += 1
   slot = Slot { stamp: @last_stamp, value }
   if @vacant.pop() is some(index) {
@@ -58,7 +67,24 @@ pub fn Pool.add(edit self, take value: T) -> Size {
 
 pub fn Pool.remove(edit self, index: Size) {
   require @has(index)
+  claim not @has(index) and @count() == (old self).count() - 1 and @follows(old self)
+  claim @differs_only_at(index, old self)
 
   @slots[index] = Slot { stamp: no_stamp, value: none }
   @vacant.push(index)
+}
+
+// Whether every element here either was in the earlier pool, or has a stamp that's newer than it.
+pub spec fn Pool.follows(self, earlier: Pool<T>) -> Bool {
+  @last_stamp >= earlier.last_stamp and every index, slot in @slots {
+    slot.stamp == no_stamp
+      or slot.stamp > earlier.last_stamp
+      or earlier.has_stamped(index, slot.stamp)
+  }
+}
+
+pub spec fn Pool.differs_only_at(self, changed: Int, earlier: Pool<T>) -> Bool {
+  @slots.size >= earlier.slots.size and every index, slot in @slots {
+    index == changed or (index < earlier.slots.size and identical(slot, earlier.slots[index]))
+  }
 }

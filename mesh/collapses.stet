@@ -10,6 +10,13 @@ pub fn Mesh.collapse_edge(
   fraction: F64,
   blend: Blend<V, E, F>,
 ) -> VertexId fails Refusal {
+  claim if succeeds {
+    (old self).has_edge(halfedge.edge()) and not @has_edge(halfedge.edge())
+  }
+
+  claim if fails { identical(self, old self) }
+  claim @euler_characteristic() == (old self).euler_characteristic()
+
   index = @halfedge_index(halfedge)
   if not 0.0 <= fraction <= 1.0 { fail :fraction_out_of_range }
   if collapse_refusal(@topology, index) is some(reason) { fail reason }
@@ -68,6 +75,8 @@ fn count_common(topology: Topology, first: Int, second: Int, index_at: fn(Int) -
 
 // Makes a collapse that has been allowed, and returns the vertex that's left.
 fn Mesh.merge_ends(edit self, halfedge: Int, take merged: V, blend: Blend<V, E, F>) -> Int {
+  claim @euler_characteristic() == (old self).euler_characteristic()
+
   back = twin(halfedge)
   (gone, kept) = (@topology.origin(halfedge), @topology.origin(back))
   (drops_left, drops_right) = (@topology.is_on_triangle(halfedge), @topology.is_on_triangle(back))

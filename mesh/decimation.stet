@@ -23,6 +23,12 @@ pub fn Mesh.decimate(
   blend: Blend<V, E, F>,
   pin_boundary: Bool = false,
 ) -> Decimation fails Refusal {
+  claim if fails { identical(self, old self) }
+  claim @euler_characteristic() == (old self).euler_characteristic()
+  claim if succeeds {
+    (result == :reached_target) == (@face_count() <= target_faces)
+  }
+
   @check_triangles()
   var decimator = Decimator(@topology, @face_pool.indexes(), @positions(position), pin_boundary)
 
@@ -49,6 +55,8 @@ fn Mesh.decimate_once(
   move_to: fn(edit V, Point),
   blend: Blend<V, E, F>,
 ) {
+  claim @euler_characteristic() == (old self).euler_characteristic()
+
   var queue = EdgeQueue(@edge_pool.index_limit())
   for edge in @edge_pool.indexes() { offer(edit queue, decimator, @topology, edge) }
   while @face_count() > target_faces {

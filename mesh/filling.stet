@@ -3,6 +3,12 @@ part of halfedge
 
 // Closes the hole that a half-edge runs along with a single face, which needs no positions.
 pub fn Mesh.cap_hole(edit self, rim: HalfedgeId, take face: F) -> FaceId fails Refusal {
+  claim if succeeds { (old self).has_edge(rim.edge()) }
+  claim if fails { identical(self, old self) }
+  claim if succeeds {
+    @euler_characteristic() == (old self).euler_characteristic() + 1
+  }
+
   @face_id(@cap(@closable_rim(rim), face))
 }
 
@@ -15,6 +21,12 @@ pub fn Mesh.fill_hole(
   position: fn(V) -> Point,
   blend: Blend<V, E, F>,
 ) -> List<FaceId> fails Refusal {
+  claim if succeeds { (old self).has_edge(rim.edge()) }
+  claim if fails { identical(self, old self) }
+  claim if succeeds {
+    @euler_characteristic() == (old self).euler_characteristic() + 1
+  }
+
   start = @closable_rim(rim)
   corners = @loop_positions(start, position)
   @cut_into_triangles(@cap(start, patch), corners, blend).map(face => @face_id(face))
@@ -28,6 +40,10 @@ pub fn Mesh.triangulate_face(
   position: fn(V) -> Point,
   blend: Blend<V, E, F>,
 ) -> List<FaceId> fails Refusal {
+  claim if succeeds { (old self).has_face(face) }
+  claim if fails { identical(self, old self) }
+  claim @euler_characteristic() == (old self).euler_characteristic()
+
   index = @face_index(face)
   corners = @loop_positions(@topology.face_starts[index], position)
   @cut_into_triangles(index, corners, blend).map(piece => @face_id(piece))
@@ -35,6 +51,9 @@ pub fn Mesh.triangulate_face(
 
 // Cuts every face into triangles, as Loop subdivision and decimation need.
 pub fn Mesh.triangulate(edit self, position: fn(V) -> Point, blend: Blend<V, E, F>) fails Refusal {
+  claim if fails { identical(self, old self) }
+  claim @euler_characteristic() == (old self).euler_characteristic()
+
   points = @positions(position)
   for face in @face_pool.indexes() {
     if @topology.has_three_sides(@topology.face_starts[face]) { continue }
@@ -81,6 +100,8 @@ fn Mesh.cut_into_triangles(
   corners: [Point],
   blend: Blend<V, E, F>,
 ) -> List<Int> {
+  claim @euler_characteristic() == (old self).euler_characteristic()
+
   if corners.size == 3 { return [face] }
 
   // sides[i] is always the half-edge that leaves corner i in what's left of the face.

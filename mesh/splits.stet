@@ -10,6 +10,10 @@ pub fn Mesh.split_edge(
   fraction: F64,
   blend: Blend<V, E, F>,
 ) -> VertexId fails Refusal {
+  claim succeeds == ((old self).has_edge(halfedge.edge()) and 0.0 <= fraction <= 1.0)
+  claim if fails { identical(self, old self) }
+  claim @euler_characteristic() == (old self).euler_characteristic()
+
   forward = @halfedge_index(halfedge)
   if not 0.0 <= fraction <= 1.0 { fail :fraction_out_of_range }
 
@@ -37,6 +41,13 @@ pub fn Mesh.split_face(
   target: VertexId,
   blend: Blend<V, E, F>,
 ) -> HalfedgeId fails Refusal {
+  claim if succeeds {
+    (old self).has_face(face) and (old self).has_vertex(origin) and (old self).has_vertex(target)
+  }
+
+  claim if fails { identical(self, old self) }
+  claim @euler_characteristic() == (old self).euler_characteristic()
+
   sides = @topology.sides(@face_index(face))
   (start, end) = (@vertex_index(origin), @vertex_index(target))
   first = sides.find_where(side => @topology.origin(side) == start) else fail :not_a_corner
@@ -51,6 +62,10 @@ pub fn Mesh.split_face(
 // Adds a vertex at the mean of a face's corners, and cuts the face into a triangle for each side.
 pub fn Mesh.split_face_at_center(edit self, face: FaceId, blend: Blend<V, E, F>) -> VertexId
     fails Refusal {
+  claim succeeds == (old self).has_face(face)
+  claim if fails { identical(self, old self) }
+  claim @euler_characteristic() == (old self).euler_characteristic()
+
   index = @face_index(face)
   sides = @topology.sides(index)
   center = @center_of(sides, blend)
@@ -100,6 +115,8 @@ fn Mesh.pieces_of(edit self, face: Int, count: Int, blend: Blend<V, E, F>) -> Pi
 // Makes a new face of the sides from first up to rest, and returns the half-edge that takes their
 // place in the old one.
 fn Mesh.cut_off(edit self, first: Int, rest: Int, pieces: Pieces<E, F>) -> Int {
+  claim @euler_characteristic() == (old self).euler_characteristic()
+
   edge = @edge_pool.add(pieces.edge)
   @topology.split_face(first, rest, edge, @face_pool.add(pieces.face))
   first_half(edge)
@@ -108,6 +125,8 @@ fn Mesh.cut_off(edit self, first: Int, rest: Int, pieces: Pieces<E, F>) -> Int {
 // Adds a vertex inside a face, joins it to the origins of some of the face's sides, and returns it.
 // There have to be at least two of those, in order.
 fn Mesh.fan_out(edit self, sides: [Int], take center: V, pieces: Pieces<E, F>) -> Int {
+  claim @euler_characteristic() == (old self).euler_characteristic()
+
   // The first two spokes are made as one edge, which the vertex then splits.
   chord = @cut_off(sides[0], sides[1], pieces)
   (vertex, edge) = (@vertex_pool.add(center), @edge_pool.add(pieces.edge))

@@ -6,6 +6,9 @@ part of halfedge
 
 // Cuts each triangle into four by Loop's scheme. Every face has to be a triangle.
 pub fn Mesh.subdivide_loop(edit self, blend: Blend<V, E, F>) fails Refusal {
+  claim if fails { identical(self, old self) }
+  claim @euler_characteristic() == (old self).euler_characteristic()
+
   @check_triangles()
 
   moved = @vertex_pool.indexes().map(vertex => @loop_vertex(vertex, blend))
@@ -22,6 +25,8 @@ pub fn Mesh.subdivide_loop(edit self, blend: Blend<V, E, F>) fails Refusal {
 
 // Cuts each face into a quad for each of its corners, by Catmull and Clark's scheme.
 pub fn Mesh.subdivide_catmull_clark(edit self, blend: Blend<V, E, F>) {
+  claim @euler_characteristic() == (old self).euler_characteristic()
+
   var centers = Centers<V> { by_face: List.filled(@face_pool.index_limit(), none) }
   for face in @face_pool.indexes() {
     centers.by_face[face] = @center_of(@topology.sides(face), blend)

@@ -1,0 +1,27 @@
+// Laws about whole histories of edits. This file is only here for its proofs.
+import ./halfedge { EdgeId, FaceId, Mesh, VertexId }
+
+type AnyMesh = Mesh<Int, Int, Int>
+
+// Each edit claims that its mesh follows the one before. So a mesh follows all of its earlier
+// selves.
+pub proof fn follows_across_edits(first: AnyMesh, second: AnyMesh, third: AnyMesh) {
+  require second.follows(first) and third.follows(second)
+  claim third.follows(first)
+}
+
+// An id that was in a mesh, and then wasn't, is in no later one.
+pub proof fn removed_ids_stay_removed(first: AnyMesh, second: AnyMesh, third: AnyMesh) {
+  require second.follows(first) and third.follows(second)
+  claim every vertex: VertexId {
+    if first.has_vertex(vertex) and not second.has_vertex(vertex) { not third.has_vertex(vertex) }
+  }
+
+  claim every edge: EdgeId {
+    if first.has_edge(edge) and not second.has_edge(edge) { not third.has_edge(edge) }
+  }
+
+  claim every face: FaceId {
+    if first.has_face(face) and not second.has_face(face) { not third.has_face(face) }
+  }
+}
