@@ -29,6 +29,8 @@ pub type Mesh<V: Owned + Copy, E: Owned + Copy, F: Owned + Copy> {
   edge_pool: Pool<E>,
   face_pool: Pool<F>,
 }
+  claim @topology.is_oriented()
+
   // No edit brings an id back. The methods that are left out only lend the user's data.
   claim every method except [vertex, edge, face] { @follows(old self) }
 

@@ -1,104 +1,225 @@
-// The few changes to links that every edit is made of. They refuse nothing, so their callers check
-// first that the result will be a manifold. New elements get indexes that the caller has chosen.
+// The few changes to links that every edit is made of. Each of them keeps the half-edges oriented.
+// They refuse nothing, so their callers check first that the result will be a manifold. New
+// elements get indexes that the caller has chosen.
 part of topology
 
 // Puts a new vertex on a half-edge, which then ends there. The new edge's first half goes on from
 // the vertex to where the half-edge used to end.
 pub fn Topology.split_edge(edit self, halfedge: Int, vertex: Int, edge: Int) {
+  proved require @is_oriented()
+  require @is_linked(halfedge) and @is_vacant(edge)
+  claim @is_oriented()
+
   (back, onward) = (twin(halfedge), first_half(edge))
   end = @origin(back)
-  @put_edge(
-    edge,
-    Link { origin: vertex, face: @face(halfedge) },
-    Link { origin: end, face: @face(back) },
-  )
-  @chain(onward, @next(halfedge))
-  @chain(halfedge, onward)
-  @chain(@previous(back), twin(onward))
-  @chain(twin(onward), back)
-  @links[back].origin = vertex
+  @add_ring(edge, end, @face(halfedge), @face(back))
+  @splice(halfedge, onward)
+  @splice(@previous(back), twin(onward))
+  @set_origins(back, vertex)
   @vertex_starts[end] = twin(onward)
   put(edit @vertex_starts, vertex, onward)
 
   // The face keeps its first corner.
-  face = @face(back)
-  if face != no_face and @face_starts[face] == back { @face_starts[face] = twin(onward) }
+  hand_over(edit @face_starts, @face(back), back, twin(onward))
 }
 
 // Draws a new edge across a face, whose first half goes from first's origin to rest's. The sides
 // from first up to rest go to the new face, and only those are visited.
 pub fn Topology.split_face(edit self, first: Int, rest: Int, edge: Int, face: Int) {
+  proved require @is_oriented()
+  require @is_linked(first) and @is_linked(rest) and @is_vacant(edge)
+  require @face(first) == @face(rest)
+  claim @is_oriented()
+
   (across, kept) = (first_half(edge), @face(first))
-  (before_first, before_rest) = (@previous(first), @previous(rest))
-  @put_edge(
-    edge,
-    Link { origin: @origin(first), face: kept },
-    Link { origin: @origin(rest), face: kept },
-  )
-  @chain(before_first, across)
-  @chain(across, rest)
-  @chain(before_rest, twin(across))
-  @chain(twin(across), first)
+  @add_stick(edge, @origin(first), @origin(rest), kept)
+  @splice(@previous(first), twin(across))
+  @splice(@previous(rest), across)
   @face_starts[kept] = across
-  @give_loop(first, face)
+  @add_face(first, face)
+}
+
+// Makes a half-edge's whole loop the sides of a new face.
+pub fn Topology.add_face(edit self, start: Int, face: Int) {
+  proved require @is_oriented()
+  require @is_linked(start)
+  claim @is_oriented()
+
+  @set_faces(start, face)
+  put(edit @face_starts, face, start)
 }
 
 // Removes a half-edge's edge and its origin, whose other edges go to its target. A triangle beside
 // the edge is left with two sides, and has to be dissolved.
 pub fn Topology.contract(edit self, halfedge: Int) {
+  proved require @is_oriented()
+  require @is_linked(halfedge)
+  claim @is_oriented()
+
   back = twin(halfedge)
   (gone, kept) = (@origin(halfedge), @origin(back))
-  var leaving = @rotate(halfedge)
-  while leaving != halfedge {
-    @links[leaving].origin = kept
-    leaving = @rotate(leaving)
-  }
-
   @vertex_starts[kept] = @next(halfedge)
   @vertex_starts[gone] = unlinked
-  @unchain(halfedge)
-  @unchain(back)
+  hand_over(edit @face_starts, @face(halfedge), halfedge, @next(halfedge))
+  hand_over(edit @face_starts, @face(back), back, @next(back))
+
+  @set_origins(halfedge, kept)
+  @splice(@previous(halfedge), halfedge)
+  @splice(@previous(back), back)
+  @remove_loose(halfedge)
 }
 
 // Removes a face that has only two sides, along with the edge of one of them. The other side takes
 // that edge's place in the loop across it.
 pub fn Topology.dissolve(edit self, side: Int) {
+  proved require @is_oriented()
+  require @is_linked(side)
+  claim @is_oriented()
+
   (back, heir) = (twin(side), @next(side))
-  @face_starts[@face(side)] = unlinked
   @vertex_starts[@origin(side)] = twin(heir)
   @vertex_starts[@origin(back)] = heir
-  @links[heir].face = @face(back)
-  @chain(heir, @next(back))
-  @chain(back, heir)
-  @unchain(back)
-  @links[side] = Link {}
+  @face_starts[@face(side)] = unlinked
+  hand_over(edit @face_starts, @face(back), back, heir)
+
+  @set_faces(side, @face(back))
+  @splice(@previous(side), back)
+  @splice(@previous(back), side)
+  @remove_loose(side)
 }
 
-// Takes a half-edge out of its loop.
-fn Topology.unchain(edit self, halfedge: Int) {
-  Link { next, previous, face, .. } = @links[halfedge]
-  @chain(previous, next)
-  if face != no_face and @face_starts[face] == halfedge { @face_starts[face] = next }
+// Swaps what follows two half-edges that end at one vertex and have one face. As in Guibas and
+// Stolfi's splice, that joins two loops into one, or parts one into two.
+fn Topology.splice(edit self, a: Int, b: Int) {
+  proved require @is_oriented() and @is_linked(a) and @is_linked(b)
+  proved require @target(a) == @target(b) and @face(a) == @face(b)
+  claim @is_oriented() and @has_same_halfedges(old self)
+  claim @has_same_origins(old self) and @has_same_faces(old self)
+
+  (after_a, after_b) = (@next(a), @next(b))
+  @chain(a, after_b)
+  @chain(b, after_a)
+}
+
+// Adds an edge from a vertex to itself, each half of which is a loop of its own.
+fn Topology.add_ring(edit self, edge: Int, origin: Int, first_face: Int, second_face: Int) {
+  proved require @is_oriented() and @is_vacant(edge)
+  claim @is_oriented() and @has_gained(edge, old self)
+  claim @origin(2 * edge) == origin and @origin(2 * edge + 1) == origin
+  claim @face(2 * edge) == first_face and @face(2 * edge + 1) == second_face
+
+  (first, second) = (first_half(edge), first_half(edge) + 1)
+  put(edit @links, first, Link { next: first, previous: first, origin, face: first_face })
+  put(edit @links, second, Link { next: second, previous: second, origin, face: second_face })
+}
+
+// Adds an edge whose two halves make one loop.
+fn Topology.add_stick(edit self, edge: Int, origin: Int, target: Int, face: Int) {
+  proved require @is_oriented() and @is_vacant(edge)
+  claim @is_oriented() and @has_gained(edge, old self)
+  claim @origin(2 * edge) == origin and @origin(2 * edge + 1) == target
+  claim @face(2 * edge) == face and @face(2 * edge + 1) == face
+
+  (first, second) = (first_half(edge), first_half(edge) + 1)
+  put(edit @links, first, Link { next: second, previous: second, origin, face })
+  put(edit @links, second, Link { next: first, previous: first, origin: target, face })
+}
+
+// Removes an edge that has been spliced out of every other edge's loop.
+fn Topology.remove_loose(edit self, halfedge: Int) {
+  proved require @is_oriented() and @is_linked(halfedge)
+  require @next(halfedge) == halfedge or @next(halfedge) == twin(halfedge)
+  require @next(twin(halfedge)) == halfedge or @next(twin(halfedge)) == twin(halfedge)
+  claim @is_oriented()
+
   @links[halfedge] = Link {}
+  @links[twin(halfedge)] = Link {}
 }
 
-// Makes a half-edge's whole loop the sides of a new face.
-pub fn Topology.give_loop(edit self, start: Int, face: Int) {
-  put(edit @face_starts, face, start)
+// Sets the face of each half-edge in a loop.
+fn Topology.set_faces(edit self, start: Int, face: Int) {
+  proved require @is_oriented() and @is_linked(start)
+  claim @is_oriented() and @has_same_halfedges(old self) and @face(start) == face
+  claim every h in 0..@links.size { @face(h) == face or @face(h) == (old self).face(h) }
+
   var side = start
   loop {
+    // The face changes along the loop only at the two ends of the run that has been set.
+    invariant @is_chained() and @loops_are_unbroken() and @has_same_halfedges(old self)
+    invariant @is_linked(side) and (side == start or @face(start) == face)
+    invariant every h in 0..@links.size { @face(h) == face or @face(h) == (old self).face(h) }
+    invariant every h in 0..@links.size {
+      if @is_linked(h) and h != @previous(start) and h != @previous(side) {
+        @face(@next(h)) == @face(h)
+      }
+    }
+
+    invariant @face(@previous(side)) == if side == start { @face(start) } else { face }
+
     @links[side].face = face
     side = @next(side)
     if side == start { return }
   }
 }
 
-fn Topology.put_edge(edit self, edge: Int, first: Link, second: Link) {
-  put(edit @links, first_half(edge), first)
-  put(edit @links, first_half(edge) + 1, second)
+// Sets the origin of each half-edge in a fan.
+fn Topology.set_origins(edit self, start: Int, vertex: Int) {
+  proved require @is_oriented() and @is_linked(start)
+  claim @is_oriented() and @has_same_halfedges(old self) and @origin(start) == vertex
+  claim every h in 0..@links.size { @origin(h) == vertex or @origin(h) == (old self).origin(h) }
+
+  var leaving = start
+  loop {
+    // Loops are broken only at the two ends of the run that has been set.
+    invariant @is_chained() and @has_one_face_per_loop() and @has_same_halfedges(old self)
+    invariant @is_linked(leaving) and (leaving == start or @origin(start) == vertex)
+    invariant every h in 0..@links.size {
+      @origin(h) == vertex or @origin(h) == (old self).origin(h)
+    }
+
+    invariant every h in 0..@links.size {
+      if @is_linked(h) and h != twin(start) and h != twin(leaving) { @meets_next(h) }
+    }
+
+    invariant @origin(@next(twin(leaving)))
+      == if leaving == start { @origin(start) } else { vertex }
+
+    @links[leaving].origin = vertex
+    leaving = @rotate(leaving)
+    if leaving == start { return }
+  }
+}
+
+// If a face starts at one side, has it start at the heir.
+fn hand_over(edit face_starts: [Int], face: Int, side: Int, heir: Int) {
+  if face != no_face and face_starts[face] == side { face_starts[face] = heir }
 }
 
 // A new element's index is either one that's being reused, or the next one.
 fn put<T: Plain>(edit items: List<T>, index: Int, item: T) {
   if index == items.size { items.push(item) } else { items[index] = item }
+}
+
+spec fn Topology.has_same_halfedges(self, earlier: Topology) -> Bool {
+  @links.size == earlier.links.size
+    and every h in 0..@links.size { @is_linked(h) == earlier.is_linked(h) }
+}
+
+spec fn Topology.has_same_origins(self, earlier: Topology) -> Bool {
+  @links.size == earlier.links.size
+    and every h in 0..@links.size { @origin(h) == earlier.origin(h) }
+}
+
+spec fn Topology.has_same_faces(self, earlier: Topology) -> Bool {
+  @links.size == earlier.links.size and every h in 0..@links.size { @face(h) == earlier.face(h) }
+}
+
+// Whether the edge is here, along with all that was here earlier, unchanged.
+spec fn Topology.has_gained(self, edge: Int, earlier: Topology) -> Bool {
+  @is_linked(2 * edge)
+    and @is_linked(2 * edge + 1)
+    and @links.size >= earlier.links.size
+    and every h in 0..earlier.links.size {
+      if earlier.is_linked(h) { @links[h] == earlier.links[h] }
+    }
 }

@@ -172,3 +172,41 @@ pub fn Topology.chain(edit self, first: Int, second: Int) {
   @links[first].next = second
   @links[second].previous = first
 }
+
+pub fn Topology.is_linked(self, halfedge: Int) -> Bool {
+  0 <= halfedge < @links.size and @next(halfedge) != unlinked
+}
+
+pub fn Topology.is_vacant(self, edge: Int) -> Bool { not @is_linked(first_half(edge)) }
+
+// Half-edges come in opposite pairs, and run head to tail in closed loops that each have one face.
+// So an edge has at most two faces, and those run along it in opposite directions.
+pub spec fn Topology.is_oriented(self) -> Bool {
+  @is_chained() and @loops_are_unbroken() and @has_one_face_per_loop()
+}
+
+pub spec fn Topology.is_chained(self) -> Bool {
+  @links.size % 2 == 0 and every h in 0..@links.size {
+    if @is_linked(h) {
+      @is_linked(twin(h))
+        and @is_linked(@next(h))
+        and @is_linked(@previous(h))
+        and @previous(@next(h)) == h
+        and @next(@previous(h)) == h
+    }
+  }
+}
+
+pub spec fn Topology.meets_next(self, h: Int) -> Bool { @target(h) == @origin(@next(h)) }
+
+pub spec fn Topology.loops_are_unbroken(self) -> Bool {
+  every h in 0..@links.size {
+    if @is_linked(h) { @meets_next(h) }
+  }
+}
+
+pub spec fn Topology.has_one_face_per_loop(self) -> Bool {
+  every h in 0..@links.size {
+    if @is_linked(h) { @face(@next(h)) == @face(h) }
+  }
+}

@@ -71,7 +71,7 @@ fn Mesh.closable_rim(self, rim: HalfedgeId) -> Int fails Refusal {
 
 fn Mesh.cap(edit self, start: Int, take face: F) -> Int {
   index = @face_pool.add(face)
-  @topology.give_loop(start, index)
+  @topology.add_face(start, index)
   index
 }
 
