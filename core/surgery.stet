@@ -147,7 +147,6 @@ fn Topology.set_faces(edit self, start: Int, face: Int) {
     // The face changes along the loop only at the two ends of the run that has been set.
     invariant @is_chained() and @loops_are_unbroken() and @has_same_halfedges(old self)
     invariant @is_linked(side) and (side == start or @face(start) == face)
-    invariant every h in 0..@links.size { @face(h) == face or @face(h) == (old self).face(h) }
     invariant every h in 0..@links.size {
       if @is_linked(h) and h != @previous(start) and h != @previous(side) {
         @face(@next(h)) == @face(h)
@@ -173,9 +172,6 @@ fn Topology.set_origins(edit self, start: Int, vertex: Int) {
     // Loops are broken only at the two ends of the run that has been set.
     invariant @is_chained() and @has_one_face_per_loop() and @has_same_halfedges(old self)
     invariant @is_linked(leaving) and (leaving == start or @origin(start) == vertex)
-    invariant every h in 0..@links.size {
-      @origin(h) == vertex or @origin(h) == (old self).origin(h)
-    }
 
     invariant every h in 0..@links.size {
       if @is_linked(h) and h != twin(start) and h != twin(leaving) { @meets_next(h) }
