@@ -36,6 +36,29 @@ pub fn from_polygons_with<V: Owned + Copy, E: Owned + Copy, F: Owned + Copy>(
   Mesh { topology, vertex_pool, edge_pool, face_pool }
 }
 
+// Files often list vertices that no polygon uses. A manifold has no place for those, so the builder
+// refuses them. This returns the rest in order, and the polygons renumbered to match.
+pub fn without_unused_vertices<V: Owned + Copy>(
+  vertices: [V],
+  polygons: [List<Int>],
+) -> (List<V>, List<List<Int>>) fails BuildError {
+  var is_used = List.filled(vertices.size, false)
+  for polygon, corners in polygons {
+    for corner in corners {
+      if not 0 <= corner < vertices.size { fail :unknown_vertex(polygon, corner) }
+      is_used[corner] = true
+    }
+  }
+
+  var kept = List<V>(), positions = List<Int>()
+  for at, vertex in vertices {
+    positions.push(kept.size)
+    if is_used[at] { kept.push(vertex) }
+  }
+
+  (kept, polygons.map(corners => corners.map(corner => positions[corner])))
+}
+
 // Copies the mesh out. One that hasn't been edited gives back the lists that it was built from.
 pub fn Mesh.to_polygons(self) -> Polygons<V, F> {
   var out = Polygons<V, F> { vertices: [], polygons: [], faces: [] }

@@ -1,4 +1,4 @@
-import halfedge { from_polygons, from_polygons_with }
+import halfedge { from_polygons, from_polygons_with, without_unused_vertices }
 import random
 import ./model
 import ./samples { Sample }
@@ -28,6 +28,12 @@ test "a list that isn't a manifold is refused with the place that's wrong" {
   expect build(4, [[0, 1, 2], [0, 1, 3]]) fails :opposite_windings(0, 1)
   expect build(5, [[0, 1, 2], [0, 3, 4]]) fails :pinched_vertex(0)
   expect build(3, [[0, 1, 2], [2, 1, 0]]) fails :back_to_back(0, 1)
+}
+
+test "unused vertices can be dropped first" {
+  (vertices, polygons) = without_unused_vertices([10, 11, 12, 13, 14, 15], [[4, 1, 3]])
+  expect vertices == [11, 13, 14] and polygons == [[2, 0, 1]]
+  expect without_unused_vertices([10, 11], [[0, 1, 2]]) fails :unknown_vertex(0, 2)
 }
 
 test "a closed surface can't touch another surface at a vertex" {
