@@ -10,3 +10,10 @@
 4. An id of something that was removed is always caught, and never leads to whatever took its place.
 5. My data stays on its element. It changes only where elements appear or merge, and only through my functions.
 6. A local edit takes no longer on a huge mesh than on a small one.
+
+## Other rules that a user would notice
+- When a list has several faults, the builder reports the first that it finds.
+- A face keeps its first corner when one of its edges is split, but may start elsewhere once it's cut.
+- Decimation removes one or two triangles at a time, so it may end one below its target.
+- Decimation turns down a collapse that would turn a triangle by more than about 78 degrees, or squash it into a line.
+- Decimation puts off the edges of a vertex that has more than 64, until it has fewer or nothing else can be done.

@@ -63,8 +63,8 @@ fn Mesh.sides_from_middles(self, face: Int) -> List<Int> {
   List.filled_by(sides.size / 2, at => sides[2 * at + 1])
 }
 
-// In both schemes, a boundary becomes a cubic B-spline of its own vertices, so two meshes that meet
-// along one still meet. A corner, which is a vertex with only one face, stays where it is.
+// In both schemes, a boundary is smoothed as a cubic B-spline of its own vertices. A corner, which
+// is a vertex with only one face, stays where it is.
 fn Mesh.boundary_vertex(self, vertex: Int, fan: [Int], blend: Blend<V, E, F>) -> V {
   if fan.size == 2 { return @vertex_pool.at(vertex) }
   neighbors = @mean_target([fan[0], fan[fan.size - 1]], blend)
