@@ -25,3 +25,10 @@ pub proof fn removed_ids_stay_removed(first: AnyMesh, second: AnyMesh, third: An
     if first.has_face(face) and not second.has_face(face) { not third.has_face(face) }
   }
 }
+
+// The calls that lend the user's data refuse just the ids that the mesh doesn't have.
+pub fn read_data(mesh: AnyMesh, vertex: VertexId, edge: EdgeId, face: FaceId) -> (Int, Int, Int) {
+  claim succeeds == (mesh.has_vertex(vertex) and mesh.has_edge(edge) and mesh.has_face(face))
+
+  (mesh.vertex(vertex), mesh.edge(edge), mesh.face(face))
+}

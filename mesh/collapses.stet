@@ -26,6 +26,8 @@ pub fn Mesh.collapse_edge(
 
 // Says why collapsing an edge would be refused, in either direction, or none if it wouldn't be.
 pub fn Mesh.collapse_refusal(self, edge: EdgeId) -> Refusal? {
+  claim (result == :removed_edge) == not @has_edge(edge)
+
   if @has_edge(edge) { collapse_refusal(@topology, first_half(edge.index)) } else { :removed_edge }
 }
 

@@ -3,23 +3,33 @@ part of halfedge
 
 // The half-edge that follows this one around its face or hole.
 pub fn Mesh.next(self, halfedge: HalfedgeId) -> HalfedgeId fails Refusal {
+  claim succeeds == @has_edge(halfedge.edge())
+
   @halfedge_id(@topology.next(@halfedge_index(halfedge)))
 }
 
 pub fn Mesh.previous(self, halfedge: HalfedgeId) -> HalfedgeId fails Refusal {
+  claim succeeds == @has_edge(halfedge.edge())
+
   @halfedge_id(@topology.previous(@halfedge_index(halfedge)))
 }
 
 pub fn Mesh.origin(self, halfedge: HalfedgeId) -> VertexId fails Refusal {
+  claim succeeds == @has_edge(halfedge.edge())
+
   @vertex_id(@topology.origin(@halfedge_index(halfedge)))
 }
 
 pub fn Mesh.target(self, halfedge: HalfedgeId) -> VertexId fails Refusal {
+  claim succeeds == @has_edge(halfedge.edge())
+
   @vertex_id(@topology.target(@halfedge_index(halfedge)))
 }
 
 // Returns none if the half-edge runs along a hole.
 pub fn Mesh.face_of(self, halfedge: HalfedgeId) -> FaceId? fails Refusal {
+  claim succeeds == @has_edge(halfedge.edge())
+
   index = @halfedge_index(halfedge)
   if @topology.is_on_hole(index) { none } else { @face_id(@topology.face(index)) }
 }
@@ -27,22 +37,30 @@ pub fn Mesh.face_of(self, halfedge: HalfedgeId) -> FaceId? fails Refusal {
 // Takes time in proportion to the fewer of the two vertices' edges.
 pub fn Mesh.halfedge_between(self, origin: VertexId, target: VertexId) -> HalfedgeId?
     fails Refusal {
+  claim succeeds == (@has_vertex(origin) and @has_vertex(target))
+
   @halfedge_id(try @topology.between(@vertex_index(origin), @vertex_index(target)))
 }
 
 // The half-edges that leave a vertex, turning the way that faces wind. On a boundary, they go from
 // one side of the fan to the other, so the last one runs along the hole.
 pub fn Mesh.outgoing(self, vertex: VertexId) -> List<HalfedgeId> fails Refusal {
+  claim succeeds == @has_vertex(vertex)
+
   @topology.fan(@vertex_index(vertex)).map(halfedge => @halfedge_id(halfedge))
 }
 
 // The vertices that share an edge with this one, in the order of outgoing.
 pub fn Mesh.neighbors(self, vertex: VertexId) -> List<VertexId> fails Refusal {
+  claim succeeds == @has_vertex(vertex)
+
   @topology.fan(@vertex_index(vertex)).map(halfedge => @vertex_id(@topology.target(halfedge)))
 }
 
 // The faces that meet at a vertex, in the order of outgoing.
 pub fn Mesh.faces_around(self, vertex: VertexId) -> List<FaceId> fails Refusal {
+  claim succeeds == @has_vertex(vertex)
+
   @topology.fan(@vertex_index(vertex))
     .filter(halfedge => not @topology.is_on_hole(halfedge))
     .map(halfedge => @face_id(@topology.face(halfedge)))
@@ -50,24 +68,34 @@ pub fn Mesh.faces_around(self, vertex: VertexId) -> List<FaceId> fails Refusal {
 
 // A face's half-edges, in order.
 pub fn Mesh.sides(self, face: FaceId) -> List<HalfedgeId> fails Refusal {
+  claim succeeds == @has_face(face)
+
   @topology.sides(@face_index(face)).map(side => @halfedge_id(side))
 }
 
 // A face's vertices, which are the origins of its sides.
 pub fn Mesh.corners(self, face: FaceId) -> List<VertexId> fails Refusal {
+  claim succeeds == @has_face(face)
+
   @topology.sides(@face_index(face)).map(side => @vertex_id(@topology.origin(side)))
 }
 
 // The half-edges around a face or a hole, beginning with this one.
 pub fn Mesh.loop_from(self, start: HalfedgeId) -> List<HalfedgeId> fails Refusal {
+  claim succeeds == @has_edge(start.edge())
+
   @topology.loop_from(@halfedge_index(start)).map(halfedge => @halfedge_id(halfedge))
 }
 
 pub fn Mesh.is_boundary_vertex(self, vertex: VertexId) -> Bool fails Refusal {
+  claim succeeds == @has_vertex(vertex)
+
   @topology.hole_at(@vertex_index(vertex)) is not none
 }
 
 pub fn Mesh.is_boundary_edge(self, edge: EdgeId) -> Bool fails Refusal {
+  claim succeeds == @has_edge(edge)
+
   @topology.is_on_boundary(first_half(@edge_index(edge)))
 }
 
