@@ -1,4 +1,4 @@
-import halfedge { Decimation, Point, blend_vertices, from_polygons }
+import halfedge { Decimation, FaceId, Point, blend_vertices, from_polygons }
 import math
 import vectors { vec3 }
 import ./checks { expect_sound }
@@ -140,4 +140,38 @@ test "no vertex is placed beyond the largest float" {
 
   _ = decimate(edit mesh, 0)
   expect points_of(mesh).all(point => point.is_finite())
+}
+
+fn normal_of(mesh: Solid, face: FaceId) -> Point {
+  corners = mesh.corners(face).map(corner => mesh.vertex(corner))
+  (corners[1] - corners[0]).cross(corners[2] - corners[0]).normalize_or_zero()
+}
+
+// Decimates by one collapse at a time for as long as it can, and returns the most that any of those
+// turned a triangle, in degrees. A triangle that's squashed into a line counts as 90.
+fn sharpest_turn(edit mesh: Solid) -> F64 {
+  var least_cosine = 1.0
+  loop {
+    before = copy mesh
+    if decimate(edit mesh, mesh.face_count() - 1) == :stopped_short { break }
+    for face in mesh.faces() {
+      least_cosine = min(least_cosine, normal_of(before, face).dot(normal_of(mesh, face)))
+    }
+  }
+
+  least_cosine.acos().to_degrees()
+}
+
+test "collapses turn triangles by up to about 78 degrees, and no further" {
+  var sharpest = 0.0
+  for sample in [Sample.sheet, :tube, :torus, :punctured_torus, :islands] {
+    for seed in u64(0)..4 {
+      var mesh = crumpled(sample, seed)
+      mesh.triangulate(itself, linear())
+      mesh.subdivide_loop(linear())
+      sharpest = max(sharpest, sharpest_turn(edit mesh))
+    }
+  }
+
+  expect 77.0 < sharpest < 78.5
 }
