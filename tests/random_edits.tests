@@ -1,9 +1,12 @@
 // Runs random edits on both a mesh and the model. The mesh has to allow an edit exactly when the
-// model's result is a manifold of the same shape, and then it has to give that same result.
-import halfedge { Blend, EdgeId, FaceId, HalfedgeId, Mesh, VertexId, from_polygons_with }
+// model's result is a manifold of the same shape, apart from a hole that it closes, and then it has
+// to give that same result. Where geometry decides the result, the model judges what the mesh
+// chose.
+import halfedge { Blend, EdgeId, FaceId, HalfedgeId, Mesh, Point, VertexId, from_polygons_with }
 import random { Rng }
+import vectors { vec3 }
 import ./checks { expect_sound }
-import ./model
+import ./model { Shape }
 import ./model_edits
 import ./samples { Sample }
 
@@ -21,7 +24,28 @@ fn blend() -> Blend<Int, Int, Int> {
   Blend { mix_vertices: mixed, new_edge: inside, edge_piece: piece, face_piece: piece }
 }
 
-type Edit = split_edge | split_face | split_face_at_center | collapse_edge
+// The vertices are scattered, so the surface passes through itself all over.
+fn position(number: Int) -> Point {
+  var rng = random.new(u64(number))
+  vec3(rng.float(), rng.float(), rng.float())
+}
+
+type Edit =
+  | split_edge
+  | split_face
+  | split_face_at_center
+  | collapse_edge
+  | cap_hole
+  | fill_hole
+  | triangulate_face
+  | triangulate
+  | subdivide_loop
+  | subdivide_catmull_clark
+  | decimate
+
+// Whether the mesh allowed an edit, and what the model makes of it. added is the number of vertices
+// that it should add, unless geometry decides that.
+data Attempt { is_allowed: Bool, naive: List<List<Int>>?, added: Int?, closes_hole: Bool = false }
 
 type Run { mesh: Numbered, rng: Rng, last_number: Int = 0 }
 
@@ -39,11 +63,14 @@ fn next_number(edit last: Int) -> Int {
   last
 }
 
-fn Run.renumber(edit self) {
+fn Run.number_vertices(edit self) {
   for vertex in @mesh.vertices() {
     if @mesh.vertex(vertex) == blended { @mesh.vertex(vertex) = next_number(edit @last_number) }
   }
+}
 
+fn Run.renumber(edit self) {
+  @number_vertices()
   for edge in @mesh.edges() {
     if @mesh.edge(edge) == blended { @mesh.edge(edge) = next_number(edit @last_number) }
   }
@@ -53,9 +80,11 @@ fn Run.renumber(edit self) {
   }
 }
 
-fn polygons_of(mesh: Numbered) -> List<List<Int>> {
-  mesh.faces().map(face => mesh.corners(face).map(corner => mesh.vertex(corner)))
+fn corners_of(mesh: Numbered, faces: [FaceId]) -> List<List<Int>> {
+  faces.map(face => mesh.corners(face).map(corner => mesh.vertex(corner)))
 }
+
+fn polygons_of(mesh: Numbered) -> List<List<Int>> { corners_of(mesh, mesh.faces()) }
 
 fn ends(mesh: Numbered, halfedge: HalfedgeId) -> (Int, Int) {
   (mesh.vertex(mesh.origin(halfedge)), mesh.vertex(mesh.target(halfedge)))
@@ -76,79 +105,255 @@ fn data_by_place(mesh: Numbered) -> Map<List<Int>, Int> {
 
 fn pick<T: Owned + Copy>(edit rng: Rng, items: [T]) -> T { items[rng.below(items.size)] }
 
-// Tries an edit on random elements, and returns whether the mesh allowed it, along with the model's
-// result and the number of vertices that it should add.
-fn Run.attempt(edit self, kind: Edit) -> (Bool, List<List<Int>>?, Int) {
-  polygons = polygons_of(@mesh)
+// Tries an edit on random elements.
+fn Run.attempt(edit self, kind: Edit) -> Attempt {
   edge = pick(edit @rng, @mesh.edges())
   halfedge = pick(edit @rng, [edge.halfedge(), edge.halfedge().twin()])
-  (a, b) = ends(@mesh, halfedge)
-  at = @rng.below(polygons.size)
-  face = @mesh.faces()[at]
-  number = next_number(edit @last_number)
+  at = @rng.below(@mesh.face_count())
   match kind {
-    :split_edge => {
-      vertex = @mesh.split_edge(halfedge, 0.5, blend())
-      @mesh.vertex(vertex) = number
-      (true, model_edits.split_edge(polygons, a, b, number), 1)
-    }
-    :split_face => {
-      corners = @mesh.corners(face) + [@mesh.origin(halfedge)]
-      (origin, target) = (pick(edit @rng, corners), pick(edit @rng, corners))
-      expected = model_edits.split_face(polygons, at, @mesh.vertex(origin), @mesh.vertex(target))
-      _ = @mesh.split_face(face, origin, target, blend()) catch _ { return (false, expected, 0) }
-      (true, expected, 0)
-    }
-    :split_face_at_center => {
-      vertex = @mesh.split_face_at_center(face, blend())
-      @mesh.vertex(vertex) = number
-      (true, model_edits.split_face_at_center(polygons, at, number), 1)
-    }
-    :collapse_edge => {
-      expected = model_edits.collapse_edge(polygons, a, b)
-      vertex = @mesh.collapse_edge(halfedge, 0.5, blend()) catch _ { return (false, expected, -1) }
-      @mesh.vertex(vertex) = b
-      (true, expected, -1)
-    }
+    :split_edge => @split_edge(halfedge)
+    :split_face => @split_face(at, @mesh.origin(halfedge))
+    :split_face_at_center => @split_face_at_center(at)
+    :collapse_edge => @collapse_edge(halfedge)
+    :cap_hole => @cap_hole(@likely_rim(halfedge))
+    :fill_hole => @fill_hole(@likely_rim(halfedge))
+    :triangulate_face => @triangulate_face(at)
+    :triangulate => @triangulate()
+    :subdivide_loop | :subdivide_catmull_clark => @subdivide(kind == :subdivide_loop)
+    :decimate => @decimate()
   }
 }
 
-fn Run.step(edit self, kind: Edit) {
+fn Run.split_edge(edit self, halfedge: HalfedgeId) -> Attempt {
+  (a, b) = ends(@mesh, halfedge)
+  number = next_number(edit @last_number)
+  naive = model_edits.split_edge(polygons_of(@mesh), a, b, number)
+  vertex = @mesh.split_edge(halfedge, 0.5, blend())
+  @mesh.vertex(vertex) = number
+  Attempt { is_allowed: true, naive, added: 1 }
+}
+
+fn Run.split_face(edit self, at: Int, stray: VertexId) -> Attempt {
+  face = @mesh.faces()[at]
+  corners = @mesh.corners(face) + [stray]
+  (origin, target) = (pick(edit @rng, corners), pick(edit @rng, corners))
+  naive = model_edits.split_face(polygons_of(@mesh), at, @mesh.vertex(origin), @mesh.vertex(target))
+  _ = @mesh.split_face(face, origin, target, blend()) catch _ { return refused(naive, 0) }
+  Attempt { is_allowed: true, naive, added: 0 }
+}
+
+fn refused(take naive: List<List<Int>>?, added: Int, closes_hole: Bool = false) -> Attempt {
+  Attempt { is_allowed: false, naive, added, closes_hole }
+}
+
+fn Run.split_face_at_center(edit self, at: Int) -> Attempt {
+  number = next_number(edit @last_number)
+  naive = model_edits.split_face_at_center(polygons_of(@mesh), at, number)
+  vertex = @mesh.split_face_at_center(@mesh.faces()[at], blend())
+  @mesh.vertex(vertex) = number
+  Attempt { is_allowed: true, naive, added: 1 }
+}
+
+fn Run.collapse_edge(edit self, halfedge: HalfedgeId) -> Attempt {
+  (a, b) = ends(@mesh, halfedge)
+  naive = model_edits.collapse_edge(polygons_of(@mesh), a, b)
+  vertex = @mesh.collapse_edge(halfedge, 0.5, blend()) catch _ { return refused(naive, -1) }
+  @mesh.vertex(vertex) = b
+  Attempt { is_allowed: true, naive, added: -1 }
+}
+
+// Few half-edges are on a hole, so one that's picked from them all would mostly be refused.
+fn Run.likely_rim(edit self, stray: HalfedgeId) -> HalfedgeId {
+  pick(edit @rng, @mesh.boundary_loops().flat_map(rim => rim) + [stray])
+}
+
+// The polygons, with a last one that covers the hole on a half-edge.
+fn capped(mesh: Numbered, rim: HalfedgeId) -> List<List<Int>>? {
+  (a, b) = ends(mesh, rim)
+  polygons_of(mesh) + [try model_edits.hole_along(polygons_of(mesh), a, b)]
+}
+
+fn Run.cap_hole(edit self, rim: HalfedgeId) -> Attempt {
+  naive = capped(@mesh, rim)
+  lid = @mesh.cap_hole(rim, blended) catch _ { return refused(naive, 0, closes_hole: true) }
+  expect @mesh.face_of(rim) == lid
+  Attempt { is_allowed: true, naive, added: 0, closes_hole: true }
+}
+
+fn Run.fill_hole(edit self, rim: HalfedgeId) -> Attempt {
+  with_lid = capped(@mesh, rim)
+  patch = @mesh.fill_hole(rim, blended, position, blend()) catch _ {
+    return refused(with_lid, 0, closes_hole: true)
+  }
+
+  naive = with_lid.map(polygons => @with_triangles(polygons, polygons.size - 1, patch))
+  Attempt { is_allowed: true, naive, added: none, closes_hole: true }
+}
+
+fn Run.triangulate_face(edit self, at: Int) -> Attempt {
+  polygons = polygons_of(@mesh)
+  pieces = @mesh.triangulate_face(@mesh.faces()[at], position, blend())
+  Attempt { is_allowed: true, naive: @with_triangles(polygons, at, pieces), added: none }
+}
+
+// Replaces one polygon by some of the mesh's faces, which have to triangulate it.
+fn Run.with_triangles(
+  edit self,
+  polygons: [List<Int>],
+  at: Int,
+  faces: [FaceId],
+) -> List<List<Int>> {
+  @number_vertices()
+  triangles = corners_of(@mesh, faces)
+  expect model_edits.is_triangulation(triangles, polygons[at])
+  model_edits.without(polygons, at) + triangles
+}
+
+// This has to give what triangulating each face in turn does, down to the numbers of new vertices.
+fn Run.triangulate(edit self) -> Attempt {
+  var stepwise = copy self
+  for face in @mesh.faces() { _ = stepwise.mesh.triangulate_face(face, position, blend()) }
+
+  stepwise.number_vertices()
+  @mesh.triangulate(position, blend())
+  @number_vertices()
+  expect polygons_of(@mesh).all(corners => corners.size == 3)
+  Attempt { is_allowed: true, naive: polygons_of(stepwise.mesh), added: none }
+}
+
+// Every id stays good. So an old half-edge ends at its middle, and an old face's id leads to a
+// piece that has its center.
+fn Run.subdivide(edit self, is_loop: Bool) -> Attempt {
   before = copy @mesh
-  (is_allowed, naive, added) = @attempt(kind)
+  polygons = polygons_of(before)
+  if is_loop {
+    @mesh.subdivide_loop(blend()) catch _ {
+      return refused(model_edits.subdivide_loop(polygons, (_, _) => blended), 0)
+    }
+  } else {
+    @mesh.subdivide_catmull_clark(blend())
+  }
+
+  for vertex in before.vertices() { @mesh.vertex(vertex) = before.vertex(vertex) }
+  @number_vertices()
+  var middles = Map<(Int, Int), Int>()
+  for edge in before.edges() {
+    (a, b) = ends(before, edge.halfedge())
+    middles[(a, b)] = ends(@mesh, edge.halfedge()).1
+    middles[(b, a)] = middles[(a, b)]
+  }
+
+  if is_loop {
+    naive = model_edits.subdivide_loop(polygons, (a, b) => middles[(a, b)])
+    return Attempt { is_allowed: true, naive, added: before.edge_count() }
+  }
+
+  on_edges = Set.of(polygons.flat_map(corners => corners) + middles.values())
+  centers = corners_of(@mesh, before.faces())
+    .flat_map(quad => quad.filter(corner => not on_edges.has(corner)))
+  naive =
+    model_edits.subdivide_catmull_clark(polygons, (a, b) => middles[(a, b)], at => centers[at])
+  Attempt { is_allowed: true, naive, added: before.edge_count() + before.face_count() }
+}
+
+fn Run.decimate(edit self) -> Attempt {
+  before = copy @mesh
+  is_all_triangles = polygons_of(before).all(corners => corners.size == 3)
+  (target, pins) = (@rng.below(before.face_count()), @rng.below(2) == 0)
+  _ = @mesh.decimate(target, position, (edit _, _) => {}, blend(), pins) catch _ {
+    return refused(if is_all_triangles { polygons_of(before) } else { none }, 0)
+  }
+
+  @number_vertices()
+  expect is_all_triangles and polygons_of(@mesh).all(corners => corners.size == 3)
+  expect @mesh.vertices().all(vertex => before.has_vertex(vertex))
+  Attempt { is_allowed: true, naive: polygons_of(@mesh), added: none }
+}
+
+// Subdividing a mesh that has more faces than this would make the model too slow.
+const most_to_subdivide = 32
+
+// Returns whether the edit was allowed.
+fn Run.step(edit self, kind: Edit) -> Bool {
+  if kind is :subdivide_loop | :subdivide_catmull_clark and @mesh.face_count() > most_to_subdivide {
+    return false
+  }
+
+  before = copy @mesh
+  Attempt { is_allowed, naive, added, closes_hole } = @attempt(kind)
+  shape = model.shape(polygons_of(before))
   is_sound = naive is some(polygons)
     and model.is_manifold(polygons)
-    and model.shape(polygons) == model.shape(polygons_of(before))
-    and Set.of(polygons.flat_map(corners => corners)).size == before.vertex_count() + added
+    and model.shape(polygons)
+      == Shape { ..shape, boundary_loops: shape.boundary_loops - Int(closes_hole) }
+    and (added is none
+      or added == Set.of(polygons.flat_map(corners => corners)).size - before.vertex_count())
   expect is_allowed == is_sound
   if not is_allowed {
     expect @mesh.to_polygons() == before.to_polygons()
     expect data_by_place(@mesh) == data_by_place(before) and @mesh.edges() == before.edges()
-    return
+    return false
   }
 
   expect_sound(@mesh)
-  expect model.canonical(polygons_of(@mesh)) == model.canonical(try naive)
+  expect naive.map(polygons => model.canonical(polygons)) == model.canonical(polygons_of(@mesh))
 
   // Whatever still has the same vertices still has the same data.
   after = data_by_place(@mesh)
   expect data_by_place(before)
     .all((place, number) => after.get(place) is none or after.get(place) == number)
   @renumber()
+  true
 }
 
 type Edits = List<Edit> where it.size <= 24
 
 test "random edits agree with the model" (sample: Sample, edits: Edits, seed: u64) {
   var run = Run(sample, seed)
-  for kind in edits { run.step(kind) }
+  for kind in edits { _ = run.step(kind) }
+}
+
+const local_edits = [Edit.split_edge, :split_face, :split_face_at_center, :collapse_edge]
+
+// A position in local_edits.
+type LocalEdit = Int where 0 <= it < 4
+type LocalEdits = List<LocalEdit> where it.size <= 24
+
+// The other edits tend to leave closed meshes of triangles, and these keep holes and polygons.
+test "random splits and collapses agree with the model" (
+  sample: Sample,
+  edits: LocalEdits,
+  seed: u64,
+) {
+  var run = Run(sample, seed)
+  for at in edits { _ = run.step(local_edits[at]) }
 }
 
 // Refusals are commonest on the smallest meshes, which random edits seldom get down to.
 test "meshes that are mostly collapsed agree with the model" {
   var run = Run(each(Sample.all), each(u64(1), 2, 3))
   for at in 0..60 {
-    run.step(if at % 5 == 0 { pick(edit run.rng, Edit.all) } else { :collapse_edge })
+    _ = run.step(if at % 5 == 0 { pick(edit run.rng, local_edits) } else { :collapse_edge })
+  }
+}
+
+// Holes never open again, so a random run has mostly closed its own before it reuses an index.
+test "each edit works on a decimated mesh, both before and after its indexes are reused" {
+  var run = Run(each(Sample.sheet, :tube, :punctured_torus), 1)
+  expect run.step(:subdivide_loop)
+  while run.mesh.face_count() > 26 { expect run.step(:decimate) }
+  for _ in 0..each(0, 2) { expect run.step(:split_edge) }
+
+  kind = each(Edit.all)
+  if kind == :split_face { expect run.step(:subdivide_catmull_clark) }
+  var tries = 1
+  while not run.step(kind) {
+    tries += 1
+    expect tries < 100
+  }
+
+  for later in [Edit.triangulate, :decimate, :fill_hole, :split_edge, :collapse_edge] {
+    _ = run.step(later)
   }
 }
 
@@ -160,7 +365,7 @@ test "an id never comes back" (sample: Sample, edits: Edits, seed: u64) {
     vertices.extend(before.vertices())
     edges.extend(before.edges())
     faces.extend(before.faces())
-    _ = run.attempt(kind)
+    _ = run.step(kind)
     expect vertices.all(vertex => before.has_vertex(vertex) or not run.mesh.has_vertex(vertex))
     expect edges.all(edge => before.has_edge(edge) or not run.mesh.has_edge(edge))
     expect faces.all(face => before.has_face(face) or not run.mesh.has_face(face))
