@@ -1,4 +1,4 @@
-import halfedge { from_polygons }
+import halfedge { Point, from_polygons }
 import vectors { vec3 }
 import ./checks { expect_sound }
 import ./labeled { between, face_labels, labeled, spelling }
@@ -102,4 +102,22 @@ test "triangulating keeps the shape" (sample: Sample, seed: u64) {
   mesh.triangulate(itself, linear())
   expect_sound(mesh)
   expect is_all_triangles(mesh) and shape_of(mesh) == model.shape(sample.polygons())
+}
+
+test "filling a hole or triangulating a face reads the positions of its own corners alone" {
+  var mesh = labeled(Sample.cube.polygons()[1..]), asked = List<Text>()
+  rim = between(mesh, "a", "c")
+  if each(true, false) {
+    _ = mesh.fill_hole(rim, "lid", name => noted(edit asked, name), spelling())
+  } else {
+    lid = mesh.cap_hole(rim, "lid")
+    _ = mesh.triangulate_face(lid, name => noted(edit asked, name), spelling())
+  }
+
+  expect asked.sorted() == ["a", "b", "c", "d"]
+}
+
+fn noted(edit asked: List<Text>, name: Str) -> Point {
+  asked.push(name)
+  Point.zero()
 }
