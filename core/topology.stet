@@ -3,7 +3,10 @@
 // Edge e is made of the half-edges 2e and 2e + 1, which run in opposite directions. Each half-edge
 // is in one loop, which goes around either a face or a hole.
 
-part surgery
+part manifold, surgery
+part proofs/walks
+
+import ./proofs/rings
 
 // The face of a half-edge that runs along a hole.
 pub const no_face = -1
@@ -177,36 +180,12 @@ pub fn Topology.is_linked(self, halfedge: Int) -> Bool {
   0 <= halfedge < @links.size and @next(halfedge) != unlinked
 }
 
+pub fn Topology.has_vertex(self, vertex: Int) -> Bool {
+  0 <= vertex < @vertex_starts.size and @vertex_starts[vertex] != unlinked
+}
+
+pub fn Topology.has_face(self, face: Int) -> Bool {
+  0 <= face < @face_starts.size and @face_starts[face] != unlinked
+}
+
 pub fn Topology.is_vacant(self, edge: Int) -> Bool { not @is_linked(first_half(edge)) }
-
-// Half-edges come in opposite pairs, and run head to tail in closed loops that each have one face.
-// So an edge has at most two faces, and those run along it in opposite directions.
-pub spec fn Topology.is_oriented(self) -> Bool {
-  @is_chained() and @loops_are_unbroken() and @has_one_face_per_loop()
-}
-
-pub spec fn Topology.is_chained(self) -> Bool {
-  @links.size % 2 == 0 and every h in 0..@links.size {
-    if @is_linked(h) {
-      @is_linked(twin(h))
-        and @is_linked(@next(h))
-        and @is_linked(@previous(h))
-        and @previous(@next(h)) == h
-        and @next(@previous(h)) == h
-    }
-  }
-}
-
-pub spec fn Topology.meets_next(self, h: Int) -> Bool { @target(h) == @origin(@next(h)) }
-
-pub spec fn Topology.loops_are_unbroken(self) -> Bool {
-  every h in 0..@links.size {
-    if @is_linked(h) { @meets_next(h) }
-  }
-}
-
-pub spec fn Topology.has_one_face_per_loop(self) -> Bool {
-  every h in 0..@links.size {
-    if @is_linked(h) { @face(@next(h)) == @face(h) }
-  }
-}

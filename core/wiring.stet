@@ -1,4 +1,5 @@
 // Turns a polygon list into half-edges, in linear time, or finds why it isn't a manifold.
+import ./audit { is_full, is_manifold }
 import ./topology { Link, Topology, first_half, no_face, twin, unlinked }
 
 // Why a polygon list isn't a consistently oriented manifold. The numbers are positions in the lists
@@ -37,7 +38,10 @@ fn Side.high(self) -> Int { max(@origin, @target) }
 // Vertices and faces keep their positions as their indexes. An edge's first half leaves the lower
 // of its two vertices, and a face starts at its polygon's first corner.
 pub fn wire(vertex_count: Size, polygons: [List<Int>]) -> Topology fails BuildError {
-  claim if succeeds { result.is_oriented() }
+  claim if succeeds { result.is_manifold() and is_full(result) }
+  claim if succeeds {
+    result.vertex_starts.size == vertex_count and result.face_starts.size == polygons.size
+  }
 
   sides = sides_of(vertex_count, polygons)
   var topology = Topology { vertex_starts: List.filled(vertex_count, unlinked) }
@@ -51,29 +55,8 @@ pub fn wire(vertex_count: Size, polygons: [List<Int>]) -> Topology fails BuildEr
   }
 
   // The edits' proofs start from this, so it's checked and not taken on trust.
-  if not is_oriented(topology) { panic("the polygons were wired up wrongly") }
+  if not is_manifold(topology) { panic("the polygons were wired up wrongly") }
   topology
-}
-
-fn is_oriented(topology: Topology) -> Bool {
-  claim if result { topology.is_oriented() }
-
-  if topology.links.size % 2 != 0 { return false }
-  for halfedge in 0..topology.links.size {
-    if not is_wired(topology, halfedge) { return false }
-  }
-
-  true
-}
-
-fn is_wired(topology: Topology, halfedge: Int) -> Bool {
-  Link { next, previous, face, .. } = topology.links[halfedge]
-  topology.is_linked(next)
-    and topology.is_linked(previous)
-    and topology.previous(next) == halfedge
-    and topology.next(previous) == halfedge
-    and topology.origin(next) == topology.target(halfedge)
-    and topology.face(next) == face
 }
 
 fn sides_of(vertex_count: Size, polygons: [List<Int>]) -> List<Side> fails BuildError {
