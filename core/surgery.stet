@@ -9,18 +9,52 @@ pub fn Topology.split_edge(edit self, halfedge: Int, vertex: Int, edge: Int) {
   proved require @is_oriented()
   require @is_linked(halfedge) and @is_vacant(edge)
   claim @is_oriented()
+  claim if (old self).can_split_edge(halfedge, vertex) {
+    @is_manifold() and @is_edge_split(old self, halfedge, vertex, edge)
+  }
 
   (back, onward) = (twin(halfedge), first_half(edge))
   end = @origin(back)
-  @add_ring(edge, end, @face(halfedge), @face(back))
-  @splice(halfedge, onward)
-  @splice(@previous(back), twin(onward))
-  @set_origins(back, vertex)
+  proof wired_at(self, halfedge)
+  @relink_split_edge(halfedge, vertex, edge)
   @vertex_starts[end] = twin(onward)
   put(edit @vertex_starts, vertex, onward)
 
   // The face keeps its first corner.
   hand_over(edit @face_starts, @face(back), back, twin(onward))
+  proof if (old self).can_split_edge(halfedge, vertex) {
+    prove @has_edge_split_links(old self, halfedge, vertex, edge)
+    prove @has_one_more_vertex(vertex, old self)
+    prove @has_same_face_set(old self)
+    prove @has_vertex_starts()
+    prove @has_face_starts()
+    edge_split_makes_manifold(old self, self, halfedge, vertex, edge)
+  }
+}
+
+fn Topology.relink_split_edge(edit self, halfedge: Int, vertex: Int, edge: Int) {
+  proved require @is_oriented() and @is_linked(halfedge) and @is_vacant(edge)
+  claim @is_oriented() and @has_same_starts(old self)
+  claim if (old self).face(halfedge) != (old self).face(twin(halfedge)) {
+    @has_edge_split_links(old self, halfedge, vertex, edge)
+  }
+
+  (back, onward) = (twin(halfedge), first_half(edge))
+  proof wired_at(self, halfedge)
+  proof wired_at(self, back)
+  @add_ring(edge, @origin(back), @face(halfedge), @face(back))
+  @splice(halfedge, onward)
+  proof wired_at(self, back)
+  spec behind = @previous(back)
+  @splice(@previous(back), twin(onward))
+  proof if @face(halfedge) != @face(back) { fan_of_two(self, halfedge, onward) }
+  @set_origins(back, vertex)
+  proof if (old self).face(halfedge) != (old self).face(back) {
+    prove behind == (old self).previous(back)
+    prove @has_one_more_edge(edge, old self)
+    prove @origin(onward) == vertex and @origin(2 * edge + 1) == (old self).target(halfedge)
+    prove @next(onward) == (old self).next(halfedge) and @next(2 * edge + 1) == back
+  }
 }
 
 // Draws a new edge across a face, whose first half goes from first's origin to rest's. The sides
@@ -94,7 +128,18 @@ fn Topology.splice(edit self, a: Int, b: Int) {
   proved require @is_oriented() and @is_linked(a) and @is_linked(b)
   proved require @target(a) == @target(b) and @face(a) == @face(b)
   claim @is_oriented() and @has_same_halfedges(old self)
+  claim @has_same_starts(old self)
   claim @has_same_origins(old self) and @has_same_faces(old self)
+  claim every h in 0..@links.size {
+    @next(h)
+      == if h == a {
+        (old self).next(b)
+      } else if h == b {
+        (old self).next(a)
+      } else {
+        (old self).next(h)
+      }
+  }
 
   (after_a, after_b) = (@next(a), @next(b))
   @chain(a, after_b)
@@ -105,8 +150,10 @@ fn Topology.splice(edit self, a: Int, b: Int) {
 fn Topology.add_ring(edit self, edge: Int, origin: Int, first_face: Int, second_face: Int) {
   proved require @is_oriented() and @is_vacant(edge)
   claim @is_oriented() and @has_gained(edge, old self)
+  claim @has_same_starts(old self)
   claim @origin(2 * edge) == origin and @origin(2 * edge + 1) == origin
   claim @face(2 * edge) == first_face and @face(2 * edge + 1) == second_face
+  claim @next(2 * edge) == 2 * edge and @next(2 * edge + 1) == 2 * edge + 1
 
   (first, second) = (first_half(edge), first_half(edge) + 1)
   put(edit @links, first, Link { next: first, previous: first, origin, face: first_face })
@@ -117,6 +164,7 @@ fn Topology.add_ring(edit self, edge: Int, origin: Int, first_face: Int, second_
 fn Topology.add_stick(edit self, edge: Int, origin: Int, target: Int, face: Int) {
   proved require @is_oriented() and @is_vacant(edge)
   claim @is_oriented() and @has_gained(edge, old self)
+  claim @has_same_starts(old self)
   claim @origin(2 * edge) == origin and @origin(2 * edge + 1) == target
   claim @face(2 * edge) == face and @face(2 * edge + 1) == face
 
@@ -131,6 +179,7 @@ fn Topology.remove_loose(edit self, halfedge: Int) {
   require @next(halfedge) == halfedge or @next(halfedge) == twin(halfedge)
   require @next(twin(halfedge)) == halfedge or @next(twin(halfedge)) == twin(halfedge)
   claim @is_oriented()
+  claim @has_same_starts(old self)
 
   @links[halfedge] = Link {}
   @links[twin(halfedge)] = Link {}
@@ -140,6 +189,7 @@ fn Topology.remove_loose(edit self, halfedge: Int) {
 fn Topology.set_faces(edit self, start: Int, face: Int) {
   proved require @is_oriented() and @is_linked(start)
   claim @is_oriented() and @has_same_halfedges(old self) and @face(start) == face
+  claim @has_same_starts(old self)
   claim every h in 0..@links.size { @face(h) == face or @face(h) == (old self).face(h) }
 
   var side = start
@@ -165,10 +215,22 @@ fn Topology.set_faces(edit self, start: Int, face: Int) {
 fn Topology.set_origins(edit self, start: Int, vertex: Int) {
   proved require @is_oriented() and @is_linked(start)
   claim @is_oriented() and @has_same_halfedges(old self) and @origin(start) == vertex
-  claim every h in 0..@links.size { @origin(h) == vertex or @origin(h) == (old self).origin(h) }
+  claim @has_same_starts(old self)
+  claim @has_same_order(old self) and @has_same_faces(old self)
+  claim every h in 0..@links.size {
+    is_in_fan = (old self).fan_name(h) == (old self).fan_name(start)
+    @origin(h) == if is_in_fan { vertex } else { (old self).origin(h) }
+  }
 
+  proof turns_stay_in_fans(self)
   var leaving = start
   loop {
+    invariant @has_same_order(old self) and @has_same_faces(old self)
+    invariant (old self).fan_name(leaving) == (old self).fan_name(start)
+    invariant every h in 0..@links.size {
+      (old self).fan_name(h) == (old self).fan_name(start) or @origin(h) == (old self).origin(h)
+    }
+
     // Loops are broken only at the two ends of the run that has been set.
     invariant @is_chained() and @has_one_face_per_loop() and @has_same_halfedges(old self)
     invariant @is_linked(leaving) and (leaving == start or @origin(start) == vertex)
@@ -182,8 +244,10 @@ fn Topology.set_origins(edit self, start: Int, vertex: Int) {
 
     @links[leaving].origin = vertex
     leaving = @rotate(leaving)
-    if leaving == start { return }
+    if leaving == start { break }
   }
+
+  proof spreads_in_fans(old self, h => Int(@is_linked(h) and @origin(h) == vertex))
 }
 
 // If a face starts at one side, has it start at the heir.
@@ -201,6 +265,16 @@ spec fn Topology.has_same_halfedges(self, earlier: Topology) -> Bool {
     and every h in 0..@links.size { @is_linked(h) == earlier.is_linked(h) }
 }
 
+spec fn Topology.has_same_starts(self, earlier: Topology) -> Bool {
+  identical(@vertex_starts, earlier.vertex_starts) and identical(@face_starts, earlier.face_starts)
+}
+
+spec fn Topology.has_same_order(self, earlier: Topology) -> Bool {
+  @links.size == earlier.links.size and every h in 0..@links.size {
+    @next(h) == earlier.next(h) and @previous(h) == earlier.previous(h)
+  }
+}
+
 spec fn Topology.has_same_origins(self, earlier: Topology) -> Bool {
   @links.size == earlier.links.size
     and every h in 0..@links.size { @origin(h) == earlier.origin(h) }
@@ -210,12 +284,31 @@ spec fn Topology.has_same_faces(self, earlier: Topology) -> Bool {
   @links.size == earlier.links.size and every h in 0..@links.size { @face(h) == earlier.face(h) }
 }
 
-// Whether the edge is here, along with all that was here earlier, unchanged.
+// Whether the edge is here, along with just what was here earlier, unchanged.
 spec fn Topology.has_gained(self, edge: Int, earlier: Topology) -> Bool {
+  @has_one_more_edge(edge, earlier) and every h in 0..earlier.links.size {
+    if earlier.is_linked(h) { @links[h] == earlier.links[h] }
+  }
+}
+
+pub spec fn Topology.has_one_more_edge(self, edge: Int, earlier: Topology) -> Bool {
   @is_linked(2 * edge)
     and @is_linked(2 * edge + 1)
+    and not earlier.is_linked(2 * edge)
     and @links.size >= earlier.links.size
-    and every h in 0..earlier.links.size {
-      if earlier.is_linked(h) { @links[h] == earlier.links[h] }
-    }
+    and every h in 0..@links.size { h / 2 == edge or @is_linked(h) == earlier.is_linked(h) }
+}
+
+pub spec fn Topology.has_same_vertex_set(self, earlier: Topology) -> Bool {
+  every v: Int { @has_vertex(v) == earlier.has_vertex(v) }
+}
+
+pub spec fn Topology.has_same_face_set(self, earlier: Topology) -> Bool {
+  every f: Int { @has_face(f) == earlier.has_face(f) }
+}
+
+pub spec fn Topology.has_one_more_vertex(self, vertex: Int, earlier: Topology) -> Bool {
+  @has_vertex(vertex)
+    and not earlier.has_vertex(vertex)
+    and every v: Int { v == vertex or @has_vertex(v) == earlier.has_vertex(v) }
 }

@@ -44,3 +44,107 @@ pub proof fn nexts_stay_in_loops(t: Topology) {
     unfold t.loop_name(t.next(h))
   }
 }
+
+// A label that no turn changes depends only on the fan.
+proof fn spreads_in_fans(t: Topology, label: fn(Int) -> Int) {
+  require t.is_chained()
+  require every h in 0..t.links.size {
+    if t.is_linked(h) { label(t.rotate(h)) == label(h) }
+  }
+
+  claim every h in 0..t.links.size {
+    0 <= t.fan_name(h) < t.links.size and label(t.fan_name(h)) == label(h)
+  } by {
+    turns_are_one_to_one(t)
+    rings.spreads(t.turns(), label)
+    unfold t.fan_name(h)
+  }
+}
+
+// A label that no step along a loop changes depends only on the loop.
+proof fn spreads_in_loops(t: Topology, label: fn(Int) -> Int) {
+  require t.is_chained()
+  require every h in 0..t.links.size {
+    if t.is_linked(h) { label(t.next(h)) == label(h) }
+  }
+
+  claim every h in 0..t.links.size {
+    0 <= t.loop_name(h) < t.links.size and label(t.loop_name(h)) == label(h)
+  } by {
+    nexts_are_one_to_one(t)
+    rings.spreads(t.nexts(), label)
+    unfold t.loop_name(h)
+  }
+}
+
+// A label that no turn changes is the same all around a vertex.
+proof fn spreads_around_vertices(t: Topology, label: fn(Int) -> Int) {
+  require t.is_chained(), t.has_one_fan_per_vertex()
+  require every h in 0..t.links.size {
+    if t.is_linked(h) { label(t.rotate(h)) == label(h) }
+  }
+
+  claim every a in 0..t.links.size {
+    every b in 0..t.links.size {
+      if t.is_linked(a) and t.is_linked(b) and t.origin(a) == t.origin(b) { label(a) == label(b) }
+    }
+  }
+
+  spreads_in_fans(t, label)
+}
+
+// A label that no step along a loop changes is the same all around a face.
+proof fn spreads_around_faces(t: Topology, label: fn(Int) -> Int) {
+  require t.is_chained(), t.has_one_loop_per_face()
+  require every h in 0..t.links.size {
+    if t.is_linked(h) { label(t.next(h)) == label(h) }
+  }
+
+  claim every a in 0..t.links.size {
+    every b in 0..t.links.size {
+      if t.is_linked(a) and t.is_linked(b) and t.face(a) == t.face(b) and not t.is_on_hole(a) {
+        label(a) == label(b)
+      }
+    }
+  }
+
+  spreads_in_loops(t, label)
+}
+
+// What being oriented says about one half-edge.
+pub proof fn wired_at(t: Topology, h: Int) {
+  require t.is_oriented(), t.is_linked(h)
+  claim t.is_linked(twin(h)) and t.is_linked(t.next(h)) and t.is_linked(t.previous(h))
+  claim t.previous(t.next(h)) == h and t.next(t.previous(h)) == h
+  claim t.origin(t.next(h)) == t.target(h) and t.target(t.previous(h)) == t.origin(h)
+  claim t.face(t.next(h)) == t.face(h) and t.face(t.previous(h)) == t.face(h)
+  claim t.is_linked(t.rotate(h)) and t.links.size % 2 == 0
+
+  unfold t.is_chained()
+  unfold t.loops_are_unbroken()
+  unfold t.has_one_face_per_loop()
+}
+
+// Where just two edges meet, a fan has nothing else.
+proof fn fan_of_two(t: Topology, arriving: Int, leaving: Int) {
+  require t.is_oriented(), t.is_linked(arriving)
+  require t.next(arriving) == leaving, t.next(twin(leaving)) == twin(arriving)
+  claim every h in 0..t.links.size {
+    (t.fan_name(h) == t.fan_name(twin(arriving))) == (h == leaving or h == twin(arriving))
+  }
+
+  wired_at(t, arriving)
+  wired_at(t, leaving)
+  wired_at(t, twin(leaving))
+  prove every h in 0..t.links.size {
+    if t.is_linked(h) {
+      (t.rotate(h) == leaving or t.rotate(h) == twin(arriving))
+        == (h == leaving or h == twin(arriving))
+    }
+  } by {
+    wired_at(t, h)
+  }
+
+  spreads_in_fans(t, h => Int(h == leaving or h == twin(arriving)))
+  turns_stay_in_fans(t)
+}
