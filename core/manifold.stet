@@ -110,6 +110,12 @@ pub spec fn Topology.has_no_doubled_edge(self) -> Bool {
   }
 }
 
+pub spec fn Topology.are_joined(self, origin: Int, target: Int) -> Bool {
+  any h in 0..@links.size {
+    @is_linked(h) and @origin(h) == origin and @target(h) == target
+  }
+}
+
 pub spec fn Topology.has_no_triangles_back_to_back(self) -> Bool {
   opaque
   every h in 0..@links.size {

@@ -64,13 +64,68 @@ pub fn Topology.split_face(edit self, first: Int, rest: Int, edge: Int, face: In
   require @is_linked(first) and @is_linked(rest) and @is_vacant(edge)
   require @face(first) == @face(rest)
   claim @is_oriented()
+  claim if (old self).can_split_face(first, rest, face) {
+    @is_face_split(old self, first, rest, edge, face)
+      and @is_surface()
+      and @has_no_triangles_back_to_back()
+      and @is_doubled_only_by(edge)
+      and not @is_between_slits(2 * edge)
+  }
 
-  (across, kept) = (first_half(edge), @face(first))
-  @add_stick(edge, @origin(first), @origin(rest), kept)
+  claim if (old self).can_split_face(first, rest, face)
+      and not (old self).are_joined((old self).origin(first), (old self).origin(rest)) {
+    @is_manifold()
+  }
+
+  kept = @face(first)
+  proof if @can_split_face(first, rest, face) { unfold @is_surface() }
+  @relink_split_face(first, rest, edge, face)
+  @face_starts[kept] = first_half(edge)
+  put(edit @face_starts, face, first)
+  proof if (old self).can_split_face(first, rest, face) {
+    prove @has_face_split_links(old self, first, rest, edge, face)
+    prove @has_one_more_face(face, old self)
+    prove @has_vertex_starts()
+    prove @has_face_starts()
+    face_split_makes_surface(old self, self, first, rest, edge, face)
+  }
+}
+
+fn Topology.relink_split_face(edit self, first: Int, rest: Int, edge: Int, face: Int) {
+  proved require @is_oriented() and @is_linked(first) and @is_linked(rest) and @is_vacant(edge)
+  proved require @face(first) == @face(rest)
+  claim @is_oriented() and @has_same_starts(old self)
+  claim if first != rest and (old self).loop_name(first) == (old self).loop_name(rest) {
+    @has_face_split_links(old self, first, rest, edge, face)
+  }
+
+  @draw_chord(first, rest, edge)
+  spec drawn = self
+  @set_faces(first, face)
+  proof if first != rest and (old self).loop_name(first) == (old self).loop_name(rest) {
+    chord_parts_loop(old self, drawn, first, rest, edge)
+    prove @has_chord(old self, first, rest, edge)
+  }
+}
+
+// Draws an edge from first's origin to rest's, which has their face on both sides.
+fn Topology.draw_chord(edit self, first: Int, rest: Int, edge: Int) {
+  proved require @is_oriented() and @is_linked(first) and @is_linked(rest) and @is_vacant(edge)
+  proved require @face(first) == @face(rest)
+  claim @is_oriented() and @has_same_starts(old self) and @has_one_more_edge(edge, old self)
+  claim if first != rest { @has_chord(old self, first, rest, edge) }
+  claim every h in 0..(old self).links.size {
+    if (old self).is_linked(h) { @face(h) == (old self).face(h) }
+  }
+
+  across = first_half(edge)
+  proof wired_at(self, first)
+  proof wired_at(self, rest)
+  @add_stick(edge, @origin(first), @origin(rest), @face(first))
   @splice(@previous(first), twin(across))
+  proof wired_at(self, rest)
+  proof if first != rest { prove @previous(rest) == (old self).previous(rest) }
   @splice(@previous(rest), across)
-  @face_starts[kept] = across
-  @add_face(first, face)
 }
 
 // Makes a half-edge's whole loop the sides of a new face.
@@ -78,9 +133,11 @@ pub fn Topology.add_face(edit self, start: Int, face: Int) {
   proved require @is_oriented()
   require @is_linked(start)
   claim @is_oriented()
+  claim if (old self).can_cap(start, face) { @is_cap(old self, start, face) and @is_manifold() }
 
   @set_faces(start, face)
   put(edit @face_starts, face, start)
+  proof if (old self).can_cap(start, face) { cap_makes_manifold(old self, self, start, face) }
 }
 
 // Removes a half-edge's edge and its origin, whose other edges go to its target. A triangle beside
@@ -167,6 +224,7 @@ fn Topology.add_stick(edit self, edge: Int, origin: Int, target: Int, face: Int)
   claim @has_same_starts(old self)
   claim @origin(2 * edge) == origin and @origin(2 * edge + 1) == target
   claim @face(2 * edge) == face and @face(2 * edge + 1) == face
+  claim @next(2 * edge) == 2 * edge + 1 and @next(2 * edge + 1) == 2 * edge
 
   (first, second) = (first_half(edge), first_half(edge) + 1)
   put(edit @links, first, Link { next: second, previous: second, origin, face })
@@ -190,10 +248,21 @@ fn Topology.set_faces(edit self, start: Int, face: Int) {
   proved require @is_oriented() and @is_linked(start)
   claim @is_oriented() and @has_same_halfedges(old self) and @face(start) == face
   claim @has_same_starts(old self)
-  claim every h in 0..@links.size { @face(h) == face or @face(h) == (old self).face(h) }
+  claim @has_same_order(old self) and @has_same_origins(old self)
+  claim every h in 0..@links.size {
+    is_in_loop = (old self).loop_name(h) == (old self).loop_name(start)
+    @face(h) == if is_in_loop { face } else { (old self).face(h) }
+  }
 
+  proof nexts_stay_in_loops(self)
   var side = start
   loop {
+    invariant @has_same_order(old self) and @has_same_origins(old self)
+    invariant (old self).loop_name(side) == (old self).loop_name(start)
+    invariant every h in 0..@links.size {
+      (old self).loop_name(h) == (old self).loop_name(start) or @face(h) == (old self).face(h)
+    }
+
     // The face changes along the loop only at the two ends of the run that has been set.
     invariant @is_chained() and @loops_are_unbroken() and @has_same_halfedges(old self)
     invariant @is_linked(side) and (side == start or @face(start) == face)
@@ -207,8 +276,10 @@ fn Topology.set_faces(edit self, start: Int, face: Int) {
 
     @links[side].face = face
     side = @next(side)
-    if side == start { return }
+    if side == start { break }
   }
+
+  proof spreads_in_loops(old self, h => Int(@is_linked(h) and @face(h) == face))
 }
 
 // Sets the origin of each half-edge in a fan.
@@ -311,4 +382,10 @@ pub spec fn Topology.has_one_more_vertex(self, vertex: Int, earlier: Topology) -
   @has_vertex(vertex)
     and not earlier.has_vertex(vertex)
     and every v: Int { v == vertex or @has_vertex(v) == earlier.has_vertex(v) }
+}
+
+pub spec fn Topology.has_one_more_face(self, face: Int, earlier: Topology) -> Bool {
+  @has_face(face)
+    and not earlier.has_face(face)
+    and every f: Int { f == face or @has_face(f) == earlier.has_face(f) }
 }

@@ -148,3 +148,42 @@ proof fn fan_of_two(t: Topology, arriving: Int, leaving: Int) {
   spreads_in_fans(t, h => Int(h == leaving or h == twin(arriving)))
   turns_stay_in_fans(t)
 }
+
+// How many steps along a loop it takes to get from start to a half-edge, or -1 if none will do.
+spec fn Topology.steps_to(self, start: Int, halfedge: Int) -> Int {
+  opaque
+  rings.distance(@nexts(), start, halfedge)
+}
+
+proof fn steps_count_up(t: Topology, start: Int) {
+  require t.is_chained(), t.is_linked(start)
+  claim t.steps_to(start, start) == 0
+  claim every h in 0..t.links.size {
+    (t.steps_to(start, h) >= 0) == (t.loop_name(h) == t.loop_name(start))
+  }
+
+  claim every h in 0..t.links.size {
+    if t.is_linked(h) and t.steps_to(start, h) >= 0 and t.next(h) != start {
+      t.steps_to(start, t.next(h)) == t.steps_to(start, h) + 1
+    }
+  }
+
+  claim every a in 0..t.links.size {
+    every b in 0..t.links.size {
+      if t.is_linked(a) and t.steps_to(start, a) >= 0 and a != b {
+        t.steps_to(start, a) != t.steps_to(start, b)
+          and (t.next(a) != start or t.steps_to(start, b) < t.steps_to(start, a))
+      }
+    }
+  }
+
+  nexts_are_one_to_one(t)
+  rings.distances_count_up(t.nexts(), start)
+  prove every h in 0..t.links.size {
+    t.steps_to(start, h) == rings.distance(t.nexts(), start, h)
+      and t.loop_name(h) == rings.ring_name(t.nexts(), h)
+  } by {
+    unfold t.steps_to(start, h)
+    unfold t.loop_name(h)
+  }
+}
