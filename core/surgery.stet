@@ -146,16 +146,71 @@ pub fn Topology.contract(edit self, halfedge: Int) {
   proved require @is_oriented()
   require @is_linked(halfedge)
   claim @is_oriented()
+  claim if (old self).can_contract(halfedge) {
+    @is_contraction(old self, halfedge) and @is_surface()
+  }
 
   back = twin(halfedge)
   (gone, kept) = (@origin(halfedge), @origin(back))
-  @vertex_starts[kept] = @next(halfedge)
+  (after_halfedge, after_back) = (@next(halfedge), @next(back))
+  (left_face, right_face) = (@face(halfedge), @face(back))
+  proof wired_at(self, halfedge)
+  proof wired_at(self, back)
+  proof unfold @is_surface()
+  @relink_contract(halfedge)
+  @vertex_starts[kept] = after_halfedge
   @vertex_starts[gone] = unlinked
-  hand_over(edit @face_starts, @face(halfedge), halfedge, @next(halfedge))
-  hand_over(edit @face_starts, @face(back), back, @next(back))
+  hand_over(edit @face_starts, left_face, halfedge, after_halfedge)
+  hand_over(edit @face_starts, right_face, back, after_back)
+  proof if (old self).can_contract(halfedge) {
+    prove @has_contracted_links(old self, halfedge)
+    prove (old self).has_one_more_vertex(gone, self)
+    prove @has_same_face_set(old self)
+    prove @has_vertex_starts()
+    prove @has_face_starts()
+    contraction_makes_surface(old self, self, halfedge)
+  }
+}
 
-  @set_origins(halfedge, kept)
+fn Topology.relink_contract(edit self, halfedge: Int) {
+  proved require @is_oriented() and @is_linked(halfedge)
+  claim @is_oriented() and @has_same_starts(old self)
+  claim if (old self).is_surface() { @has_contracted_links(old self, halfedge) }
+
+  proof if @is_surface() {
+    fan_is_whole(self, halfedge)
+    sound_at(self, halfedge)
+  }
+
+  proof wired_at(self, halfedge)
+  proof wired_at(self, twin(halfedge))
+  @set_origins(halfedge, @target(halfedge))
+  prove @origin(twin(halfedge)) == @origin(halfedge)
+  @cut_out(halfedge)
+}
+
+// Removes an edge from a vertex to itself, and closes the loops that its halves were in.
+fn Topology.cut_out(edit self, halfedge: Int) {
+  proved require @is_oriented() and @is_linked(halfedge) and @origin(halfedge) == @target(halfedge)
+  claim @is_oriented()
+    and @has_same_starts(old self)
+    and (old self).has_one_more_edge(halfedge / 2, self)
+  claim every h in 0..@links.size {
+    if @is_linked(h) {
+      @origin(h) == (old self).origin(h) and @face(h) == (old self).face(h)
+    }
+  }
+
+  claim if (old self).face(halfedge) != (old self).face(twin(halfedge)) {
+    @skips_edge(old self, halfedge)
+  }
+
+  back = twin(halfedge)
+  proof wired_at(self, halfedge)
+  proof wired_at(self, back)
   @splice(@previous(halfedge), halfedge)
+  proof wired_at(self, back)
+  proof if @face(halfedge) != @face(back) { prove @previous(back) == (old self).previous(back) }
   @splice(@previous(back), back)
   @remove_loose(halfedge)
 }
@@ -166,15 +221,86 @@ pub fn Topology.dissolve(edit self, side: Int) {
   proved require @is_oriented()
   require @is_linked(side)
   claim @is_oriented()
+  claim if (old self).can_dissolve(side) { @is_dissolution(old self, side) and @is_surface() }
 
   (back, heir) = (twin(side), @next(side))
-  @vertex_starts[@origin(side)] = twin(heir)
-  @vertex_starts[@origin(back)] = heir
-  @face_starts[@face(side)] = unlinked
-  hand_over(edit @face_starts, @face(back), back, heir)
+  (origin, target, face, across) = (@origin(side), @origin(back), @face(side), @face(back))
+  proof wired_at(self, side)
+  proof wired_at(self, heir)
+  proof unfold @is_surface()
+  @relink_dissolve(side)
+  @vertex_starts[origin] = twin(heir)
+  @vertex_starts[target] = heir
+  @face_starts[face] = unlinked
+  hand_over(edit @face_starts, across, back, heir)
+  proof if (old self).can_dissolve(side) {
+    prove @has_dissolved_links(old self, side)
+    prove @has_same_vertex_set(old self)
+    prove (old self).has_one_more_face(face, self)
+    prove @has_vertex_starts()
+    prove @has_face_starts()
+    dissolution_makes_surface(old self, self, side)
+  }
+}
 
+fn Topology.relink_dissolve(edit self, side: Int) {
+  proved require @is_oriented() and @is_linked(side)
+  claim @is_oriented() and @has_same_starts(old self)
+  claim if (old self).is_slit(side) { @has_dissolved_links(old self, side) }
+
+  back = twin(side)
+  proof wired_at(self, side)
+  proof wired_at(self, back)
+  proof wired_at(self, @next(side))
+  proof if @is_slit(side) { loop_of_two(self, side) }
   @set_faces(side, @face(back))
+  proof if (old self).is_slit(side) {
+    prove every h in 0..@links.size {
+      @face(h)
+        == if h == side or h == @next(side) { (old self).face(back) } else { (old self).face(h) }
+    }
+  }
+
+  @close_slit(side)
+}
+
+// Removes one side of a loop that has two, and puts the other in the place of its twin.
+fn Topology.close_slit(edit self, side: Int) {
+  proved require @is_oriented() and @is_linked(side) and @face(side) == @face(twin(side))
+  claim @is_oriented()
+    and @has_same_starts(old self)
+    and (old self).has_one_more_edge(side / 2, self)
+  claim every h in 0..@links.size {
+    if @is_linked(h) {
+      @origin(h) == (old self).origin(h) and @face(h) == (old self).face(h)
+    }
+  }
+
+  claim every h in 0..@links.size {
+    (back, heir) = (twin(side), (old self).next(side))
+    if @is_linked(h)
+        and (old self).next(heir) == side
+        and (old self).origin(side) != (old self).target(side)
+        and heir != back {
+      @next(h)
+        == if h == heir {
+          (old self).next(back)
+        } else if h == (old self).previous(back) {
+          heir
+        } else {
+          (old self).next(h)
+        }
+    }
+  }
+
+  back = twin(side)
+  proof wired_at(self, side)
+  proof wired_at(self, back)
+  proof wired_at(self, @next(side))
+  spec behind = @previous(back)
   @splice(@previous(side), back)
+  proof wired_at(self, back)
+  proof wired_at(self, behind)
   @splice(@previous(back), side)
   @remove_loose(side)
 }
@@ -236,8 +362,8 @@ fn Topology.remove_loose(edit self, halfedge: Int) {
   proved require @is_oriented() and @is_linked(halfedge)
   require @next(halfedge) == halfedge or @next(halfedge) == twin(halfedge)
   require @next(twin(halfedge)) == halfedge or @next(twin(halfedge)) == twin(halfedge)
-  claim @is_oriented()
-  claim @has_same_starts(old self)
+  claim @is_oriented() and (old self).has_gained(halfedge / 2, self)
+  claim @has_same_starts(old self) and @links.size == (old self).links.size
 
   @links[halfedge] = Link {}
   @links[twin(halfedge)] = Link {}

@@ -4,7 +4,7 @@
 // is in one loop, which goes around either a face or a hole.
 
 part manifold, surgery
-part proofs/walks, proofs/edge_splits, proofs/face_splits
+part proofs/walks, proofs/edge_splits, proofs/face_splits, proofs/collapse_steps
 
 import ./proofs/rings
 

@@ -187,3 +187,66 @@ proof fn steps_count_up(t: Topology, start: Int) {
     unfold t.loop_name(h)
   }
 }
+
+// What being a surface says about one half-edge.
+pub proof fn sound_at(t: Topology, h: Int) {
+  require t.is_surface(), t.is_linked(h)
+  claim t.is_oriented() and t.origin(h) != t.target(h) and t.face(h) != t.face(twin(h))
+  claim t.has_vertex(t.origin(h)) and (t.is_on_hole(h) or t.has_face(t.face(h)))
+
+  unfold t.is_surface()
+}
+
+// A half-edge's fan has just the half-edges that leave its origin.
+pub proof fn fan_is_whole(t: Topology, start: Int) {
+  require t.is_surface(), t.is_linked(start)
+  claim every h in 0..t.links.size {
+    (t.fan_name(h) == t.fan_name(start)) == (t.is_linked(h) and t.origin(h) == t.origin(start))
+  }
+
+  unfold t.is_surface()
+  prove every h in 0..t.links.size {
+    if t.is_linked(h) {
+      t.is_linked(t.rotate(h)) and t.origin(t.rotate(h)) == t.origin(h)
+    }
+  } by {
+    wired_at(t, h)
+  }
+
+  vertex = t.origin(start)
+  spreads_in_fans(t, h => Int(t.is_linked(h) and t.origin(h) == vertex))
+}
+
+proof fn loop_of_two(t: Topology, side: Int) {
+  require t.is_oriented(), t.is_linked(side), t.next(t.next(side)) == side
+  claim every h in 0..t.links.size {
+    (t.loop_name(h) == t.loop_name(side)) == (h == side or h == t.next(side))
+  }
+
+  wired_at(t, side)
+  wired_at(t, t.next(side))
+  prove every h in 0..t.links.size {
+    if t.is_linked(h) {
+      (t.next(h) == side or t.next(h) == t.next(side)) == (h == side or h == t.next(side))
+    }
+  } by {
+    wired_at(t, h)
+  }
+
+  other = t.next(side)
+  spreads_in_loops(t, h => Int(h == side or h == other))
+  nexts_stay_in_loops(t)
+}
+
+// If a label changed at one turn, it would have to change back at another.
+proof fn spreads_past_turn(t: Topology, gap: Int, label: fn(Int) -> Int) {
+  require t.is_chained(), t.is_linked(gap)
+  require every h in 0..t.links.size {
+    if t.is_linked(h) and h != gap { label(t.rotate(h)) == label(h) }
+  }
+
+  claim label(t.rotate(gap)) == label(gap)
+
+  turns_are_one_to_one(t)
+  rings.spreads_past(t.turns(), gap, label)
+}
