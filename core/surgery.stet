@@ -140,9 +140,44 @@ pub fn Topology.add_face(edit self, start: Int, face: Int) {
   proof if (old self).can_cap(start, face) { cap_makes_manifold(old self, self, start, face) }
 }
 
+// Merges a half-edge's origin into its target. A triangle beside the edge is removed, along with
+// its edge at the origin.
+pub fn Topology.collapse(edit self, halfedge: Int) {
+  proved require @is_oriented()
+  require @is_linked(halfedge)
+  claim @is_oriented()
+  claim if (old self).can_collapse(halfedge) { @is_collapse(old self, halfedge) and @is_manifold() }
+
+  back = twin(halfedge)
+  (drops_left, drops_right) = (@is_on_triangle(halfedge), @is_on_triangle(back))
+  (left, right) = (@previous(halfedge), @next(back))
+  @contract(halfedge)
+  spec contracted = self
+  proof if (old self).can_collapse(halfedge) { contraction_leaves_slits(old self, self, halfedge) }
+  if drops_left { @dissolve(left) }
+  spec halfway = self
+  proof if (old self).can_collapse(halfedge) and drops_left and drops_right {
+    slit_outlasts_another(contracted, self, left, right)
+  }
+
+  if drops_right { @dissolve(right) }
+  proof if (old self).can_collapse(halfedge) {
+    prove halfway.has_dropped(contracted, drops_left, left, (old self).next(halfedge)) by {
+      unfold halfway.has_dropped(contracted, drops_left, left, (old self).next(halfedge))
+    }
+
+    prove @has_dropped(halfway, drops_right, right, (old self).previous(back)) by {
+      unfold @has_dropped(halfway, drops_right, right, (old self).previous(back))
+    }
+
+    steps_make_collapse(old self, contracted, halfway, self, halfedge)
+    collapse_makes_manifold(old self, self, halfedge)
+  }
+}
+
 // Removes a half-edge's edge and its origin, whose other edges go to its target. A triangle beside
 // the edge is left with two sides, and has to be dissolved.
-pub fn Topology.contract(edit self, halfedge: Int) {
+fn Topology.contract(edit self, halfedge: Int) {
   proved require @is_oriented()
   require @is_linked(halfedge)
   claim @is_oriented()
@@ -217,7 +252,7 @@ fn Topology.cut_out(edit self, halfedge: Int) {
 
 // Removes a face that has only two sides, along with the edge of one of them. The other side takes
 // that edge's place in the loop across it.
-pub fn Topology.dissolve(edit self, side: Int) {
+fn Topology.dissolve(edit self, side: Int) {
   proved require @is_oriented()
   require @is_linked(side)
   claim @is_oriented()
@@ -492,6 +527,7 @@ pub spec fn Topology.has_one_more_edge(self, edge: Int, earlier: Topology) -> Bo
   @is_linked(2 * edge)
     and @is_linked(2 * edge + 1)
     and not earlier.is_linked(2 * edge)
+    and not earlier.is_linked(2 * edge + 1)
     and @links.size >= earlier.links.size
     and every h in 0..@links.size { h / 2 == edge or @is_linked(h) == earlier.is_linked(h) }
 }

@@ -4,7 +4,7 @@
 // is in one loop, which goes around either a face or a hole.
 
 part manifold, surgery
-part proofs/walks, proofs/edge_splits, proofs/face_splits, proofs/collapse_steps
+part proofs/walks, proofs/edge_splits, proofs/face_splits, proofs/collapse_steps, proofs/collapses
 
 import ./proofs/rings
 
@@ -161,6 +161,11 @@ pub fn Topology.has_three_sides(self, halfedge: Int) -> Bool {
 
 pub fn Topology.is_on_triangle(self, halfedge: Int) -> Bool {
   not @is_on_hole(halfedge) and @has_three_sides(halfedge)
+}
+
+// The third corner of the triangle on a half-edge, or unlinked if it isn't on one.
+pub fn Topology.tip(self, halfedge: Int) -> Int {
+  if @is_on_triangle(halfedge) { @target(@next(halfedge)) } else { unlinked }
 }
 
 // Whether the half-edge's loop is a triangle that has the same loop across all three of its edges.

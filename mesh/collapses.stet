@@ -81,22 +81,30 @@ fn Mesh.merge_ends(edit self, halfedge: Int, take merged: V, blend: Blend<V, E, 
 
   back = twin(halfedge)
   (gone, kept) = (@topology.origin(halfedge), @topology.origin(back))
-  (drops_left, drops_right) = (@topology.is_on_triangle(halfedge), @topology.is_on_triangle(back))
-  (left, right) = (@topology.previous(halfedge), @topology.next(back))
-  @topology.contract(halfedge)
   @edge_pool.remove(edge_of(halfedge))
   @vertex_pool.remove(gone)
   @vertex_pool.at(kept) = merged
-  if drops_left { @dissolve(left, blend) }
-  if drops_right { @dissolve(right, blend) }
+  if @topology.is_on_triangle(halfedge) {
+    merge_edges(edit @edge_pool, @topology.next(halfedge), @topology.previous(halfedge), blend)
+    @face_pool.remove(@topology.face(halfedge))
+  }
+
+  if @topology.is_on_triangle(back) {
+    merge_edges(edit @edge_pool, @topology.previous(back), @topology.next(back), blend)
+    @face_pool.remove(@topology.face(back))
+  }
+
+  @topology.collapse(halfedge)
   kept
 }
 
-// Removes a face that has only two sides, and merges this side's edge into the other's.
-fn Mesh.dissolve(edit self, side: Int, blend: Blend<V, E, F>) {
-  (gone, kept) = (edge_of(side), edge_of(@topology.next(side)))
-  @edge_pool.at(kept) = blend.merge_edges(@edge_pool.at(kept), @edge_pool.at(gone))
-  @edge_pool.remove(gone)
-  @face_pool.remove(@topology.face(side))
-  @topology.dissolve(side)
+// Merges the data of one half-edge's edge into another's, and removes it.
+fn merge_edges<V: Owned + Copy, E: Owned + Copy, F: Owned + Copy>(
+  edit pool: Pool<E>,
+  kept: Int,
+  gone: Int,
+  blend: Blend<V, E, F>,
+) {
+  pool.at(edge_of(kept)) = blend.merge_edges(pool.at(edge_of(kept)), pool.at(edge_of(gone)))
+  pool.remove(edge_of(gone))
 }

@@ -1,0 +1,580 @@
+// Why a collapse that meets the link condition leaves a manifold.
+part of topology
+
+pub spec fn Topology.can_collapse(self, halfedge: Int) -> Bool {
+  @can_contract(halfedge)
+    and @ends_share_no_other_neighbor(halfedge)
+    and not (@is_on_hole(halfedge) and @has_three_sides(halfedge))
+    and not (@is_on_hole(twin(halfedge)) and @has_three_sides(twin(halfedge)))
+    and @has_more_than_four_around(@origin(halfedge))
+}
+
+// The edge's ends have no neighbor in common but the tips of the triangles beside it.
+pub spec fn Topology.ends_share_no_other_neighbor(self, halfedge: Int) -> Bool {
+  every a in 0..@links.size {
+    every b in 0..@links.size {
+      if @is_linked(a)
+          and @is_linked(b)
+          and @origin(a) == @origin(halfedge)
+          and @origin(b) == @target(halfedge)
+          and @target(a) == @target(b) {
+        @target(a) == @tip(halfedge) or @target(a) == @tip(twin(halfedge))
+      }
+    }
+  }
+}
+
+// Four vertices, which needn't be different.
+pub spec data Four { a: Int, b: Int, c: Int, d: Int }
+
+pub spec fn Four.has(self, vertex: Int) -> Bool {
+  vertex == @a or vertex == @b or vertex == @c or vertex == @d
+}
+
+// Whether no edge leads away from the vertices, and no hole touches them.
+pub spec fn Topology.is_closed_off(self, four: Four) -> Bool {
+  opaque
+  every h in 0..@links.size {
+    if @is_linked(h) and four.has(@origin(h)) { four.has(@target(h)) and not @is_on_hole(h) }
+  }
+}
+
+// Whether a vertex's component has a boundary, or more than four vertices.
+pub spec fn Topology.has_more_than_four_around(self, vertex: Int) -> Bool {
+  opaque
+  every four: Four { not (@is_closed_off(four) and four.has(vertex)) }
+}
+
+// What collapse does to the vertices, edges and faces.
+pub spec fn Topology.is_collapse(self, before: Topology, halfedge: Int) -> Bool {
+  @has_collapsed_links(before, halfedge)
+    and before.has_one_more_vertex(before.origin(halfedge), self)
+    and every f: Int {
+      @has_face(f) == (before.has_face(f) and not before.loses_face(halfedge, f))
+    }
+}
+
+spec fn Topology.has_collapsed_links(self, before: Topology, halfedge: Int) -> Bool {
+  before.is_linked(halfedge)
+    and @links.size <= before.links.size
+    and every h in 0..before.links.size {
+      @is_linked(h) == (before.is_linked(h) and not before.loses_edge(halfedge, h / 2))
+    }
+    and every h in 0..@links.size {
+      if @is_linked(h) {
+        @origin(h) == before.merged_origin(halfedge, h)
+          and @face(h) == before.face(before.place_taken(halfedge, h))
+      }
+    }
+}
+
+pub spec fn Topology.loses_edge(self, halfedge: Int, edge: Int) -> Bool {
+  edge == halfedge / 2
+    or (@is_on_triangle(halfedge) and edge == @previous(halfedge) / 2)
+    or (@is_on_triangle(twin(halfedge)) and edge == @next(twin(halfedge)) / 2)
+}
+
+pub spec fn Topology.loses_face(self, halfedge: Int, face: Int) -> Bool {
+  (@is_on_triangle(halfedge) and face == @face(halfedge))
+    or (@is_on_triangle(twin(halfedge)) and face == @face(twin(halfedge)))
+}
+
+// The half-edge whose place h has after a collapse, which is nearly always its own.
+spec fn Topology.place_taken(self, halfedge: Int, h: Int) -> Int {
+  back = twin(halfedge)
+  if @is_on_triangle(halfedge) and h == @next(halfedge) { return twin(@previous(halfedge)) }
+  if @is_on_triangle(back) and h == @previous(back) { twin(@next(back)) } else { h }
+}
+
+pub proof fn same_corner(t: Topology, a: Int, b: Int) {
+  require t.is_surface(), t.is_linked(a), t.is_linked(b)
+  claim if t.origin(a) == t.origin(b) and t.face(a) == t.face(b) { a == b }
+
+  unfold t.is_surface()
+}
+
+// What a loop of three sides looks like.
+pub proof fn triangle_at(t: Topology, h: Int) {
+  require t.is_surface(), t.is_linked(h), t.has_three_sides(h)
+  claim t.is_linked(t.next(h))
+    and t.is_linked(t.previous(h))
+    and t.next(t.previous(h)) == h
+    and t.previous(t.previous(h)) == t.next(h)
+  claim t.origin(t.next(h)) == t.target(h)
+    and t.target(t.previous(h)) == t.origin(h)
+    and t.origin(t.previous(h)) == t.target(t.next(h))
+  claim t.origin(h) != t.target(h)
+    and t.origin(t.previous(h)) != t.origin(h)
+    and t.origin(t.previous(h)) != t.target(h)
+  claim t.face(t.next(h)) == t.face(h) and t.face(t.previous(h)) == t.face(h)
+  claim t.is_linked(twin(t.next(h))) and t.is_linked(twin(t.previous(h)))
+  claim t.face(twin(t.next(h))) != t.face(h) and t.face(twin(t.previous(h))) != t.face(h)
+
+  sound_at(t, h)
+  wired_at(t, h)
+  wired_at(t, t.next(h))
+  wired_at(t, t.previous(h))
+  sound_at(t, t.next(h))
+  sound_at(t, t.previous(h))
+}
+
+// Three-sided loops on both sides of an edge would be back to back if they had the same tip.
+pub proof fn same_tips_are_flat(t: Topology, h: Int) {
+  require t.is_surface(), t.has_no_doubled_edge(), t.is_linked(h), t.is_linked(twin(h))
+  require t.has_three_sides(h), t.has_three_sides(twin(h))
+  claim if t.target(t.next(h)) == t.target(t.next(twin(h))) { t.is_flat_at(h) }
+
+  triangle_at(t, h)
+  triangle_at(t, twin(h))
+  if t.target(t.next(h)) == t.target(t.next(twin(h))) {
+    prove t.next(twin(h)) == twin(t.previous(h))
+    prove t.previous(twin(h)) == twin(t.next(h))
+  }
+}
+
+pub proof fn tips_differ(t: Topology, h: Int) {
+  require t.is_manifold(),
+    t.is_linked(h),
+    t.is_linked(twin(h)),
+    t.is_on_triangle(h),
+    t.is_on_triangle(twin(h))
+  claim t.target(t.next(h)) != t.target(t.next(twin(h)))
+
+  same_tips_are_flat(t, h)
+  unfold t.has_no_triangles_back_to_back()
+}
+
+// If one loop were across both of a triangle's other edges, it would be a triangle behind it.
+proof fn far_sides_differ(t: Topology, h: Int) {
+  require t.is_manifold(), t.is_linked(h), t.is_linked(twin(h)), t.is_on_triangle(h)
+  require t.ends_share_no_other_face(h) or t.ends_share_no_other_face(twin(h))
+  require not (t.is_on_hole(twin(h)) and t.has_three_sides(twin(h)))
+  claim t.face(twin(t.next(h))) != t.face(twin(t.previous(h)))
+
+  triangle_at(t, h)
+  sound_at(t, h)
+  (back, from_origin, to_target) = (twin(h), twin(t.previous(h)), twin(t.next(h)))
+  if t.face(from_origin) == t.face(to_target) {
+    wired_at(t, back)
+    wired_at(t, from_origin)
+    wired_at(t, to_target)
+    prove t.face(from_origin) == t.face(back)
+    same_corner(t, from_origin, t.next(back))
+    same_corner(t, t.next(from_origin), to_target)
+    same_corner(t, t.next(to_target), back)
+    prove t.is_flat_at(h) and t.has_three_sides(back)
+    unfold t.has_no_triangles_back_to_back()
+  }
+}
+
+proof fn contraction_leaves_slits(before: Topology, after: Topology, halfedge: Int) {
+  require before.can_collapse(halfedge), after.is_contraction(before, halfedge)
+  claim if before.is_on_triangle(halfedge) {
+    after.is_slit(before.previous(halfedge))
+      and after.next(before.previous(halfedge)) == before.next(halfedge)
+  }
+
+  claim if before.is_on_triangle(twin(halfedge)) {
+    after.is_slit(before.next(twin(halfedge)))
+      and after.next(before.next(twin(halfedge))) == before.previous(twin(halfedge))
+  }
+
+  claim if before.is_on_triangle(halfedge) and before.is_on_triangle(twin(halfedge)) {
+    after.are_apart(before.previous(halfedge), before.next(twin(halfedge)))
+  }
+
+  back = twin(halfedge)
+  sound_at(before, halfedge)
+  wired_at(before, halfedge)
+  wired_at(before, back)
+  if before.is_on_triangle(halfedge) {
+    triangle_at(before, halfedge)
+    far_sides_differ(before, halfedge)
+    prove after.is_linked(before.previous(halfedge)) and after.is_linked(before.next(halfedge))
+    wired_at(after, before.previous(halfedge))
+    wired_at(after, before.next(halfedge))
+    prove after.is_slit(before.previous(halfedge))
+  }
+
+  if before.is_on_triangle(back) {
+    triangle_at(before, back)
+    far_sides_differ(before, back)
+    prove after.is_linked(before.previous(back)) and after.is_linked(before.next(back))
+    wired_at(after, before.previous(back))
+    wired_at(after, before.next(back))
+    prove after.is_slit(before.next(back))
+    if before.is_on_triangle(halfedge) { tips_differ(before, halfedge) }
+  }
+}
+
+// Whether two slits have no edge in common.
+spec fn Topology.are_apart(self, a: Int, b: Int) -> Bool {
+  @is_linked(a)
+    and @is_linked(b)
+    and a / 2 != b / 2
+    and a / 2 != @next(b) / 2
+    and @next(a) / 2 != b / 2
+    and @next(a) / 2 != @next(b) / 2
+}
+
+proof fn slit_outlasts_another(before: Topology, after: Topology, first: Int, second: Int) {
+  require before.is_surface(),
+    before.is_slit(first),
+    before.is_slit(second),
+    before.are_apart(first, second)
+  require after.is_dissolution(before, first)
+  claim after.is_slit(second) and after.next(second) == before.next(second)
+
+  sound_at(before, first)
+  wired_at(before, first)
+  wired_at(before, twin(first))
+  wired_at(before, second)
+  wired_at(before, before.next(second))
+  prove after.is_linked(second) and after.is_linked(twin(second))
+  prove after.is_linked(before.next(second)) and after.is_linked(twin(before.next(second)))
+}
+
+// What dissolving a side does to the vertices, edges and faces, if there's one to dissolve.
+spec fn Topology.has_dropped(self, before: Topology, drops: Bool, side: Int, heir: Int) -> Bool {
+  opaque
+  if not drops { return identical(self, before) }
+  before.is_linked(side)
+    and before.is_linked(twin(side))
+    and before.has_one_more_edge(side / 2, self)
+    and @has_same_vertex_set(before)
+    and before.has_one_more_face(before.face(side), self)
+    and every h in 0..@links.size {
+      if @is_linked(h) {
+        @origin(h) == before.origin(h)
+          and @face(h) == before.face(if h == heir { twin(side) } else { h })
+      }
+    }
+}
+
+proof fn steps_make_collapse(
+  before: Topology,
+  contracted: Topology,
+  halfway: Topology,
+  after: Topology,
+  halfedge: Int,
+) {
+  spec back = twin(halfedge)
+
+  require before.is_linked(halfedge),
+    before.is_linked(back),
+    contracted.is_contraction(before, halfedge)
+  require halfway.has_dropped(
+    contracted,
+    before.is_on_triangle(halfedge),
+    before.previous(halfedge),
+    before.next(halfedge),
+  )
+  require after.has_dropped(
+    halfway,
+    before.is_on_triangle(back),
+    before.next(back),
+    before.previous(back),
+  )
+  require if before.is_on_triangle(halfedge) and before.is_on_triangle(back) {
+    before.previous(back) / 2 != before.next(halfedge) / 2
+      and before.next(back) / 2 != before.next(halfedge) / 2
+  }
+
+  require before.is_oriented()
+
+  claim after.is_collapse(before, halfedge)
+
+  wired_at(before, halfedge)
+  wired_at(before, back)
+  unfold halfway.has_dropped(
+    contracted,
+    before.is_on_triangle(halfedge),
+    before.previous(halfedge),
+    before.next(halfedge),
+  )
+  unfold after.has_dropped(
+    halfway,
+    before.is_on_triangle(back),
+    before.next(back),
+    before.previous(back),
+  )
+  prove every h in 0..before.links.size {
+    after.is_linked(h) == (before.is_linked(h) and not before.loses_edge(halfedge, h / 2))
+  }
+
+  prove every h in 0..after.links.size {
+    if after.is_linked(h) {
+      halfway.is_linked(h) and contracted.is_linked(h) and after.origin(h) == contracted.origin(h)
+    }
+  }
+
+  prove every h in 0..after.links.size {
+    if after.is_linked(h) {
+      after.face(h) == before.face(before.place_taken(halfedge, h))
+    }
+  } by {
+    cases before.is_on_triangle(halfedge), before.is_on_triangle(back)
+  }
+
+  prove before.has_one_more_vertex(before.origin(halfedge), after)
+  prove every f: Int {
+    after.has_face(f) == (before.has_face(f) and not before.loses_face(halfedge, f))
+  }
+}
+
+proof fn collapse_doubles_no_edge(before: Topology, after: Topology, halfedge: Int) {
+  require before.can_collapse(halfedge),
+    after.is_surface(),
+    after.has_collapsed_links(before, halfedge)
+  claim after.has_no_doubled_edge()
+
+  sound_at(before, halfedge)
+  wired_at(before, halfedge)
+  prove every a in 0..after.links.size {
+    every b in 0..after.links.size {
+      if after.is_linked(a) and after.is_linked(b) and a != b {
+        after.origin(a) != after.origin(b) or after.target(a) != after.target(b)
+      }
+    }
+  } by {
+    sound_at(after, a)
+    wired_at(after, a)
+    wired_at(after, b)
+    edges_stay_apart(before, halfedge, a, b)
+    edges_stay_apart(before, halfedge, b, a)
+    edges_stay_apart(before, halfedge, twin(a), twin(b))
+    edges_stay_apart(before, halfedge, twin(b), twin(a))
+  }
+}
+
+// Of two edges that go from the two ends to one neighbor, the collapse removes one.
+proof fn edges_stay_apart(t: Topology, halfedge: Int, a: Int, b: Int) {
+  require t.can_collapse(halfedge), t.is_linked(a), t.is_linked(b)
+  claim if t.origin(a) == t.origin(halfedge)
+      and t.origin(b) == t.target(halfedge)
+      and t.target(a) == t.target(b) {
+    t.loses_edge(halfedge, a / 2)
+  }
+
+  sound_at(t, halfedge)
+  wired_at(t, halfedge)
+  wired_at(t, a)
+  sound_at(t, twin(a))
+  if t.is_on_triangle(halfedge) { triangle_at(t, halfedge) }
+  if t.is_on_triangle(twin(halfedge)) { triangle_at(t, twin(halfedge)) }
+}
+
+// Two triangles back to back are a whole component.
+proof fn pair_is_alone(t: Topology, a: Int, b: Int, c: Int) {
+  require t.is_surface(), t.are_back_to_back(a, b, c)
+  claim every h in 0..t.links.size {
+    if t.is_linked(h)
+        and (t.origin(h) == t.origin(a)
+          or t.origin(h) == t.origin(b)
+          or t.origin(h) == t.origin(c)) {
+      is_on_edges(h, a, b, c)
+    }
+  }
+
+  sound_at(t, a)
+  fan_of_two(t, a, b)
+  fan_is_whole(t, b)
+  fan_of_two(t, b, c)
+  fan_is_whole(t, c)
+  fan_of_two(t, c, a)
+  fan_is_whole(t, a)
+}
+
+spec fn is_on_edges(h: Int, a: Int, b: Int, c: Int) -> Bool {
+  h / 2 == a / 2 or h / 2 == b / 2 or h / 2 == c / 2
+}
+
+proof fn pair_is_closed_off(t: Topology, a: Int, b: Int, c: Int) {
+  require t.is_surface(), t.are_back_to_back(a, b, c), not t.is_on_boundary(a)
+  claim t.is_closed_off(Four { a: t.origin(a), b: t.origin(b), c: t.origin(c), d: t.origin(c) })
+
+  pair_is_alone(t, a, b, c)
+  sound_at(t, a)
+  wired_at(t, a)
+  wired_at(t, b)
+  wired_at(t, c)
+  wired_at(t, twin(a))
+  wired_at(t, twin(c))
+  unfold t.is_closed_off(Four { a: t.origin(a), b: t.origin(b), c: t.origin(c), d: t.origin(c) })
+}
+
+// Three vertices that are closed off after a collapse came from at most four that were before it.
+proof fn closed_off_before(
+  before: Topology,
+  after: Topology,
+  halfedge: Int,
+  three: Four,
+  four: Four,
+) {
+  require before.is_manifold(),
+    after.is_surface(),
+    after.has_collapsed_links(before, halfedge),
+    after.is_closed_off(three)
+  require not three.has(before.origin(halfedge))
+  require four.a == three.a, four.b == three.b, four.c == three.c, three.d == three.c
+  require four.d
+    == if three.has(before.target(halfedge)) { before.origin(halfedge) } else { three.c }
+  claim before.is_closed_off(four)
+
+  prove every h in 0..before.links.size {
+    if before.is_linked(h) and four.has(before.origin(h)) {
+      four.has(before.target(h)) and not before.is_on_hole(h)
+    }
+  } by {
+    survivor(before, after, halfedge, h)
+    stand_in = before.survivor_of(halfedge, h)
+    closed_off_at(after, three, stand_in)
+    closed_off_at(after, three, twin(stand_in))
+  }
+
+  unfold before.is_closed_off(four)
+}
+
+pub proof fn closed_off_at(t: Topology, four: Four, h: Int) {
+  require t.is_closed_off(four), t.is_linked(h)
+  claim if four.has(t.origin(h)) { four.has(t.target(h)) and not t.is_on_hole(h) }
+
+  unfold t.is_closed_off(four)
+}
+
+// A half-edge that outlasts the collapse, and is on a hole if h was. Unless h is on the collapsed
+// edge itself, it has the same ends.
+spec fn Topology.survivor_of(self, halfedge: Int, h: Int) -> Int {
+  opaque
+  back = twin(halfedge)
+  if h == halfedge { return @next(halfedge) }
+  if h == back { return @previous(back) }
+  if @is_on_triangle(halfedge) and h == @previous(halfedge) { return twin(@next(halfedge)) }
+  if @is_on_triangle(halfedge) and h == twin(@previous(halfedge)) { return @next(halfedge) }
+  if @is_on_triangle(back) and h == @next(back) { return twin(@previous(back)) }
+  if @is_on_triangle(back) and h == twin(@next(back)) { @previous(back) } else { h }
+}
+
+proof fn survivor(before: Topology, after: Topology, halfedge: Int, h: Int) {
+  spec stand_in = before.survivor_of(halfedge, h)
+
+  require before.is_manifold(),
+    after.is_surface(),
+    after.has_collapsed_links(before, halfedge),
+    before.is_linked(h)
+
+  claim after.is_linked(stand_in) and after.is_linked(twin(stand_in))
+  claim if before.is_on_hole(h) { after.is_on_hole(stand_in) }
+  claim if h / 2 == halfedge / 2 {
+    after.origin(stand_in) == before.target(halfedge)
+      or after.target(stand_in) == before.target(halfedge)
+  } else {
+    after.origin(stand_in) == before.merged_origin(halfedge, h)
+      and after.target(stand_in) == before.merged_origin(halfedge, twin(h))
+  }
+
+  back = twin(halfedge)
+  unfold before.survivor_of(halfedge, h)
+  sound_at(before, halfedge)
+  wired_at(before, halfedge)
+  wired_at(before, back)
+  wired_at(before, h)
+  heirs_survive(before, halfedge)
+  if before.is_on_triangle(halfedge) { triangle_at(before, halfedge) }
+  if before.is_on_triangle(back) { triangle_at(before, back) }
+  prove after.is_linked(before.next(halfedge)) and after.is_linked(before.previous(back))
+  sound_at(after, before.next(halfedge))
+  wired_at(after, before.next(halfedge))
+  wired_at(after, before.previous(back))
+  cases h == halfedge, h == back, before.loses_edge(halfedge, h / 2)
+}
+
+// The edges that meet a half-edge at its target don't touch its origin.
+proof fn heirs_survive(t: Topology, halfedge: Int) {
+  require t.is_manifold(), t.is_linked(halfedge)
+  claim t.target(t.next(halfedge)) != t.origin(halfedge)
+    and t.origin(t.previous(twin(halfedge))) != t.origin(halfedge)
+  claim not t.loses_edge(halfedge, t.next(halfedge) / 2)
+    and not t.loses_edge(halfedge, t.previous(twin(halfedge)) / 2)
+
+  sound_at(t, halfedge)
+  wired_at(t, halfedge)
+  wired_at(t, twin(halfedge))
+}
+
+// A pair that's away from the collapse was there already.
+proof fn pair_was_there(before: Topology, after: Topology, halfedge: Int, three: Four, a: Int) {
+  require before.is_manifold(), after.is_surface(), after.has_collapsed_links(before, halfedge)
+  require after.is_closed_off(three),
+    before.is_closed_off(three),
+    not three.has(before.target(halfedge)),
+    not three.has(before.origin(halfedge))
+  require after.is_linked(a), three.has(after.origin(a))
+  claim before.is_linked(a) and before.next(a) == after.next(a) and before.face(a) == after.face(a)
+  claim three.has(after.target(a)) and three.has(after.origin(after.next(a)))
+
+  sound_at(before, halfedge)
+  sound_at(after, a)
+  wired_at(before, halfedge)
+  wired_at(before, twin(halfedge))
+  wired_at(after, a)
+  wired_at(after, after.next(a))
+  wired_at(before, a)
+  closed_off_at(after, three, a)
+  closed_off_at(after, three, after.next(a))
+  prove before.face(a) == after.face(a)
+  prove before.face(after.next(a)) == after.face(a)
+  same_corner(before, before.next(a), after.next(a))
+}
+
+proof fn collapse_adds_no_pair(before: Topology, after: Topology, halfedge: Int, a: Int) {
+  require before.can_collapse(halfedge),
+    after.is_surface(),
+    after.has_collapsed_links(before, halfedge)
+  require after.is_linked(a), not after.is_on_boundary(a)
+  claim not after.is_flat_at(a)
+
+  if after.is_flat_at(a) {
+    (b, c) = (after.next(a), after.next(after.next(a)))
+    three = Four { a: after.origin(a), b: after.origin(b), c: after.origin(c), d: after.origin(c) }
+    is_near = three.has(before.target(halfedge))
+    four = Four {
+      a: three.a,
+      b: three.b,
+      c: three.c,
+      d: if is_near { before.origin(halfedge) } else { three.c },
+    }
+
+    sound_at(before, halfedge)
+    pair_is_closed_off(after, a, b, c)
+    closed_off_before(before, after, halfedge, three, four)
+    prove not is_near by {
+      unfold before.has_more_than_four_around(before.origin(halfedge))
+    }
+
+    pair_was_there(before, after, halfedge, three, a)
+    pair_was_there(before, after, halfedge, three, b)
+    pair_was_there(before, after, halfedge, three, c)
+    pair_was_there(before, after, halfedge, three, twin(a))
+    pair_was_there(before, after, halfedge, three, twin(b))
+    pair_was_there(before, after, halfedge, three, twin(c))
+    prove before.is_flat_at(a)
+    unfold before.has_no_triangles_back_to_back()
+  }
+}
+
+proof fn collapse_makes_manifold(before: Topology, after: Topology, halfedge: Int) {
+  require before.can_collapse(halfedge),
+    after.is_surface(),
+    after.has_collapsed_links(before, halfedge)
+  claim after.is_manifold()
+
+  collapse_doubles_no_edge(before, after, halfedge)
+  prove every h in 0..after.links.size {
+    if after.is_linked(h) and not after.is_on_boundary(h) { not after.is_flat_at(h) }
+  } by {
+    collapse_adds_no_pair(before, after, halfedge, h)
+  }
+
+  unfold after.has_no_triangles_back_to_back()
+}
