@@ -14,7 +14,9 @@ import ./core/ears
 import ./core/edge_queue { EdgeQueue }
 import ./core/geometry
 import ./core/pool { Pool }
-import ./core/topology { Topology, edge_of, first_half, no_face, twin }
+import ./core/topology {
+  Topology, edge_of, ends_are_here, first_half, no_face, turn_begins, turn_once, twin,
+}
 import ./core/wiring
 
 pub type BuildError = wiring.BuildError

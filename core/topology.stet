@@ -74,18 +74,72 @@ pub fn Topology.each_in_fan(self, start: Int, visit: fn(Int)) {
 }
 
 pub fn Topology.loop_from(self, start: Int) -> List<Int> {
+  spec is_sound = @is_oriented() and @is_linked(start)
+  claim if is_sound {
+    has_no_repeats(result)
+      and every h in result { @is_side_of(h, @face(start)) }
+      and every h in 0..@links.size { result.has(h) == (@loop_name(h) == @loop_name(start)) }
+  }
+
   var halfedges = List<Int>()
-  @each_in_loop(start, halfedge => halfedges.push(halfedge))
+  proof if is_sound { walk_begins(self, start) }
+  @each_in_loop(start, halfedge => {
+    invariant if is_sound {
+      @is_side_of(halfedge, @face(start))
+        and @loop_name(halfedge) == @loop_name(start)
+        and has_no_repeats(halfedges)
+        and every h in halfedges { @is_side_of(h, @face(start)) }
+        and every h in 0..@links.size { halfedges.has(h) == @has_walked_past(start, halfedge, h) }
+    }
+
+    proof if is_sound { walk_once(self, start, halfedge) }
+    halfedges.push(halfedge)
+  })
+
   halfedges
 }
 
-pub fn Topology.sides(self, face: Int) -> List<Int> { @loop_from(@face_starts[face]) }
+pub fn Topology.sides(self, face: Int) -> List<Int> {
+  claim if @is_surface() and @has_face(face) {
+    has_no_repeats(result)
+      and every h in result { @is_side_of(h, face) }
+      and every h in 0..@links.size {
+        if @is_side_of(h, face) { result.has(h) }
+      }
+  }
+
+  proof unfold @is_surface()
+  @loop_from(@face_starts[face])
+}
 
 // The half-edges that leave a vertex. If one runs along a hole, it comes last.
 pub fn Topology.fan(self, vertex: Int) -> List<Int> {
-  start = if @hole_at(vertex) is some(last) { @rotate(last) } else { @vertex_starts[vertex] }
+  spec is_sound = @is_surface() and @has_vertex(vertex)
+  claim if is_sound {
+    has_no_repeats(result)
+      and every h in result { @leaves(h, vertex) }
+      and every h in 0..@links.size {
+        if @leaves(h, vertex) { result.has(h) }
+      }
+  }
+
+  last = @hole_at(vertex)
+  proof if is_sound and last is some(hole) { turn_once(self, hole, hole) }
+  start = if last is some(hole) { @rotate(hole) } else { @vertex_starts[vertex] }
   var halfedges = List<Int>()
-  @each_in_fan(start, halfedge => halfedges.push(halfedge))
+  proof if is_sound { turn_begins(self, vertex, start) }
+  @each_in_fan(start, halfedge => {
+    invariant if is_sound {
+      @leaves(halfedge, vertex)
+        and has_no_repeats(halfedges)
+        and every h in halfedges { @leaves(h, vertex) }
+        and every h in 0..@links.size { halfedges.has(h) == @has_turned_past(start, halfedge, h) }
+    }
+
+    proof if is_sound { turn_once(self, start, halfedge) }
+    halfedges.push(halfedge)
+  })
+
   halfedges
 }
 
@@ -102,26 +156,95 @@ pub fn Topology.find_in_fan(self, vertex: Int, passes: fn(Int) -> Bool) -> Int? 
 
 // The half-edge that leaves a vertex along a hole. A manifold has at most one.
 pub fn Topology.hole_at(self, vertex: Int) -> Int? {
-  @find_in_fan(vertex, halfedge => @is_on_hole(halfedge))
+  spec is_sound = @is_surface() and @has_vertex(vertex)
+  claim if is_sound and result is some(h) { @leaves(h, vertex) and @is_on_hole(h) }
+  claim if is_sound and result is none {
+    every h in 0..@links.size {
+      if @leaves(h, vertex) { not @is_on_hole(h) }
+    }
+  }
+
+  spec start = @vertex_starts.get(vertex) else unlinked
+  proof if is_sound { turn_begins(self, vertex, start) }
+  @find_in_fan(vertex, halfedge => {
+    invariant if is_sound {
+      @leaves(halfedge, vertex) and every h in 0..@links.size {
+        if @has_turned_past(start, halfedge, h) { not @is_on_hole(h) }
+      }
+    }
+
+    proof if is_sound { turn_once(self, start, halfedge) }
+    @is_on_hole(halfedge)
+  })
 }
 
 // Turns around both vertices in step, so that the one with more edges doesn't set the cost.
 pub fn Topology.between(self, origin: Int, target: Int) -> Int? {
-  var forward = @vertex_starts[origin], backward = @vertex_starts[target]
+  spec is_sound = @is_surface() and @has_vertex(origin) and @has_vertex(target)
+  claim if is_sound and result is some(h) { @leaves(h, origin) and @target(h) == target }
+  claim if is_sound and result is none { not @are_joined(origin, target) }
+
+  (first_forward, first_backward) = (@vertex_starts[origin], @vertex_starts[target])
+  proof if is_sound {
+    turn_begins(self, origin, first_forward)
+    turn_begins(self, target, first_backward)
+  }
+
+  var forward = first_forward, backward = first_backward
   loop {
+    invariant if is_sound {
+      @leaves(forward, origin) and @leaves(backward, target) and every h in 0..@links.size {
+        if @is_linked(h) {
+          not (@has_turned_past(first_forward, forward, h) and @target(h) == target)
+            and not (@has_turned_past(first_backward, backward, h) and @target(h) == origin)
+        }
+      }
+    }
+
+    proof if is_sound {
+      turn_once(self, first_forward, forward)
+      turn_once(self, first_backward, backward)
+      sound_at(self, backward)
+      wired_at(self, backward)
+      joined_both_ways(self, origin, target)
+    }
+
     if @target(forward) == target { return forward }
     if @target(backward) == origin { return twin(backward) }
     (forward, backward) = (@rotate(forward), @rotate(backward))
-    if forward == @vertex_starts[origin] or backward == @vertex_starts[target] { return none }
+    if forward == first_forward or backward == first_backward { return none }
   }
 }
 
 // Whether a vertex's component has no boundary and at most four vertices. That's settled by the
 // first few half-edges that it looks at.
 pub fn Topology.is_in_closed_four(self, vertex: Int) -> Bool {
+  spec is_sound = @is_surface() and @has_vertex(vertex)
+  claim if is_sound and not result { @has_more_than_four_around(vertex) }
+
+  proof if is_sound {
+    prove @is_tied_to(vertex, vertex) by { unfold @is_tied_to(vertex, vertex) }
+  }
+
   var found = [vertex; 4], count = 1, at = 0
   while at < count {
-    way_out = @find_in_fan(found[at], halfedge => {
+    invariant 0 <= at and if is_sound { @are_reached(vertex, found, count) }
+
+    center = found[at]
+    proof if is_sound { turn_begins(self, center, @vertex_starts[center]) }
+    way_out = @find_in_fan(center, halfedge => {
+      invariant if is_sound {
+        @are_reached(vertex, found, count)
+          and @leaves(halfedge, center)
+          and at < count
+          and found[at] == center
+      }
+
+      proof if is_sound {
+        turn_once(self, halfedge, halfedge)
+        reach_along(self, vertex, found, count, halfedge)
+      }
+
       if @is_on_hole(halfedge) { return true }
       if found.has(@target(halfedge)) { return false }
       if count == found.size { return true }

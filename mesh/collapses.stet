@@ -34,9 +34,14 @@ pub fn Mesh.collapse_refusal(self, edge: EdgeId) -> Refusal? {
 // This is the link condition, extended to polygons and boundaries. It allows just the collapses
 // that leave a manifold with the same components, boundary loops and tunnels.
 fn collapse_refusal(topology: Topology, halfedge: Int) -> Refusal? {
-  sides = [halfedge, twin(halfedge)]
+  spec is_sound = topology.is_manifold() and topology.is_linked(halfedge)
+  claim if is_sound and result is none { topology.can_collapse(halfedge) }
+  claim result != :removed_edge
+
+  back = twin(halfedge)
+  proof if is_sound { ends_are_here(topology, halfedge) }
   (origin, target) = (topology.origin(halfedge), topology.target(halfedge))
-  if sides.any(side => topology.is_on_hole(side) and topology.has_three_sides(side)) {
+  if [halfedge, back].any(side => topology.is_on_hole(side) and topology.has_three_sides(side)) {
     return :would_close_hole
   }
 
@@ -45,34 +50,114 @@ fn collapse_refusal(topology: Topology, halfedge: Int) -> Refusal? {
 
   // Each triangle on the edge gives its ends one neighbor in common, and each face on it is one
   // that they have in common. There mustn't be any others.
-  common_neighbors = count_common(topology, origin, target, side => topology.target(side))
-  if common_neighbors > sides.count(side => topology.is_on_triangle(side)) {
-    return :would_double_edge
+  tips = (topology.tip(halfedge), topology.tip(back))
+  if share_another(topology, origin, target, :neighbor, tips) { return :would_double_edge }
+  faces = (topology.face(halfedge), topology.face(back))
+  if share_another(topology, origin, target, :face, faces) { return :would_pinch_face }
+  if topology.is_in_closed_four(origin) { return :would_flatten }
+  proof if is_sound {
+    prove topology.ends_share_no_other_face(halfedge)
+    prove topology.ends_share_no_other_neighbor(halfedge)
   }
 
-  common_faces = count_common(topology, origin, target, side => topology.face(side))
-  if common_faces > sides.count(side => not topology.is_on_hole(side)) { return :would_pinch_face }
-  if topology.is_in_closed_four(origin) { return :would_flatten }
   none
 }
 
-// Counts the indexes that are found around both vertices, leaving out no_face.
-fn count_common(topology: Topology, first: Int, second: Int, index_at: fn(Int) -> Int) -> Int {
-  // Nearly every vertex's indexes fit in the array, which is much quicker than the Set. The Set
-  // keeps the time linear for the rest.
-  var few = [no_face; 12], size = 0, more = Set<Int>()
-  topology.each_in_fan(topology.vertex_starts[first], halfedge => {
-    if size < few.size { few[size] = index_at(halfedge) } else { more.add(index_at(halfedge)) }
-    size += 1
+// What each half-edge that leaves a vertex puts next to it.
+type Adjacent = neighbor | face
+
+fn Adjacent.index_at(self, topology: Topology, halfedge: Int) -> Int {
+  if self == :neighbor { topology.target(halfedge) } else { topology.face(halfedge) }
+}
+
+// Whether any index is found around both vertices, other than no_face and the two that are allowed.
+fn share_another(
+  topology: Topology,
+  first: Int,
+  second: Int,
+  kind: Adjacent,
+  allowed: (Int, Int),
+) -> Bool {
+  spec is_sound =
+    topology.is_surface() and topology.has_vertex(first) and topology.has_vertex(second)
+  claim if is_sound and not result {
+    every a in 0..topology.links.size {
+      every b in 0..topology.links.size {
+        if topology.leaves(a, first)
+            and topology.leaves(b, second)
+            and kind.index_at(topology, a) == kind.index_at(topology, b) {
+          is_excused(kind.index_at(topology, b), allowed)
+        }
+      }
+    }
+  }
+
+  around_first = indexes_around(topology, first, kind)
+  spec start = topology.vertex_starts.get(second) else no_face
+  proof if is_sound { turn_begins(topology, second, start) }
+  found = topology.find_in_fan(second, halfedge => {
+    invariant if is_sound {
+      topology.leaves(halfedge, second) and every h in 0..topology.links.size {
+        if topology.has_turned_past(start, halfedge, h) {
+          is_excused(kind.index_at(topology, h), allowed)
+            or not around_first.has(kind.index_at(topology, h))
+        }
+      }
+    }
+
+    proof if is_sound { turn_once(topology, start, halfedge) }
+    index = kind.index_at(topology, halfedge)
+    not is_excused(index, allowed) and around_first.has(index)
   })
 
-  var count = 0
-  topology.each_in_fan(topology.vertex_starts[second], halfedge => {
-    index = index_at(halfedge)
-    if index != no_face and (few.has(index) or more.has(index)) { count += 1 }
+  found is not none
+}
+
+fn is_excused(index: Int, allowed: (Int, Int)) -> Bool {
+  index == no_face or index == allowed.0 or index == allowed.1
+}
+
+fn indexes_around(topology: Topology, vertex: Int, kind: Adjacent) -> IndexSet {
+  spec is_sound = topology.is_surface() and topology.has_vertex(vertex)
+  claim if is_sound {
+    every h in 0..topology.links.size {
+      if topology.leaves(h, vertex) { result.has(kind.index_at(topology, h)) }
+    }
+  }
+
+  start = topology.vertex_starts[vertex]
+  proof if is_sound { turn_begins(topology, vertex, start) }
+  var indexes = IndexSet {}
+  topology.each_in_fan(start, halfedge => {
+    invariant if is_sound {
+      topology.leaves(halfedge, vertex) and every h in 0..topology.links.size {
+        if topology.has_turned_past(start, halfedge, h) { indexes.has(kind.index_at(topology, h)) }
+      }
+    }
+
+    proof if is_sound { turn_once(topology, start, halfedge) }
+    indexes.add(kind.index_at(topology, halfedge))
   })
 
-  count
+  indexes
+}
+
+// Nearly every vertex's indexes fit in the array, which is much quicker than the Set. The Set keeps
+// the time linear for the rest.
+type IndexSet { few: [Int; 12] = [no_face; 12], size: Size = 0, more: Set<Int> = Set() }
+  where size <= 12
+
+fn IndexSet.has(self, index: Int) -> Bool { @few[..@size].has(index) or @more.has(index) }
+
+fn IndexSet.add(edit self, index: Int) {
+  claim every other: Int { @has(other) == (other == index or (old self).has(other)) }
+
+  if @size == @few.size {
+    @more.add(index)
+  } else {
+    @few[@size] = index
+    @size += 1
+  }
 }
 
 // Makes a collapse that has been allowed, and returns the vertex that's left.

@@ -578,3 +578,64 @@ proof fn collapse_makes_manifold(before: Topology, after: Topology, halfedge: In
 
   unfold after.has_no_triangles_back_to_back()
 }
+
+// Whether the first few vertices are all different, and in any closed-off four that has start.
+spec fn Topology.are_reached(self, start: Int, found: [Int; 4], count: Int) -> Bool {
+  1 <= count <= 4
+    and every i in 0..count { @has_vertex(found[i]) and @is_tied_to(start, found[i]) }
+    and every j in 0..count {
+      every i in 0..j { found[i] != found[j] }
+    }
+}
+
+spec fn Topology.is_tied_to(self, start: Int, vertex: Int) -> Bool {
+  opaque
+
+  every four: Four {
+    if @is_closed_off(four) and four.has(start) { four.has(vertex) }
+  }
+}
+
+// A half-edge from a vertex that has been reached leads to another, or else shows a way out.
+proof fn reach_along(t: Topology, start: Int, found: [Int; 4], count: Int, h: Int) {
+  require t.is_surface(),
+    t.are_reached(start, found, count),
+    t.is_linked(h),
+    t.is_tied_to(start, t.origin(h))
+  claim t.has_vertex(t.target(h)) and t.is_tied_to(start, t.target(h))
+  claim if t.is_on_hole(h) or (count == 4 and every i in 0..4 { found[i] != t.target(h) }) {
+    t.has_more_than_four_around(start)
+  }
+
+  sound_at(t, h)
+  wired_at(t, h)
+  sound_at(t, twin(h))
+  prove every four: Four {
+    if t.is_closed_off(four) and four.has(start) { four.has(t.target(h)) and not t.is_on_hole(h) }
+  } by {
+    unfold t.is_tied_to(start, t.origin(h))
+    closed_off_at(t, four, h)
+  }
+
+  unfold t.is_tied_to(start, t.target(h))
+  unfold t.has_more_than_four_around(start)
+  if count == 4 {
+    prove every four: Four {
+      if t.is_closed_off(four) and four.has(start) {
+        four.has(found[0]) and four.has(found[1]) and four.has(found[2]) and four.has(found[3])
+      }
+    } by {
+      unfold t.is_tied_to(start, found[0])
+      unfold t.is_tied_to(start, found[1])
+      unfold t.is_tied_to(start, found[2])
+      unfold t.is_tied_to(start, found[3])
+    }
+
+    prove found[0] != found[1]
+      and found[0] != found[2]
+      and found[0] != found[3]
+      and found[1] != found[2]
+      and found[1] != found[3]
+      and found[2] != found[3]
+  }
+}

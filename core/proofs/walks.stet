@@ -250,3 +250,136 @@ proof fn spreads_past_turn(t: Topology, gap: Int, label: fn(Int) -> Int) {
   turns_are_one_to_one(t)
   rings.spreads_past(t.turns(), gap, label)
 }
+
+pub spec fn Topology.leaves(self, h: Int, vertex: Int) -> Bool {
+  @is_linked(h) and @origin(h) == vertex
+}
+
+pub spec fn Topology.is_side_of(self, h: Int, face: Int) -> Bool {
+  @is_linked(h) and @face(h) == face
+}
+
+// Whether a turn from start passes h before it gets to at.
+pub spec fn Topology.has_turned_past(self, start: Int, at: Int, h: Int) -> Bool {
+  opaque
+  0 <= rings.distance(@turns(), start, h) < rings.distance(@turns(), start, at)
+}
+
+// Whether a walk along a loop from start passes h before it gets to at.
+pub spec fn Topology.has_walked_past(self, start: Int, at: Int, h: Int) -> Bool {
+  opaque
+  0 <= @steps_to(start, h) < @steps_to(start, at)
+}
+
+pub proof fn turn_begins(t: Topology, vertex: Int, start: Int) {
+  require t.is_surface(),
+    t.has_vertex(vertex),
+    start == t.vertex_starts[vertex] or t.leaves(start, vertex)
+  claim t.leaves(start, vertex)
+  claim every h in 0..t.links.size { not t.has_turned_past(start, start, h) } by {
+    unfold t.has_turned_past(start, start, h)
+  }
+
+  unfold t.is_surface()
+  turns_are_one_to_one(t)
+  rings.distances_count_up(t.turns(), start)
+}
+
+// Each turn passes one more half-edge, and is back at start once it has passed them all.
+pub proof fn turn_once(t: Topology, start: Int, at: Int) {
+  require t.is_surface(), t.is_linked(start), t.leaves(at, t.origin(start))
+  claim t.leaves(t.rotate(at), t.origin(start)) and not t.has_turned_past(start, at, at)
+  claim every h in 0..t.links.size {
+    (h == at or t.has_turned_past(start, at, h))
+      == if t.rotate(at) == start {
+        t.leaves(h, t.origin(start))
+      } else {
+        t.has_turned_past(start, t.rotate(at), h)
+      }
+  } by {
+    unfold t.has_turned_past(start, at, h)
+    unfold t.has_turned_past(start, t.rotate(at), h)
+    unfold t.fan_name(h)
+  }
+
+  sound_at(t, at)
+  wired_at(t, at)
+  fan_is_whole(t, start)
+  turns_are_one_to_one(t)
+  rings.distances_count_up(t.turns(), start)
+  unfold t.fan_name(start)
+  unfold t.fan_name(at)
+  unfold t.has_turned_past(start, at, at)
+  prove t.turns()[at] == t.rotate(at) and rings.distance(t.turns(), start, at) >= 0
+}
+
+proof fn walk_begins(t: Topology, start: Int) {
+  require t.is_oriented(), t.is_linked(start)
+  claim every h in 0..t.links.size { not t.has_walked_past(start, start, h) } by {
+    unfold t.has_walked_past(start, start, h)
+  }
+
+  steps_count_up(t, start)
+}
+
+// Each step passes one more half-edge, and is back at start once it has passed its whole loop.
+proof fn walk_once(t: Topology, start: Int, at: Int) {
+  require t.is_oriented(),
+    t.is_linked(start),
+    t.is_linked(at),
+    t.loop_name(at) == t.loop_name(start)
+  claim t.is_side_of(t.next(at), t.face(at))
+    and t.loop_name(t.next(at)) == t.loop_name(start)
+    and not t.has_walked_past(start, at, at)
+  claim every h in 0..t.links.size {
+    (h == at or t.has_walked_past(start, at, h))
+      == if t.next(at) == start {
+        t.loop_name(h) == t.loop_name(start)
+      } else {
+        t.has_walked_past(start, t.next(at), h)
+      }
+  } by {
+    unfold t.has_walked_past(start, at, h)
+    unfold t.has_walked_past(start, t.next(at), h)
+  }
+
+  wired_at(t, at)
+  steps_count_up(t, start)
+  nexts_stay_in_loops(t)
+  unfold t.has_walked_past(start, at, at)
+}
+
+pub spec fn has_no_repeats(halfedges: [Int]) -> Bool {
+  every j in 0..halfedges.size {
+    every i in 0..j { halfedges[i] != halfedges[j] }
+  }
+}
+
+pub proof fn joined_both_ways(t: Topology, origin: Int, target: Int) {
+  require t.is_oriented()
+  claim if t.are_joined(origin, target) { t.are_joined(target, origin) }
+
+  if range_list(0, t.links.size)
+        .find_where(h => t.leaves(h, origin) and t.is_linked(twin(h)) and t.target(h) == target)
+      is some(h) {
+    prove t.leaves(twin(h), target) and t.target(twin(h)) == origin
+  } else {
+    prove every h in 0..t.links.size {
+      if t.leaves(h, origin) { t.target(h) != target }
+    } by {
+      wired_at(t, h)
+      prove range_list(0, t.links.size)[h] == h
+    }
+  }
+}
+
+pub proof fn ends_are_here(t: Topology, h: Int) {
+  require t.is_surface(), t.is_linked(h)
+  claim t.is_linked(twin(h)) and t.has_vertex(t.origin(h)) and t.has_vertex(t.target(h))
+  claim t.is_linked(t.next(h)) and t.is_linked(t.previous(h))
+  claim t.is_on_hole(h) or t.has_face(t.face(h))
+
+  sound_at(t, h)
+  wired_at(t, h)
+  sound_at(t, twin(h))
+}
