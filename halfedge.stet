@@ -15,7 +15,9 @@ import ./core/edge_queue { EdgeQueue }
 import ./core/geometry
 import ./core/pool { Pool }
 import ./core/topology {
-  Topology, edge_of, ends_are_here, first_half, no_face, turn_begins, turn_once, twin,
+  Topology, chord_joins, flat_is_back_to_back, has_no_slits, hub_grows, two_spokes_are_made,
+  edge_of, ends_are_here, first_half, have_different_origins, no_face, sound_at, tips_are_new,
+  turn_begins, turn_once, twin,
 }
 import ./core/wiring
 
@@ -31,7 +33,12 @@ pub type Mesh<V: Owned + Copy, E: Owned + Copy, F: Owned + Copy> {
   edge_pool: Pool<E>,
   face_pool: Pool<F>,
 }
-  claim @topology.is_oriented()
+  claim @topology.is_manifold()
+
+  // The links and the pools agree on which elements there are.
+  claim every vertex: Int { @vertex_pool.has(vertex) == @topology.has_vertex(vertex) }
+  claim every face: Int { @face_pool.has(face) == @topology.has_face(face) }
+  claim every h: Int { (h >= 0 and @edge_pool.has(h / 2)) == @topology.is_linked(h) }
 
   // No edit brings an id back. The methods that are left out only lend the user's data.
   claim every method except [vertex, edge, face] { @follows(old self) }

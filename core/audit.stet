@@ -11,7 +11,9 @@ pub spec fn is_full(topology: Topology) -> Bool {
 }
 
 pub fn is_manifold(topology: Topology) -> Bool {
-  claim if result { topology.is_manifold() and is_full(topology) }
+  claim if result {
+    topology.is_manifold() and is_full(topology) and topology.links.size % 2 == 0
+  }
 
   has_sound_links(topology) and has_sound_faces(topology) and has_sound_vertices(topology)
 }

@@ -36,6 +36,8 @@ pub fn Pool.stamp(self, index: Int) -> Size { @slots[index].stamp }
 
 // The indexes that are in use, in rising order.
 pub fn Pool.indexes(self) -> List<Int> {
+  claim every index in result { @has(index) }
+
   var indexes = List<Int>()
   for index, slot in @slots {
     if slot.stamp != no_stamp { indexes.push(index) }
@@ -53,6 +55,10 @@ pub fn Pool.add(edit self, take value: T) -> Size {
   claim not (old self).has(result) and @has(result) and identical(@at(result), old value)
   claim @count() == (old self).count() + 1 and @follows(old self)
   claim @differs_only_at(result, old self)
+  claim every index: Int { @has(index) == (index == result or (old self).has(index)) }
+  claim if (old self).is_full() {
+    @is_full() and result == (old self).index_limit() and @index_limit() == result + 1
+  }
 
   @last_stamp += 1
   slot = Slot { stamp: @last_stamp, value }
@@ -69,9 +75,15 @@ pub fn Pool.remove(edit self, index: Size) {
   require @has(index)
   claim not @has(index) and @count() == (old self).count() - 1 and @follows(old self)
   claim @differs_only_at(index, old self)
+  claim every other: Int { @has(other) == (other != index and (old self).has(other)) }
 
   @slots[index] = Slot { stamp: no_stamp, value: none }
   @vacant.push(index)
+}
+
+// Whether every index below the limit is in use.
+pub spec fn Pool.is_full(self) -> Bool {
+  @vacant.size == 0 and every slot in @slots { slot.stamp != no_stamp }
 }
 
 // Whether every element here either was in the earlier pool, or has a stamp that's newer than it.

@@ -1,20 +1,18 @@
-// The few changes to links that every edit is made of. Each of them keeps the half-edges oriented.
-// They refuse nothing, so their callers check first that the result will be a manifold. New
-// elements get indexes that the caller has chosen.
+// The few changes to links that every edit is made of. They refuse nothing, so their callers have
+// to prove first that the result will be a manifold. New elements get indexes that the caller has
+// chosen.
 part of topology
 
 // Puts a new vertex on a half-edge, which then ends there. The new edge's first half goes on from
 // the vertex to where the half-edge used to end.
 pub fn Topology.split_edge(edit self, halfedge: Int, vertex: Int, edge: Int) {
-  proved require @is_oriented()
   require @is_linked(halfedge) and @is_vacant(edge)
-  claim @is_oriented()
-  claim if (old self).can_split_edge(halfedge, vertex) {
-    @is_manifold() and @is_edge_split(old self, halfedge, vertex, edge)
-  }
+  proved require @can_split_edge(halfedge, vertex)
+  claim @is_manifold() and @is_edge_split(old self, halfedge, vertex, edge)
 
   (back, onward) = (twin(halfedge), first_half(edge))
   end = @origin(back)
+  proof sound_at(self, halfedge)
   proof wired_at(self, halfedge)
   @relink_split_edge(halfedge, vertex, edge)
   @vertex_starts[end] = twin(onward)
@@ -22,7 +20,7 @@ pub fn Topology.split_edge(edit self, halfedge: Int, vertex: Int, edge: Int) {
 
   // The face keeps its first corner.
   hand_over(edit @face_starts, @face(back), back, twin(onward))
-  proof if (old self).can_split_edge(halfedge, vertex) {
+  proof {
     prove @has_edge_split_links(old self, halfedge, vertex, edge)
     prove @has_one_more_vertex(vertex, old self)
     prove @has_same_face_set(old self)
@@ -60,29 +58,23 @@ fn Topology.relink_split_edge(edit self, halfedge: Int, vertex: Int, edge: Int) 
 // Draws a new edge across a face, whose first half goes from first's origin to rest's. The sides
 // from first up to rest go to the new face, and only those are visited.
 pub fn Topology.split_face(edit self, first: Int, rest: Int, edge: Int, face: Int) {
-  proved require @is_oriented()
   require @is_linked(first) and @is_linked(rest) and @is_vacant(edge)
-  require @face(first) == @face(rest)
-  claim @is_oriented()
-  claim if (old self).can_split_face(first, rest, face) {
-    @is_face_split(old self, first, rest, edge, face)
-      and @is_surface()
-      and @has_no_triangles_back_to_back()
-      and @is_doubled_only_by(edge)
-      and not @is_between_slits(2 * edge)
-  }
-
-  claim if (old self).can_split_face(first, rest, face)
-      and not (old self).are_joined((old self).origin(first), (old self).origin(rest)) {
+  require first != rest and @face(first) == @face(rest) and not @is_on_hole(first)
+  proved require @is_manifold() and not @has_face(face)
+  claim @is_face_split(old self, first, rest, edge, face) and @is_surface()
+  claim @has_no_triangles_back_to_back()
+    and @is_doubled_only_by(edge)
+    and not @is_between_slits(2 * edge)
+  claim if not (old self).are_joined((old self).origin(first), (old self).origin(rest)) {
     @is_manifold()
   }
 
   kept = @face(first)
-  proof if @can_split_face(first, rest, face) { unfold @is_surface() }
+  proof unfold @is_surface()
   @relink_split_face(first, rest, edge, face)
   @face_starts[kept] = first_half(edge)
   put(edit @face_starts, face, first)
-  proof if (old self).can_split_face(first, rest, face) {
+  proof {
     prove @has_face_split_links(old self, first, rest, edge, face)
     prove @has_one_more_face(face, old self)
     prove @has_vertex_starts()
@@ -130,38 +122,33 @@ fn Topology.draw_chord(edit self, first: Int, rest: Int, edge: Int) {
 
 // Makes a half-edge's whole loop the sides of a new face.
 pub fn Topology.add_face(edit self, start: Int, face: Int) {
-  proved require @is_oriented()
-  require @is_linked(start)
-  claim @is_oriented()
-  claim if (old self).can_cap(start, face) { @is_cap(old self, start, face) and @is_manifold() }
+  proved require @can_cap(start, face)
+  claim @is_manifold() and @is_cap(old self, start, face)
 
+  proof sound_at(self, start)
   @set_faces(start, face)
   put(edit @face_starts, face, start)
-  proof if (old self).can_cap(start, face) { cap_makes_manifold(old self, self, start, face) }
+  proof cap_makes_manifold(old self, self, start, face)
 }
 
 // Merges a half-edge's origin into its target. A triangle beside the edge is removed, along with
 // its edge at the origin.
 pub fn Topology.collapse(edit self, halfedge: Int) {
-  proved require @is_oriented()
-  require @is_linked(halfedge)
-  claim @is_oriented()
-  claim if (old self).can_collapse(halfedge) { @is_collapse(old self, halfedge) and @is_manifold() }
+  proved require @can_collapse(halfedge)
+  claim @is_manifold() and @is_collapse(old self, halfedge)
 
   back = twin(halfedge)
   (drops_left, drops_right) = (@is_on_triangle(halfedge), @is_on_triangle(back))
   (left, right) = (@previous(halfedge), @next(back))
+  proof sound_at(self, halfedge)
   @contract(halfedge)
   spec contracted = self
-  proof if (old self).can_collapse(halfedge) { contraction_leaves_slits(old self, self, halfedge) }
+  proof contraction_leaves_slits(old self, self, halfedge)
   if drops_left { @dissolve(left) }
   spec halfway = self
-  proof if (old self).can_collapse(halfedge) and drops_left and drops_right {
-    slit_outlasts_another(contracted, self, left, right)
-  }
-
+  proof if drops_left and drops_right { slit_outlasts_another(contracted, self, left, right) }
   if drops_right { @dissolve(right) }
-  proof if (old self).can_collapse(halfedge) {
+  proof {
     prove halfway.has_dropped(contracted, drops_left, left, (old self).next(halfedge)) by {
       unfold halfway.has_dropped(contracted, drops_left, left, (old self).next(halfedge))
     }
@@ -178,26 +165,22 @@ pub fn Topology.collapse(edit self, halfedge: Int) {
 // Removes a half-edge's edge and its origin, whose other edges go to its target. A triangle beside
 // the edge is left with two sides, and has to be dissolved.
 fn Topology.contract(edit self, halfedge: Int) {
-  proved require @is_oriented()
-  require @is_linked(halfedge)
-  claim @is_oriented()
-  claim if (old self).can_contract(halfedge) {
-    @is_contraction(old self, halfedge) and @is_surface()
-  }
+  proved require @can_contract(halfedge)
+  claim @is_surface() and @is_contraction(old self, halfedge)
 
+  proof unfold @is_surface()
   back = twin(halfedge)
   (gone, kept) = (@origin(halfedge), @origin(back))
   (after_halfedge, after_back) = (@next(halfedge), @next(back))
   (left_face, right_face) = (@face(halfedge), @face(back))
   proof wired_at(self, halfedge)
   proof wired_at(self, back)
-  proof unfold @is_surface()
   @relink_contract(halfedge)
   @vertex_starts[kept] = after_halfedge
   @vertex_starts[gone] = unlinked
   hand_over(edit @face_starts, left_face, halfedge, after_halfedge)
   hand_over(edit @face_starts, right_face, back, after_back)
-  proof if (old self).can_contract(halfedge) {
+  proof {
     prove @has_contracted_links(old self, halfedge)
     prove (old self).has_one_more_vertex(gone, self)
     prove @has_same_face_set(old self)
@@ -253,22 +236,20 @@ fn Topology.cut_out(edit self, halfedge: Int) {
 // Removes a face that has only two sides, along with the edge of one of them. The other side takes
 // that edge's place in the loop across it.
 fn Topology.dissolve(edit self, side: Int) {
-  proved require @is_oriented()
-  require @is_linked(side)
-  claim @is_oriented()
-  claim if (old self).can_dissolve(side) { @is_dissolution(old self, side) and @is_surface() }
+  proved require @is_surface() and @is_slit(side)
+  claim @is_surface() and @is_dissolution(old self, side)
 
+  proof unfold @is_surface()
   (back, heir) = (twin(side), @next(side))
   (origin, target, face, across) = (@origin(side), @origin(back), @face(side), @face(back))
   proof wired_at(self, side)
   proof wired_at(self, heir)
-  proof unfold @is_surface()
   @relink_dissolve(side)
   @vertex_starts[origin] = twin(heir)
   @vertex_starts[target] = heir
   @face_starts[face] = unlinked
   hand_over(edit @face_starts, across, back, heir)
-  proof if (old self).can_dissolve(side) {
+  proof {
     prove @has_dissolved_links(old self, side)
     prove @has_same_vertex_set(old self)
     prove (old self).has_one_more_face(face, self)

@@ -100,7 +100,9 @@ pub fn Topology.loop_from(self, start: Int) -> List<Int> {
 }
 
 pub fn Topology.sides(self, face: Int) -> List<Int> {
-  claim if @is_surface() and @has_face(face) {
+  require @has_face(face)
+  claim if @is_surface() { have_different_origins(self, result) }
+  claim if @is_surface() {
     has_no_repeats(result)
       and every h in result { @is_side_of(h, face) }
       and every h in 0..@links.size {
@@ -109,7 +111,9 @@ pub fn Topology.sides(self, face: Int) -> List<Int> {
   }
 
   proof unfold @is_surface()
-  @loop_from(@face_starts[face])
+  sides = @loop_from(@face_starts[face])
+  proof if @is_surface() { sides_have_different_origins(self, face, sides) }
+  sides
 }
 
 // The half-edges that leave a vertex. If one runs along a hole, it comes last.

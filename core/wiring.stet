@@ -38,7 +38,10 @@ fn Side.high(self) -> Int { max(@origin, @target) }
 // Vertices and faces keep their positions as their indexes. An edge's first half leaves the lower
 // of its two vertices, and a face starts at its polygon's first corner.
 pub fn wire(vertex_count: Size, polygons: [List<Int>]) -> Topology fails BuildError {
-  claim if succeeds { result.is_manifold() and is_full(result) }
+  claim if succeeds {
+    result.is_manifold() and is_full(result) and result.links.size % 2 == 0
+  }
+
   claim if succeeds {
     result.vertex_starts.size == vertex_count and result.face_starts.size == polygons.size
   }
@@ -48,15 +51,17 @@ pub fn wire(vertex_count: Size, polygons: [List<Int>]) -> Topology fails BuildEr
   halfedges = pair_sides(edit topology, sides)
   chain_faces(edit topology, polygons, halfedges)
   chain_holes(edit topology)
+
+  // The edits' proofs start from this, so it's checked and not taken on trust.
+  if is_manifold(topology) { return topology }
+
   check_fans(topology)
   for face, start in topology.face_starts {
     other = topology.face(twin(start))
     if other != no_face and topology.is_back_to_back(start) { fail :back_to_back(face, other) }
   }
 
-  // The edits' proofs start from this, so it's checked and not taken on trust.
-  if not is_manifold(topology) { panic("the polygons were wired up wrongly") }
-  topology
+  panic("the polygons were wired up wrongly")
 }
 
 fn sides_of(vertex_count: Size, polygons: [List<Int>]) -> List<Side> fails BuildError {

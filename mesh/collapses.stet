@@ -162,6 +162,7 @@ fn IndexSet.add(edit self, index: Int) {
 
 // Makes a collapse that has been allowed, and returns the vertex that's left.
 fn Mesh.merge_ends(edit self, halfedge: Int, take merged: V, blend: Blend<V, E, F>) -> Int {
+  proved require @topology.can_collapse(halfedge)
   claim @euler_characteristic() == (old self).euler_characteristic()
 
   back = twin(halfedge)
@@ -190,6 +191,12 @@ fn merge_edges<V: Owned + Copy, E: Owned + Copy, F: Owned + Copy>(
   gone: Int,
   blend: Blend<V, E, F>,
 ) {
+  claim every edge: Int {
+    pool.has(edge) == (edge != gone / 2 and (old pool).has(edge))
+  }
+
+  claim pool.count() == (old pool).count() - 1 and pool.follows(old pool)
+
   pool.at(edge_of(kept)) = blend.merge_edges(pool.at(edge_of(kept)), pool.at(edge_of(gone)))
   pool.remove(edge_of(gone))
 }

@@ -63,13 +63,19 @@ pub fn Mesh.triangulate(edit self, position: fn(V) -> Point, blend: Blend<V, E, 
 }
 
 fn Mesh.closable_rim(self, rim: HalfedgeId) -> Int fails Refusal {
+  claim if succeeds { @has_edge(rim.edge()) and @topology.is_closable(result) }
+
   start = @halfedge_index(rim)
   if not @topology.is_on_hole(start) { fail :not_a_hole }
   if @topology.is_back_to_back(start) { fail :would_flatten }
+  proof flat_is_back_to_back(@topology, start)
   start
 }
 
 fn Mesh.cap(edit self, start: Int, take face: F) -> Int {
+  proved require @topology.is_closable(start)
+  claim @euler_characteristic() == (old self).euler_characteristic() + 1
+
   index = @face_pool.add(face)
   @topology.add_face(start, index)
   index
@@ -114,7 +120,7 @@ fn Mesh.cut_into_triangles(
   needs_center = corners_left > 3
   pieces = @pieces_of(face, clipped.size + if needs_center { corners_left } else { 1 }, blend)
   for ear in clipped {
-    across = @cut_off(sides[ear.previous], sides[ear.next], pieces)
+    across = @check_and_cut_off(sides[ear.previous], sides[ear.next], pieces)
     sides[ear.previous] = across
     triangles.push(@topology.face(twin(across)))
   }

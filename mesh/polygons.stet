@@ -26,13 +26,25 @@ pub fn from_polygons_with<V: Owned + Copy, E: Owned + Copy, F: Owned + Copy>(
 ) -> Mesh<V, E, F> fails BuildError {
   topology = wiring.wire(vertices.size, polygons)
   var vertex_pool = Pool<V>.new(), edge_pool = Pool<E>.new(), face_pool = Pool<F>.new()
-  for vertex in vertices { _ = vertex_pool.add(vertex) }
+  for at, vertex in vertices {
+    invariant vertex_pool.is_full() and vertex_pool.index_limit() == at
+
+    _ = vertex_pool.add(vertex)
+  }
+
   for edge in 0..topology.links.size / 2 {
+    invariant edge_pool.is_full() and edge_pool.index_limit() == edge
+
     halfedge = first_half(edge)
     _ = edge_pool.add(edge_data(topology.origin(halfedge), topology.target(halfedge)))
   }
 
-  for face in 0..polygons.size { _ = face_pool.add(face_data(face)) }
+  for face in 0..polygons.size {
+    invariant face_pool.is_full() and face_pool.index_limit() == face
+
+    _ = face_pool.add(face_data(face))
+  }
+
   Mesh { topology, vertex_pool, edge_pool, face_pool }
 }
 

@@ -19,15 +19,11 @@ pub fn Mesh.split_edge(
 
   back = twin(forward)
   (cuts_left, cuts_right) = (@topology.is_on_triangle(forward), @topology.is_on_triangle(back))
+  (left_tip, right_tip) = (@topology.previous(forward), @topology.previous(back))
   onward = @insert_vertex(forward, @mix_along(forward, fraction, blend), fraction, blend)
-  if cuts_left {
-    _ = @divide_face(onward, @topology.previous(forward), 1.0 - fraction, blend)
-  }
-
-  if cuts_right {
-    _ = @divide_face(back, @topology.previous(twin(onward)), fraction, blend)
-  }
-
+  proof tips_are_new(old @topology, @topology, forward, @topology.origin(onward), onward / 2)
+  if cuts_left { _ = @divide_face(onward, left_tip, 1.0 - fraction, blend) }
+  if cuts_right { _ = @divide_face(back, right_tip, fraction, blend) }
   @vertex_id(@topology.origin(onward))
 }
 
@@ -85,6 +81,12 @@ fn Mesh.insert_vertex(
   fraction: F64,
   blend: Blend<V, E, F>,
 ) -> Int {
+  require @topology.is_linked(halfedge)
+  claim @topology.is_linked(result) and result % 2 == 0
+  claim @topology.is_edge_split(old @topology, halfedge, @topology.origin(result), result / 2)
+  claim @euler_characteristic() == (old self).euler_characteristic()
+
+  proof has_no_slits(@topology, halfedge)
   edit whole = @edge_pool.at(edge_of(halfedge))
   second = blend.edge_piece(whole, 1.0 - fraction)
   whole = blend.edge_piece(whole, fraction)
@@ -95,6 +97,15 @@ fn Mesh.insert_vertex(
 
 // Cuts a face in two, and gives the share to the piece that has the sides from first up to rest.
 fn Mesh.divide_face(edit self, first: Int, rest: Int, share: F64, blend: Blend<V, E, F>) -> Int {
+  proved require @topology.can_join(first, rest)
+  claim @topology.has_joined(
+    old @topology,
+    result,
+    (old @topology).origin(first),
+    (old @topology).origin(rest),
+  )
+  claim @euler_characteristic() == (old self).euler_characteristic()
+
   edit whole = @face_pool.at(@topology.face(first))
   pieces = Pieces { edge: blend.new_edge(whole), face: blend.face_piece(whole, share) }
   whole = blend.face_piece(whole, 1.0 - share)
@@ -106,6 +117,8 @@ data Pieces<E: Owned + Copy, F: Owned + Copy> { edge: E, face: F }
 
 // Begins cutting a face into equal shares, by making the face itself one of them.
 fn Mesh.pieces_of(edit self, face: Int, count: Int, blend: Blend<V, E, F>) -> Pieces<E, F> {
+  claim identical(@topology, old @topology)
+
   edit whole = @face_pool.at(face)
   pieces = Pieces { edge: blend.new_edge(whole), face: blend.face_piece(whole, 1.0 / F64(count)) }
   whole = pieces.face
@@ -115,23 +128,77 @@ fn Mesh.pieces_of(edit self, face: Int, count: Int, blend: Blend<V, E, F>) -> Pi
 // Makes a new face of the sides from first up to rest, and returns the half-edge that takes their
 // place in the old one.
 fn Mesh.cut_off(edit self, first: Int, rest: Int, pieces: Pieces<E, F>) -> Int {
+  proved require @topology.can_join(first, rest)
+  claim @topology.has_joined(
+    old @topology,
+    result,
+    (old @topology).origin(first),
+    (old @topology).origin(rest),
+  )
   claim @euler_characteristic() == (old self).euler_characteristic()
 
   edge = @edge_pool.add(pieces.edge)
   @topology.split_face(first, rest, edge, @face_pool.add(pieces.face))
+  proof chord_joins(old @topology, @topology, first, rest, edge)
   first_half(edge)
+}
+
+// This is for a cut that isn't proved to be between corners that have no edge yet.
+fn Mesh.check_and_cut_off(edit self, first: Int, rest: Int, pieces: Pieces<E, F>) -> Int {
+  require @topology.is_linked(first) and @topology.is_linked(rest)
+  claim @euler_characteristic() == (old self).euler_characteristic()
+
+  proof ends_are_here(@topology, first)
+  proof ends_are_here(@topology, rest)
+  if @topology.between(@topology.origin(first), @topology.origin(rest)) is not none {
+    panic("a cut was planned that would double an edge")
+  }
+
+  @cut_off(first, rest, pieces)
 }
 
 // Adds a vertex inside a face, joins it to the origins of some of the face's sides, and returns it.
 // There have to be at least two of those, in order.
 fn Mesh.fan_out(edit self, sides: [Int], take center: V, pieces: Pieces<E, F>) -> Int {
+  require sides.size >= 2
+  proved require have_different_origins(@topology, sides)
+  claim @euler_characteristic() == (old self).euler_characteristic()
+  claim @vertex_pool.has(result)
+
+  var spoke = @add_two_spokes(sides[0], sides[1], center, pieces)
+  vertex = @topology.origin(spoke)
+  for at in 2..sides.size {
+    invariant @topology.is_hub(old @topology, spoke, vertex, sides, at)
+    invariant @euler_characteristic() == (old self).euler_characteristic()
+
+    spec before = @topology
+    spec last_spoke = spoke
+    spoke = @cut_off(spoke, sides[at], pieces)
+    proof hub_grows(old @topology, before, @topology, last_spoke, spoke, vertex, sides, at)
+  }
+
+  proof ends_are_here(@topology, spoke)
+  vertex
+}
+
+// Cuts a face between the origins of two sides, by way of a new vertex. Returns the half-edge that
+// leaves that vertex in the piece that has rest.
+fn Mesh.add_two_spokes(
+  edit self,
+  first: Int,
+  rest: Int,
+  take center: V,
+  pieces: Pieces<E, F>,
+) -> Int {
+  claim @topology.has_two_spokes(old @topology, result, first, rest)
   claim @euler_characteristic() == (old self).euler_characteristic()
 
-  // The first two spokes are made as one edge, which the vertex then splits.
-  chord = @cut_off(sides[0], sides[1], pieces)
+  // They're made as one edge, which the vertex then splits.
+  (chord, face) = (@edge_pool.add(pieces.edge), @face_pool.add(pieces.face))
+  @topology.split_face(first, rest, chord, face)
+  spec halfway = @topology
   (vertex, edge) = (@vertex_pool.add(center), @edge_pool.add(pieces.edge))
-  @topology.split_edge(chord, vertex, edge)
-  var spoke = first_half(edge)
-  for side in sides[2..] { spoke = @cut_off(spoke, side, pieces) }
-  vertex
+  @topology.split_edge(first_half(chord), vertex, edge)
+  proof two_spokes_are_made(old @topology, halfway, @topology, first, rest, chord, vertex, edge)
+  first_half(edge)
 }

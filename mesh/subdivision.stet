@@ -17,9 +17,9 @@ pub fn Mesh.subdivide_loop(edit self, blend: Blend<V, E, F>) fails Refusal {
   for face in @face_pool.indexes() {
     sides = @sides_from_middles(face)
     pieces = @pieces_of(face, 4, blend)
-    first_cut = @cut_off(sides[0], sides[1], pieces)
-    _ = @cut_off(sides[1], sides[2], pieces)
-    _ = @cut_off(sides[2], first_cut, pieces)
+    first_cut = @check_and_cut_off(sides[0], sides[1], pieces)
+    _ = @check_and_cut_off(sides[1], sides[2], pieces)
+    _ = @check_and_cut_off(sides[2], first_cut, pieces)
   }
 }
 
@@ -50,6 +50,8 @@ fn Mesh.check_triangles(self) fails Refusal {
 
 // The lists have the new data for each vertex and for the middle of each edge, in order.
 fn Mesh.halve_edges(edit self, moved: [V], middles: [V], blend: Blend<V, E, F>) {
+  claim @euler_characteristic() == (old self).euler_characteristic()
+
   for at, vertex in @vertex_pool.indexes() { @vertex_pool.at(vertex) = moved[at] }
   for at, edge in @edge_pool.indexes() {
     _ = @insert_vertex(first_half(edge), middles[at], 0.5, blend)
@@ -59,6 +61,8 @@ fn Mesh.halve_edges(edit self, moved: [V], middles: [V], blend: Blend<V, E, F>) 
 // Once its edges are halved, every other side of a face leaves one of the new vertices. It still
 // starts at an old one.
 fn Mesh.sides_from_middles(self, face: Int) -> List<Int> {
+  claim have_different_origins(@topology, result)
+
   sides = @topology.sides(face)
   List.filled_by(sides.size / 2, at => sides[2 * at + 1])
 }

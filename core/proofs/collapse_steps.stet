@@ -215,8 +215,6 @@ pub spec fn Topology.is_slit(self, side: Int) -> Bool {
     and @face(twin(side)) != @face(twin(@next(side)))
 }
 
-pub spec fn Topology.can_dissolve(self, side: Int) -> Bool { @is_surface() and @is_slit(side) }
-
 // All that dissolve does.
 pub spec fn Topology.is_dissolution(self, before: Topology, side: Int) -> Bool {
   @has_dissolved_links(before, side)
@@ -328,7 +326,7 @@ proof fn dissolution_keeps_loops(before: Topology, after: Topology, side: Int) {
 }
 
 proof fn dissolution_makes_surface(before: Topology, after: Topology, side: Int) {
-  require before.can_dissolve(side), after.is_dissolution(before, side)
+  require before.is_surface(), before.is_slit(side), after.is_dissolution(before, side)
   claim after.is_surface()
 
   unfold before.is_surface()

@@ -216,3 +216,73 @@ pub spec fn Topology.is_doubled_only_by(self, edge: Int) -> Bool {
     }
   }
 }
+
+// The new vertex isn't yet joined to the tip of either triangle, and those are different.
+pub proof fn tips_are_new(
+  before: Topology,
+  after: Topology,
+  halfedge: Int,
+  vertex: Int,
+  edge: Int,
+) {
+  spec back = twin(halfedge)
+
+  require before.is_manifold(), after.is_edge_split(before, halfedge, vertex, edge)
+
+  claim every h in 0..after.links.size {
+    if after.leaves(h, vertex) {
+      after.target(h) == before.origin(halfedge) or after.target(h) == before.target(halfedge)
+    }
+  }
+
+  claim if before.is_on_triangle(halfedge) {
+    after.is_clear_of(before, halfedge, before.previous(halfedge))
+  }
+
+  claim if before.is_on_triangle(back) {
+    after.is_clear_of(before, halfedge, before.previous(back))
+  }
+
+  claim if before.is_on_triangle(halfedge) and before.is_on_triangle(back) {
+    after.origin(before.previous(halfedge)) != after.origin(before.previous(back))
+  }
+
+  sound_at(before, halfedge)
+  wired_at(before, halfedge)
+  prove every h in 0..before.links.size {
+    if before.is_linked(h) { before.origin(h) != vertex }
+  } by {
+    sound_at(before, h)
+  }
+
+  if before.is_on_triangle(halfedge) {
+    triangle_at(before, halfedge)
+    sound_at(before, before.previous(halfedge))
+  }
+
+  if before.is_on_triangle(back) {
+    triangle_at(before, back)
+    sound_at(before, before.previous(back))
+  }
+
+  if before.is_on_triangle(halfedge) and before.is_on_triangle(back) {
+    tips_differ(before, halfedge)
+  }
+}
+
+// Whether h leaves an old vertex that isn't an end of the half-edge.
+pub spec fn Topology.is_clear_of(self, before: Topology, halfedge: Int, h: Int) -> Bool {
+  @is_linked(h)
+    and before.has_vertex(@origin(h))
+    and @origin(h) != before.origin(halfedge)
+    and @origin(h) != before.target(halfedge)
+}
+
+pub proof fn has_no_slits(t: Topology, h: Int) {
+  require t.is_manifold(), t.is_linked(h)
+  claim t.is_linked(t.next(h)) and t.next(t.next(h)) != h
+
+  sound_at(t, h)
+  wired_at(t, h)
+  wired_at(t, t.next(h))
+}

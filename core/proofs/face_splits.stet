@@ -296,12 +296,24 @@ proof fn face_split_makes_surface(
   wired_at(before, rest)
 }
 
+// Whether a half-edge is on a hole, and not the one behind a lone triangle.
+pub spec fn Topology.is_closable(self, start: Int) -> Bool {
+  @is_linked(start) and @is_on_hole(start) and not @is_flat_at(start)
+}
+
 pub spec fn Topology.can_cap(self, start: Int, face: Int) -> Bool {
-  @is_manifold()
-    and @is_linked(start)
-    and @is_on_hole(start)
-    and not @is_flat_at(start)
-    and not @has_face(face)
+  @is_manifold() and @is_closable(start) and not @has_face(face)
+}
+
+pub proof fn flat_is_back_to_back(t: Topology, h: Int) {
+  require t.is_surface(), t.is_linked(h)
+  claim if t.is_flat_at(h) { t.is_back_to_back(h) }
+
+  sound_at(t, h)
+  wired_at(t, h)
+  wired_at(t, t.next(h))
+  wired_at(t, t.next(t.next(h)))
+  if t.is_flat_at(h) { wired_at(t, twin(t.next(h))) }
 }
 
 // All that add_face does.
@@ -393,4 +405,137 @@ proof fn flat_all_around(t: Topology, a: Int, other: Int) {
   }
 
   spreads_in_loops(t, h => Int(h == a or h == b or h == c))
+}
+
+pub spec fn have_different_origins(t: Topology, sides: [Int]) -> Bool {
+  every side in sides { t.is_linked(side) } and every j in 0..sides.size {
+    every i in 0..j { t.origin(sides[i]) != t.origin(sides[j]) }
+  }
+}
+
+pub proof fn sides_have_different_origins(t: Topology, face: Int, sides: [Int]) {
+  require t.is_surface(), has_no_repeats(sides), every side in sides { t.is_side_of(side, face) }
+  claim have_different_origins(t, sides)
+
+  unfold t.is_surface()
+}
+
+// Whether an edge has been added between two vertices, and every other still joins the same ones.
+pub spec fn Topology.has_joined(
+  self,
+  before: Topology,
+  across: Int,
+  origin: Int,
+  target: Int,
+) -> Bool {
+  @leaves(across, origin)
+    and @leaves(twin(across), target)
+    and every h in 0..before.links.size {
+      if before.is_linked(h) { @is_linked(h) and @origin(h) == before.origin(h) }
+    }
+    and every h in 0..@links.size {
+      if @is_linked(h) and h != across and h != twin(across) {
+        before.is_linked(h) and before.is_linked(twin(h)) and @target(h) == before.target(h)
+      }
+    }
+}
+
+pub spec fn Topology.can_join(self, first: Int, rest: Int) -> Bool {
+  @is_linked(first) and @is_linked(rest) and not @are_joined(@origin(first), @origin(rest))
+}
+
+pub proof fn chord_joins(before: Topology, after: Topology, first: Int, rest: Int, edge: Int) {
+  require before.is_surface(), after.has_chord(before, first, rest, edge)
+  claim after.has_joined(before, 2 * edge, before.origin(first), before.origin(rest))
+
+  prove every h in 0..before.links.size {
+    if before.is_linked(h) { before.is_linked(twin(h)) }
+  } by {
+    ends_are_here(before, h)
+  }
+}
+
+// Whether a spoke leaves a new vertex, which is joined to nothing but the origins of first and
+// rest.
+pub spec fn Topology.has_two_spokes(
+  self,
+  before: Topology,
+  spoke: Int,
+  first: Int,
+  rest: Int,
+) -> Bool {
+  @is_linked(spoke)
+    and before.is_linked(first)
+    and before.is_linked(rest)
+    and every h in 0..before.links.size {
+      if before.is_linked(h) {
+        @leaves(h, before.origin(h)) and @origin(h) != @origin(spoke)
+      }
+    }
+    and every h in 0..@links.size {
+      if @leaves(h, @origin(spoke)) {
+        @target(h) == before.origin(first) or @target(h) == before.origin(rest)
+      }
+    }
+}
+
+pub proof fn two_spokes_are_made(
+  before: Topology,
+  halfway: Topology,
+  after: Topology,
+  first: Int,
+  rest: Int,
+  chord: Int,
+  vertex: Int,
+  edge: Int,
+) {
+  require halfway.is_surface(),
+    halfway.has_chord(before, first, rest, chord),
+    not halfway.has_vertex(vertex)
+  require after.has_edge_split_links(halfway, 2 * chord, vertex, edge)
+  claim after.has_two_spokes(before, 2 * edge, first, rest)
+
+  prove every h in 0..halfway.links.size {
+    if halfway.is_linked(h) { halfway.origin(h) != vertex }
+  } by {
+    sound_at(halfway, h)
+  }
+
+  prove every h in 0..after.links.size {
+    if after.leaves(h, vertex) { h == 2 * edge or h == 2 * chord + 1 }
+  }
+}
+
+// Whether a spoke leaves a vertex that isn't yet joined to the origins of the sides from at on.
+pub spec fn Topology.is_hub(
+  self,
+  start: Topology,
+  spoke: Int,
+  vertex: Int,
+  sides: [Int],
+  at: Int,
+) -> Bool {
+  0 <= at and @leaves(spoke, vertex) and every i in at..sides.size {
+    start.is_linked(sides[i])
+      and @leaves(sides[i], start.origin(sides[i]))
+      and start.origin(sides[i]) != vertex
+      and not @are_joined(vertex, start.origin(sides[i]))
+  }
+}
+
+pub proof fn hub_grows(
+  start: Topology,
+  before: Topology,
+  after: Topology,
+  last_spoke: Int,
+  spoke: Int,
+  vertex: Int,
+  sides: [Int],
+  at: Int,
+) {
+  require have_different_origins(start, sides),
+    0 <= at < sides.size,
+    before.is_hub(start, last_spoke, vertex, sides, at)
+  require after.has_joined(before, spoke, vertex, before.origin(sides[at]))
+  claim after.is_hub(start, spoke, vertex, sides, at + 1)
 }
