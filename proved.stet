@@ -1,5 +1,5 @@
-// Laws about whole histories of edits. This file is only here for its proofs.
-import ./halfedge { EdgeId, FaceId, Mesh, VertexId }
+// Laws about several calls at once. This file is only here for its proofs.
+import ./halfedge { EdgeId, FaceId, HalfedgeId, Mesh, VertexId }
 
 type AnyMesh = Mesh<Int, Int, Int>
 
@@ -31,4 +31,11 @@ pub fn read_data(mesh: AnyMesh, vertex: VertexId, edge: EdgeId, face: FaceId) ->
   claim succeeds == (mesh.has_vertex(vertex) and mesh.has_edge(edge) and mesh.has_face(face))
 
   (mesh.vertex(vertex), mesh.edge(edge), mesh.face(face))
+}
+
+// No edge is doubled, no face has a corner twice, and a vertex is on a hole at most once.
+pub proof fn nothing_meets_twice(mesh: AnyMesh, a: HalfedgeId, b: HalfedgeId) {
+  require mesh.has_edge(a.edge()) and mesh.has_edge(b.edge())
+  require a != b and mesh.origin(a) == mesh.origin(b)
+  claim mesh.target(a) != mesh.target(b) and mesh.face_of(a) != mesh.face_of(b)
 }

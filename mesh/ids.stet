@@ -10,7 +10,7 @@ pub type EdgeId { index: Int, stamp: Int }
 pub type FaceId { index: Int, stamp: Int }
 
 // One direction of an edge. It has a face or a hole on its left, if faces wind counterclockwise.
-pub type HalfedgeId { index: Int, stamp: Int }
+pub type HalfedgeId { index: Int, stamp: Int } where index >= 0
 
 pub VertexId is Equal
 pub EdgeId is Equal

@@ -4,32 +4,42 @@ part of halfedge
 // The half-edge that follows this one around its face or hole.
 pub fn Mesh.next(self, halfedge: HalfedgeId) -> HalfedgeId fails Refusal {
   claim succeeds == @has_edge(halfedge.edge())
+  claim if succeeds { @has_edge(result.edge()) }
 
+  proof if @has_edge(halfedge.edge()) { ends_are_here(@topology, halfedge.index) }
   @halfedge_id(@topology.next(@halfedge_index(halfedge)))
 }
 
 pub fn Mesh.previous(self, halfedge: HalfedgeId) -> HalfedgeId fails Refusal {
   claim succeeds == @has_edge(halfedge.edge())
+  claim if succeeds { @has_edge(result.edge()) }
 
+  proof if @has_edge(halfedge.edge()) { ends_are_here(@topology, halfedge.index) }
   @halfedge_id(@topology.previous(@halfedge_index(halfedge)))
 }
 
 pub fn Mesh.origin(self, halfedge: HalfedgeId) -> VertexId fails Refusal {
   claim succeeds == @has_edge(halfedge.edge())
+  claim if succeeds { @has_vertex(result) }
 
+  proof if @has_edge(halfedge.edge()) { ends_are_here(@topology, halfedge.index) }
   @vertex_id(@topology.origin(@halfedge_index(halfedge)))
 }
 
 pub fn Mesh.target(self, halfedge: HalfedgeId) -> VertexId fails Refusal {
   claim succeeds == @has_edge(halfedge.edge())
+  claim if succeeds { @has_vertex(result) }
 
+  proof if @has_edge(halfedge.edge()) { ends_are_here(@topology, halfedge.index) }
   @vertex_id(@topology.target(@halfedge_index(halfedge)))
 }
 
 // Returns none if the half-edge runs along a hole.
 pub fn Mesh.face_of(self, halfedge: HalfedgeId) -> FaceId? fails Refusal {
   claim succeeds == @has_edge(halfedge.edge())
+  claim if succeeds and result is some(face) { @has_face(face) }
 
+  proof if @has_edge(halfedge.edge()) { ends_are_here(@topology, halfedge.index) }
   index = @halfedge_index(halfedge)
   if @topology.is_on_hole(index) { none } else { @face_id(@topology.face(index)) }
 }
@@ -38,6 +48,13 @@ pub fn Mesh.face_of(self, halfedge: HalfedgeId) -> FaceId? fails Refusal {
 pub fn Mesh.halfedge_between(self, origin: VertexId, target: VertexId) -> HalfedgeId?
     fails Refusal {
   claim succeeds == (@has_vertex(origin) and @has_vertex(target))
+  claim if succeeds {
+    (result is not none) == @topology.are_joined(origin.index, target.index)
+  }
+
+  claim if succeeds and result is some(found) {
+    @leaves(found, origin) and @leaves(found.twin(), target)
+  }
 
   @halfedge_id(try @topology.between(@vertex_index(origin), @vertex_index(target)))
 }
@@ -46,6 +63,9 @@ pub fn Mesh.halfedge_between(self, origin: VertexId, target: VertexId) -> Halfed
 // one side of the fan to the other, so the last one runs along the hole.
 pub fn Mesh.outgoing(self, vertex: VertexId) -> List<HalfedgeId> fails Refusal {
   claim succeeds == @has_vertex(vertex)
+  claim if succeeds {
+    every halfedge: HalfedgeId { result.has(halfedge) == @leaves(halfedge, vertex) }
+  }
 
   @topology.fan(@vertex_index(vertex)).map(halfedge => @halfedge_id(halfedge))
 }
@@ -69,6 +89,9 @@ pub fn Mesh.faces_around(self, vertex: VertexId) -> List<FaceId> fails Refusal {
 // A face's half-edges, in order.
 pub fn Mesh.sides(self, face: FaceId) -> List<HalfedgeId> fails Refusal {
   claim succeeds == @has_face(face)
+  claim if succeeds {
+    every halfedge: HalfedgeId { result.has(halfedge) == @is_side_of(halfedge, face) }
+  }
 
   @topology.sides(@face_index(face)).map(side => @halfedge_id(side))
 }
@@ -114,4 +137,12 @@ pub fn Mesh.boundary_loops(self) -> List<List<HalfedgeId>> {
   }
 
   loops
+}
+
+spec fn Mesh.leaves(self, halfedge: HalfedgeId, vertex: VertexId) -> Bool {
+  @has_edge(halfedge.edge()) and @topology.leaves(halfedge.index, vertex.index)
+}
+
+spec fn Mesh.is_side_of(self, halfedge: HalfedgeId, face: FaceId) -> Bool {
+  @has_edge(halfedge.edge()) and @topology.is_side_of(halfedge.index, face.index)
 }
