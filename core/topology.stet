@@ -3,8 +3,9 @@
 // Edge e is made of the half-edges 2e and 2e + 1, which run in opposite directions. Each half-edge
 // is in one loop, which goes around either a face or a hole.
 
-part manifold, surgery
-part proofs/walks, proofs/edge_splits, proofs/face_splits, proofs/collapse_steps, proofs/collapses
+part manifold, surgery, relinking
+part proofs/walks, proofs/changes, proofs/edge_splits, proofs/face_splits
+part proofs/collapse_steps, proofs/collapses
 
 import ./proofs/rings
 

@@ -1,4 +1,6 @@
-// Rings, for proofs. steps[a] is the number that comes after a, and no two numbers have the same
+// The sides of a face make a ring, and so do the half-edges that leave a vertex.
+//
+// steps[a] is the number that comes after a, and no two numbers have the same
 // one after them. So a walk from any number comes back to it, and the numbers fall into rings.
 
 pub spec fn is_one_to_one(steps: [Int]) -> Bool {

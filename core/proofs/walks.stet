@@ -1,4 +1,7 @@
-// What the lemmas about rings say of fans and loops.
+// What the lemmas about rings say of fans and loops, and what a surface says of one half-edge.
+//
+// The rules that follow links are opaque, since a search that opens them can go on from each link
+// to the next. So a proof names the half-edges that it needs, with wired_at and sound_at.
 part of topology
 
 proof fn turns_are_one_to_one(t: Topology) {
