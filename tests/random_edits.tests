@@ -302,6 +302,25 @@ fn Run.step(edit self, kind: Edit) -> Bool {
   after = data_by_place(@mesh)
   expect data_by_place(before)
     .all((place, number) => after.get(place) is none or after.get(place) == number)
+
+  // An id that's still here has its own data, or what a blend made of it. Only a collapse removes
+  // any.
+  (edges, faces) = (
+    before.edges().filter(edge => @mesh.has_edge(edge)),
+    before.faces().filter(face => @mesh.has_face(face)),
+  )
+  expect edges.all(edge => [before.edge(edge), blended].has(@mesh.edge(edge)))
+  expect faces.all(face => [before.face(face), blended].has(@mesh.face(face)))
+  if kind is not :collapse_edge | :decimate {
+    expect edges == before.edges() and faces == before.faces()
+    expect before.vertices().all(vertex => @mesh.has_vertex(vertex))
+  }
+
+  if kind == :split_edge {
+    uncut = faces.filter(face => before.sides(face).size > 3)
+    expect uncut.all(face => @mesh.corners(face)[0] == before.corners(face)[0])
+  }
+
   @renumber()
   true
 }
