@@ -1,7 +1,7 @@
 // The sides of a face make a ring, and so do the half-edges that leave a vertex.
 //
-// steps[a] is the number that comes after a, and no two numbers have the same
-// one after them. So a walk from any number comes back to it, and the numbers fall into rings.
+// steps[a] is the number that comes after a, and no two numbers have the same one after them. So a
+// walk from any number comes back to it, and the numbers fall into rings.
 
 pub spec fn is_one_to_one(steps: [Int]) -> Bool {
   every a in 0..steps.size {
