@@ -15,6 +15,9 @@ pub type Pool<T: Owned> { slots: List<Slot<T>>, vacant: List<Size>, last_stamp: 
     every j in 0..i { @vacant[i] != @vacant[j] }
   }
 
+  // So count is the number of indexes that are in use.
+  claim @slots.count(slot => slot.stamp != no_stamp) == @slots.size - @vacant.size
+
 pub fn Pool.new() -> Pool<T> { Pool { slots: [], vacant: [], last_stamp: no_stamp } }
 
 // How many elements there are.
@@ -37,9 +40,18 @@ pub fn Pool.stamp(self, index: Int) -> Size { @slots[index].stamp }
 // The indexes that are in use, in rising order.
 pub fn Pool.indexes(self) -> List<Int> {
   claim every index in result { @has(index) }
+  claim result.size == @count()
+  claim every index in 0..@slots.size {
+    if @has(index) { result.has(index) }
+  }
 
   var indexes = List<Int>()
   for index, slot in @slots {
+    invariant indexes.size == @slots[..index].count(earlier => earlier.stamp != no_stamp)
+    invariant every earlier in 0..index {
+      if @has(earlier) { indexes.has(earlier) }
+    }
+
     if slot.stamp != no_stamp { indexes.push(index) }
   }
 

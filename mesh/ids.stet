@@ -36,9 +36,26 @@ pub fn Mesh.has_face(self, face: FaceId) -> Bool { @face_pool.has_stamped(face.i
 
 // Vertices and faces are listed in the same order as by to_polygons. So until the first edit,
 // that's the order of the lists that the mesh was built from.
-pub fn Mesh.vertices(self) -> List<VertexId> { @vertex_pool.indexes().map(at => @vertex_id(at)) }
-pub fn Mesh.edges(self) -> List<EdgeId> { @edge_pool.indexes().map(at => @edge_id(at)) }
-pub fn Mesh.faces(self) -> List<FaceId> { @face_pool.indexes().map(at => @face_id(at)) }
+pub fn Mesh.vertices(self) -> List<VertexId> {
+  claim result.size == @vertex_count()
+  claim every vertex: VertexId { result.has(vertex) == @has_vertex(vertex) }
+
+  @vertex_pool.indexes().map(at => @vertex_id(at))
+}
+
+pub fn Mesh.edges(self) -> List<EdgeId> {
+  claim result.size == @edge_count()
+  claim every edge: EdgeId { result.has(edge) == @has_edge(edge) }
+
+  @edge_pool.indexes().map(at => @edge_id(at))
+}
+
+pub fn Mesh.faces(self) -> List<FaceId> {
+  claim result.size == @face_count()
+  claim every face: FaceId { result.has(face) == @has_face(face) }
+
+  @face_pool.indexes().map(at => @face_id(at))
+}
 
 // These three return the data itself and not a copy, so you can assign to it or edit it in place.
 pub fn Mesh.vertex(self, vertex: VertexId) -> edit V fails Refusal {
