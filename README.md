@@ -72,19 +72,31 @@ A `Blend` holds the named functions that make your data when elements appear or 
 A split or a collapse takes time in proportion to the faces and edges around it, apart from when the mesh's lists grow. Filling a hole of n sides usually takes about n log n, and up to n² if its outline is very spiky. On one core, a million triangles take about 0.3 s to build, and 2 s to decimate to 60,000.
 
 ## What's proved
-These hold for every call that returns or is refused. They're checked for meshes of Int, and for the types and functions that the demo and test/large.stet use.
+These hold for every call that returns or is refused. Nothing proves that a call won't panic or run forever. A generic call is proved for the types and functions that the demo, test/ and proved.stet give it, or for Int if they don't call it.
+- A mesh is always a consistently oriented manifold, as core/manifold.stet defines one. Every edit is proved to keep all of this, and a new mesh is checked for it as it's built:
+  - Half-edges come in opposite pairs, and run head to tail in closed loops that each have one face or none.
+  - Each vertex has one fan, which a hole interrupts at most once. Each face has one loop, and no corner twice.
+  - An edge joins two different vertices, and lies between two different faces, or a face and a hole. No edge is doubled, and no two triangles are back to back.
+- The links lead to just the vertices, edges and faces that the mesh has, and never to a removed one. `vertices()`, `edges()` and `faces()` list just those, and their sizes are the three counts.
 - A refused edit leaves the mesh and its data exactly as they were.
-- Every edit keeps the orientation consistent: half-edges come in opposite pairs, and run head to tail in closed loops that each have one face or none. That a newly built mesh starts that way is checked on every build.
-- Splits, collapses, triangulation, subdivision and decimation keep vertices − edges + faces the same, and filling a hole adds one to it.
-- Once an element is removed, the mesh never has its id again, and every edit refuses that id.
-- Splitting an edge, or a face at its center, is refused only for a removed id or a fraction that's out of range.
+- Splits, collapses, triangulation, subdivision and decimation keep vertices − edges + faces the same, and filling or capping a hole adds one to it.
+- Once an element is removed, the mesh never has its id again, and every edit refuses that id. The walks, and the calls that lend your data, refuse just the ids that the mesh doesn't have.
+- `outgoing` and `sides` find just the half-edges of their vertex or face, and `halfedge_between` finds one exactly when there is one.
+- Splitting an edge, or a face at its center, is refused only for an id that the mesh doesn't have or a fraction that's out of range.
 - Decimation says that it reached its target exactly when it did.
 
-## What's only tested
-- The rest of being a manifold: each vertex has one fan, each face has one loop and no repeated corner, no edge is doubled, and nothing links to a removed element.
-- That components, boundary loops and tunnels are each kept, and not just the sum above.
-- That the builder, splits and collapses refuse nothing that's sound. They're compared with a naive model on polygon lists, over random edits.
-- The walks, where data goes, and all of the geometry.
-- The running times, by test/large.stet.
+## What's checked at run time
+A bug in one of these would cause a panic or a refused build, and not a broken mesh.
+- The builder isn't proved to wire a mesh rightly. Each build ends with a check, which is proved to pass only manifolds.
+- Each cut that ear clipping or Loop subdivision plans is checked not to double an edge.
+- Indexes are checked, and so are each step's other assumptions, such as that both ends of a cut are on one face.
 
-Indexes and each step's assumptions are checked at run time, so a bug there would cause a panic.
+## What's only tested
+Random runs of all the edits are compared with a naive model on polygon lists. Where geometry decides the result, as in filling and decimation, the model judges what the mesh chose.
+- That components, boundary loops and tunnels are each kept, and not just the sum above, and that filling closes just the hole that you named.
+- That a build or an edit gives the polygons that it should, and that the ids of what it doesn't remove stay good.
+- That the builder and the other edits refuse nothing that's sound, and which reason a refusal gives. The proofs would allow a collapse or a fill that's always refused.
+- What the other walks find, and the order of every walk.
+- Where your data goes, including through decimation.
+- All of the geometry, including how far a collapse may turn a triangle.
+- The running times. test/local.stet fails if any local edit, or the walks, take 20 times as long beside a million triangles as on a small mesh. test/large.stet runs the rest at full size and prints their times, but sets no limit on those.
