@@ -64,7 +64,6 @@ fn has_sound_faces(topology: Topology) -> Bool {
 
     if not topology.is_linked(start) or topology.face(start) != face { return false }
     topology.each_in_loop(start, side => {
-      invariant are_in_their_loops(topology, is_seen)
       invariant topology.is_linked(side) and topology.face(side) == face
       invariant topology.loop_name(side) == topology.loop_name(start)
 
@@ -105,16 +104,6 @@ fn has_sound_vertices(topology: Topology) -> Bool {
   var met_neighbor = List.filled(topology.vertex_starts.size, unlinked)
   var met_face = List.filled(topology.face_starts.size + 1, unlinked)
   for vertex, start in topology.vertex_starts {
-    invariant are_in_their_fans(topology, is_seen) and are_all_different(topology, is_seen)
-    invariant every h in 0..is_seen.size {
-      if is_seen[h] { topology.origin(h) < vertex }
-    }
-
-    invariant every v in 0..vertex {
-      topology.is_linked(topology.vertex_starts[v])
-        and topology.origin(topology.vertex_starts[v]) == v
-    }
-
     if not topology.is_linked(start) or topology.origin(start) != vertex { return false }
     var leaving = start
     loop {

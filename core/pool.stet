@@ -48,9 +48,6 @@ pub fn Pool.indexes(self) -> List<Int> {
   var indexes = List<Int>()
   for index, slot in @slots {
     invariant indexes.size == @slots[..index].count(earlier => earlier.stamp != no_stamp)
-    invariant every earlier in 0..index {
-      if @has(earlier) { indexes.has(earlier) }
-    }
 
     if slot.stamp != no_stamp { indexes.push(index) }
   }

@@ -72,15 +72,9 @@ fn Topology.relink_contract(edit self, halfedge: Int) {
   claim @is_oriented() and @has_same_starts(old self)
   claim if (old self).is_surface() { @has_contracted_links(old self, halfedge) }
 
-  proof if @is_surface() {
-    fan_is_whole(self, halfedge)
-    sound_at(self, halfedge)
-  }
+  proof if @is_surface() { fan_is_whole(self, halfedge) }
 
-  proof wired_at(self, halfedge)
-  proof wired_at(self, twin(halfedge))
   @set_origins(halfedge, @target(halfedge))
-  prove @origin(twin(halfedge)) == @origin(halfedge)
   @cut_out(halfedge)
 }
 
@@ -104,7 +98,6 @@ fn Topology.cut_out(edit self, halfedge: Int) {
   proof wired_at(self, halfedge)
   proof wired_at(self, back)
   @splice(@previous(halfedge), halfedge)
-  proof wired_at(self, back)
   proof if @face(halfedge) != @face(back) { prove @previous(back) == (old self).previous(back) }
   @splice(@previous(back), back)
   @remove_loose(halfedge)
@@ -117,9 +110,6 @@ fn Topology.relink_dissolve(edit self, side: Int) {
   claim if (old self).is_slit(side) { @has_dissolved_links(old self, side) }
 
   back = twin(side)
-  proof wired_at(self, side)
-  proof wired_at(self, back)
-  proof wired_at(self, @next(side))
   proof if @is_slit(side) { loop_of_two(self, side) }
   @set_faces(side, @face(back))
   proof if (old self).is_slit(side) {
@@ -164,7 +154,6 @@ fn Topology.close_slit(edit self, side: Int) {
   back = twin(side)
   proof wired_at(self, side)
   proof wired_at(self, back)
-  proof wired_at(self, @next(side))
   spec behind = @previous(back)
   @splice(@previous(side), back)
   proof wired_at(self, back)
@@ -251,8 +240,6 @@ fn Topology.set_faces(edit self, start: Int, face: Int) {
   proof nexts_stay_in_loops(self)
   var side = start
   loop {
-    invariant @has_same_order(old self) and @has_same_origins(old self)
-    invariant (old self).loop_name(side) == (old self).loop_name(start)
     invariant every h in 0..@links.size {
       (old self).loop_name(h) == (old self).loop_name(start) or @face(h) == (old self).face(h)
     }

@@ -12,8 +12,6 @@ pub fn Topology.split_edge(edit self, halfedge: Int, vertex: Int, edge: Int) {
 
   (back, onward) = (twin(halfedge), first_half(edge))
   end = @origin(back)
-  proof sound_at(self, halfedge)
-  proof wired_at(self, halfedge)
   @relink_split_edge(halfedge, vertex, edge)
   @vertex_starts[end] = twin(onward)
   put(edit @vertex_starts, vertex, onward)
@@ -63,7 +61,6 @@ pub fn Topology.add_face(edit self, start: Int, face: Int) {
   proved require @can_cap(start, face)
   claim @is_manifold() and @is_cap(old self, start, face)
 
-  proof sound_at(self, start)
   @set_faces(start, face)
   put(edit @face_starts, face, start)
   proof cap_makes_manifold(old self, self, start, face)
@@ -78,7 +75,6 @@ pub fn Topology.collapse(edit self, halfedge: Int) {
   back = twin(halfedge)
   (drops_left, drops_right) = (@is_on_triangle(halfedge), @is_on_triangle(back))
   (left, right) = (@previous(halfedge), @next(back))
-  proof sound_at(self, halfedge)
   @contract(halfedge)
   spec contracted = self
   proof contraction_leaves_slits(old self, self, halfedge)
@@ -87,14 +83,6 @@ pub fn Topology.collapse(edit self, halfedge: Int) {
   proof if drops_left and drops_right { slit_outlasts_another(contracted, self, left, right) }
   if drops_right { @dissolve(right) }
   proof {
-    prove halfway.has_dropped(contracted, drops_left, left, (old self).next(halfedge)) by {
-      unfold halfway.has_dropped(contracted, drops_left, left, (old self).next(halfedge))
-    }
-
-    prove @has_dropped(halfway, drops_right, right, (old self).previous(back)) by {
-      unfold @has_dropped(halfway, drops_right, right, (old self).previous(back))
-    }
-
     steps_make_collapse(old self, contracted, halfway, self, halfedge)
     collapse_makes_manifold(old self, self, halfedge)
   }
@@ -106,7 +94,6 @@ fn Topology.contract(edit self, halfedge: Int) {
   proved require @can_contract(halfedge)
   claim @is_surface() and @is_contraction(old self, halfedge)
 
-  proof unfold @is_surface()
   back = twin(halfedge)
   (gone, kept) = (@origin(halfedge), @origin(back))
   (after_halfedge, after_back) = (@next(halfedge), @next(back))
@@ -134,11 +121,9 @@ fn Topology.dissolve(edit self, side: Int) {
   proved require @is_surface() and @is_slit(side)
   claim @is_surface() and @is_dissolution(old self, side)
 
-  proof unfold @is_surface()
   (back, heir) = (twin(side), @next(side))
   (origin, target, face, across) = (@origin(side), @origin(back), @face(side), @face(back))
   proof wired_at(self, side)
-  proof wired_at(self, heir)
   @relink_dissolve(side)
   @vertex_starts[origin] = twin(heir)
   @vertex_starts[target] = heir

@@ -111,10 +111,7 @@ pub fn Topology.sides(self, face: Int) -> List<Int> {
       }
   }
 
-  proof unfold @is_surface()
-  sides = @loop_from(@face_starts[face])
-  proof if @is_surface() { sides_have_different_origins(self, face, sides) }
-  sides
+  @loop_from(@face_starts[face])
 }
 
 // The half-edges that leave a vertex. If one runs along a hole, it comes last.
@@ -209,7 +206,6 @@ pub fn Topology.between(self, origin: Int, target: Int) -> Int? {
     proof if is_sound {
       turn_once(self, first_forward, forward)
       turn_once(self, first_backward, backward)
-      sound_at(self, backward)
       wired_at(self, backward)
       joined_both_ways(self, origin, target)
     }
@@ -227,16 +223,11 @@ pub fn Topology.is_in_closed_four(self, vertex: Int) -> Bool {
   spec is_sound = @is_surface() and @has_vertex(vertex)
   claim if is_sound and not result { @has_more_than_four_around(vertex) }
 
-  proof if is_sound {
-    prove @is_tied_to(vertex, vertex) by { unfold @is_tied_to(vertex, vertex) }
-  }
-
   var found = [vertex; 4], count = 1, at = 0
   while at < count {
     invariant 0 <= at and if is_sound { @are_reached(vertex, found, count) }
 
     center = found[at]
-    proof if is_sound { turn_begins(self, center, @vertex_starts[center]) }
     way_out = @find_in_fan(center, halfedge => {
       invariant if is_sound {
         @are_reached(vertex, found, count)

@@ -68,7 +68,6 @@ fn Mesh.closable_rim(self, rim: HalfedgeId) -> Int fails Refusal {
   start = @halfedge_index(rim)
   if not @topology.is_on_hole(start) { fail :not_a_hole }
   if @topology.is_back_to_back(start) { fail :would_flatten }
-  proof flat_is_back_to_back(@topology, start)
   start
 }
 

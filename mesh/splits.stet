@@ -148,8 +148,6 @@ fn Mesh.check_and_cut_off(edit self, first: Int, rest: Int, pieces: Pieces<E, F>
   require @topology.is_linked(first) and @topology.is_linked(rest)
   claim @euler_characteristic() == (old self).euler_characteristic()
 
-  proof ends_are_here(@topology, first)
-  proof ends_are_here(@topology, rest)
   if @topology.between(@topology.origin(first), @topology.origin(rest)) is not none {
     panic("a cut was planned that would double an edge")
   }
@@ -169,12 +167,8 @@ fn Mesh.fan_out(edit self, sides: [Int], take center: V, pieces: Pieces<E, F>) -
   vertex = @topology.origin(spoke)
   for at in 2..sides.size {
     invariant @topology.is_hub(old @topology, spoke, vertex, sides, at)
-    invariant @euler_characteristic() == (old self).euler_characteristic()
 
-    spec before = @topology
-    spec last_spoke = spoke
     spoke = @cut_off(spoke, sides[at], pieces)
-    proof hub_grows(old @topology, before, @topology, last_spoke, spoke, vertex, sides, at)
   }
 
   proof ends_are_here(@topology, spoke)

@@ -87,6 +87,8 @@ proof fn contraction_keeps_fans(before: Topology, after: Topology, halfedge: Int
   // Each end's fan is cut open where the edge was, and the two are tied into one.
   (last_gone, last_kept) = (before.next(back), before.next(halfedge))
   stand_in = StandIns { first: halfedge, for_first: last_gone, second: back, for_second: last_kept }
+
+  // Each fan's last half-edge now turns into the other fan.
   prove after.fan_name(last_gone) == after.fan_name(before.rotate(back)) by {
     wired_at(after, before.previous(back))
   }
@@ -127,7 +129,7 @@ proof fn contraction_keeps_fans(before: Topology, after: Topology, halfedge: Int
       after.fan_name(h) == after.fan_name(last_kept)
     }
   } by {
-    prove before.is_linked(h) and stand_in.of(h) == h
+    // It came from the fan of one end or the other.
     if before.origin(h) == gone {
       prove after.fan_name(stand_in.of(h)) == after.fan_name(stand_in.of(halfedge))
     } else {
@@ -167,8 +169,6 @@ proof fn contraction_keeps_loops(before: Topology, after: Topology, halfedge: In
     if before.is_linked(h) {
       after.loop_name(stand_in.of(before.next(h))) == after.loop_name(stand_in.of(h))
     }
-  } by {
-    wired_at(before, h)
   }
 
   spreads_around_faces(before, h => after.loop_name(stand_in.of(h)))
@@ -188,11 +188,9 @@ proof fn contraction_makes_surface(before: Topology, after: Topology, halfedge: 
   require before.can_contract(halfedge), after.is_contraction(before, halfedge)
   claim after.is_surface()
 
-  unfold before.is_surface()
   contraction_keeps_fans(before, after, halfedge)
   contraction_keeps_loops(before, after, halfedge)
   wired_at(before, halfedge)
-  prove after.has_no_repeated_corner()
   prove every h in 0..after.links.size {
     if after.is_linked(h) {
       after.origin(h) != after.target(h) and after.face(h) != after.face(twin(h))
@@ -200,8 +198,6 @@ proof fn contraction_makes_surface(before: Topology, after: Topology, halfedge: 
   } by {
     wired_at(after, h)
   }
-
-  unfold after.is_surface()
 }
 
 // Whether a side's face has only one other, and the two lie between different faces.
@@ -265,9 +261,6 @@ proof fn dissolution_keeps_fans(before: Topology, after: Topology, side: Int) {
     if before.is_linked(h) {
       after.fan_name(stand_in.of(before.rotate(h))) == after.fan_name(stand_in.of(h))
     }
-  } by {
-    wired_at(before, h)
-    if after.is_linked(before.previous(h)) { wired_at(after, before.previous(h)) }
   }
 
   spreads_around_vertices(before, h => after.fan_name(stand_in.of(h)))
@@ -304,13 +297,6 @@ proof fn dissolution_keeps_loops(before: Topology, after: Topology, side: Int) {
   }
 
   nexts_stay_in_loops(after)
-  prove every h in 0..before.links.size {
-    if before.is_linked(h) {
-      after.loop_name(stand_in.of(before.next(h))) == after.loop_name(stand_in.of(h))
-    }
-  } by {
-    wired_at(before, h)
-  }
 
   spreads_around_faces(before, h => after.loop_name(stand_in.of(h)))
   prove every a in 0..after.links.size {
@@ -329,19 +315,7 @@ proof fn dissolution_makes_surface(before: Topology, after: Topology, side: Int)
   require before.is_surface(), before.is_slit(side), after.is_dissolution(before, side)
   claim after.is_surface()
 
-  unfold before.is_surface()
   dissolution_keeps_fans(before, after, side)
   dissolution_keeps_loops(before, after, side)
   wired_at(before, side)
-  wired_at(before, before.next(side))
-  prove after.has_no_repeated_corner()
-  prove every h in 0..after.links.size {
-    if after.is_linked(h) {
-      after.origin(h) != after.target(h) and after.face(h) != after.face(twin(h))
-    }
-  } by {
-    wired_at(after, h)
-  }
-
-  unfold after.is_surface()
 }

@@ -89,8 +89,6 @@ spec fn Topology.place_taken(self, halfedge: Int, h: Int) -> Int {
 pub proof fn same_corner(t: Topology, a: Int, b: Int) {
   require t.is_surface(), t.is_linked(a), t.is_linked(b)
   claim if t.origin(a) == t.origin(b) and t.face(a) == t.face(b) { a == b }
-
-  unfold t.is_surface()
 }
 
 // What a loop of three sides looks like.
@@ -111,11 +109,6 @@ pub proof fn triangle_at(t: Topology, h: Int) {
   claim t.face(twin(t.next(h))) != t.face(h) and t.face(twin(t.previous(h))) != t.face(h)
 
   sound_at(t, h)
-  wired_at(t, h)
-  wired_at(t, t.next(h))
-  wired_at(t, t.previous(h))
-  sound_at(t, t.next(h))
-  sound_at(t, t.previous(h))
 }
 
 // Three-sided loops on both sides of an edge would be back to back if they had the same tip.
@@ -126,10 +119,6 @@ pub proof fn same_tips_are_flat(t: Topology, h: Int) {
 
   triangle_at(t, h)
   triangle_at(t, twin(h))
-  if t.target(t.next(h)) == t.target(t.next(twin(h))) {
-    prove t.next(twin(h)) == twin(t.previous(h))
-    prove t.previous(twin(h)) == twin(t.next(h))
-  }
 }
 
 pub proof fn tips_differ(t: Topology, h: Int) {
@@ -141,7 +130,6 @@ pub proof fn tips_differ(t: Topology, h: Int) {
   claim t.target(t.next(h)) != t.target(t.next(twin(h)))
 
   same_tips_are_flat(t, h)
-  unfold t.has_no_triangles_back_to_back()
 }
 
 // If one loop were across both of a triangle's other edges, it would be a triangle behind it.
@@ -159,11 +147,13 @@ proof fn far_sides_differ(t: Topology, h: Int) {
     wired_at(t, from_origin)
     wired_at(t, to_target)
     prove t.face(from_origin) == t.face(back)
-    same_corner(t, from_origin, t.next(back))
-    same_corner(t, t.next(from_origin), to_target)
-    same_corner(t, t.next(to_target), back)
-    prove t.is_flat_at(h) and t.has_three_sides(back)
-    unfold t.has_no_triangles_back_to_back()
+
+    // That loop comes to each corner only once, so it has no other sides.
+    prove t.is_flat_at(h) and t.has_three_sides(back) by {
+      same_corner(t, from_origin, t.next(back))
+      same_corner(t, t.next(from_origin), to_target)
+      same_corner(t, t.next(to_target), back)
+    }
   }
 }
 
@@ -190,7 +180,6 @@ proof fn contraction_leaves_slits(before: Topology, after: Topology, halfedge: I
   if before.is_on_triangle(halfedge) {
     triangle_at(before, halfedge)
     far_sides_differ(before, halfedge)
-    prove after.is_linked(before.previous(halfedge)) and after.is_linked(before.next(halfedge))
     wired_at(after, before.previous(halfedge))
     wired_at(after, before.next(halfedge))
     prove after.is_slit(before.previous(halfedge))
@@ -199,7 +188,6 @@ proof fn contraction_leaves_slits(before: Topology, after: Topology, halfedge: I
   if before.is_on_triangle(back) {
     triangle_at(before, back)
     far_sides_differ(before, back)
-    prove after.is_linked(before.previous(back)) and after.is_linked(before.next(back))
     wired_at(after, before.previous(back))
     wired_at(after, before.next(back))
     prove after.is_slit(before.next(back))
@@ -225,13 +213,10 @@ proof fn slit_outlasts_another(before: Topology, after: Topology, first: Int, se
   require after.is_dissolution(before, first)
   claim after.is_slit(second) and after.next(second) == before.next(second)
 
-  sound_at(before, first)
-  wired_at(before, first)
   wired_at(before, twin(first))
   wired_at(before, second)
   wired_at(before, before.next(second))
   prove after.is_linked(second) and after.is_linked(twin(second))
-  prove after.is_linked(before.next(second)) and after.is_linked(twin(before.next(second)))
 }
 
 // What dissolving a side does to the vertices, edges and faces, if there's one to dissolve.
@@ -312,11 +297,8 @@ proof fn steps_make_collapse(
     if after.is_linked(h) {
       after.face(h) == before.face(before.place_taken(halfedge, h))
     }
-  } by {
-    cases before.is_on_triangle(halfedge), before.is_on_triangle(back)
   }
 
-  prove before.has_one_more_vertex(before.origin(halfedge), after)
   prove every f: Int {
     after.has_face(f) == (before.has_face(f) and not before.loses_face(halfedge, f))
   }
@@ -328,8 +310,6 @@ proof fn collapse_doubles_no_edge(before: Topology, after: Topology, halfedge: I
     after.has_collapsed_links(before, halfedge)
   claim after.has_no_doubled_edge()
 
-  sound_at(before, halfedge)
-  wired_at(before, halfedge)
   prove every a in 0..after.links.size {
     every b in 0..after.links.size {
       if after.is_linked(a) and after.is_linked(b) and a != b {
@@ -337,8 +317,6 @@ proof fn collapse_doubles_no_edge(before: Topology, after: Topology, halfedge: I
       }
     }
   } by {
-    sound_at(after, a)
-    wired_at(after, a)
     wired_at(after, b)
     edges_stay_apart(before, halfedge, a, b)
     edges_stay_apart(before, halfedge, b, a)
@@ -357,8 +335,6 @@ proof fn edges_stay_apart(t: Topology, halfedge: Int, a: Int, b: Int) {
   }
 
   sound_at(t, halfedge)
-  wired_at(t, halfedge)
-  wired_at(t, a)
   sound_at(t, twin(a))
   if t.is_on_triangle(halfedge) { triangle_at(t, halfedge) }
   if t.is_on_triangle(twin(halfedge)) { triangle_at(t, twin(halfedge)) }
@@ -376,13 +352,9 @@ proof fn pair_is_alone(t: Topology, a: Int, b: Int, c: Int) {
     }
   }
 
-  sound_at(t, a)
   fan_of_two(t, a, b)
-  fan_is_whole(t, b)
   fan_of_two(t, b, c)
-  fan_is_whole(t, c)
   fan_of_two(t, c, a)
-  fan_is_whole(t, a)
 }
 
 spec fn is_on_edges(h: Int, a: Int, b: Int, c: Int) -> Bool {
@@ -395,12 +367,6 @@ proof fn pair_is_closed_off(t: Topology, a: Int, b: Int, c: Int) {
 
   pair_is_alone(t, a, b, c)
   sound_at(t, a)
-  wired_at(t, a)
-  wired_at(t, b)
-  wired_at(t, c)
-  wired_at(t, twin(a))
-  wired_at(t, twin(c))
-  unfold t.is_closed_off(Four { a: t.origin(a), b: t.origin(b), c: t.origin(c), d: t.origin(c) })
 }
 
 // Three vertices that are closed off after a collapse came from at most four that were before it.
@@ -428,18 +394,13 @@ proof fn closed_off_before(
   } by {
     survivor(before, after, halfedge, h)
     stand_in = before.survivor_of(halfedge, h)
-    closed_off_at(after, three, stand_in)
     closed_off_at(after, three, twin(stand_in))
   }
-
-  unfold before.is_closed_off(four)
 }
 
 pub proof fn closed_off_at(t: Topology, four: Four, h: Int) {
   require t.is_closed_off(four), t.is_linked(h)
   claim if four.has(t.origin(h)) { four.has(t.target(h)) and not t.is_on_hole(h) }
-
-  unfold t.is_closed_off(four)
 }
 
 // A half-edge that outlasts the collapse, and is on a hole if h was. Unless h is on the collapsed
@@ -474,7 +435,6 @@ proof fn survivor(before: Topology, after: Topology, halfedge: Int, h: Int) {
   }
 
   back = twin(halfedge)
-  unfold before.survivor_of(halfedge, h)
   sound_at(before, halfedge)
   wired_at(before, halfedge)
   wired_at(before, back)
@@ -482,11 +442,9 @@ proof fn survivor(before: Topology, after: Topology, halfedge: Int, h: Int) {
   heirs_survive(before, halfedge)
   if before.is_on_triangle(halfedge) { triangle_at(before, halfedge) }
   if before.is_on_triangle(back) { triangle_at(before, back) }
-  prove after.is_linked(before.next(halfedge)) and after.is_linked(before.previous(back))
   sound_at(after, before.next(halfedge))
   wired_at(after, before.next(halfedge))
   wired_at(after, before.previous(back))
-  cases h == halfedge, h == back, before.loses_edge(halfedge, h / 2)
 }
 
 // The edges that meet a half-edge at its target don't touch its origin.
@@ -497,7 +455,6 @@ proof fn heirs_survive(t: Topology, halfedge: Int) {
   claim not t.loses_edge(halfedge, t.next(halfedge) / 2)
     and not t.loses_edge(halfedge, t.previous(twin(halfedge)) / 2)
 
-  sound_at(t, halfedge)
   wired_at(t, halfedge)
   wired_at(t, twin(halfedge))
 }
@@ -514,7 +471,6 @@ proof fn pair_was_there(before: Topology, after: Topology, halfedge: Int, three:
   claim three.has(after.target(a)) and three.has(after.origin(after.next(a)))
 
   sound_at(before, halfedge)
-  sound_at(after, a)
   wired_at(before, halfedge)
   wired_at(before, twin(halfedge))
   wired_at(after, a)
@@ -548,9 +504,6 @@ proof fn collapse_adds_no_pair(before: Topology, after: Topology, halfedge: Int,
     sound_at(before, halfedge)
     pair_is_closed_off(after, a, b, c)
     closed_off_before(before, after, halfedge, three, four)
-    prove not is_near by {
-      unfold before.has_more_than_four_around(before.origin(halfedge))
-    }
 
     pair_was_there(before, after, halfedge, three, a)
     pair_was_there(before, after, halfedge, three, b)
@@ -559,7 +512,6 @@ proof fn collapse_adds_no_pair(before: Topology, after: Topology, halfedge: Int,
     pair_was_there(before, after, halfedge, three, twin(b))
     pair_was_there(before, after, halfedge, three, twin(c))
     prove before.is_flat_at(a)
-    unfold before.has_no_triangles_back_to_back()
   }
 }
 
@@ -575,8 +527,6 @@ proof fn collapse_makes_manifold(before: Topology, after: Topology, halfedge: In
   } by {
     collapse_adds_no_pair(before, after, halfedge, h)
   }
-
-  unfold after.has_no_triangles_back_to_back()
 }
 
 // Whether the first few vertices are all different, and in any closed-off four that has start.
@@ -605,37 +555,5 @@ proof fn reach_along(t: Topology, start: Int, found: [Int; 4], count: Int, h: In
   claim t.has_vertex(t.target(h)) and t.is_tied_to(start, t.target(h))
   claim if t.is_on_hole(h) or (count == 4 and every i in 0..4 { found[i] != t.target(h) }) {
     t.has_more_than_four_around(start)
-  }
-
-  sound_at(t, h)
-  wired_at(t, h)
-  sound_at(t, twin(h))
-  prove every four: Four {
-    if t.is_closed_off(four) and four.has(start) { four.has(t.target(h)) and not t.is_on_hole(h) }
-  } by {
-    unfold t.is_tied_to(start, t.origin(h))
-    closed_off_at(t, four, h)
-  }
-
-  unfold t.is_tied_to(start, t.target(h))
-  unfold t.has_more_than_four_around(start)
-  if count == 4 {
-    prove every four: Four {
-      if t.is_closed_off(four) and four.has(start) {
-        four.has(found[0]) and four.has(found[1]) and four.has(found[2]) and four.has(found[3])
-      }
-    } by {
-      unfold t.is_tied_to(start, found[0])
-      unfold t.is_tied_to(start, found[1])
-      unfold t.is_tied_to(start, found[2])
-      unfold t.is_tied_to(start, found[3])
-    }
-
-    prove found[0] != found[1]
-      and found[0] != found[2]
-      and found[0] != found[3]
-      and found[1] != found[2]
-      and found[1] != found[3]
-      and found[2] != found[3]
   }
 }

@@ -107,7 +107,6 @@ proof fn edge_split_keeps_loops(
   nexts_stay_in_loops(after)
   spreads_around_faces(before, h => after.loop_name(h))
   prove after.loop_name(2 * edge) == after.loop_name(halfedge)
-  prove after.loop_name(2 * edge + 1) == after.loop_name(twin(halfedge))
   prove every a in 0..after.links.size {
     every b in 0..after.links.size {
       if after.is_linked(a)
@@ -186,7 +185,6 @@ proof fn edge_split_makes_manifold(
     }
   }
 
-  prove after.has_no_doubled_edge()
   prove every h in 0..after.links.size {
     if after.is_linked(h) and not after.is_on_boundary(h) { not after.is_flat_at(h) }
   } by {
@@ -201,7 +199,6 @@ proof fn edge_split_makes_manifold(
         after.next(h),
         after.next(after.next(h)),
       )
-      unfold before.has_no_triangles_back_to_back()
     }
   }
 }
@@ -249,21 +246,8 @@ pub proof fn tips_are_new(
 
   sound_at(before, halfedge)
   wired_at(before, halfedge)
-  prove every h in 0..before.links.size {
-    if before.is_linked(h) { before.origin(h) != vertex }
-  } by {
-    sound_at(before, h)
-  }
 
-  if before.is_on_triangle(halfedge) {
-    triangle_at(before, halfedge)
-    sound_at(before, before.previous(halfedge))
-  }
-
-  if before.is_on_triangle(back) {
-    triangle_at(before, back)
-    sound_at(before, before.previous(back))
-  }
+  if before.is_on_triangle(back) { triangle_at(before, back) }
 
   if before.is_on_triangle(halfedge) and before.is_on_triangle(back) {
     tips_differ(before, halfedge)
@@ -283,6 +267,4 @@ pub proof fn has_no_slits(t: Topology, h: Int) {
   claim t.is_linked(t.next(h)) and t.next(t.next(h)) != h
 
   sound_at(t, h)
-  wired_at(t, h)
-  wired_at(t, t.next(h))
 }

@@ -88,14 +88,11 @@ proof fn chord_parts_loop(before: Topology, after: Topology, first: Int, rest: I
   steps_count_up(before, first)
   nexts_stay_in_loops(before)
   wired_at(before, first)
-  wired_at(before, rest)
   prove every h in 0..after.links.size {
     if after.is_linked(h) {
       is_cut_off(before, first, rest, edge, after.next(h))
         == is_cut_off(before, first, rest, edge, h)
     }
-  } by {
-    if before.is_linked(h) { wired_at(before, h) }
   }
 
   spreads_in_loops(after, h => Int(is_cut_off(before, first, rest, edge, h)))
@@ -116,12 +113,6 @@ proof fn loops_have_one_face(t: Topology) {
       and t.face(t.loop_name(h)) == t.face(h)
   }
 
-  prove every h in 0..t.links.size {
-    if t.is_linked(h) { t.is_linked(t.next(h)) and t.face(t.next(h)) == t.face(h) }
-  } by {
-    wired_at(t, h)
-  }
-
   spreads_in_loops(t, h => Int(t.is_linked(h)))
   spreads_in_loops(t, h => if 0 <= h < t.links.size { t.face(h) } else { no_face })
 }
@@ -140,8 +131,6 @@ proof fn face_split_keeps_fans(
   claim after.has_one_fan_per_vertex()
 
   turns_stay_in_fans(after)
-  wired_at(after, 2 * edge)
-  wired_at(after, 2 * edge + 1)
   prove after.fan_name(2 * edge) == after.fan_name(first)
     and after.fan_name(2 * edge + 1) == after.fan_name(rest)
   prove every h in 0..before.links.size {
@@ -229,9 +218,10 @@ proof fn face_split_adds_no_pair(
   require after.are_back_to_back(a, b, c)
   claim before.are_back_to_back(a, b, c)
 
-  // If the pieces were back to back, the face would have come twice to their third corner.
   wired_at(before, first)
   wired_at(before, rest)
+
+  // If the pieces were back to back, the face would have come twice to their third corner.
   prove not after.is_flat_at(2 * edge) by {
     wired_at(before, before.next(rest))
     wired_at(before, before.next(first))
@@ -260,7 +250,6 @@ proof fn face_split_makes_surface(
     after.has_no_doubled_edge()
   }
 
-  unfold before.is_surface()
   face_split_keeps_fans(before, after, first, rest, edge)
   face_split_keeps_loops(before, after, first, rest, edge, face)
   prove after.has_no_repeated_corner()
@@ -268,12 +257,9 @@ proof fn face_split_makes_surface(
     if before.is_linked(h) {
       before.is_linked(twin(h)) and after.target(h) == before.target(h)
     }
-  } by {
-    wired_at(before, h)
   }
 
   prove after.edges_have_two_sides()
-  unfold after.is_surface()
   prove every h in 0..after.links.size {
     if after.is_linked(h) and not after.is_on_boundary(h) { not after.is_flat_at(h) }
   } by {
@@ -288,7 +274,6 @@ proof fn face_split_makes_surface(
         after.next(h),
         after.next(after.next(h)),
       )
-      unfold before.has_no_triangles_back_to_back()
     }
   }
 
@@ -303,17 +288,6 @@ pub spec fn Topology.is_closable(self, start: Int) -> Bool {
 
 pub spec fn Topology.can_cap(self, start: Int, face: Int) -> Bool {
   @is_manifold() and @is_closable(start) and not @has_face(face)
-}
-
-pub proof fn flat_is_back_to_back(t: Topology, h: Int) {
-  require t.is_surface(), t.is_linked(h)
-  claim if t.is_flat_at(h) { t.is_back_to_back(h) }
-
-  sound_at(t, h)
-  wired_at(t, h)
-  wired_at(t, t.next(h))
-  wired_at(t, t.next(t.next(h)))
-  if t.is_flat_at(h) { wired_at(t, twin(t.next(h))) }
 }
 
 // All that add_face does.
@@ -337,15 +311,9 @@ proof fn same_order_makes_same_rings(before: Topology, after: Topology) {
   claim every h in 0..after.links.size {
     after.fan_name(h) == before.fan_name(h) and after.loop_name(h) == before.loop_name(h)
   } by {
-    turns_are_one_to_one(before)
     turns_are_one_to_one(after)
     nexts_are_one_to_one(before)
     nexts_are_one_to_one(after)
-    prove after.turns() == before.turns() and after.nexts() == before.nexts()
-    unfold after.fan_name(h)
-    unfold before.fan_name(h)
-    unfold after.loop_name(h)
-    unfold before.loop_name(h)
   }
 }
 
@@ -365,25 +333,19 @@ proof fn cap_makes_manifold(before: Topology, after: Topology, start: Int, face:
 
   prove after.has_one_fan_per_vertex()
   prove after.has_one_loop_per_face()
-  prove after.has_no_repeated_corner()
   prove after.edges_have_two_sides() by {
     prove every h in 0..before.links.size {
       if before.is_linked(h) { before.is_linked(twin(h)) }
-    } by {
-      wired_at(before, h)
     }
   }
 
-  unfold after.is_surface()
   prove after.has_no_doubled_edge()
   prove every h in 0..after.links.size {
     if after.is_linked(h) and not after.is_on_boundary(h) { not after.is_flat_at(h) }
   } by {
     if after.is_flat_at(h) {
-      prove before.is_flat_at(h) and before.is_flat_at(twin(h))
       flat_all_around(before, h, start)
       flat_all_around(before, twin(h), start)
-      unfold before.has_no_triangles_back_to_back()
     }
   }
 }
@@ -393,16 +355,6 @@ proof fn flat_all_around(t: Topology, a: Int, other: Int) {
   claim if t.loop_name(other) == t.loop_name(a) { t.is_flat_at(other) }
 
   (b, c) = (t.next(a), t.next(t.next(a)))
-  prove every h in 0..t.links.size {
-    if t.is_linked(h) {
-      (t.next(h) == a or t.next(h) == b or t.next(h) == c) == (h == a or h == b or h == c)
-    }
-  } by {
-    wired_at(t, h)
-    wired_at(t, a)
-    wired_at(t, b)
-    wired_at(t, c)
-  }
 
   spreads_in_loops(t, h => Int(h == a or h == b or h == c))
 }
@@ -411,13 +363,6 @@ pub spec fn have_different_origins(t: Topology, sides: [Int]) -> Bool {
   every side in sides { t.is_linked(side) } and every j in 0..sides.size {
     every i in 0..j { t.origin(sides[i]) != t.origin(sides[j]) }
   }
-}
-
-pub proof fn sides_have_different_origins(t: Topology, face: Int, sides: [Int]) {
-  require t.is_surface(), has_no_repeats(sides), every side in sides { t.is_side_of(side, face) }
-  claim have_different_origins(t, sides)
-
-  unfold t.is_surface()
 }
 
 // Whether an edge has been added between two vertices, and every other still joins the same ones.
@@ -447,12 +392,6 @@ pub spec fn Topology.can_join(self, first: Int, rest: Int) -> Bool {
 pub proof fn chord_joins(before: Topology, after: Topology, first: Int, rest: Int, edge: Int) {
   require before.is_surface(), after.has_chord(before, first, rest, edge)
   claim after.has_joined(before, 2 * edge, before.origin(first), before.origin(rest))
-
-  prove every h in 0..before.links.size {
-    if before.is_linked(h) { before.is_linked(twin(h)) }
-  } by {
-    ends_are_here(before, h)
-  }
 }
 
 // Whether a spoke leaves a new vertex, which is joined to nothing but the origins of first and
@@ -494,16 +433,6 @@ pub proof fn two_spokes_are_made(
     not halfway.has_vertex(vertex)
   require after.has_edge_split_links(halfway, 2 * chord, vertex, edge)
   claim after.has_two_spokes(before, 2 * edge, first, rest)
-
-  prove every h in 0..halfway.links.size {
-    if halfway.is_linked(h) { halfway.origin(h) != vertex }
-  } by {
-    sound_at(halfway, h)
-  }
-
-  prove every h in 0..after.links.size {
-    if after.leaves(h, vertex) { h == 2 * edge or h == 2 * chord + 1 }
-  }
 }
 
 // Whether a spoke leaves a vertex that isn't yet joined to the origins of the sides from at on.
@@ -521,21 +450,4 @@ pub spec fn Topology.is_hub(
       and start.origin(sides[i]) != vertex
       and not @are_joined(vertex, start.origin(sides[i]))
   }
-}
-
-pub proof fn hub_grows(
-  start: Topology,
-  before: Topology,
-  after: Topology,
-  last_spoke: Int,
-  spoke: Int,
-  vertex: Int,
-  sides: [Int],
-  at: Int,
-) {
-  require have_different_origins(start, sides),
-    0 <= at < sides.size,
-    before.is_hub(start, last_spoke, vertex, sides, at)
-  require after.has_joined(before, spoke, vertex, before.origin(sides[at]))
-  claim after.is_hub(start, spoke, vertex, sides, at + 1)
 }

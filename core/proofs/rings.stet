@@ -67,7 +67,7 @@ proof fn paths_close(steps: [Int], path: [Int]) {
 
   next = steps[path[path.size - 1]]
   if next != path[0] {
-    prove every i in 1..path.size { path[i] != next }
+    // No two numbers step to the same one, so a path can only come back to its start.
     prove is_path(steps, path + [next])
     pigeonhole_in_range(path + [next], number => number, 0, steps.size)
     paths_close(steps, path + [next])
@@ -79,7 +79,6 @@ proof fn rings_close(steps: [Int], start: Int) {
   claim is_ring(steps, ring(steps, start), start)
 
   paths_close(steps, [start])
-  unfold ring(steps, start)
 }
 
 proof fn same_along_path(steps: [Int], path: [Int], label: fn(Int) -> Int, count: Int) {
@@ -98,7 +97,6 @@ proof fn same_around_ring(steps: [Int], start: Int, label: fn(Int) -> Int) {
   claim every a in ring(steps, start) { 0 <= a < steps.size and label(a) == label(start) }
 
   rings_close(steps, start)
-  same_along_path(steps, ring(steps, start), label, ring(steps, start).size - 1)
 }
 
 proof fn ring_is_closed(steps: [Int], start: Int) {
@@ -109,18 +107,6 @@ proof fn ring_is_closed(steps: [Int], start: Int) {
   }
 
   rings_close(steps, start)
-  path = ring(steps, start)
-  prove every i in 0..path.size { path.has(steps[path[i]]) } by {
-    if i + 1 < path.size { prove path[i + 1] == steps[path[i]] }
-  }
-
-  prove every a in 0..steps.size {
-    if path.has(steps[a]) { path.has(a) }
-  } by {
-    if path.find_where(b => b == steps[a]) is some(i) {
-      if i == 0 { prove a == path[path.size - 1] } else { prove a == path[i - 1] }
-    }
-  }
 }
 
 proof fn ring_is_within(steps: [Int], a: Int, b: Int) {
@@ -128,18 +114,14 @@ proof fn ring_is_within(steps: [Int], a: Int, b: Int) {
   claim every c in ring(steps, b) { ring(steps, a).has(c) }
 
   ring_is_closed(steps, a)
-  same_around_ring(steps, b, c => Int(ring(steps, a).has(c)))
 }
 
 pub proof fn steps_keep_names(steps: [Int]) {
   require is_one_to_one(steps)
   claim every a in 0..steps.size { ring_name(steps, steps[a]) == ring_name(steps, a) } by {
     ring_is_closed(steps, a)
-    ring_is_closed(steps, steps[a])
     ring_is_within(steps, a, steps[a])
     ring_is_within(steps, steps[a], a)
-    unfold ring_name(steps, a)
-    unfold ring_name(steps, steps[a])
   }
 }
 
@@ -150,7 +132,6 @@ pub proof fn spreads(steps: [Int], label: fn(Int) -> Int) {
     0 <= ring_name(steps, a) < steps.size and label(ring_name(steps, a)) == label(a)
   } by {
     same_around_ring(steps, a, label)
-    unfold ring_name(steps, a)
   }
 }
 
@@ -162,7 +143,6 @@ pub proof fn spreads_past(steps: [Int], gap: Int, label: fn(Int) -> Int) {
 
   path = ring(steps, steps[gap])
   rings_close(steps, steps[gap])
-  prove path[path.size - 1] == gap
   same_along_path(steps, path, label, path.size - 1)
 }
 
@@ -191,14 +171,7 @@ pub proof fn distances_count_up(steps: [Int], start: Int) {
 
   path = ring(steps, start)
   rings_close(steps, start)
-  prove every a in 0..steps.size {
-    d = distance(steps, start, a)
-    if path.has(a) { 0 <= d < path.size and path[d] == a } else { d == -1 }
-  } by {
-    unfold distance(steps, start, a)
-  }
 
-  ring_is_closed(steps, start)
   steps_keep_names(steps)
   same_around_ring(steps, start, a => ring_name(steps, a))
   spreads(steps, a => Int(path.has(a)))

@@ -10,8 +10,6 @@ proof fn turns_are_one_to_one(t: Topology) {
   claim every h in 0..t.links.size {
     t.turns()[h] == if t.is_linked(h) { t.rotate(h) } else { h }
   }
-
-  unfold t.turns()
 }
 
 proof fn nexts_are_one_to_one(t: Topology) {
@@ -20,8 +18,6 @@ proof fn nexts_are_one_to_one(t: Topology) {
   claim every h in 0..t.links.size {
     t.nexts()[h] == if t.is_linked(h) { t.next(h) } else { h }
   }
-
-  unfold t.nexts()
 }
 
 pub proof fn turns_stay_in_fans(t: Topology) {
@@ -29,10 +25,7 @@ pub proof fn turns_stay_in_fans(t: Topology) {
   claim every h in 0..t.links.size {
     if t.is_linked(h) { t.fan_name(t.rotate(h)) == t.fan_name(h) }
   } by {
-    turns_are_one_to_one(t)
     rings.steps_keep_names(t.turns())
-    unfold t.fan_name(h)
-    unfold t.fan_name(t.rotate(h))
   }
 }
 
@@ -41,10 +34,7 @@ pub proof fn nexts_stay_in_loops(t: Topology) {
   claim every h in 0..t.links.size {
     if t.is_linked(h) { t.loop_name(t.next(h)) == t.loop_name(h) }
   } by {
-    nexts_are_one_to_one(t)
     rings.steps_keep_names(t.nexts())
-    unfold t.loop_name(h)
-    unfold t.loop_name(t.next(h))
   }
 }
 
@@ -58,9 +48,7 @@ proof fn spreads_in_fans(t: Topology, label: fn(Int) -> Int) {
   claim every h in 0..t.links.size {
     0 <= t.fan_name(h) < t.links.size and label(t.fan_name(h)) == label(h)
   } by {
-    turns_are_one_to_one(t)
     rings.spreads(t.turns(), label)
-    unfold t.fan_name(h)
   }
 }
 
@@ -74,9 +62,7 @@ proof fn spreads_in_loops(t: Topology, label: fn(Int) -> Int) {
   claim every h in 0..t.links.size {
     0 <= t.loop_name(h) < t.links.size and label(t.loop_name(h)) == label(h)
   } by {
-    nexts_are_one_to_one(t)
     rings.spreads(t.nexts(), label)
-    unfold t.loop_name(h)
   }
 }
 
@@ -122,10 +108,6 @@ pub proof fn wired_at(t: Topology, h: Int) {
   claim t.origin(t.next(h)) == t.target(h) and t.target(t.previous(h)) == t.origin(h)
   claim t.face(t.next(h)) == t.face(h) and t.face(t.previous(h)) == t.face(h)
   claim t.is_linked(t.rotate(h)) and t.links.size % 2 == 0
-
-  unfold t.is_chained()
-  unfold t.loops_are_unbroken()
-  unfold t.has_one_face_per_loop()
 }
 
 // Where just two edges meet, a fan has nothing else.
@@ -134,18 +116,6 @@ proof fn fan_of_two(t: Topology, arriving: Int, leaving: Int) {
   require t.next(arriving) == leaving, t.next(twin(leaving)) == twin(arriving)
   claim every h in 0..t.links.size {
     (t.fan_name(h) == t.fan_name(twin(arriving))) == (h == leaving or h == twin(arriving))
-  }
-
-  wired_at(t, arriving)
-  wired_at(t, leaving)
-  wired_at(t, twin(leaving))
-  prove every h in 0..t.links.size {
-    if t.is_linked(h) {
-      (t.rotate(h) == leaving or t.rotate(h) == twin(arriving))
-        == (h == leaving or h == twin(arriving))
-    }
-  } by {
-    wired_at(t, h)
   }
 
   spreads_in_fans(t, h => Int(h == leaving or h == twin(arriving)))
@@ -180,15 +150,7 @@ proof fn steps_count_up(t: Topology, start: Int) {
     }
   }
 
-  nexts_are_one_to_one(t)
   rings.distances_count_up(t.nexts(), start)
-  prove every h in 0..t.links.size {
-    t.steps_to(start, h) == rings.distance(t.nexts(), start, h)
-      and t.loop_name(h) == rings.ring_name(t.nexts(), h)
-  } by {
-    unfold t.steps_to(start, h)
-    unfold t.loop_name(h)
-  }
 }
 
 // What being a surface says about one half-edge.
@@ -196,8 +158,6 @@ pub proof fn sound_at(t: Topology, h: Int) {
   require t.is_surface(), t.is_linked(h)
   claim t.is_oriented() and t.origin(h) != t.target(h) and t.face(h) != t.face(twin(h))
   claim t.has_vertex(t.origin(h)) and (t.is_on_hole(h) or t.has_face(t.face(h)))
-
-  unfold t.is_surface()
 }
 
 // A half-edge's fan has just the half-edges that leave its origin.
@@ -207,7 +167,6 @@ pub proof fn fan_is_whole(t: Topology, start: Int) {
     (t.fan_name(h) == t.fan_name(start)) == (t.is_linked(h) and t.origin(h) == t.origin(start))
   }
 
-  unfold t.is_surface()
   prove every h in 0..t.links.size {
     if t.is_linked(h) {
       t.is_linked(t.rotate(h)) and t.origin(t.rotate(h)) == t.origin(h)
@@ -224,16 +183,6 @@ proof fn loop_of_two(t: Topology, side: Int) {
   require t.is_oriented(), t.is_linked(side), t.next(t.next(side)) == side
   claim every h in 0..t.links.size {
     (t.loop_name(h) == t.loop_name(side)) == (h == side or h == t.next(side))
-  }
-
-  wired_at(t, side)
-  wired_at(t, t.next(side))
-  prove every h in 0..t.links.size {
-    if t.is_linked(h) {
-      (t.next(h) == side or t.next(h) == t.next(side)) == (h == side or h == t.next(side))
-    }
-  } by {
-    wired_at(t, h)
   }
 
   other = t.next(side)
@@ -279,12 +228,8 @@ pub proof fn turn_begins(t: Topology, vertex: Int, start: Int) {
     t.has_vertex(vertex),
     start == t.vertex_starts[vertex] or t.leaves(start, vertex)
   claim t.leaves(start, vertex)
-  claim every h in 0..t.links.size { not t.has_turned_past(start, start, h) } by {
-    unfold t.has_turned_past(start, start, h)
-  }
+  claim every h in 0..t.links.size { not t.has_turned_past(start, start, h) }
 
-  unfold t.is_surface()
-  turns_are_one_to_one(t)
   rings.distances_count_up(t.turns(), start)
 }
 
@@ -299,28 +244,17 @@ pub proof fn turn_once(t: Topology, start: Int, at: Int) {
       } else {
         t.has_turned_past(start, t.rotate(at), h)
       }
-  } by {
-    unfold t.has_turned_past(start, at, h)
-    unfold t.has_turned_past(start, t.rotate(at), h)
-    unfold t.fan_name(h)
   }
 
-  sound_at(t, at)
   wired_at(t, at)
   fan_is_whole(t, start)
   turns_are_one_to_one(t)
   rings.distances_count_up(t.turns(), start)
-  unfold t.fan_name(start)
-  unfold t.fan_name(at)
-  unfold t.has_turned_past(start, at, at)
-  prove t.turns()[at] == t.rotate(at) and rings.distance(t.turns(), start, at) >= 0
 }
 
 proof fn walk_begins(t: Topology, start: Int) {
   require t.is_oriented(), t.is_linked(start)
-  claim every h in 0..t.links.size { not t.has_walked_past(start, start, h) } by {
-    unfold t.has_walked_past(start, start, h)
-  }
+  claim every h in 0..t.links.size { not t.has_walked_past(start, start, h) }
 
   steps_count_up(t, start)
 }
@@ -341,15 +275,9 @@ proof fn walk_once(t: Topology, start: Int, at: Int) {
       } else {
         t.has_walked_past(start, t.next(at), h)
       }
-  } by {
-    unfold t.has_walked_past(start, at, h)
-    unfold t.has_walked_past(start, t.next(at), h)
   }
 
-  wired_at(t, at)
   steps_count_up(t, start)
-  nexts_stay_in_loops(t)
-  unfold t.has_walked_past(start, at, at)
 }
 
 pub spec fn has_no_repeats(halfedges: [Int]) -> Bool {
@@ -361,19 +289,6 @@ pub spec fn has_no_repeats(halfedges: [Int]) -> Bool {
 pub proof fn joined_both_ways(t: Topology, origin: Int, target: Int) {
   require t.is_oriented()
   claim if t.are_joined(origin, target) { t.are_joined(target, origin) }
-
-  if range_list(0, t.links.size)
-        .find_where(h => t.leaves(h, origin) and t.is_linked(twin(h)) and t.target(h) == target)
-      is some(h) {
-    prove t.leaves(twin(h), target) and t.target(twin(h)) == origin
-  } else {
-    prove every h in 0..t.links.size {
-      if t.leaves(h, origin) { t.target(h) != target }
-    } by {
-      wired_at(t, h)
-      prove range_list(0, t.links.size)[h] == h
-    }
-  }
 }
 
 pub proof fn ends_are_here(t: Topology, h: Int) {
@@ -381,8 +296,4 @@ pub proof fn ends_are_here(t: Topology, h: Int) {
   claim t.is_linked(twin(h)) and t.has_vertex(t.origin(h)) and t.has_vertex(t.target(h))
   claim t.is_linked(t.next(h)) and t.is_linked(t.previous(h))
   claim t.is_on_hole(h) or t.has_face(t.face(h))
-
-  sound_at(t, h)
-  wired_at(t, h)
-  sound_at(t, twin(h))
 }
