@@ -162,8 +162,79 @@ proof fn face_split_keeps_loops(
   require after.is_face_split(before, first, rest, edge, face)
   claim after.has_one_loop_per_face()
 
-  // Counting the two pieces as one, each old face is still in one loop.
-  (one, other) = (after.loop_name(first), after.loop_name(rest))
+  prove every h in 0..after.links.size {
+    if after.is_linked(h) and not after.is_on_hole(h) {
+      after.has_face(after.face(h))
+        and after.loop_name(h) == after.loop_name(after.face_starts[after.face(h)])
+    }
+  } by {
+    if after.is_linked(h) and not after.is_on_hole(h) {
+      // The chord's halves are in the loops of first and rest, so those can stand in for them.
+      side = stand_in(first, rest, edge, h)
+      stand_in_is_in_loop(before, after, first, rest, edge, face, h)
+      prove after.has_face(after.face(h))
+      start = after.face_starts[after.face(h)]
+      stand_in_is_in_loop(before, after, first, rest, edge, face, start)
+      other_side = stand_in(first, rest, edge, start)
+      pieces_make_one_loop(before, after, first, rest, edge, side, other_side)
+      one_face_per_loop_name(after, side, first)
+      one_face_per_loop_name(after, side, rest)
+      one_face_per_loop_name(after, other_side, first)
+      one_face_per_loop_name(after, other_side, rest)
+    }
+  }
+}
+
+// An old half-edge that's in the same loop as h, once the chord is drawn.
+spec fn stand_in(first: Int, rest: Int, edge: Int, h: Int) -> Int {
+  if h == 2 * edge { rest } else if h == 2 * edge + 1 { first } else { h }
+}
+
+proof fn stand_in_is_in_loop(
+  before: Topology,
+  after: Topology,
+  first: Int,
+  rest: Int,
+  edge: Int,
+  face: Int,
+  h: Int,
+) {
+  require after.is_oriented(), after.has_face_split_links(before, first, rest, edge, face)
+  require after.is_linked(h)
+
+  spec side = stand_in(first, rest, edge, h)
+  claim before.is_linked(side) and after.is_linked(side)
+  claim after.loop_name(side) == after.loop_name(h) and after.face(side) == after.face(h)
+
+  nexts_stay_in_loops(after)
+}
+
+proof fn one_face_per_loop_name(t: Topology, a: Int, b: Int) {
+  require t.is_oriented(), t.is_linked(a), t.is_linked(b)
+  claim if t.loop_name(a) == t.loop_name(b) { t.face(a) == t.face(b) }
+
+  loops_have_one_face(t)
+}
+
+// Counting the two pieces as one, any two sides of an old face are still in one loop.
+proof fn pieces_make_one_loop(
+  before: Topology,
+  after: Topology,
+  first: Int,
+  rest: Int,
+  edge: Int,
+  a: Int,
+  b: Int,
+) {
+  require before.is_oriented(), before.has_one_loop_per_face(), first != rest
+  require after.is_oriented(), after.has_chord(before, first, rest, edge)
+  require before.is_linked(a), before.is_linked(b)
+  require before.face(a) == before.face(b), not before.is_on_hole(a)
+
+  spec one = after.loop_name(first)
+  spec other = after.loop_name(rest)
+  claim merged(after.loop_name(a), one, other) == merged(after.loop_name(b), one, other)
+
   nexts_stay_in_loops(after)
   prove after.loop_name(2 * edge) == other and after.loop_name(2 * edge + 1) == one
   prove every h in 0..before.links.size {
@@ -176,25 +247,6 @@ proof fn face_split_keeps_loops(
   }
 
   spreads_around_faces(before, h => merged(after.loop_name(h), one, other))
-  loops_have_one_face(after)
-  prove every h in 0..after.links.size {
-    if after.is_linked(h) and after.face(h) == face { after.loop_name(h) == one }
-  }
-
-  prove every h in 0..after.links.size {
-    if after.is_linked(h) and after.face(h) == before.face(rest) { after.loop_name(h) == other }
-  }
-
-  prove every a in 0..after.links.size {
-    every b in 0..after.links.size {
-      if after.is_linked(a)
-          and after.is_linked(b)
-          and after.face(a) == after.face(b)
-          and not after.is_on_hole(a) {
-        after.loop_name(a) == after.loop_name(b)
-      }
-    }
-  }
 }
 
 spec fn merged(name: Int, one: Int, other: Int) -> Int {
