@@ -121,3 +121,13 @@ fn noted(edit asked: List<Text>, name: Str) -> Point {
   asked.push(name)
   Point.zero()
 }
+
+test "a hole that has two corners in one place is filled without overlapping" {
+  // The outline is a dart, and its two wings end in a pair of corners each.
+  gap = each(0.0, 1e-15, 1e-7)
+  rim = [(3.0, 0.0), (6.0, 3.0 - gap), (6.0, 3.0), (5.0, 3.0), (0.0, 6.0), (0.0, 6.0 - gap)]
+  points = rim.map(((x, y)) => vec3(x, y, 0.0)) + [vec3(3.0, 2.0, -1.0)]
+  var mesh = from_polygons(points, List.filled_by(6, at => [(at + 1) % 6, at, 6].list()))
+  _ = mesh.fill_hole(mesh.boundary_loops()[0][0], (), itself, linear())
+  expect solids.areas_from_above(mesh)[6..].all(area => area > -1e-6)
+}
