@@ -4,10 +4,6 @@
 // in their own order, lets a search pass over most of them.
 import vectors { Vec2, vec2 }
 
-// A corner this close to a triangle, as a fraction of the triangle's size, counts as covered.
-// Otherwise the rounding in a straight row of corners would leave slivers along it.
-const margin = 1e-6
-
 data Bounds { low: Vec2<F64>, high: Vec2<F64> }
 
 fn Bounds.of(point: Vec2<F64>) -> Bounds { Bounds { low: point, high: point } }
@@ -27,7 +23,7 @@ fn Bounds.overlaps(self, other: Bounds, slack: F64) -> Bool {
 }
 
 // Whether any of the box is on the left of the line from start to end.
-fn Bounds.reaches_left_of(self, start: Vec2<F64>, end: Vec2<F64>) -> Bool {
+fn Bounds.reaches_left_of(self, start: Vec2<F64>, end: Vec2<F64>, margin: F64) -> Bool {
   along = end - start
   x = if along.y > 0.0 { @low.x } else { @high.x }
   y = if along.x > 0.0 { @high.y } else { @low.y }
@@ -53,8 +49,9 @@ pub fn CornerTree.remove(edit self, corner: Int) {
   }
 }
 
-// The triangle has to be counterclockwise. Corners in the same places as its own don't count.
-pub fn CornerTree.any_within(self, triangle: [Vec2<F64>; 3]) -> Bool {
+// Whether a corner is in a triangle, or within a margin of it that's a fraction of its size. The
+// triangle has to be counterclockwise. Corners in the same places as its own don't count.
+pub fn CornerTree.any_within(self, triangle: [Vec2<F64>; 3], margin: F64) -> Bool {
   [a, b, c] = triangle
   around = Bounds.of(a).union(Bounds.of(b)).union(Bounds.of(c))
   slack = margin * (around.high - around.low).max_abs_component()
@@ -62,9 +59,9 @@ pub fn CornerTree.any_within(self, triangle: [Vec2<F64>; 3]) -> Bool {
   while waiting.pop() is some(node) {
     bounds = @nodes[node]
     is_near = bounds.overlaps(around, slack)
-      and bounds.reaches_left_of(a, b)
-      and bounds.reaches_left_of(b, c)
-      and bounds.reaches_left_of(c, a)
+      and bounds.reaches_left_of(a, b, margin)
+      and bounds.reaches_left_of(b, c, margin)
+      and bounds.reaches_left_of(c, a, margin)
     if not is_near { continue }
 
     if node < @nodes.size / 2 {

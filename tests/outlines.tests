@@ -51,7 +51,9 @@ fn random_outline(edit rng: Rng, cell: Int) -> List<Spot> {
 
 fn first(a: Int, _b: Int, _fraction: F64) -> Int { a }
 
-type Digits = Int where 1 <= it <= 8
+// A cell is this many digits wide, and a gap can be as narrow as one over its square. With more
+// digits, the floats that the mesh is given couldn't hold every gap, and would cross.
+type Digits = Int where 1 <= it <= 6
 
 // How far apart two corners are that should be in the same place.
 table Noise | size: F64 {
@@ -67,7 +69,9 @@ test "triangles cover an outline once, however close its corners are" (
   seed: u64,
 ) {
   var rng = random.new(seed)
-  cell = 10.pow(digits)
+
+  // Noise that's wider than an outline's narrowest gap would make its far sides cross.
+  cell = 10.pow(if noise == :slight { min(digits, 3) } else { digits })
   for _ in 0..20 {
     var outline = random_outline(edit rng, cell)
     for _ in 0..repeats % 16 {
