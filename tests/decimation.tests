@@ -1,5 +1,6 @@
 import halfedge { Decimation, FaceId, Point, blend_vertices, from_polygons }
 import math
+import random
 import vectors { vec3 }
 import ./checks { expect_sound }
 import ./samples { Sample }
@@ -174,4 +175,24 @@ test "collapses turn triangles by up to about 78 degrees, and no further" {
   }
 
   expect 77.0 < sharpest < 78.5
+}
+
+// A flat sheet whose edges have been split at random, half of them at the given fraction. At 0 or
+// close to it, that leaves triangles that have no area, as marching cubes does.
+fn sheet_with_slivers(fraction: F64, seed: u64) -> Solid {
+  var rng = random.new(seed), mesh = solids.sheet(6)
+  for _ in 0..40 {
+    halfedge = mesh.edges()[rng.below(mesh.edge_count())].halfedge()
+    _ = mesh.split_edge(halfedge, if rng.below(2) == 0 { fraction } else { 0.5 }, linear())
+  }
+
+  mesh
+}
+
+test "a triangle that has no area isn't opened out upside down" {
+  for seed in u64(0)..40 {
+    var mesh = sheet_with_slivers(0.0, seed)
+    _ = decimate(edit mesh, 100)
+    expect solids.areas_from_above(mesh).all(area => area > -1e-4)
+  }
 }
