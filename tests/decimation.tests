@@ -196,3 +196,22 @@ test "a triangle that has no area isn't opened out upside down" {
     expect solids.areas_from_above(mesh).all(area => area > -1e-4)
   }
 }
+
+// Where splits go: at an edge's end, or from a trillionth to a tenth of the way along it.
+type Thinness = Int where 0 <= it <= 12
+
+fn fraction_for(thinness: Thinness) -> F64 {
+  if thinness == 0 { 0.0 } else { F64(0.1).powi(thinness) }
+}
+
+test "a flat sheet never overlaps itself, however thin its triangles are" (
+  thinness: Thinness,
+  pins: Bool,
+  seed: u64,
+) {
+  var mesh = sheet_with_slivers(fraction_for(thinness), seed)
+  for target in reverse 1..14 {
+    _ = decimate(edit mesh, 10 * target, pins)
+    expect solids.areas_from_above(mesh).all(area => area > -1e-4)
+  }
+}
