@@ -101,20 +101,49 @@ fn best_offset(quadric: Quadric, other_end: Point) -> Point {
 // Whether a collapse would turn any triangle over, or squash it into a line.
 pub fn Decimator.would_fold(self, topology: Topology, collapse: Collapse) -> Bool {
   ends = [topology.origin(collapse.halfedge), topology.target(collapse.halfedge)]
+
+  // This is seldom needed, and takes a whole turn around each end.
+  var surroundings: Point? = none
   ends.any(
     end => topology.find_in_fan(end, side => {
       (second, third) = (topology.target(side), topology.origin(topology.previous(side)))
       is_kept = not (topology.is_on_hole(side) or ends.has(second) or ends.has(third))
-      is_kept and folds(@points[end], collapse.point, @points[second], @points[third])
+      is_kept and folds(@points[end], collapse.point, @points[second], @points[third], () => {
+        normal = surroundings else @normal_around(topology, ends)
+        surroundings = normal
+        normal
+      })
     }) is not none
   )
 }
 
-// Whether a triangle is spoiled when its first corner moves.
-fn folds(before: Point, after: Point, second: Point, third: Point) -> Bool {
-  old_normal = clear_normal(before, second, third) else return false
-  new_normal = clear_normal(after, second, third) else return true
-  old_normal.dot(new_normal) < least_cosine
+// The way that the triangles around some vertices face on the whole, or zero if they have no area.
+fn Decimator.normal_around(self, topology: Topology, vertices: [Int]) -> Point {
+  var total = Point.zero()
+  for vertex in vertices {
+    topology.each_in_fan(topology.vertex_starts[vertex], side => {
+      if topology.is_on_hole(side) { return }
+      (second, third) = (topology.target(side), topology.origin(topology.previous(side)))
+      total += geometry.area_vector([@points[vertex], @points[second], @points[third]])
+    })
+  }
+
+  total.normalize_or_zero()
+}
+
+// Whether a triangle is spoiled when its first corner moves. One that's a line already has no
+// normal of its own, so if it opens out, it mustn't face against its surroundings.
+fn folds(
+  before: Point,
+  after: Point,
+  second: Point,
+  third: Point,
+  surroundings: fn() -> Point,
+) -> Bool {
+  old_normal = clear_normal(before, second, third)
+  new_normal = clear_normal(after, second, third) else return old_normal is not none
+  if old_normal is some(normal) { return normal.dot(new_normal) < least_cosine }
+  surroundings().dot(new_normal) < 0.0
 }
 
 fn clear_normal(a: Point, b: Point, c: Point) -> Point? {

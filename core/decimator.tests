@@ -1,9 +1,11 @@
 import vectors { vec3 }
 
+fn facing_up() -> Point { vec3(0.0, 0.0, 1.0) }
+
 // Swings a triangle's first corner around the side that's opposite it.
 fn folds_when_turned(degrees: F64) -> Bool {
   turned = vec3(0.0, degrees.to_radians().cos(), degrees.to_radians().sin())
-  folds(vec3(0.0, 1.0, 0.0), turned, vec3(-1.0, 0.0, 0.0), vec3(1.0, 0.0, 0.0))
+  folds(vec3(0.0, 1.0, 0.0), turned, vec3(-1.0, 0.0, 0.0), vec3(1.0, 0.0, 0.0), facing_up)
 }
 
 test folds_when_turned {
@@ -18,13 +20,21 @@ test folds_when_turned {
 
 // Moves a triangle's first corner straight toward the side that's opposite it, or away.
 fn folds_between_heights(before: F64, after: F64) -> Bool {
-  folds(vec3(0.0, before, 0.0), vec3(0.0, after, 0.0), vec3(-1.0, 0.0, 0.0), vec3(1.0, 0.0, 0.0))
+  folds(
+    vec3(0.0, before, 0.0),
+    vec3(0.0, after, 0.0),
+    vec3(-1.0, 0.0, 0.0),
+    vec3(1.0, 0.0, 0.0),
+    facing_up,
+  )
 }
 
 test folds_between_heights {
   1.0, 1e-5 => false
   1.0, 1e-7 => true
   1.0, 0.0  => true
-  // A triangle that's a line already has no side to be turned from.
-  0.0, -1.0 => false
+  // A triangle that's a line already may stay one, or open out the way that its surroundings face.
+  0.0, 0.0  => false
+  0.0, 1.0  => false
+  0.0, -1.0 => true
 }
