@@ -215,3 +215,31 @@ test "a flat sheet never overlaps itself, however thin its triangles are" (
     expect solids.areas_from_above(mesh).all(area => area > -1e-4)
   }
 }
+
+test "a sheet keeps its outline when the triangles along its boundary have no area" {
+  // Each side of a square is a line of a triangle, whose third corner is the middle of that side.
+  spots = [
+    (0.0, 0.0),
+    (2.0, 0.0),
+    (2.0, 2.0),
+    (0.0, 2.0),
+    (1.0, 0.0),
+    (2.0, 1.0),
+    (1.0, 2.0),
+    (0.0, 1.0),
+    (1.0, 1.0),
+  ]
+  var triangles = List<List<Int>>()
+  for side in 0..4 {
+    (next, middle) = ((side + 1) % 4, side + 4)
+    triangles.extend([
+      [side, next, middle].list(),
+      [side, middle, 8].list(),
+      [middle, next, 8].list(),
+    ])
+  }
+
+  var mesh = from_polygons(spots.map(((x, y)) => vec3(x, y, 0.0)), triangles)
+  expect decimate(edit mesh, 2) == :reached_target
+  expect (math.sum(solids.areas_from_above(mesh)) - 4.0).abs() < 1e-6
+}
