@@ -243,3 +243,18 @@ test "a sheet keeps its outline when the triangles along its boundary have no ar
   expect decimate(edit mesh, 2) == :reached_target
   expect (math.sum(solids.areas_from_above(mesh)) - 4.0).abs() < 1e-6
 }
+
+// Below about 20 triangles, a knot of slivers that can't be collapsed may cost the sheet a corner.
+type RoomyTarget = Int where 40 <= it <= 120
+
+test "a flat sheet keeps its area, however thin its triangles are" (
+  thinness: Thinness,
+  target: RoomyTarget,
+  seed: u64,
+) {
+  for fraction in [fraction_for(thinness), 0.0, 1.0] {
+    var mesh = sheet_with_slivers(fraction, seed)
+    expect decimate(edit mesh, target) == :reached_target
+    expect (math.sum(solids.areas_from_above(mesh)) - 36.0).abs() < 1e-4
+  }
+}
