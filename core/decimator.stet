@@ -51,12 +51,7 @@ pub fn Decimator.new(
       quadrics[origin] += plane
       if not topology.is_on_hole(twin(side)) { continue }
 
-      // A plane that stands on a boundary edge keeps the outline in place.
-      along = points[target] - points[origin]
-      wall = Quadric.of_plane(
-        along.cross(normal).normalize_or_zero(),
-        boundary_weight * along.length_squared(),
-      )
+      wall = wall_on(points[origin], points[target], points[topology.target(topology.next(side))])
       quadrics[origin] += wall
       quadrics[target] += wall
       is_pinned[origin] = pins_boundary
@@ -64,6 +59,20 @@ pub fn Decimator.new(
   }
 
   Decimator { unit, points, quadrics, is_pinned }
+}
+
+// A plane that stands on a boundary edge keeps the outline in place. If the edge's triangle is a
+// line, there's no telling which way is sideways, so two planes hold it from every side.
+fn wall_on(origin: Point, target: Point, tip: Point) -> Quadric {
+  along = target - origin
+  weight = boundary_weight * along.length_squared()
+  direction = along.normalize() else return Quadric.zero()
+  if clear_normal(origin, target, tip) is some(normal) {
+    return Quadric.of_plane(direction.cross(normal), weight)
+  }
+
+  across = direction.unit_perpendicular() else panic("the direction has a length of 1")
+  Quadric.of_plane(across, weight) + Quadric.of_plane(direction.cross(across), weight)
 }
 
 pub fn Decimator.is_pinned_at(self, vertex: Int) -> Bool { @is_pinned[vertex] }
