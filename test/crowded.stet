@@ -1,0 +1,63 @@
+// Times the decimation of shapes whose vertices have, or come to have, very many edges, against
+// that of a plain sheet with as many triangles.
+import halfedge { Mesh, Point, blend_vertices, from_polygons }
+import math { tau }
+import random
+import vectors { Vec3, vec3 }
+
+type Solid = Mesh<Point, (), ()>
+
+const triangle_count = 32_000
+
+// A quadratic cost makes it over 100, and the rest is left for a busy machine.
+const margin = 30
+
+fn on_circle(step: Int, steps: Int) -> Point {
+  angle = tau * F64(step) / F64(steps)
+  vec3(angle.cos(), angle.sin(), 0.0)
+}
+
+// Rows of triangles. If they wrap, each row is a ring.
+fn grid(across: Int, wraps: Bool, place: fn(Int, Int) -> Point) -> Solid {
+  (columns, rows) = (if wraps { across } else { across + 1 }, triangle_count / 2 / across)
+  var triangles = List<List<Int>>()
+  for at in 0..across * rows {
+    start = at / across * columns
+    (here, beside) = (start + at % across, start + (at % across + 1) % columns)
+    triangles.push([here, beside, beside + columns])
+    triangles.push([here, beside + columns, here + columns])
+  }
+
+  from_polygons(
+    List.filled_by(columns * (rows + 1), at => place(at % columns, at / columns)),
+    triangles,
+  )
+}
+
+fn fan(height: F64, roughness: F64) -> Solid {
+  var rng = random.new(1)
+  size = triangle_count
+  rim = List.filled_by(size, at => on_circle(at, size) * (1.0 + roughness * rng.float()))
+  triangles = List.filled_by(size, at => [Int(at), (at + 1) % size, size].list())
+  from_polygons(rim + [vec3(0.0, 0.0, height)], triangles)
+}
+
+fn time_of(label: Str, original: Solid, pins: Bool) -> Duration {
+  var mesh = copy original
+  start = Clock.monotonic()
+  _ = mesh.decimate(
+    16,
+    at => at,
+    (edit vertex, at) => { vertex = at },
+    blend_vertices(Vec3.mix),
+    pins,
+  )
+  taken = Clock.monotonic() - start
+  Console.print("{label}, with pin_boundary {pins}: {mesh.face_count()} left in {taken.ms()} ms")
+  taken
+}
+
+fn main() {
+  plain = time_of("sheet", grid(125, false, (x, y) => vec3(F64(x), F64(y), 0.0)), false)
+  if time_of("disk", fan(0.0, 0.0), true) > plain * margin { panic("wrong: a pinned disk is slow") }
+}
