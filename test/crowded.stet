@@ -7,7 +7,7 @@ import vectors { Vec3, vec3 }
 
 type Solid = Mesh<Point, (), ()>
 
-const triangle_count = 32_000
+const triangle_count = 64_000
 
 // A quadratic cost makes it over 100, and the rest is left for a busy machine.
 const margin = 30
@@ -59,5 +59,23 @@ fn time_of(label: Str, original: Solid, pins: Bool) -> Duration {
 
 fn main() {
   plain = time_of("sheet", grid(125, false, (x, y) => vec3(F64(x), F64(y), 0.0)), false)
-  if time_of("disk", fan(0.0, 0.0), true) > plain * margin { panic("wrong: a pinned disk is slow") }
+  shapes = [
+    ("disk", fan(0.0, 0.0)),
+    ("cone", fan(1.0, 0.0)),
+    ("star", fan(0.0, 0.5)),
+    ("rough cone", fan(1.0, 0.001)),
+    ("strip", grid(4_000, false, (x, y) => vec3(F64(x), F64(y), 0.0))),
+    ("wide tube", grid(8_000, true, (x, y) => on_circle(x, 8_000) + vec3(0.0, 0.0, F64(y)))),
+    ("long tube", grid(8, true, (x, y) => on_circle(x, 8) + vec3(0.0, 0.0, F64(y)))),
+    ("point", grid(125, false, (_, _) => Point.zero())),
+  ]
+
+  var slow = List<Text>()
+  for (label, mesh) in shapes {
+    for pins in [false, true] {
+      if time_of(label, mesh, pins) > plain * margin { slow.push(label) }
+    }
+  }
+
+  if not slow.is_empty() { panic("wrong: decimation is slow on {slow}") }
 }
