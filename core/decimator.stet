@@ -113,18 +113,37 @@ pub fn Decimator.would_fold(self, topology: Topology, collapse: Collapse) -> Boo
 
   // This is seldom needed, and takes a whole turn around each end.
   var surroundings: Point? = none
-  ends.any(
-    end => topology.find_in_fan(end, side => {
-      (second, third) = (topology.target(side), topology.origin(topology.previous(side)))
-      is_kept = not (topology.is_on_hole(side) or ends.has(second) or ends.has(third))
-      is_kept and folds(@points[end], collapse.point, @points[second], @points[third], () => {
-        normal = surroundings else @normal_around(topology, ends)
-        surroundings = normal
-        normal
-      })
-    }) is not none
-  )
+  any_outward(topology, collapse.halfedge, side => {
+    (second, third) = (topology.target(side), topology.origin(topology.previous(side)))
+    is_kept = not (topology.is_on_hole(side) or ends.has(second) or ends.has(third))
+    before = @points[topology.origin(side)]
+    is_kept and folds(before, collapse.point, @points[second], @points[third], () => {
+      normal = surroundings else @normal_around(topology, ends)
+      surroundings = normal
+      normal
+    })
+  })
 }
+
+// Whether any half-edge that leaves either end of an edge passes a test. A fold is usually beside
+// the edge, so this turns away from it both ways around both ends in step. Otherwise, trying each
+// edge of a vertex that can't be merged would take time in the square of their number.
+fn any_outward(topology: Topology, halfedge: Int, passes: fn(Int) -> Bool) -> Bool {
+  // For each end, the first and last half-edges of the run that's still to be tested.
+  var runs: [(Int, Int)?; 2] = [whole_fan(topology, halfedge), whole_fan(topology, twin(halfedge))]
+  while runs.any(run => run is not none) {
+    for edit run in runs {
+      (first, last) = run else continue
+      if passes(first) or (last != first and passes(last)) { return true }
+      is_done = first == last or topology.rotate(first) == last
+      run = if is_done { none } else { (topology.rotate(first), topology.next(twin(last))) }
+    }
+  }
+
+  false
+}
+
+fn whole_fan(topology: Topology, first: Int) -> (Int, Int) { (first, topology.next(twin(first))) }
 
 // The way that the triangles around some vertices face on the whole, or zero if they have no area.
 fn Decimator.normal_around(self, topology: Topology, vertices: [Int]) -> Point {

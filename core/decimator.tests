@@ -1,4 +1,5 @@
 import vectors { vec3 }
+import ./wiring
 
 fn facing_up() -> Point { vec3(0.0, 0.0, 1.0) }
 
@@ -37,4 +38,18 @@ test folds_between_heights {
   0.0, 0.0  => false
   0.0, 1.0  => false
   0.0, -1.0 => true
+}
+
+test "turning outward from an edge tests each half-edge at its ends once" {
+  // A fan of five triangles, whose vertices have from two to six edges.
+  topology = wiring.wire(7, List.filled_by(5, at => [0, at + 1, at + 2].list()))
+  halfedge = each(0..22)
+  var tested = List<Int>()
+  expect not any_outward(topology, halfedge, side => {
+    tested.push(side)
+    false
+  })
+
+  around = topology.fan(topology.origin(halfedge)) + topology.fan(topology.target(halfedge))
+  expect tested.sorted() == around.sorted()
 }

@@ -34,13 +34,13 @@ pub fn Mesh.decimate(
 
   // A collapse that was turned down may be fine once its surroundings have changed. Crowded
   // vertices get their turn when nothing else can be done.
-  var valence_limit = crowded_valence
+  var puts_off_crowds = true
   while @face_count() > target_faces {
     before = @face_count()
-    @decimate_once(edit decimator, target_faces, valence_limit, move_to, blend)
+    @decimate_once(edit decimator, target_faces, puts_off_crowds, move_to, blend)
     if @face_count() < before { continue }
-    if valence_limit > crowded_valence { return :stopped_short }
-    valence_limit = Int.max_value()
+    if not puts_off_crowds { return :stopped_short }
+    puts_off_crowds = false
   }
 
   :reached_target
@@ -51,7 +51,7 @@ fn Mesh.decimate_once(
   edit self,
   edit decimator: Decimator,
   target_faces: Int,
-  valence_limit: Int,
+  puts_off_crowds: Bool,
   move_to: fn(edit V, Point),
   blend: Blend<V, E, F>,
 ) {
@@ -63,7 +63,10 @@ fn Mesh.decimate_once(
     edge = queue.pop() else return
     if not @edge_pool.has(edge) { continue }
     ends = [@topology.origin(first_half(edge)), @topology.target(first_half(edge))]
-    if ends.any(end => @topology.has_more_edges_than(end, valence_limit)) { continue }
+    if puts_off_crowds and ends.any(end => @topology.has_more_edges_than(end, crowded_valence)) {
+      continue
+    }
+
     collapse = decimator.plan(@topology, edge) else continue
     if decimator.would_fold(@topology, collapse) { continue }
     if collapse_refusal(@topology, collapse.halfedge) is not none { continue }
