@@ -258,3 +258,16 @@ test "a flat sheet keeps its area, however thin its triangles are" (
     expect (math.sum(solids.areas_from_above(mesh)) - 36.0).abs() < 1e-4
   }
 }
+
+test "every pinned vertex and edge stays as it was, on any surface" (sample: Sample, seed: u64) {
+  var mesh = crumpled(sample, seed)
+  mesh.triangulate(itself, linear())
+  mesh.subdivide_loop(linear())
+  before = copy mesh
+  _ = decimate(edit mesh, 0, pin_boundary: true)
+  for side in before.boundary_loops().flat_map(rim => rim) {
+    vertex = before.origin(side)
+    expect mesh.vertex(vertex) == before.vertex(vertex)
+    expect mesh.origin(side) == vertex and mesh.next(side) == before.next(side)
+  }
+}
