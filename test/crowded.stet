@@ -70,12 +70,9 @@ fn main() {
     ("point", grid(125, false, (_, _) => Point.zero())),
   ]
 
-  var slow = List<Text>()
   for (label, mesh) in shapes {
     for pins in [false, true] {
-      if time_of(label, mesh, pins) > plain * margin { slow.push(label) }
+      if time_of(label, mesh, pins) > plain * margin { panic("wrong: that shape is slow") }
     }
   }
-
-  if not slow.is_empty() { panic("wrong: decimation is slow on {slow}") }
 }
