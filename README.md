@@ -43,7 +43,7 @@ A `Mesh<V, E, F>` has a V on each vertex, an E on each edge and an F on each fac
 | `sides`, `corners`, `loop_from` | Walk around a face or a hole. |
 | `boundary_loops()`, `is_boundary_vertex`, `is_boundary_edge` | Find the holes. An open surface's outer rim is one too. |
 
-An id is good until its element is removed. After that, a call that's given it fails with `:removed_vertex`, `:removed_edge` or `:removed_face`, even if its memory has been reused. `has_vertex`, `has_edge` and `has_face` ask first. An id from a different mesh isn't always caught.
+An id is good until its element is removed. After that, a call that's given it fails with `:removed_vertex`, `:removed_edge` or `:removed_face`, even if its memory has been reused. `has_vertex`, `has_edge` and `has_face` ask first. An id from a different mesh isn't always caught. That includes undoing edits by going back to a copy: drop the ids that those edits made, since later edits may give them to other elements.
 
 ## Edits
 A refused edit fails with a `Refusal`, such as `:would_pinch_boundary`.
@@ -54,7 +54,7 @@ A refused edit fails with a `Refusal`, such as `:would_pinch_boundary`.
 | `split_face(face, a, b, blend)` | Cuts a face between two of its corners. |
 | `split_face_at_center(face, blend)` | Cuts a face into triangles around a new vertex. |
 | `collapse_edge(halfedge, fraction, blend)` | Merges the origin into the target. Triangles beside the edge go, and other faces lose a corner. `collapse_refusal(edge)` asks first. |
-| `fill_hole(rim, data, position, blend)` | Closes a hole with triangles between its own vertices, by ear clipping. It adds a vertex only if every cut would double an edge. `cap_hole(rim, data)` uses one face. Neither will close the back of a lone triangle. |
+| `fill_hole(rim, data, position, blend)` | Closes a hole with triangles between its own vertices, by ear clipping. It adds a vertex only if clipping any of the corners that are left would double an edge. Triangles may overlap if the rim crosses itself when it's flattened, or if the cuts that it needs are already edges. `cap_hole(rim, data)` uses one face. Neither will close the back of a lone triangle. |
 | `triangulate(position, blend)` | Cuts every face into triangles in the same way. `triangulate_face` cuts one. |
 | `subdivide_loop(blend)` | Smooths a mesh of triangles, making four of each. |
 | `subdivide_catmull_clark(blend)` | Smooths any mesh, into quads. In both schemes, a boundary is smoothed as a curve, and a vertex that has only one face stays put. |
@@ -69,7 +69,7 @@ A `Blend` holds the named functions that make your data when elements appear or 
 | `edge_piece(edge, share)`, `face_piece(face, share)` | A piece of an edge or a face, whose shares add up to 1 | A copy |
 | `merge_edges(kept, gone)` | Two edges that become one | The first |
 
-A split or a collapse takes time in proportion to the faces and edges around it, apart from when the mesh's lists grow. Filling a hole of n sides usually takes about n log n, and up to n² if its outline is very spiky. On one core, a million triangles take about 0.3 s to build, and 2 s to decimate to 60,000.
+A split or a collapse takes time in proportion to the faces and edges around it, apart from when the mesh's lists grow. Filling a hole of n sides usually takes about n log n, and up to n² if its outline is very spiky. Decimation usually takes about n log n too, but that isn't guaranteed around a vertex that has thousands of edges. On one core, a million triangles take about 0.3 s to build, and 2 s to decimate to 60,000.
 
 ## What's proved
 These hold for every call that returns or is refused. Nothing proves that a call won't panic or run forever. A generic call is proved for the types and functions that the demo, test/ and proved.stet give it, or for Int if they don't call it.
@@ -95,8 +95,9 @@ A bug in one of these would cause a panic or a refused build, and not a broken m
 Random runs of all the edits are compared with a naive model on polygon lists. Where geometry decides the result, as in filling and decimation, the model judges what the mesh chose.
 - That components, boundary loops and tunnels are each kept, and not just the sum above, and that filling closes just the hole that you named.
 - That a build or an edit gives the polygons that it should, and that the ids of what it doesn't remove stay good.
-- That the builder and the other edits refuse nothing that's sound, and which reason a refusal gives. The proofs would allow a collapse or a fill that's always refused.
+- That the builder and the other edits refuse nothing that's sound, and which reason a refusal gives. The proofs would allow a collapse or a fill that's always refused, and a decimation that stops short at once.
 - What the other walks find, and the order of every walk.
 - Where your data goes, including through decimation.
-- All of the geometry, including how far a collapse may turn a triangle.
-- The running times. test/local.stet fails if any local edit, or the walks, take 20 times as long beside a million triangles as on a small mesh. test/large.stet runs the rest at full size and prints their times, but sets no limit on those.
+- All of the geometry, including how far a collapse may turn a triangle, that a pinned boundary stays put, and that a flat outline's triangles don't overlap.
+- The running times. test/local.stet fails if any local edit, or the walks, take 20 times as long beside a million triangles as on a small mesh. test/crowded.stet fails if decimating a fan, a strip or a tube takes 30 times as long as a plain sheet. test/large.stet runs the rest at full size and prints their times, but sets no limit on those.
+- That a program which imports the package can prove it. slow/importer.sh tries that, and the example above.
