@@ -172,7 +172,6 @@ proof fn face_split_keeps_loops(
       // The chord's halves are in the loops of first and rest, so those can stand in for them.
       side = stand_in(first, rest, edge, h)
       stand_in_is_in_loop(before, after, first, rest, edge, face, h)
-      prove after.has_face(after.face(h))
       start = after.face_starts[after.face(h)]
       stand_in_is_in_loop(before, after, first, rest, edge, face, start)
       other_side = stand_in(first, rest, edge, start)
@@ -236,7 +235,8 @@ proof fn pieces_make_one_loop(
   claim merged(after.loop_name(a), one, other) == merged(after.loop_name(b), one, other)
 
   nexts_stay_in_loops(after)
-  prove after.loop_name(2 * edge) == other and after.loop_name(2 * edge + 1) == one
+
+  // An old step from one side to the next stays in its loop, unless it goes from piece to piece.
   prove every h in 0..before.links.size {
     if before.is_linked(h) {
       merged(after.loop_name(before.next(h)), one, other) == merged(after.loop_name(h), one, other)
