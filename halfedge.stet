@@ -9,6 +9,7 @@ part mesh/ids, mesh/polygons, mesh/walks
 part mesh/blend, mesh/splits, mesh/collapses, mesh/filling, mesh/subdivision, mesh/decimation
 
 import math
+import ./core/constraints { Constraints }
 import ./core/decimator { Collapse, Decimator }
 import ./core/ears
 import ./core/edge_queue { EdgeQueue }

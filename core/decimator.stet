@@ -1,7 +1,8 @@
 // The geometry of decimation: what each collapse would cost, and where it would put its vertex.
+import ./constraints { Constraints }
 import ./geometry { Point }
 import ./quadric { Quadric }
-import ./topology { Topology, first_half, twin }
+import ./topology { Topology, twin }
 
 // How much more it costs to move a boundary sideways than to move off the surface.
 const boundary_weight = 10.0
@@ -17,27 +18,16 @@ const least_cosine = 0.2
 const sliver_ratio = 1e-6
 
 // The lists are by vertex, and points and quadrics are measured in units.
-pub type Decimator {
-  unit: F64,
-  points: List<Point>,
-  quadrics: List<Quadric>,
-  is_pinned: List<Bool>,
-}
+pub type Decimator { unit: F64, points: List<Point>, quadrics: List<Quadric> }
 
 // The half-edge's origin would merge into its target, which would then be at the point.
 pub data Collapse { halfedge: Int, point: Point, quadric: Quadric, cost: F64 }
 
 // The faces have to be triangles, and the positions have to be finite.
-pub fn Decimator.new(
-  topology: Topology,
-  faces: [Int],
-  positions: [Point],
-  pins_boundary: Bool,
-) -> Decimator {
+pub fn Decimator.new(topology: Topology, faces: [Int], positions: [Point]) -> Decimator {
   unit = geometry.unit_for(positions)
   points = positions.map(position => position / unit)
   var quadrics = List.filled(points.size, Quadric.zero())
-  var is_pinned = List.filled(points.size, false)
   for face in faces {
     start = topology.face_starts[face]
     sides = [start, topology.next(start), topology.previous(start)]
@@ -54,11 +44,10 @@ pub fn Decimator.new(
       wall = wall_on(points[origin], points[target], points[topology.target(topology.next(side))])
       quadrics[origin] += wall
       quadrics[target] += wall
-      is_pinned[origin] = pins_boundary
     }
   }
 
-  Decimator { unit, points, quadrics, is_pinned }
+  Decimator { unit, points, quadrics }
 }
 
 // A plane that stands on a boundary edge keeps the outline in place. If the edge's triangle is a
@@ -75,19 +64,14 @@ fn wall_on(origin: Point, target: Point, tip: Point) -> Quadric {
   Quadric.of_plane(across, weight) + Quadric.of_plane(direction.cross(across), weight)
 }
 
-pub fn Decimator.is_pinned_at(self, vertex: Int) -> Bool { @is_pinned[vertex] }
-
-// The best way to collapse an edge, or none if both of its ends are pinned.
-pub fn Decimator.plan(self, topology: Topology, edge: Int) -> Collapse? {
-  first = first_half(edge)
-  halfedge = if @is_pinned[topology.origin(first)] { twin(first) } else { first }
+// The best way to collapse an edge, or none if neither end may merge into the other.
+pub fn Decimator.plan(self, topology: Topology, constraints: Constraints, edge: Int) -> Collapse? {
+  halfedge = try constraints.direction(topology, edge)
   (origin, target) = (topology.origin(halfedge), topology.target(halfedge))
-  if @is_pinned[origin] { return none }
-
   along = @points[target] - @points[origin]
   at_target = @quadrics[target] + @quadrics[origin].moved(along)
   best = best_offset(at_target, -along)
-  can_move = not @is_pinned[target] and ((@points[target] + best) * @unit).is_finite()
+  can_move = constraints.may_change(target) and ((@points[target] + best) * @unit).is_finite()
   offset = if can_move { best } else { Point.zero() }
   quadric = at_target.moved(offset)
   cost = quadric.error + tie_breaker * along.length_squared().powi(2)

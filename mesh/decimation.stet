@@ -2,7 +2,7 @@
 part of halfedge
 
 // A decimation stops short when every collapse that's left would change the surface's components,
-// boundary loops or tunnels, fold a triangle over, or move a pinned boundary.
+// boundary loops or tunnels, fold a triangle over, or break a rule that an option sets.
 pub type Decimation = reached_target | stopped_short
 
 // Trying a collapse takes time in proportion to its ends' edges, so trying each edge of the tip of
@@ -14,7 +14,8 @@ const crowded_valence = 64
 // target_faces. Every face has to be a triangle. A merged vertex's data is mixed along its edge,
 // and then move_to gives it its best position.
 //
-// With pin_boundary, boundary vertices stay exactly as they are, so that no crack opens at a seam.
+// With pin_boundary, boundary vertices stay exactly as they are, so that no crack opens between
+// tiles. So do the vertices that is_locked picks when the call begins. Others may merge into them.
 pub fn Mesh.decimate(
   edit self,
   target_faces: Int,
@@ -22,6 +23,7 @@ pub fn Mesh.decimate(
   move_to: fn(edit V, Point),
   blend: Blend<V, E, F>,
   pin_boundary: Bool = false,
+  is_locked: fn(V) -> Bool = no_locks,
 ) -> Decimation fails Refusal {
   claim if fails { identical(self, old self) }
   claim @euler_characteristic() == (old self).euler_characteristic()
@@ -30,14 +32,15 @@ pub fn Mesh.decimate(
   }
 
   @check_triangles()
-  var decimator = Decimator(@topology, @face_pool.indexes(), @positions(position), pin_boundary)
+  var decimator = Decimator(@topology, @face_pool.indexes(), @positions(position))
+  constraints = Constraints(@topology, pin_boundary, vertex => is_locked(@vertex_pool.at(vertex)))
 
   // A collapse that was turned down may be fine once its surroundings have changed. Crowded
   // vertices get their turn when nothing else can be done.
   var puts_off_crowds = true
   while @face_count() > target_faces {
     before = @face_count()
-    @decimate_once(edit decimator, target_faces, puts_off_crowds, move_to, blend)
+    @decimate_once(edit decimator, constraints, target_faces, puts_off_crowds, move_to, blend)
     if @face_count() < before { continue }
     if not puts_off_crowds { return :stopped_short }
     puts_off_crowds = false
@@ -46,10 +49,14 @@ pub fn Mesh.decimate(
   :reached_target
 }
 
+// The default for is_locked.
+pub fn no_locks<V: Owned + Copy>(_vertex: V) -> Bool { false }
+
 // Tries each edge, cheapest first. One that's turned down is tried again if an end of it moves.
 fn Mesh.decimate_once(
   edit self,
   edit decimator: Decimator,
+  constraints: Constraints,
   target_faces: Int,
   puts_off_crowds: Bool,
   move_to: fn(edit V, Point),
@@ -58,7 +65,7 @@ fn Mesh.decimate_once(
   claim @euler_characteristic() == (old self).euler_characteristic()
 
   var queue = EdgeQueue(@edge_pool.index_limit())
-  for edge in @edge_pool.indexes() { offer(edit queue, decimator, @topology, edge) }
+  for edge in @edge_pool.indexes() { offer(edit queue, decimator, @topology, constraints, edge) }
   while @face_count() > target_faces {
     edge = queue.pop() else return
     if not @edge_pool.has(edge) { continue }
@@ -67,32 +74,44 @@ fn Mesh.decimate_once(
       continue
     }
 
-    collapse = decimator.plan(@topology, edge) else continue
+    collapse = decimator.plan(@topology, constraints, edge) else continue
     if decimator.would_fold(@topology, collapse) { continue }
     if collapse_refusal(@topology, collapse.halfedge) is not none { continue }
 
-    kept =
-      @merge_ends(collapse.halfedge, @merged_vertex(decimator, collapse, move_to, blend), blend)
+    kept = @merge_ends(
+      collapse.halfedge,
+      @merged_vertex(decimator, constraints, collapse, move_to, blend),
+      blend,
+    )
     decimator.record(kept, collapse)
     @topology.each_in_fan(@topology.vertex_starts[kept], halfedge => {
-      offer(edit queue, decimator, @topology, edge_of(halfedge))
+      offer(edit queue, decimator, @topology, constraints, edge_of(halfedge))
     })
   }
 }
 
-fn offer(edit queue: EdgeQueue, decimator: Decimator, topology: Topology, edge: Int) {
-  if decimator.plan(topology, edge) is some(collapse) { queue.put(edge, collapse.cost) }
+fn offer(
+  edit queue: EdgeQueue,
+  decimator: Decimator,
+  topology: Topology,
+  constraints: Constraints,
+  edge: Int,
+) {
+  if decimator.plan(topology, constraints, edge) is some(collapse) {
+    queue.put(edge, collapse.cost)
+  }
 }
 
 fn Mesh.merged_vertex(
   self,
   decimator: Decimator,
+  constraints: Constraints,
   collapse: Collapse,
   move_to: fn(edit V, Point),
   blend: Blend<V, E, F>,
 ) -> V {
   target = @topology.target(collapse.halfedge)
-  if decimator.is_pinned_at(target) { return @vertex_pool.at(target) }
+  if not constraints.may_change(target) { return @vertex_pool.at(target) }
   var merged = @mix_along(collapse.halfedge, decimator.fraction(@topology, collapse), blend)
   move_to(edit merged, decimator.position(collapse))
   merged
