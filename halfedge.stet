@@ -16,8 +16,8 @@ import ./core/edge_queue { EdgeQueue }
 import ./core/geometry
 import ./core/pool { Pool }
 import ./core/topology {
-  Topology, chord_joins, edge_of, ends_are_here, first_half, has_no_slits, have_different_origins,
-  no_face, tips_are_new, turn_begins, turn_once, twin, two_spokes_are_made,
+  Merge, Topology, chord_joins, edge_of, ends_are_here, first_half, has_no_slits,
+  have_different_origins, no_face, tips_are_new, turn_begins, turn_once, twin, two_spokes_are_made,
 }
 import ./core/wiring
 

@@ -66,25 +66,47 @@ pub fn Topology.add_face(edit self, start: Int, face: Int) {
   proof cap_makes_manifold(old self, self, start, face)
 }
 
+// Two sides of a triangle, whose edges become one when its third side is collapsed.
+pub data Merge { kept: Int, gone: Int }
+
+// The edge at the collapse's target stays, unless the one at its origin is to be spared.
+fn Merge.of(at_origin: Int, at_target: Int, spared: Int?) -> Merge {
+  if spared == edge_of(at_origin) {
+    Merge { kept: at_origin, gone: at_target }
+  } else {
+    Merge { kept: at_target, gone: at_origin }
+  }
+}
+
+// For the triangle on a half-edge that's to be collapsed.
+pub fn Topology.left_merge(self, halfedge: Int, spared: Int?) -> Merge {
+  Merge.of(@previous(halfedge), @next(halfedge), spared)
+}
+
+// For the triangle on its twin.
+pub fn Topology.right_merge(self, halfedge: Int, spared: Int?) -> Merge {
+  Merge.of(@next(twin(halfedge)), @previous(twin(halfedge)), spared)
+}
+
 // Merges a half-edge's origin into its target. A triangle beside the edge is removed, along with
-// its edge at the origin.
-pub fn Topology.collapse(edit self, halfedge: Int) {
+// its edge at the origin. If that's the spared edge, its edge at the target goes instead.
+pub fn Topology.collapse(edit self, halfedge: Int, spared: Int?) {
   proved require @can_collapse(halfedge)
-  claim @is_manifold() and @is_collapse(old self, halfedge)
+  claim @is_manifold() and @is_collapse(old self, halfedge, spared)
 
   back = twin(halfedge)
   (drops_left, drops_right) = (@is_on_triangle(halfedge), @is_on_triangle(back))
-  (left, right) = (@previous(halfedge), @next(back))
+  (left, right) = (@left_merge(halfedge, spared).gone, @right_merge(halfedge, spared).gone)
   @contract(halfedge)
   spec contracted = self
-  proof contraction_leaves_slits(old self, self, halfedge)
+  proof either_side_can_go(old self, self, halfedge, spared)
   if drops_left { @dissolve(left) }
   spec halfway = self
   proof if drops_left and drops_right { slit_outlasts_another(contracted, self, left, right) }
   if drops_right { @dissolve(right) }
   proof {
-    steps_make_collapse(old self, contracted, halfway, self, halfedge)
-    collapse_makes_manifold(old self, self, halfedge)
+    steps_make_collapse(old self, contracted, halfway, self, halfedge, spared)
+    collapse_makes_manifold(old self, self, halfedge, spared)
   }
 }
 

@@ -160,8 +160,15 @@ fn IndexSet.add(edit self, index: Int) {
   }
 }
 
-// Makes a collapse that has been allowed, and returns the vertex that's left.
-fn Mesh.merge_ends(edit self, halfedge: Int, take merged: V, blend: Blend<V, E, F>) -> Int {
+// Makes a collapse that has been allowed, and returns the vertex that's left. A triangle's edge at
+// the origin merges into its edge at the target, or the other way if it's the spared edge.
+fn Mesh.merge_ends(
+  edit self,
+  halfedge: Int,
+  take merged: V,
+  blend: Blend<V, E, F>,
+  spared: Int? = none,
+) -> Int {
   proved require @topology.can_collapse(halfedge)
   claim @euler_characteristic() == (old self).euler_characteristic()
 
@@ -171,32 +178,32 @@ fn Mesh.merge_ends(edit self, halfedge: Int, take merged: V, blend: Blend<V, E, 
   @vertex_pool.remove(gone)
   @vertex_pool.at(kept) = merged
   if @topology.is_on_triangle(halfedge) {
-    merge_edges(edit @edge_pool, @topology.next(halfedge), @topology.previous(halfedge), blend)
+    merge_edges(edit @edge_pool, @topology.left_merge(halfedge, spared), blend)
     @face_pool.remove(@topology.face(halfedge))
   }
 
   if @topology.is_on_triangle(back) {
-    merge_edges(edit @edge_pool, @topology.previous(back), @topology.next(back), blend)
+    merge_edges(edit @edge_pool, @topology.right_merge(halfedge, spared), blend)
     @face_pool.remove(@topology.face(back))
   }
 
-  @topology.collapse(halfedge)
+  @topology.collapse(halfedge, spared)
   kept
 }
 
 // Merges the data of one half-edge's edge into another's, and removes it.
 fn merge_edges<V: Owned + Copy, E: Owned + Copy, F: Owned + Copy>(
   edit pool: Pool<E>,
-  kept: Int,
-  gone: Int,
+  merge: Merge,
   blend: Blend<V, E, F>,
 ) {
   claim every edge: Int {
-    pool.has(edge) == (edge != gone / 2 and (old pool).has(edge))
+    pool.has(edge) == (edge != merge.gone / 2 and (old pool).has(edge))
   }
 
   claim pool.count() == (old pool).count() - 1 and pool.follows(old pool)
 
-  pool.at(edge_of(kept)) = blend.merge_edges(pool.at(edge_of(kept)), pool.at(edge_of(gone)))
-  pool.remove(edge_of(gone))
+  (kept, gone) = (edge_of(merge.kept), edge_of(merge.gone))
+  pool.at(kept) = blend.merge_edges(pool.at(kept), pool.at(gone))
+  pool.remove(gone)
 }

@@ -46,32 +46,32 @@ pub spec fn Topology.has_more_than_four_around(self, vertex: Int) -> Bool {
 }
 
 // What collapse does to the vertices, edges and faces.
-pub spec fn Topology.is_collapse(self, before: Topology, halfedge: Int) -> Bool {
-  @has_collapsed_links(before, halfedge)
+pub spec fn Topology.is_collapse(self, before: Topology, halfedge: Int, spared: Int?) -> Bool {
+  @has_collapsed_links(before, halfedge, spared)
     and before.has_one_more_vertex(before.origin(halfedge), self)
     and every f: Int {
       @has_face(f) == (before.has_face(f) and not before.loses_face(halfedge, f))
     }
 }
 
-spec fn Topology.has_collapsed_links(self, before: Topology, halfedge: Int) -> Bool {
+spec fn Topology.has_collapsed_links(self, before: Topology, halfedge: Int, spared: Int?) -> Bool {
   before.is_linked(halfedge)
     and @links.size <= before.links.size
     and every h in 0..before.links.size {
-      @is_linked(h) == (before.is_linked(h) and not before.loses_edge(halfedge, h / 2))
+      @is_linked(h) == (before.is_linked(h) and not before.loses_edge(halfedge, spared, h / 2))
     }
     and every h in 0..@links.size {
       if @is_linked(h) {
         @origin(h) == before.merged_origin(halfedge, h)
-          and @face(h) == before.face(before.place_taken(halfedge, h))
+          and @face(h) == before.face(before.place_taken(halfedge, spared, h))
       }
     }
 }
 
-pub spec fn Topology.loses_edge(self, halfedge: Int, edge: Int) -> Bool {
+pub spec fn Topology.loses_edge(self, halfedge: Int, spared: Int?, edge: Int) -> Bool {
   edge == halfedge / 2
-    or (@is_on_triangle(halfedge) and edge == @previous(halfedge) / 2)
-    or (@is_on_triangle(twin(halfedge)) and edge == @next(twin(halfedge)) / 2)
+    or (@is_on_triangle(halfedge) and edge == @left_merge(halfedge, spared).gone / 2)
+    or (@is_on_triangle(twin(halfedge)) and edge == @right_merge(halfedge, spared).gone / 2)
 }
 
 pub spec fn Topology.loses_face(self, halfedge: Int, face: Int) -> Bool {
@@ -80,10 +80,10 @@ pub spec fn Topology.loses_face(self, halfedge: Int, face: Int) -> Bool {
 }
 
 // The half-edge whose place h has after a collapse, which is nearly always its own.
-spec fn Topology.place_taken(self, halfedge: Int, h: Int) -> Int {
-  back = twin(halfedge)
-  if @is_on_triangle(halfedge) and h == @next(halfedge) { return twin(@previous(halfedge)) }
-  if @is_on_triangle(back) and h == @previous(back) { twin(@next(back)) } else { h }
+spec fn Topology.place_taken(self, halfedge: Int, spared: Int?, h: Int) -> Int {
+  (left, right) = (@left_merge(halfedge, spared), @right_merge(halfedge, spared))
+  if @is_on_triangle(halfedge) and h == left.kept { return twin(left.gone) }
+  if @is_on_triangle(twin(halfedge)) and h == right.kept { twin(right.gone) } else { h }
 }
 
 pub proof fn same_corner(t: Topology, a: Int, b: Int) {
@@ -195,6 +195,39 @@ proof fn contraction_leaves_slits(before: Topology, after: Topology, halfedge: I
   }
 }
 
+proof fn slit_from_other_side(t: Topology, side: Int) {
+  require t.is_surface(), t.is_slit(side)
+  claim t.is_slit(t.next(side))
+
+  wired_at(t, side)
+  sound_at(t, t.next(side))
+}
+
+proof fn either_side_can_go(before: Topology, after: Topology, halfedge: Int, spared: Int?) {
+  spec left = before.left_merge(halfedge, spared)
+  spec right = before.right_merge(halfedge, spared)
+
+  require before.can_collapse(halfedge), after.is_contraction(before, halfedge), after.is_surface()
+
+  claim if before.is_on_triangle(halfedge) {
+    after.is_slit(left.gone) and after.next(left.gone) == left.kept
+  }
+
+  claim if before.is_on_triangle(twin(halfedge)) {
+    after.is_slit(right.gone) and after.next(right.gone) == right.kept
+  }
+
+  claim if before.is_on_triangle(halfedge) and before.is_on_triangle(twin(halfedge)) {
+    after.are_apart(left.gone, right.gone)
+  }
+
+  contraction_leaves_slits(before, after, halfedge)
+  if before.is_on_triangle(halfedge) { slit_from_other_side(after, before.previous(halfedge)) }
+  if before.is_on_triangle(twin(halfedge)) {
+    slit_from_other_side(after, before.next(twin(halfedge)))
+  }
+}
+
 // Whether two slits have no edge in common.
 spec fn Topology.are_apart(self, a: Int, b: Int) -> Bool {
   @is_linked(a)
@@ -242,49 +275,31 @@ proof fn steps_make_collapse(
   halfway: Topology,
   after: Topology,
   halfedge: Int,
+  spared: Int?,
 ) {
   spec back = twin(halfedge)
+  spec left = before.left_merge(halfedge, spared)
+  spec right = before.right_merge(halfedge, spared)
 
   require before.is_linked(halfedge),
     before.is_linked(back),
     contracted.is_contraction(before, halfedge)
-  require halfway.has_dropped(
-    contracted,
-    before.is_on_triangle(halfedge),
-    before.previous(halfedge),
-    before.next(halfedge),
-  )
-  require after.has_dropped(
-    halfway,
-    before.is_on_triangle(back),
-    before.next(back),
-    before.previous(back),
-  )
+  require halfway.has_dropped(contracted, before.is_on_triangle(halfedge), left.gone, left.kept)
+  require after.has_dropped(halfway, before.is_on_triangle(back), right.gone, right.kept)
   require if before.is_on_triangle(halfedge) and before.is_on_triangle(back) {
-    before.previous(back) / 2 != before.next(halfedge) / 2
-      and before.next(back) / 2 != before.next(halfedge) / 2
+    right.kept / 2 != left.kept / 2 and right.gone / 2 != left.kept / 2
   }
 
   require before.is_oriented()
 
-  claim after.is_collapse(before, halfedge)
+  claim after.is_collapse(before, halfedge, spared)
 
   wired_at(before, halfedge)
   wired_at(before, back)
-  unfold halfway.has_dropped(
-    contracted,
-    before.is_on_triangle(halfedge),
-    before.previous(halfedge),
-    before.next(halfedge),
-  )
-  unfold after.has_dropped(
-    halfway,
-    before.is_on_triangle(back),
-    before.next(back),
-    before.previous(back),
-  )
+  unfold halfway.has_dropped(contracted, before.is_on_triangle(halfedge), left.gone, left.kept)
+  unfold after.has_dropped(halfway, before.is_on_triangle(back), right.gone, right.kept)
   prove every h in 0..before.links.size {
-    after.is_linked(h) == (before.is_linked(h) and not before.loses_edge(halfedge, h / 2))
+    after.is_linked(h) == (before.is_linked(h) and not before.loses_edge(halfedge, spared, h / 2))
   }
 
   prove every h in 0..after.links.size {
@@ -295,7 +310,7 @@ proof fn steps_make_collapse(
 
   prove every h in 0..after.links.size {
     if after.is_linked(h) {
-      after.face(h) == before.face(before.place_taken(halfedge, h))
+      after.face(h) == before.face(before.place_taken(halfedge, spared, h))
     }
   }
 
@@ -304,10 +319,10 @@ proof fn steps_make_collapse(
   }
 }
 
-proof fn collapse_doubles_no_edge(before: Topology, after: Topology, halfedge: Int) {
+proof fn collapse_doubles_no_edge(before: Topology, after: Topology, halfedge: Int, spared: Int?) {
   require before.can_collapse(halfedge),
     after.is_surface(),
-    after.has_collapsed_links(before, halfedge)
+    after.has_collapsed_links(before, halfedge, spared)
   claim after.has_no_doubled_edge()
 
   prove every a in 0..after.links.size {
@@ -318,20 +333,20 @@ proof fn collapse_doubles_no_edge(before: Topology, after: Topology, halfedge: I
     }
   } by {
     wired_at(after, b)
-    edges_stay_apart(before, halfedge, a, b)
-    edges_stay_apart(before, halfedge, b, a)
-    edges_stay_apart(before, halfedge, twin(a), twin(b))
-    edges_stay_apart(before, halfedge, twin(b), twin(a))
+    edges_stay_apart(before, halfedge, spared, a, b)
+    edges_stay_apart(before, halfedge, spared, b, a)
+    edges_stay_apart(before, halfedge, spared, twin(a), twin(b))
+    edges_stay_apart(before, halfedge, spared, twin(b), twin(a))
   }
 }
 
 // Of two edges that go from the two ends to one neighbor, the collapse removes one.
-proof fn edges_stay_apart(t: Topology, halfedge: Int, a: Int, b: Int) {
+proof fn edges_stay_apart(t: Topology, halfedge: Int, spared: Int?, a: Int, b: Int) {
   require t.can_collapse(halfedge), t.is_linked(a), t.is_linked(b)
   claim if t.origin(a) == t.origin(halfedge)
       and t.origin(b) == t.target(halfedge)
       and t.target(a) == t.target(b) {
-    t.loses_edge(halfedge, a / 2)
+    t.loses_edge(halfedge, spared, a / 2) or t.loses_edge(halfedge, spared, b / 2)
   }
 
   sound_at(t, halfedge)
@@ -374,12 +389,13 @@ proof fn closed_off_before(
   before: Topology,
   after: Topology,
   halfedge: Int,
+  spared: Int?,
   three: Four,
   four: Four,
 ) {
   require before.is_manifold(),
     after.is_surface(),
-    after.has_collapsed_links(before, halfedge),
+    after.has_collapsed_links(before, halfedge, spared),
     after.is_closed_off(three)
   require not three.has(before.origin(halfedge))
   require four.a == three.a, four.b == three.b, four.c == three.c, three.d == three.c
@@ -392,8 +408,8 @@ proof fn closed_off_before(
       four.has(before.target(h)) and not before.is_on_hole(h)
     }
   } by {
-    survivor(before, after, halfedge, h)
-    stand_in = before.survivor_of(halfedge, h)
+    survivor(before, after, halfedge, spared, h)
+    stand_in = before.survivor_of(halfedge, spared, h)
     closed_off_at(after, three, twin(stand_in))
   }
 }
@@ -405,23 +421,30 @@ pub proof fn closed_off_at(t: Topology, four: Four, h: Int) {
 
 // A half-edge that outlasts the collapse, and is on a hole if h was. Unless h is on the collapsed
 // edge itself, it has the same ends.
-spec fn Topology.survivor_of(self, halfedge: Int, h: Int) -> Int {
+spec fn Topology.survivor_of(self, halfedge: Int, spared: Int?, h: Int) -> Int {
   opaque
   back = twin(halfedge)
-  if h == halfedge { return @next(halfedge) }
-  if h == back { return @previous(back) }
-  if @is_on_triangle(halfedge) and h == @previous(halfedge) { return twin(@next(halfedge)) }
-  if @is_on_triangle(halfedge) and h == twin(@previous(halfedge)) { return @next(halfedge) }
-  if @is_on_triangle(back) and h == @next(back) { return twin(@previous(back)) }
-  if @is_on_triangle(back) and h == twin(@next(back)) { @previous(back) } else { h }
+  if h == halfedge { return @heir_of(halfedge, spared, @next(halfedge)) }
+  @heir_of(halfedge, spared, if h == back { @previous(back) } else { h })
 }
 
-proof fn survivor(before: Topology, after: Topology, halfedge: Int, h: Int) {
-  spec stand_in = before.survivor_of(halfedge, h)
+// The half-edge that h merges into, or else h itself.
+spec fn Topology.heir_of(self, halfedge: Int, spared: Int?, h: Int) -> Int {
+  opaque
+  back = twin(halfedge)
+  (left, right) = (@left_merge(halfedge, spared), @right_merge(halfedge, spared))
+  if @is_on_triangle(halfedge) and h == left.gone { return twin(left.kept) }
+  if @is_on_triangle(halfedge) and h == twin(left.gone) { return left.kept }
+  if @is_on_triangle(back) and h == right.gone { return twin(right.kept) }
+  if @is_on_triangle(back) and h == twin(right.gone) { right.kept } else { h }
+}
+
+proof fn survivor(before: Topology, after: Topology, halfedge: Int, spared: Int?, h: Int) {
+  spec stand_in = before.survivor_of(halfedge, spared, h)
 
   require before.is_manifold(),
     after.is_surface(),
-    after.has_collapsed_links(before, halfedge),
+    after.has_collapsed_links(before, halfedge, spared),
     before.is_linked(h)
 
   claim after.is_linked(stand_in) and after.is_linked(twin(stand_in))
@@ -435,33 +458,56 @@ proof fn survivor(before: Topology, after: Topology, halfedge: Int, h: Int) {
   }
 
   back = twin(halfedge)
-  sound_at(before, halfedge)
   wired_at(before, halfedge)
   wired_at(before, back)
-  wired_at(before, h)
-  heirs_survive(before, halfedge)
-  if before.is_on_triangle(halfedge) { triangle_at(before, halfedge) }
-  if before.is_on_triangle(back) { triangle_at(before, back) }
-  sound_at(after, before.next(halfedge))
-  wired_at(after, before.next(halfedge))
-  wired_at(after, before.previous(back))
+  sound_at(before, halfedge)
+  unfold before.survivor_of(halfedge, spared, h)
+  if h == halfedge {
+    heir_survives(before, after, halfedge, spared, before.next(halfedge))
+  } else if h == back {
+    heir_survives(before, after, halfedge, spared, before.previous(back))
+  } else {
+    heir_survives(before, after, halfedge, spared, h)
+  }
 }
 
-// The edges that meet a half-edge at its target don't touch its origin.
-proof fn heirs_survive(t: Topology, halfedge: Int) {
-  require t.is_manifold(), t.is_linked(halfedge)
-  claim t.target(t.next(halfedge)) != t.origin(halfedge)
-    and t.origin(t.previous(twin(halfedge))) != t.origin(halfedge)
-  claim not t.loses_edge(halfedge, t.next(halfedge) / 2)
-    and not t.loses_edge(halfedge, t.previous(twin(halfedge)) / 2)
+proof fn heir_survives(before: Topology, after: Topology, halfedge: Int, spared: Int?, h: Int) {
+  spec heir = before.heir_of(halfedge, spared, h)
 
-  wired_at(t, halfedge)
-  wired_at(t, twin(halfedge))
+  require before.is_manifold(),
+    after.is_surface(),
+    after.has_collapsed_links(before, halfedge, spared)
+  require before.is_linked(h), h / 2 != halfedge / 2
+
+  claim after.is_linked(heir) and after.is_linked(twin(heir))
+  claim if before.is_on_hole(h) { after.is_on_hole(heir) }
+  claim after.origin(heir) == before.merged_origin(halfedge, h)
+    and after.target(heir) == before.merged_origin(halfedge, twin(h))
+
+  back = twin(halfedge)
+  sound_at(before, halfedge)
+  wired_at(before, halfedge)
+  wired_at(before, h)
+  unfold before.heir_of(halfedge, spared, h)
+  if before.is_on_triangle(halfedge) { triangle_at(before, halfedge) }
+  if before.is_on_triangle(back) { triangle_at(before, back) }
+  if before.is_on_triangle(halfedge) and before.is_on_triangle(back) {
+    tips_differ(before, halfedge)
+  }
 }
 
 // A pair that's away from the collapse was there already.
-proof fn pair_was_there(before: Topology, after: Topology, halfedge: Int, three: Four, a: Int) {
-  require before.is_manifold(), after.is_surface(), after.has_collapsed_links(before, halfedge)
+proof fn pair_was_there(
+  before: Topology,
+  after: Topology,
+  halfedge: Int,
+  spared: Int?,
+  three: Four,
+  a: Int,
+) {
+  require before.is_manifold(),
+    after.is_surface(),
+    after.has_collapsed_links(before, halfedge, spared)
   require after.is_closed_off(three),
     before.is_closed_off(three),
     not three.has(before.target(halfedge)),
@@ -483,10 +529,16 @@ proof fn pair_was_there(before: Topology, after: Topology, halfedge: Int, three:
   same_corner(before, before.next(a), after.next(a))
 }
 
-proof fn collapse_adds_no_pair(before: Topology, after: Topology, halfedge: Int, a: Int) {
+proof fn collapse_adds_no_pair(
+  before: Topology,
+  after: Topology,
+  halfedge: Int,
+  spared: Int?,
+  a: Int,
+) {
   require before.can_collapse(halfedge),
     after.is_surface(),
-    after.has_collapsed_links(before, halfedge)
+    after.has_collapsed_links(before, halfedge, spared)
   require after.is_linked(a), not after.is_on_boundary(a)
   claim not after.is_flat_at(a)
 
@@ -503,29 +555,29 @@ proof fn collapse_adds_no_pair(before: Topology, after: Topology, halfedge: Int,
 
     sound_at(before, halfedge)
     pair_is_closed_off(after, a, b, c)
-    closed_off_before(before, after, halfedge, three, four)
+    closed_off_before(before, after, halfedge, spared, three, four)
 
-    pair_was_there(before, after, halfedge, three, a)
-    pair_was_there(before, after, halfedge, three, b)
-    pair_was_there(before, after, halfedge, three, c)
-    pair_was_there(before, after, halfedge, three, twin(a))
-    pair_was_there(before, after, halfedge, three, twin(b))
-    pair_was_there(before, after, halfedge, three, twin(c))
+    pair_was_there(before, after, halfedge, spared, three, a)
+    pair_was_there(before, after, halfedge, spared, three, b)
+    pair_was_there(before, after, halfedge, spared, three, c)
+    pair_was_there(before, after, halfedge, spared, three, twin(a))
+    pair_was_there(before, after, halfedge, spared, three, twin(b))
+    pair_was_there(before, after, halfedge, spared, three, twin(c))
     prove before.is_flat_at(a)
   }
 }
 
-proof fn collapse_makes_manifold(before: Topology, after: Topology, halfedge: Int) {
+proof fn collapse_makes_manifold(before: Topology, after: Topology, halfedge: Int, spared: Int?) {
   require before.can_collapse(halfedge),
     after.is_surface(),
-    after.has_collapsed_links(before, halfedge)
+    after.has_collapsed_links(before, halfedge, spared)
   claim after.is_manifold()
 
-  collapse_doubles_no_edge(before, after, halfedge)
+  collapse_doubles_no_edge(before, after, halfedge, spared)
   prove every h in 0..after.links.size {
     if after.is_linked(h) and not after.is_on_boundary(h) { not after.is_flat_at(h) }
   } by {
-    collapse_adds_no_pair(before, after, halfedge, h)
+    collapse_adds_no_pair(before, after, halfedge, spared, h)
   }
 }
 
