@@ -23,6 +23,7 @@ None.
 - Decimation turns down a collapse that would turn a triangle by more than about 78 degrees, or squash it into a line. A triangle that's a line already may not open out against the way that its surroundings face.
 - A knot of slivers can block collapses that would cost nothing, so a very low target may be met by changing the shape elsewhere.
 - Decimation puts off the edges of a vertex that has more than 64, until it has fewer or nothing else can be done.
+- An edge is a seam edge if my function says so with its two faces in either order.
 - When a seam edge and an ordinary edge become one, the seam edge keeps its id, and comes first when their data is merged.
 - Moving a seam's line counts as error, so straight runs thin out before corners are cut.
 - A tolerance that's negative or not a number is refused before anything else is looked at.

@@ -1,41 +1,64 @@
-// Which vertices a decimation may move or remove.
-import ./topology { Topology, first_half, twin }
+// Which collapses a decimation's seams, locks and pinned boundary allow.
+import ./topology { Topology, edge_of, first_half, twin }
 
-// Others may merge into a fixed vertex, but it stays exactly as it is.
-type Role = free | fixed
+// Only a free vertex ever gets a new position or new data. One that's on a seam may merge into a
+// neighbor along it. Junctions, and locked and pinned vertices, are fixed, and merge into nothing.
+type Role = free | on_seam | fixed
+
+data Standing { role: Role = :free, is_on_boundary: Bool = false, has_seam: Bool = false }
 
 pub type Constraints {
   // By vertex.
-  roles: List<Role>,
+  standings: List<Standing>,
+  // By edge. A seam edge outlasts any edge that it merges with, so this never has to change.
+  seam_flags: List<Bool>,
 }
 
-// is_locked is asked about each vertex that the topology has.
+// is_seam is asked about each edge that's between two faces, and is_locked about each vertex.
 pub fn Constraints.new(
   topology: Topology,
   pins_boundary: Bool,
+  is_seam: fn(Int) -> Bool,
   is_locked: fn(Int) -> Bool,
 ) -> Constraints {
-  var is_on_boundary = List.filled(topology.vertex_starts.size, false)
-  for halfedge in 0..topology.links.size {
-    if topology.is_linked(halfedge) and topology.is_on_hole(halfedge) {
-      is_on_boundary[topology.origin(halfedge)] = true
-    }
-  }
+  seam_flags = List.filled_by(topology.links.size / 2, edge => {
+    not topology.is_vacant(edge) and not topology.is_on_boundary(first_half(edge)) and is_seam(edge)
+  })
 
-  roles = List.filled_by(is_on_boundary.size, vertex => {
-    is_pinned = pins_boundary and is_on_boundary[vertex]
-    if (topology.has_vertex(vertex) and is_locked(vertex)) or is_pinned {
-      Role.fixed
-    } else {
-      Role.free
+  standings = List.filled_by(topology.vertex_starts.size, vertex => {
+    if not topology.has_vertex(vertex) { return Standing {} }
+    var seam_edges = 0, is_on_boundary = false
+    topology.each_in_fan(topology.vertex_starts[vertex], halfedge => {
+      seam_edges += Int(seam_flags[edge_of(halfedge)])
+      if topology.is_on_hole(halfedge) { is_on_boundary = true }
+    })
+
+    is_held = is_locked(vertex) or (pins_boundary and is_on_boundary)
+    Standing {
+      role: role_of(is_held, is_on_boundary, seam_edges),
+      is_on_boundary,
+      has_seam: seam_edges > 0,
     }
   })
 
-  Constraints { roles }
+  Constraints { standings, seam_flags }
+}
+
+table role_of(is_held: Bool, is_on_boundary: Bool, seam_edges: Int) -> Role {
+  false | _     | 0 => :free
+  false | false | 2 => :on_seam
+  _     | _     | _ => :fixed
+}
+
+pub fn Constraints.is_on_seam(self, halfedge: Int) -> Bool { @seam_flags[edge_of(halfedge)] }
+
+// Seams and boundary loops are both called lines.
+pub fn Constraints.is_on_line(self, topology: Topology, halfedge: Int) -> Bool {
+  @is_on_seam(halfedge) or topology.is_on_boundary(halfedge)
 }
 
 // Whether a vertex may get a new position and new data when another merges into it.
-pub fn Constraints.may_change(self, vertex: Int) -> Bool { @roles[vertex] == :free }
+pub fn Constraints.may_change(self, vertex: Int) -> Bool { @standings[vertex].role == :free }
 
 // The half of an edge whose origin may merge into its target, if either's may.
 pub fn Constraints.direction(self, topology: Topology, edge: Int) -> Int? {
@@ -45,5 +68,34 @@ pub fn Constraints.direction(self, topology: Topology, edge: Int) -> Int? {
 }
 
 fn Constraints.may_merge(self, topology: Topology, halfedge: Int) -> Bool {
-  @roles[topology.origin(halfedge)] == :free
+  (origin, target) = (@standings[topology.origin(halfedge)], @standings[topology.target(halfedge)])
+  match origin.role {
+    // That would bring the boundary to a seam.
+    :free => not (origin.is_on_boundary and target.has_seam and not target.is_on_boundary)
+    :on_seam => @is_on_seam(halfedge)
+    :fixed => false
+  }
+}
+
+// Whether a collapse would make a seam edge one with another, or with a boundary edge. That's the
+// only way left for a ring to close up, or for a region to vanish.
+pub fn Constraints.would_join_lines(self, topology: Topology, halfedge: Int) -> Bool {
+  [halfedge, twin(halfedge)].any(side => {
+    others = [topology.next(side), topology.previous(side)]
+    not topology.is_on_hole(side)
+      and others.any(other => @is_on_seam(other))
+      and others.all(other => @is_on_line(topology, other))
+  })
+}
+
+// The seam edge that a collapse would remove, along with a triangle, unless it's spared. An origin
+// has at most one besides the collapsed edge.
+pub fn Constraints.edge_to_spare(self, topology: Topology, halfedge: Int) -> Int? {
+  at_origin = [topology.previous(halfedge), topology.next(twin(halfedge))]
+  edge_of(try at_origin.first_where(side => @is_on_seam(side)))
+}
+
+// Notes that one vertex has merged into another.
+pub fn Constraints.record(edit self, gone: Int, kept: Int) {
+  if @standings[gone].is_on_boundary { @standings[kept].is_on_boundary = true }
 }

@@ -16,6 +16,11 @@ const crowded_valence = 64
 //
 // With pin_boundary, boundary vertices stay exactly as they are, so that no crack opens between
 // tiles. So do the vertices that is_locked picks when the call begins. Others may merge into them.
+//
+// is_seam picks seam edges when the call begins. It's given the data of an edge and of its two
+// faces, and may say yes for either order of those. Seams and the regions between them are all
+// kept. A junction stays exactly as it is, and any other seam vertex either does too, or merges
+// into a neighbor along its seam.
 pub fn Mesh.decimate(
   edit self,
   target_faces: Int,
@@ -23,6 +28,7 @@ pub fn Mesh.decimate(
   move_to: fn(edit V, Point),
   blend: Blend<V, E, F>,
   pin_boundary: Bool = false,
+  is_seam: fn(E, F, F) -> Bool = no_seams,
   is_locked: fn(V) -> Bool = no_locks,
 ) -> Decimation fails Refusal {
   claim if fails { identical(self, old self) }
@@ -33,14 +39,14 @@ pub fn Mesh.decimate(
 
   @check_triangles()
   var decimator = Decimator(@topology, @face_pool.indexes(), @positions(position))
-  constraints = Constraints(@topology, pin_boundary, vertex => is_locked(@vertex_pool.at(vertex)))
+  var constraints = @constraints(pin_boundary, is_seam, is_locked)
 
   // A collapse that was turned down may be fine once its surroundings have changed. Crowded
   // vertices get their turn when nothing else can be done.
   var puts_off_crowds = true
   while @face_count() > target_faces {
     before = @face_count()
-    @decimate_once(edit decimator, constraints, target_faces, puts_off_crowds, move_to, blend)
+    @decimate_once(edit decimator, edit constraints, target_faces, puts_off_crowds, move_to, blend)
     if @face_count() < before { continue }
     if not puts_off_crowds { return :stopped_short }
     puts_off_crowds = false
@@ -49,14 +55,38 @@ pub fn Mesh.decimate(
   :reached_target
 }
 
+// The default for is_seam.
+pub fn no_seams<E: Owned + Copy, F: Owned + Copy>(_edge: E, _left: F, _right: F) -> Bool { false }
+
 // The default for is_locked.
 pub fn no_locks<V: Owned + Copy>(_vertex: V) -> Bool { false }
+
+fn Mesh.constraints(
+  self,
+  pins_boundary: Bool,
+  is_seam: fn(E, F, F) -> Bool,
+  is_locked: fn(V) -> Bool,
+) -> Constraints {
+  Constraints(
+    @topology,
+    pins_boundary,
+    edge => @is_seam_edge(edge, is_seam),
+    vertex => is_locked(@vertex_pool.at(vertex)),
+  )
+}
+
+// An edge's direction is arbitrary, so the answer mustn't depend on which face comes first.
+fn Mesh.is_seam_edge(self, edge: Int, is_seam: fn(E, F, F) -> Bool) -> Bool {
+  left = @face_pool.at(@topology.face(first_half(edge)))
+  right = @face_pool.at(@topology.face(twin(first_half(edge))))
+  is_seam(@edge_pool.at(edge), left, right) or is_seam(@edge_pool.at(edge), right, left)
+}
 
 // Tries each edge, cheapest first. One that's turned down is tried again if an end of it moves.
 fn Mesh.decimate_once(
   edit self,
   edit decimator: Decimator,
-  constraints: Constraints,
+  edit constraints: Constraints,
   target_faces: Int,
   puts_off_crowds: Bool,
   move_to: fn(edit V, Point),
@@ -75,14 +105,15 @@ fn Mesh.decimate_once(
     }
 
     collapse = decimator.plan(@topology, constraints, edge) else continue
+    if constraints.would_join_lines(@topology, collapse.halfedge) { continue }
     if decimator.would_fold(@topology, collapse) { continue }
     if collapse_refusal(@topology, collapse.halfedge) is not none { continue }
 
-    kept = @merge_ends(
-      collapse.halfedge,
-      @merged_vertex(decimator, constraints, collapse, move_to, blend),
-      blend,
-    )
+    merged = @merged_vertex(decimator, constraints, collapse, move_to, blend)
+    gone = @topology.origin(collapse.halfedge)
+    spared = constraints.edge_to_spare(@topology, collapse.halfedge)
+    kept = @merge_ends(collapse.halfedge, merged, blend, spared)
+    constraints.record(gone, kept)
     decimator.record(kept, collapse)
     @topology.each_in_fan(@topology.vertex_starts[kept], halfedge => {
       offer(edit queue, decimator, @topology, constraints, edge_of(halfedge))

@@ -44,12 +44,14 @@ pub fn painted(solid: Solid, material_at: fn(Point) -> Int) -> Panel {
   )
 }
 
-// A crumpled sample, with about an eighth of its vertices locked.
+// A crumpled sample, with some vertices locked, some edges marked, and up to three materials.
 pub fn at_random(sample: Sample, seed: u64) -> Panel {
   var rng = random.new(seed), solid = crumpled(sample, seed)
   solid.triangulate(itself, linear())
   solid.subdivide_loop(linear())
-  var panel = painted(solid, _ => 0)
+  (materials, marks) = (rng.below(3) + 1, rng.below(4))
+  var panel = painted(solid, at => (at.x * 6.0).to_int_clamped(0, 6) % materials)
+  for edge in panel.edges() { panel.edge(edge).is_marked = rng.below(16) < marks }
   for vertex in panel.vertices() { panel.vertex(vertex).is_locked = rng.below(8) == 0 }
   panel
 }
@@ -60,18 +62,26 @@ pub fn vertex_at(panel: Panel, x: F64, y: F64) -> VertexId {
     else panic("no vertex is there")
 }
 
+pub fn area_of(panel: Panel, material: Int) -> F64 {
+  var total = 0.0
+  for face in panel.faces() {
+    corners = panel.corners(face).map(corner => panel.vertex(corner).at)
+    if panel.face(face) == material {
+      total += (corners[1] - corners[0]).cross(corners[2] - corners[0]).length() / 2.0
+    }
+  }
+
+  total
+}
+
 // Where the vertices are, as they're seen from above.
 pub fn spots(panel: Panel) -> List<(F64, F64)> {
   panel.to_polygons().vertices.map(node => (node.at.x, node.at.y)).sorted_by(spot => spot)
 }
 
+pub fn is_seam(edge: Strand, left: Int, right: Int) -> Bool { edge.is_marked or left != right }
+pub fn is_locked(node: Node) -> Bool { node.is_locked }
+
 pub fn decimate(edit panel: Panel, target: Int, pin_boundary: Bool = false) -> Decimation {
-  panel.decimate(
-    target,
-    position,
-    move_to,
-    blend(),
-    pin_boundary,
-    is_locked: node => node.is_locked,
-  )
+  panel.decimate(target, position, move_to, blend(), pin_boundary, is_seam, is_locked)
 }
