@@ -50,6 +50,7 @@ table role_of(is_held: Bool, is_on_boundary: Bool, seam_edges: Int) -> Role {
   _     | _     | _ => :fixed
 }
 
+pub fn Constraints.has_seams(self) -> Bool { @seam_flags.has(true) }
 pub fn Constraints.is_on_seam(self, halfedge: Int) -> Bool { @seam_flags[edge_of(halfedge)] }
 
 // Seams and boundary loops are both called lines.
@@ -60,10 +61,28 @@ pub fn Constraints.is_on_line(self, topology: Topology, halfedge: Int) -> Bool {
 // Whether a vertex may get a new position and new data when another merges into it.
 pub fn Constraints.may_change(self, vertex: Int) -> Bool { @standings[vertex].role == :free }
 
-// The half of an edge whose origin may merge into its target, if either's may.
-pub fn Constraints.direction(self, topology: Topology, edge: Int) -> Int? {
-  first = first_half(edge)
-  if @may_merge(topology, first) { return first }
+// A candidate is a number for one way to collapse an edge, and is usually the edge's own. If either
+// end of a seam edge may merge into the other, the two ways have different costs, so the edge has a
+// second candidate, which is numbered after all of the first ones.
+pub fn Constraints.candidate_limit(self) -> Size { 2 * @seam_flags.size }
+
+pub fn Constraints.each_candidate(self, edge: Int, visit: fn(Int)) {
+  visit(edge)
+  if @seam_flags[edge] { visit(@seam_flags.size + edge) }
+}
+
+// The half-edge whose origin a candidate would merge into its target, or none if the edge has been
+// removed or can't be collapsed that way.
+pub fn Constraints.direction(self, topology: Topology, candidate: Int) -> Int? {
+  is_second = candidate >= @seam_flags.size
+  first = first_half(if is_second { candidate - @seam_flags.size } else { candidate })
+  if not topology.is_linked(first) { return none }
+  if @may_merge(topology, first) {
+    if not is_second { return first }
+  } else if is_second {
+    return none
+  }
+
   if @may_merge(topology, twin(first)) { twin(first) } else { none }
 }
 

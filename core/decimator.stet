@@ -4,8 +4,8 @@ import ./geometry { Point }
 import ./quadric { Quadric }
 import ./topology { Topology, twin }
 
-// How much more it costs to move a boundary sideways than to move off the surface.
-const boundary_weight = 10.0
+// How much more it costs to move a boundary or a seam sideways than to move off the surface.
+const line_weight = 10.0
 
 // On a flat part every collapse is free, and one vertex would swallow all the others. A cost that's
 // just above rounding error puts short edges first there, and keeps their vertices in the middle.
@@ -24,7 +24,12 @@ pub type Decimator { unit: F64, points: List<Point>, quadrics: List<Quadric> }
 pub data Collapse { halfedge: Int, point: Point, quadric: Quadric, cost: F64 }
 
 // The faces have to be triangles, and the positions have to be finite.
-pub fn Decimator.new(topology: Topology, faces: [Int], positions: [Point]) -> Decimator {
+pub fn Decimator.new(
+  topology: Topology,
+  faces: [Int],
+  positions: [Point],
+  constraints: Constraints,
+) -> Decimator {
   unit = geometry.unit_for(positions)
   points = positions.map(position => position / unit)
   var quadrics = List.filled(points.size, Quadric.zero())
@@ -39,7 +44,7 @@ pub fn Decimator.new(topology: Topology, faces: [Int], positions: [Point]) -> De
     for side in sides {
       (origin, target) = (topology.origin(side), topology.target(side))
       quadrics[origin] += plane
-      if not topology.is_on_hole(twin(side)) { continue }
+      if not constraints.is_on_line(topology, side) { continue }
 
       wall = wall_on(points[origin], points[target], points[topology.target(topology.next(side))])
       quadrics[origin] += wall
@@ -50,11 +55,11 @@ pub fn Decimator.new(topology: Topology, faces: [Int], positions: [Point]) -> De
   Decimator { unit, points, quadrics }
 }
 
-// A plane that stands on a boundary edge keeps the outline in place. If the edge's triangle is a
-// line, there's no telling which way is sideways, so two planes hold it from every side.
+// A plane that stands on a boundary or seam edge keeps its line in place. If the edge's triangle is
+// a line, there's no telling which way is sideways, so two planes hold it from every side.
 fn wall_on(origin: Point, target: Point, tip: Point) -> Quadric {
   along = target - origin
-  weight = boundary_weight * along.length_squared()
+  weight = line_weight * along.length_squared()
   direction = along.normalize() else return Quadric.zero()
   if clear_normal(origin, target, tip) is some(normal) {
     return Quadric.of_plane(direction.cross(normal), weight)
@@ -64,9 +69,14 @@ fn wall_on(origin: Point, target: Point, tip: Point) -> Quadric {
   Quadric.of_plane(across, weight) + Quadric.of_plane(direction.cross(across), weight)
 }
 
-// The best way to collapse an edge, or none if neither end may merge into the other.
-pub fn Decimator.plan(self, topology: Topology, constraints: Constraints, edge: Int) -> Collapse? {
-  halfedge = try constraints.direction(topology, edge)
+// A candidate's best collapse, or none if it has none.
+pub fn Decimator.plan(
+  self,
+  topology: Topology,
+  constraints: Constraints,
+  candidate: Int,
+) -> Collapse? {
+  halfedge = try constraints.direction(topology, candidate)
   (origin, target) = (topology.origin(halfedge), topology.target(halfedge))
   along = @points[target] - @points[origin]
   at_target = @quadrics[target] + @quadrics[origin].moved(along)

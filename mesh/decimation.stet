@@ -38,8 +38,9 @@ pub fn Mesh.decimate(
   }
 
   @check_triangles()
-  var decimator = Decimator(@topology, @face_pool.indexes(), @positions(position))
+  positions = @positions(position)
   var constraints = @constraints(pin_boundary, is_seam, is_locked)
+  var decimator = Decimator(@topology, @face_pool.indexes(), positions, constraints)
 
   // A collapse that was turned down may be fine once its surroundings have changed. Crowded
   // vertices get their turn when nothing else can be done.
@@ -82,7 +83,9 @@ fn Mesh.is_seam_edge(self, edge: Int, is_seam: fn(E, F, F) -> Bool) -> Bool {
   is_seam(@edge_pool.at(edge), left, right) or is_seam(@edge_pool.at(edge), right, left)
 }
 
-// Tries each edge, cheapest first. One that's turned down is tried again if an end of it moves.
+// Tries each edge, cheapest first. One that's turned down is tried again if an end of it moves. If
+// there are seams, it's also tried when a neighbor moves, so that no corner is cut while a straight
+// run waits for the next pass.
 fn Mesh.decimate_once(
   edit self,
   edit decimator: Decimator,
@@ -94,31 +97,53 @@ fn Mesh.decimate_once(
 ) {
   claim @euler_characteristic() == (old self).euler_characteristic()
 
-  var queue = EdgeQueue(@edge_pool.index_limit())
+  has_seams = constraints.has_seams()
+  var is_waiting = List.filled(@vertex_pool.index_limit(), false)
+  var queue = EdgeQueue(constraints.candidate_limit())
   for edge in @edge_pool.indexes() { offer(edit queue, decimator, @topology, constraints, edge) }
   while @face_count() > target_faces {
-    edge = queue.pop() else return
-    if not @edge_pool.has(edge) { continue }
-    ends = [@topology.origin(first_half(edge)), @topology.target(first_half(edge))]
+    candidate = queue.pop() else return
+    collapse = decimator.plan(@topology, constraints, candidate) else continue
+    ends = [@topology.origin(collapse.halfedge), @topology.target(collapse.halfedge)]
     if puts_off_crowds and ends.any(end => @topology.has_more_edges_than(end, crowded_valence)) {
       continue
     }
 
-    collapse = decimator.plan(@topology, constraints, edge) else continue
-    if constraints.would_join_lines(@topology, collapse.halfedge) { continue }
-    if decimator.would_fold(@topology, collapse) { continue }
-    if collapse_refusal(@topology, collapse.halfedge) is not none { continue }
+    gone = @topology.origin(collapse.halfedge)
+    if constraints.would_join_lines(@topology, collapse.halfedge)
+        or decimator.would_fold(@topology, collapse)
+        or collapse_refusal(@topology, collapse.halfedge) is not none {
+      is_waiting[gone] = true
+      continue
+    }
 
     merged = @merged_vertex(decimator, constraints, collapse, move_to, blend)
-    gone = @topology.origin(collapse.halfedge)
     spared = constraints.edge_to_spare(@topology, collapse.halfedge)
     kept = @merge_ends(collapse.halfedge, merged, blend, spared)
     constraints.record(gone, kept)
     decimator.record(kept, collapse)
+    offer_around(edit queue, decimator, @topology, constraints, kept)
+    if not has_seams { continue }
     @topology.each_in_fan(@topology.vertex_starts[kept], halfedge => {
-      offer(edit queue, decimator, @topology, constraints, edge_of(halfedge))
+      neighbor = @topology.target(halfedge)
+      if is_waiting[neighbor] and not @topology.has_more_edges_than(neighbor, crowded_valence) {
+        is_waiting[neighbor] = false
+        offer_around(edit queue, decimator, @topology, constraints, neighbor)
+      }
     })
   }
+}
+
+fn offer_around(
+  edit queue: EdgeQueue,
+  decimator: Decimator,
+  topology: Topology,
+  constraints: Constraints,
+  vertex: Int,
+) {
+  topology.each_in_fan(topology.vertex_starts[vertex], halfedge => {
+    offer(edit queue, decimator, topology, constraints, edge_of(halfedge))
+  })
 }
 
 fn offer(
@@ -128,9 +153,11 @@ fn offer(
   constraints: Constraints,
   edge: Int,
 ) {
-  if decimator.plan(topology, constraints, edge) is some(collapse) {
-    queue.put(edge, collapse.cost)
-  }
+  constraints.each_candidate(edge, candidate => {
+    if decimator.plan(topology, constraints, candidate) is some(collapse) {
+      queue.put(candidate, collapse.cost)
+    }
+  })
 }
 
 fn Mesh.merged_vertex(

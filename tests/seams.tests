@@ -1,3 +1,5 @@
+import halfedge { HalfedgeId, Point, VertexId }
+import vectors { vec3 }
 import ./panels { Panel, area_of, blend, decimate, move_to, painted, position, spots, vertex_at }
 import ./samples { Sample }
 import ./seam_checks { expect_kept, seams }
@@ -41,4 +43,86 @@ test "an edge doesn't become a seam edge by the data that it gets during the cal
   outcome =
     panel.decimate(1, position, move_to, blend(), is_seam: (edge, _, _) => edge.originals.size > 1)
   expect outcome == :reached_target
+}
+
+fn decal(size: Int, radius: F64) -> Panel {
+  painted(
+    solids.tile(size, (_, _) => 0.0),
+    at => Int((at - vec3(0.5, 0.5, 0.0)).length() <= radius),
+  )
+}
+
+// The vertices where seams turn, or else those where they run straight on.
+fn seam_vertices(panel: Panel, turning: Bool) -> List<VertexId> {
+  var found = List<VertexId>()
+  for seam in seams(panel) {
+    for at, side in seam {
+      next = seam[(at + 1) % seam.size]
+      if panel.target(side) != panel.origin(next) { continue }
+      turns = along(panel, side).cross(along(panel, next)).length() > 1e-9
+      if turns == turning { found.push(panel.target(side)) }
+    }
+  }
+
+  found
+}
+
+fn along(panel: Panel, side: HalfedgeId) -> Point {
+  panel.vertex(panel.target(side)).at - panel.vertex(panel.origin(side)).at
+}
+
+fn corners_of(panel: Panel) -> List<VertexId> { seam_vertices(panel, true) }
+
+test "a round decal keeps its outline at 200 of 3,200 triangles" {
+  before = decal(40, 0.25)
+  expect before.to_polygons().faces.sum() == 632 and corners_of(before).size == 42
+  var panel = copy before
+  expect decimate(edit panel, 200) == :reached_target
+  expect (area_of(panel, 1) - 0.1975).abs() < 1e-12
+  expect corners_of(before).all(corner => panel.vertex(corner) == before.vertex(corner))
+}
+
+test "a round decal is still one region inside a ring when nothing more is allowed" {
+  before = decal(40, 0.25)
+  var panel = copy before
+  expect decimate(edit panel, 0) == :stopped_short
+  expect_kept(before, panel)
+}
+
+test "straight runs thin out before any corner is cut" {
+  // In the last, a straight run's collapse is turned down until one of its neighbors has moved.
+  (size, waves) = each((12, 8.0), (17, 14.0), (24, 6.0), (60, 10.0))
+  flat = solids.tile(size, (_, _) => 0.0)
+  before = painted(flat, at => Int((at.x * waves).sin() * (at.y * F64(size) / 3.0).cos() > 0.3))
+  corners = corners_of(before)
+
+  // This finds the lowest target that keeps every corner.
+  var low = 0, high = before.face_count(), thinnest = copy before
+  while high - low > 1 {
+    target = (low + high) / 2
+    var panel = copy before
+    _ = decimate(edit panel, target)
+    if corners.all(corner => panel.has_vertex(corner)) {
+      (high, thinnest) = (target, panel)
+    } else {
+      low = target
+    }
+  }
+
+  expect seam_vertices(thinnest, false) == []
+}
+
+fn side_of_cube(at: Point) -> Int {
+  2 * at.dominant_axis() + Int(at.component(at.dominant_axis()) > 0.0)
+}
+
+test "a cube with a material on each side stops at two triangles of each" {
+  before = painted(solids.gridded_cube(4), side_of_cube)
+  var panel = copy before
+  expect before.face_count() == 192 and decimate(edit panel, 0) == :stopped_short
+  expect panel.to_polygons().faces.sorted() == [0, 0, 1, 1, 2, 2, 3, 3, 4, 4, 5, 5]
+  corners =
+    before.vertices().filter(vertex => before.vertex(vertex).at.abs() == vec3(1.0, 1.0, 1.0))
+  expect corners.size == 8 and panel.vertices() == corners
+  expect corners.all(corner => panel.vertex(corner) == before.vertex(corner))
 }

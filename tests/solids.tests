@@ -33,6 +33,24 @@ pub fn cube() -> Solid {
   from_polygons(points, Sample.cube.polygons())
 }
 
+// The same cube, with a grid of halved cells on each side.
+pub fn gridded_cube(size: Int) -> Solid {
+  var numbers = Map<(Int, Int, Int), Int>(), triangles = List<List<Int>>()
+  for side in 0..6 {
+    for corners in samples.halved(samples.grid(size, size)) {
+      triangles.push(corners.map(corner => {
+        (u, v) = (corner % (size + 1), corner / (size + 1))
+        spot = if side < 3 { [u, v, size] } else { [v, u, 0] }
+        next = numbers.size
+        numbers.get_or_insert((spot[side % 3], spot[(side + 1) % 3], spot[(side + 2) % 3]), next)
+      }))
+    }
+  }
+
+  points = numbers.keys().map(((x, y, z)) => vec3(F64(x), F64(y), F64(z)) * 2.0 / F64(size) - 1.0)
+  from_polygons(points, triangles)
+}
+
 // The points of a grid of unit squares, which face up.
 pub fn sheet_points(size: Int) -> List<Point> {
   List.filled_by(
@@ -43,6 +61,13 @@ pub fn sheet_points(size: Int) -> List<Point> {
 
 pub fn sheet(size: Int) -> Solid {
   from_polygons(sheet_points(size), samples.halved(samples.grid(size, size)))
+}
+
+// A unit square, with a grid of halved cells.
+pub fn tile(size: Int, height: fn(F64, F64) -> F64) -> Solid {
+  points =
+    sheet_points(size).map(at => at / F64(size)).map(at => vec3(at.x, at.y, height(at.x, at.y)))
+  from_polygons(points, samples.halved(samples.grid(size, size)))
 }
 
 // A tube of radius 1 around a circle of radius 3.
