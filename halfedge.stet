@@ -13,6 +13,7 @@ import ./core/constraints { Constraints }
 import ./core/decimator { Collapse, Decimator }
 import ./core/ears
 import ./core/edge_queue { EdgeQueue }
+import ./core/gauge { Gauge }
 import ./core/geometry
 import ./core/pool { Pool }
 import ./core/topology {

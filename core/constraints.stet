@@ -5,7 +5,12 @@ import ./topology { Topology, edge_of, first_half, twin }
 // neighbor along it. Junctions, and locked and pinned vertices, are fixed, and merge into nothing.
 type Role = free | on_seam | fixed
 
-data Standing { role: Role = :free, is_on_boundary: Bool = false, has_seam: Bool = false }
+data Standing {
+  role: Role = :free,
+  is_on_boundary: Bool = false,
+  has_seam: Bool = false,
+  is_junction: Bool = false,
+}
 
 pub type Constraints {
   // By vertex.
@@ -33,21 +38,14 @@ pub fn Constraints.new(
       if topology.is_on_hole(halfedge) { is_on_boundary = true }
     })
 
-    is_held = is_locked(vertex) or (pins_boundary and is_on_boundary)
-    Standing {
-      role: role_of(is_held, is_on_boundary, seam_edges),
-      is_on_boundary,
-      has_seam: seam_edges > 0,
-    }
+    has_seam = seam_edges > 0
+    is_junction = has_seam and (seam_edges != 2 or is_on_boundary)
+    is_fixed = is_locked(vertex) or is_junction or (pins_boundary and is_on_boundary)
+    role: Role = if is_fixed { :fixed } else if has_seam { :on_seam } else { :free }
+    Standing { role, is_on_boundary, has_seam, is_junction }
   })
 
   Constraints { standings, seam_flags }
-}
-
-table role_of(is_held: Bool, is_on_boundary: Bool, seam_edges: Int) -> Role {
-  false | _     | 0 => :free
-  false | false | 2 => :on_seam
-  _     | _     | _ => :fixed
 }
 
 pub fn Constraints.has_seams(self) -> Bool { @seam_flags.has(true) }
@@ -56,6 +54,39 @@ pub fn Constraints.is_on_seam(self, halfedge: Int) -> Bool { @seam_flags[edge_of
 // Seams and boundary loops are both called lines.
 pub fn Constraints.is_on_line(self, topology: Topology, halfedge: Int) -> Bool {
   @is_on_seam(halfedge) or topology.is_on_boundary(halfedge)
+}
+
+// The edges of each seam and each boundary loop.
+pub fn Constraints.lines(self, topology: Topology) -> List<List<Int>> {
+  var lines = List<List<Int>>(), is_seen = List.filled(@seam_flags.size, false)
+  for edge in 0..@seam_flags.size {
+    first = first_half(edge)
+    if is_seen[edge] or topology.is_vacant(edge) or not @is_on_line(topology, first) { continue }
+    var edges: List<Int> = [edge]
+    is_seen[edge] = true
+    for start in [first, twin(first)] {
+      var side = start
+      while @next_on_line(topology, side) is some(next) and not is_seen[edge_of(next)] {
+        is_seen[edge_of(next)] = true
+        edges.push(edge_of(next))
+        side = next
+      }
+    }
+
+    lines.push(edges)
+  }
+
+  lines
+}
+
+// The half-edge that carries a line on from this one's target, or none if a seam ends there.
+fn Constraints.next_on_line(self, topology: Topology, halfedge: Int) -> Int? {
+  (vertex, is_seam) = (topology.target(halfedge), @is_on_seam(halfedge))
+  if is_seam and @standings[vertex].is_junction { return none }
+  topology.find_in_fan(
+    vertex,
+    side => side != twin(halfedge) and @is_on_line(topology, side) and @is_on_seam(side) == is_seam,
+  )
 }
 
 // Whether a vertex may get a new position and new data when another merges into it.

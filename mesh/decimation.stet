@@ -5,6 +5,16 @@ part of halfedge
 // boundary loops or tunnels, fold a triangle over, or break a rule that an option sets.
 pub type Decimation = reached_target | stopped_short
 
+// The error is the greatest of the distances that a tolerance limits, in the positions' units.
+pub data MeasuredDecimation { outcome: Decimation, error: F64 }
+
+// This isn't a case of Refusal, so that a match on all of those needn't know about tolerances.
+pub type ToleranceError = | invalid_tolerance
+
+pub ToleranceError is Shown {
+  fn text(self) -> Text { "the tolerance is negative or not a number" }
+}
+
 // Trying a collapse takes time in proportion to its ends' edges, so trying each edge of the tip of
 // a fine cone would be quadratic. The edges of a vertex that has more than this wait for it to thin
 // out.
@@ -40,20 +50,48 @@ pub fn Mesh.decimate(
   @check_triangles()
   positions = @positions(position)
   var constraints = @constraints(pin_boundary, is_seam, is_locked)
-  var decimator = Decimator(@topology, @face_pool.indexes(), positions, constraints)
+  var gauge: Gauge? = none
+  @simplify(positions, edit constraints, edit gauge, target_faces, position, move_to, blend)
+}
 
-  // A collapse that was turned down may be fine once its surroundings have changed. Crowded
-  // vertices get their turn when nothing else can be done.
-  var puts_off_crowds = true
-  while @face_count() > target_faces {
-    before = @face_count()
-    @decimate_once(edit decimator, edit constraints, target_faces, puts_off_crowds, move_to, blend)
-    if @face_count() < before { continue }
-    if not puts_off_crowds { return :stopped_short }
-    puts_off_crowds = false
+// Decimates in the same way, but passes over any collapse that would break a tolerance, which is a
+// distance in the positions' units. Each original vertex stays that close to the new surface, and
+// to any seam or boundary loop that it was on, and each vertex that's left stays that close to the
+// original surface. An infinite tolerance just measures.
+pub fn Mesh.decimate_within(
+  edit self,
+  tolerance: F64,
+  target_faces: Int,
+  position: fn(V) -> Point,
+  move_to: fn(edit V, Point),
+  blend: Blend<V, E, F>,
+  pin_boundary: Bool = false,
+  is_seam: fn(E, F, F) -> Bool = no_seams,
+  is_locked: fn(V) -> Bool = no_locks,
+) -> MeasuredDecimation fails Refusal | ToleranceError {
+  claim if fails { identical(self, old self) }
+  claim @euler_characteristic() == (old self).euler_characteristic()
+  claim if succeeds {
+    (result.outcome == :reached_target) == (@face_count() <= target_faces)
   }
 
-  :reached_target
+  if not tolerance >= 0.0 { fail ToleranceError.invalid_tolerance }
+  @check_triangles()
+  positions = @positions(position)
+  before = @face_count()
+  if before <= target_faces {
+    return MeasuredDecimation { outcome: :reached_target, error: 0.0 }
+  }
+
+  var constraints = @constraints(pin_boundary, is_seam, is_locked)
+  var gauge: Gauge? = Gauge(@topology, constraints, @vertex_pool.indexes(), positions, tolerance)
+  outcome =
+    @simplify(positions, edit constraints, edit gauge, target_faces, position, move_to, blend)
+  if @face_count() == before { return MeasuredDecimation { outcome, error: 0.0 } }
+
+  // The gauge has checked that only rounding can put its error above the tolerance.
+  error = gauge?.error(@topology, constraints) else panic("simplify keeps its gauge")
+  MeasuredDecimation { outcome, error: min(error, tolerance) }
 }
 
 // The default for is_seam.
@@ -83,6 +121,44 @@ fn Mesh.is_seam_edge(self, edge: Int, is_seam: fn(E, F, F) -> Bool) -> Bool {
   is_seam(@edge_pool.at(edge), left, right) or is_seam(@edge_pool.at(edge), right, left)
 }
 
+fn Mesh.simplify(
+  edit self,
+  positions: [Point],
+  edit constraints: Constraints,
+  edit gauge: Gauge?,
+  target_faces: Int,
+  position: fn(V) -> Point,
+  move_to: fn(edit V, Point),
+  blend: Blend<V, E, F>,
+) -> Decimation {
+  claim @euler_characteristic() == (old self).euler_characteristic()
+  claim (result == :reached_target) == (@face_count() <= target_faces)
+
+  var decimator = Decimator(@topology, @face_pool.indexes(), positions, constraints)
+
+  // A collapse that was turned down may be fine once its surroundings have changed. Crowded
+  // vertices get their turn when nothing else can be done.
+  var puts_off_crowds = true
+  while @face_count() > target_faces {
+    before = @face_count()
+    @decimate_once(
+      edit decimator,
+      edit constraints,
+      edit gauge,
+      target_faces,
+      puts_off_crowds,
+      position,
+      move_to,
+      blend,
+    )
+    if @face_count() < before { continue }
+    if not puts_off_crowds { return :stopped_short }
+    puts_off_crowds = false
+  }
+
+  :reached_target
+}
+
 // Tries each edge, cheapest first. One that's turned down is tried again if an end of it moves. If
 // there are seams, it's also tried when a neighbor moves, so that no corner is cut while a straight
 // run waits for the next pass.
@@ -90,8 +166,10 @@ fn Mesh.decimate_once(
   edit self,
   edit decimator: Decimator,
   edit constraints: Constraints,
+  edit gauge: Gauge?,
   target_faces: Int,
   puts_off_crowds: Bool,
+  position: fn(V) -> Point,
   move_to: fn(edit V, Point),
   blend: Blend<V, E, F>,
 ) {
@@ -118,6 +196,13 @@ fn Mesh.decimate_once(
     }
 
     merged = @merged_vertex(decimator, constraints, collapse, move_to, blend)
+
+    // The position is read back, since move_to may have rounded it or snapped it to a grid.
+    if edit gauge is some(limits)
+        and not limits.admit(@topology, constraints, collapse.halfedge, position(merged)) {
+      continue
+    }
+
     spared = constraints.edge_to_spare(@topology, collapse.halfedge)
     kept = @merge_ends(collapse.halfedge, merged, blend, spared)
     constraints.record(gone, kept)

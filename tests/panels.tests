@@ -1,5 +1,5 @@
 // Meshes that have locks, marked edges and materials, for tests of decimation's options.
-import halfedge { Blend, Decimation, Mesh, Point, VertexId, from_polygons_with }
+import halfedge { Blend, Decimation, MeasuredDecimation, Mesh, Point, VertexId, from_polygons_with }
 import random
 import vectors { vec3 }
 import ./samples { Sample }
@@ -84,4 +84,22 @@ pub fn is_locked(node: Node) -> Bool { node.is_locked }
 
 pub fn decimate(edit panel: Panel, target: Int, pin_boundary: Bool = false) -> Decimation {
   panel.decimate(target, position, move_to, blend(), pin_boundary, is_seam, is_locked)
+}
+
+pub fn decimate_within(
+  edit panel: Panel,
+  tolerance: F64,
+  target: Int,
+  pin_boundary: Bool = false,
+) -> MeasuredDecimation {
+  panel.decimate_within(
+    tolerance,
+    target,
+    position,
+    move_to,
+    blend(),
+    pin_boundary,
+    is_seam,
+    is_locked,
+  )
 }

@@ -1,0 +1,213 @@
+// Keeps a decimation within a tolerance, and measures its error.
+//
+// Each original vertex rides on a face that's within the tolerance of it. One that was on a seam or
+// a boundary loop also rides on such an edge of that line. A collapse is admitted only if the
+// riders of all that it changes find new seats around the merged vertex.
+import ./constraints { Constraints }
+import ./geometry { Point }
+import ./riders { Riders, Seat }
+import ./topology { Topology, edge_of, first_half, twin }
+import ./triangle_tree { Piece, TriangleTree }
+
+// Far more than two measurements of one distance can differ by, in units.
+const rounding = 1e-12
+
+// The points are by vertex, and they and the limit are measured in units.
+pub type Gauge {
+  unit: F64,
+  limit: F64,
+  original_vertices: List<Int>,
+  original_points: List<Point>,
+  original_surface: TriangleTree,
+  points: List<Point>,
+  on_faces: Riders,
+  on_lines: Riders,
+}
+
+// The faces have to be triangles, and the positions have to be finite.
+pub fn Gauge.new(
+  topology: Topology,
+  constraints: Constraints,
+  take vertices: List<Int>,
+  positions: [Point],
+  tolerance: F64,
+) -> Gauge {
+  unit = geometry.unit_for(positions)
+  points = positions.map(position => position / unit)
+  var on_faces = Riders(topology.face_starts.size, points.size)
+  var on_lines = Riders(topology.links.size / 2, points.size)
+  for vertex in vertices {
+    corner = topology.find_in_fan(vertex, side => not topology.is_on_hole(side))
+      else panic("every vertex has a face")
+    on_faces.add(Seat { vertex, host: topology.face(corner) })
+
+    // Only a junction is on more than one line, and it never leaves any of them.
+    if topology.find_in_fan(vertex, side => constraints.is_on_line(topology, side)) is some(side) {
+      on_lines.add(Seat { vertex, host: edge_of(side) })
+    }
+  }
+
+  Gauge {
+    unit,
+    limit: tolerance / unit,
+    original_vertices: vertices,
+    original_points: points,
+    original_surface: surface_of(topology, points),
+    points,
+    on_faces,
+    on_lines,
+  }
+}
+
+fn surface_of(topology: Topology, points: [Point]) -> TriangleTree {
+  var pieces = List<Piece>()
+  for face, start in topology.face_starts {
+    if topology.has_face(face) {
+      pieces.push(face_piece(topology, points, start, points[topology.origin(start)]))
+    }
+  }
+
+  TriangleTree(pieces)
+}
+
+// A half-edge's triangle, with the half-edge's origin at the given point.
+fn face_piece(topology: Topology, points: [Point], side: Int, origin: Point) -> Piece {
+  (second, third) = (topology.target(side), topology.origin(topology.previous(side)))
+  Piece { number: topology.face(side), corners: [origin, points[second], points[third]] }
+}
+
+fn edge_piece(edge: Int, start: Point, end: Point) -> Piece {
+  Piece { number: edge, corners: [start, end, end] }
+}
+
+// The hosts that a collapse would move or remove, and the pieces that their riders could go to.
+data Change { hosts: List<Int> = [], pieces: List<Piece> = [] }
+
+// Says whether a collapse that leaves its vertex at a position is within the tolerance. If it is,
+// the gauge takes it as made, so the caller has to make it next.
+pub fn Gauge.admit(
+  edit self,
+  topology: Topology,
+  constraints: Constraints,
+  halfedge: Int,
+  position: Point,
+) -> Bool {
+  point = position / @unit
+  if not point.length_squared().is_finite() { return false }
+
+  kept = topology.target(halfedge)
+  (faces, lines) = @changes(topology, constraints, halfedge, point)
+  line_seats = @new_seats(@on_lines, lines.hosts, lines.pieces) else return false
+  face_seats = @new_seats(@on_faces, faces.hosts, faces.pieces) else return false
+  enough = @limit * @limit
+  if point != @points[kept] and @original_surface.near(point, enough).distance_squared > enough {
+    return false
+  }
+
+  @on_lines.reseat(lines.hosts, line_seats)
+  @on_faces.reseat(faces.hosts, face_seats)
+  @points[kept] = point
+  true
+}
+
+// What a collapse does to faces, and to a line. The edges are all on one line, since an end that
+// moves isn't a junction, and no collapse joins two lines.
+fn Gauge.changes(
+  self,
+  topology: Topology,
+  constraints: Constraints,
+  halfedge: Int,
+  point: Point,
+) -> (Change, Change) {
+  var faces = Change {}, lines = Change {}
+  lost_faces = [topology.face(halfedge), topology.face(twin(halfedge))]
+  spared = constraints.edge_to_spare(topology, halfedge)
+  for start in [halfedge, twin(halfedge)] {
+    moves = start == halfedge or point != @points[topology.target(halfedge)]
+    topology.each_in_fan(start, side => {
+      if not topology.is_on_hole(side) {
+        // A lost face is around both ends, and has to be listed just once.
+        is_lost = lost_faces.has(topology.face(side))
+        if start == halfedge or (moves and not is_lost) { faces.hosts.push(topology.face(side)) }
+        if not is_lost {
+          faces.pieces.push(face_piece(topology, @points, side, point))
+        }
+      }
+
+      if not moves or not constraints.is_on_line(topology, side) or side == twin(halfedge) {
+        return
+      }
+
+      lines.hosts.push(edge_of(side))
+      if side == halfedge { return }
+      heir = edge_after(topology, halfedge, spared, edge_of(side))
+      lines.pieces.push(edge_piece(heir, point, @points[topology.target(side)]))
+    })
+  }
+
+  (faces, lines)
+}
+
+// The edge that another will have merged into after a collapse, or else that one itself.
+fn edge_after(topology: Topology, halfedge: Int, spared: Int?, edge: Int) -> Int {
+  for merge in [topology.left_merge(halfedge, spared), topology.right_merge(halfedge, spared)] {
+    if edge == edge_of(merge.gone) and not topology.is_on_hole(merge.gone) {
+      return edge_of(merge.kept)
+    }
+  }
+
+  edge
+}
+
+// A seat on one of the pieces for each rider on the hosts, or none if any rider is too far away.
+fn Gauge.new_seats(self, riders: Riders, hosts: [Int], take pieces: List<Piece>) -> List<Seat>? {
+  (tree, enough) = (TriangleTree(pieces), @limit * @limit)
+  var seats = List<Seat>(), hint = 0
+  all_fit = riders.all_on(hosts, vertex => {
+    found = tree.near(@original_points[vertex], enough, hint)
+    hint = found.place
+    seats.push(Seat { vertex, host: found.number })
+    found.distance_squared <= enough
+  })
+
+  if all_fit { seats } else { none }
+}
+
+// The greatest of the distances that the tolerance limits, in the mesh's own units and rounded up.
+// A seat needn't be the nearest, so this measures each distance afresh.
+pub fn Gauge.error(self, topology: Topology, constraints: Constraints) -> F64 {
+  changed = @original_vertices.filter(
+    vertex => not topology.has_vertex(vertex) or @points[vertex] != @original_points[vertex]
+  )
+  moved = changed.filter(vertex => topology.has_vertex(vertex))
+  var worst = farthest(changed, @original_points, surface_of(topology, @points), 0.0)
+  worst = farthest(moved, @points, @original_surface, worst)
+  for edges in constraints.lines(topology) {
+    pieces = edges.map(
+      edge => edge_piece(
+        edge,
+        @points[topology.origin(first_half(edge))],
+        @points[topology.target(first_half(edge))],
+      )
+    )
+    worst = farthest(@on_lines.list(edges), @original_points, TriangleTree(pieces), worst)
+  }
+
+  distance = worst.sqrt()
+  if distance > @limit + rounding * (1.0 + @limit) {
+    panic("each collapse was within the tolerance")
+  }
+
+  distance * (1.0 + rounding) * @unit
+}
+
+// The greatest distance squared from some vertices to a tree, or at_least if that's more.
+fn farthest(vertices: [Int], points: [Point], tree: TriangleTree, at_least: F64) -> F64 {
+  var worst = at_least, hint = 0
+  for vertex in vertices {
+    found = tree.near(points[vertex], worst, hint)
+    (worst, hint) = (max(worst, found.distance_squared), found.place)
+  }
+
+  worst
+}
