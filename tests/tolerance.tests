@@ -1,6 +1,9 @@
 import halfedge { MeasuredDecimation, from_polygons }
 import vectors { vec3 }
+import ./distances
 import ./panels { Panel, area_of, decimate_within, painted, spots, vertex_at }
+import ./samples { Sample }
+import ./seam_checks { expect_kept }
 import ./solids
 
 test "two materials on a flat grid stop at two triangles each, or three with a locked vertex" {
@@ -84,4 +87,112 @@ test "other polygons and positions that aren't finite are refused with a toleran
   expect decimate_within(edit cube, 1.0, 6) fails :not_all_triangles
   panel.vertex(panel.vertices()[4]).at.z = F64.nan()
   expect decimate_within(edit panel, 1.0, 4) fails :position_not_finite
+}
+
+// The error has to be within the tolerance, and be the greatest distance but for rounding.
+fn expect_measured(before: Panel, after: Panel, error: F64, tolerance: F64) {
+  expect error <= tolerance
+  expect (error - distances.greatest(before, after)).abs() < 1e-11
+}
+
+const tolerances = [0.0, 0.003, 0.01, 0.03, 0.1, 0.3, F64.infinity()]
+
+type Layout = scattered | flattened | on_a_line | at_one_point
+
+test "the error is the greatest distance, and is within the tolerance, on any surface" (
+  sample: Sample,
+  layout: Layout,
+  pins: Bool,
+  seed: u64,
+) {
+  var panel = panels.at_random(sample, seed)
+  for vertex in panel.vertices() {
+    edit at = panel.vertex(vertex).at
+    match layout {
+      :scattered => {}
+      :flattened => at.z = 0.0
+      :on_a_line => at = vec3(0.3, 0.7, 0.1) * at.x
+      :at_one_point => at = vec3(0.0, 0.0, 0.0)
+    }
+  }
+
+  // Each call measures afresh from the mesh that the last one left.
+  for tolerance in tolerances[Int(seed % 7)..] {
+    before = copy panel
+    measured = decimate_within(edit panel, tolerance, 0, pins)
+    expect_kept(before, panel)
+    expect_measured(before, panel, measured.error, tolerance)
+  }
+}
+
+test "an infinite tolerance gives the same mesh as none" (
+  sample: Sample,
+  pins: Bool,
+  target: u8,
+  seed: u64,
+) {
+  var measured = panels.at_random(sample, seed), plain = panels.at_random(sample, seed)
+  outcome = decimate_within(edit measured, F64.infinity(), target / 4, pins).outcome
+  expect outcome == panels.decimate(edit plain, target / 4, pins)
+  expect measured.to_polygons() == plain.to_polygons()
+}
+
+test "a seam vertex is measured to its own seam, and not to one that's nearer" {
+  // Thin, wavy stripes on a flat tile.
+  flat = solids.tile(24, (_, _) => 0.0)
+  before = painted(flat, at => (at.y * 8.0 + (at.x * 9.0).sin() + 1.0).to_int_clamped(0, 10))
+  var panel = copy before
+  tolerance = each(0.02, 0.05, 0.1, 0.2, F64.infinity())
+  measured = decimate_within(edit panel, tolerance, 0)
+  expect_measured(before, panel, measured.error, tolerance)
+}
+
+test "a tolerance of zero removes just what changes nothing" {
+  var cube = painted(solids.gridded_cube(6), _ => 0)
+  expect decimate_within(edit cube, 0.0, 0).error == 0.0 and cube.face_count() == 12
+
+  slope = each(0.0, 1.0, 0.3)
+  var panel = painted(solids.tile(20, (x, y) => slope * (x + 2.0 * y)), at => Int(at.x < 0.5))
+  expect decimate_within(edit panel, 0.0, 0).error == 0.0
+  expect panel.face_count() == 4
+}
+
+test "the tolerance holds where move_to puts a vertex, even if that isn't where it was asked to" {
+  before = painted(solids.torus(24, 12), _ => 0)
+  var panel = copy before
+  measured = panel.decimate_within(0.15, 0, panels.position, (edit node, at) => {
+    node.at = at.map(x => (x * 4.0).round() / 4.0)
+  }, panels.blend())
+
+  expect panel.face_count() < before.face_count()
+  expect_measured(before, panel, measured.error, 0.15)
+}
+
+test "one vertex that's very far away doesn't loosen the tolerance for the others" {
+  var before = painted(solids.tile(8, (x, y) => 0.2 * (9.0 * x).sin() * y), _ => 0)
+  before.vertex(before.vertices()[8]).at.x = 1e20
+  var panel = copy before
+  measured = decimate_within(edit panel, 0.02, 0)
+  expect panel.face_count() < before.face_count()
+  expect_measured(before, panel, measured.error, 0.02)
+}
+
+fn terrain() -> Panel {
+  painted(solids.tile(100, (x, y) => 0.05 * (9.0 * x).sin() * (7.0 * y).cos()), _ => 0)
+}
+
+test "a pinned terrain tile keeps its hills" {
+  set_time_limit(120s)
+  var panel = terrain()
+  measured = decimate_within(edit panel, 0.002, 200, pin_boundary: true)
+  expect measured.outcome == :stopped_short and panel.face_count() <= 2_000
+  expect_measured(terrain(), panel, measured.error, 0.002)
+}
+
+test "an infinite tolerance measures a terrain tile" {
+  set_time_limit(120s)
+  var panel = terrain()
+  measured = decimate_within(edit panel, F64.infinity(), 1_000, pin_boundary: true)
+  greatest = distances.greatest(terrain(), panel)
+  expect measured.outcome == :reached_target and greatest <= measured.error <= 1.000001 * greatest
 }

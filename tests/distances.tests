@@ -1,0 +1,80 @@
+// Measures the distances that a tolerance limits, by trying every triangle and edge.
+import halfedge { HalfedgeId, Point }
+import ./panels { Panel }
+import ./seam_checks
+
+fn to_segment(point: Point, a: Point, b: Point) -> F64 {
+  if a == b { return (point - a).length() }
+  fraction = ((point - a).dot(b - a) / (b - a).length_squared()).clamp(0.0, 1.0)
+  (point - a.mix(b, fraction)).length()
+}
+
+fn to_triangle(point: Point, a: Point, b: Point, c: Point) -> F64 {
+  to_sides = min(to_segment(point, a, b), min(to_segment(point, b, c), to_segment(point, c, a)))
+  normal = (b - a).cross(c - a)
+  shares =
+    [(b, c), (c, a), (a, b)].map(((start, end)) => (start - point).cross(end - point).dot(normal))
+  if shares.any(share => share <= 0.0) { return to_sides }
+  below = (a * shares[0] + b * shares[1] + c * shares[2]) / (shares[0] + shares[1] + shares[2])
+  min(to_sides, (point - below).length())
+}
+
+// The greatest distance from one mesh's vertices to another's surface.
+fn to_surface(from: Panel, to: Panel) -> F64 {
+  out = to.to_polygons()
+  triangles = out.polygons.map(corners => corners.map(corner => out.vertices[corner].at))
+  var worst = 0.0, at = 0
+  for node in from.to_polygons().vertices {
+    // The search goes on from where the last one ended, until this vertex can't be the worst.
+    var least = F64.infinity()
+    for _ in triangles {
+      (a, b, c) = (triangles[at][0], triangles[at][1], triangles[at][2])
+      if (node.at - node.at.max(a.min(b).min(c)).min(a.max(b).max(c))).length() < least {
+        least = min(least, to_triangle(node.at, a, b, c))
+      }
+
+      if least <= worst { break }
+      at = (at + 1) % triangles.size
+    }
+
+    worst = max(worst, least)
+  }
+
+  worst
+}
+
+// The greatest distance from a line's original vertices to some edges of the result.
+fn to_line(before: Panel, line: [HalfedgeId], after: Panel, sides: [HalfedgeId]) -> F64 {
+  ends =
+    sides.map(side => (after.vertex(after.origin(side)).at, after.vertex(after.target(side)).at))
+  var worst = 0.0
+  for side in line {
+    var least = F64.infinity()
+    for (a, b) in ends {
+      least = min(least, to_segment(before.vertex(before.origin(side)).at, a, b))
+    }
+
+    worst = max(worst, least)
+  }
+
+  worst
+}
+
+pub fn greatest(before: Panel, after: Panel) -> F64 {
+  var worst = max(to_surface(before, after), to_surface(after, before))
+  for seam in seam_checks.seams(before) {
+    worst =
+      max(worst, to_line(before, seam, after, seam.filter(side => after.has_edge(side.edge()))))
+  }
+
+  // Each edge of a loop has the data of one of that loop's original edges.
+  for rim in before.boundary_loops() {
+    originals = rim.map(side => before.edge(side.edge()).originals[0])
+    heirs = after.boundary_loops()
+      .filter(sides => after.edge(sides[0].edge()).originals.any(edge => originals.has(edge)))
+    expect heirs.size == 1
+    worst = max(worst, to_line(before, rim, after, heirs[0]))
+  }
+
+  worst
+}
