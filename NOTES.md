@@ -1,7 +1,7 @@
 # Notes
 
 ## Open questions about the spec
-None.
+- **May a tolerance pass over a collapse that would have fitted?** We say yes in two cases, to keep to the time limit, so decimation can stop a little early. An original vertex is only tried against the triangles, and the seam or boundary edges, around the collapse, and not against another part that happens to be near. And once 64 collapses at one vertex have been passed over, its others wait until a face around it changes. Trying them all took 7 s on a cone of only 4,000 triangles.
 
 ## Rules that must always hold
 1. My mesh is always a consistently oriented manifold: an edge has one face, or two that run along it in opposite directions, and the faces at a vertex form one fan.

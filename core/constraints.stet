@@ -129,7 +129,15 @@ fn Constraints.may_merge(self, topology: Topology, halfedge: Int) -> Bool {
 
 // Whether a collapse would make a seam edge one with another, or with a boundary edge. That's the
 // only way left for a ring to close up, or for a region to vanish.
+//
+// This also catches a pinch of the boundary. So does the link condition, but that takes a whole
+// turn around each end, and a tolerance can leave a boundary vertex with very many edges to try.
 pub fn Constraints.would_join_lines(self, topology: Topology, halfedge: Int) -> Bool {
+  ends = [topology.origin(halfedge), topology.target(halfedge)]
+  if ends.all(end => @standings[end].is_on_boundary) and not topology.is_on_boundary(halfedge) {
+    return true
+  }
+
   [halfedge, twin(halfedge)].any(side => {
     others = [topology.next(side), topology.previous(side)]
     not topology.is_on_hole(side)

@@ -7,10 +7,20 @@ import ./constraints { Constraints }
 import ./geometry { Point }
 import ./riders { Riders, Seat }
 import ./topology { Topology, edge_of, first_half, twin }
+import ./triangle { Triangle }
 import ./triangle_tree { Piece, TriangleTree }
 
 // Far more than two measurements of one distance can differ by, in units.
 const rounding = 1e-12
+
+// Trying a collapse takes time in proportion to its ends' edges, so passing over each edge of the
+// tip of a fine cone would be quadratic. A vertex is left alone once this many of its collapses
+// have been passed over, until a face around it changes.
+const patience = 64
+
+// How many collapses had been made when a face around a vertex last changed, and how many of its
+// own have been passed over since.
+data Record { changed_at: Int = 0, passed_over: Int = 0 }
 
 // The points are by vertex, and they and the limit are measured in units.
 pub type Gauge {
@@ -22,6 +32,11 @@ pub type Gauge {
   points: List<Point>,
   on_faces: Riders,
   on_lines: Riders,
+  collapse_count: Int = 0,
+  // By vertex.
+  records: List<Record>,
+  // By half-edge, how many collapses had been made when it was last passed over, or else -1.
+  passed_over_at: List<Int>,
 }
 
 // The faces have to be triangles, and the positions have to be finite.
@@ -56,6 +71,8 @@ pub fn Gauge.new(
     points,
     on_faces,
     on_lines,
+    records: List.filled(positions.size, Record {}),
+    passed_over_at: List.filled(topology.links.size, -1),
   }
 }
 
@@ -83,6 +100,13 @@ fn edge_piece(edge: Int, start: Point, end: Point) -> Piece {
 // The hosts that a collapse would move or remove, and the pieces that their riders could go to.
 data Change { hosts: List<Int> = [], pieces: List<Piece> = [] }
 
+// Whether a collapse isn't worth trying until something near it has changed.
+pub fn Gauge.has_ruled_out(self, topology: Topology, halfedge: Int) -> Bool {
+  ends = [@records[topology.origin(halfedge)], @records[topology.target(halfedge)]]
+  ends.all(end => end.changed_at <= @passed_over_at[halfedge])
+    or ends.any(end => end.passed_over >= patience)
+}
+
 // Says whether a collapse that leaves its vertex at a position is within the tolerance. If it is,
 // the gauge takes it as made, so the caller has to make it next.
 pub fn Gauge.admit(
@@ -92,14 +116,47 @@ pub fn Gauge.admit(
   halfedge: Int,
   position: Point,
 ) -> Bool {
-  point = position / @unit
+  ends = [topology.origin(halfedge), topology.target(halfedge)]
+  if not @reseat(topology, constraints, halfedge, position / @unit) {
+    @passed_over_at[halfedge] = @collapse_count
+    for end in ends { @records[end].passed_over += 1 }
+    return false
+  }
+
+  @collapse_count += 1
+  for start in [halfedge, twin(halfedge)] {
+    topology.each_in_fan(start, side => {
+      @records[topology.target(side)] = Record { changed_at: @collapse_count }
+    })
+  }
+
+  true
+}
+
+// Moves the merged vertex and its riders, or returns false and changes nothing.
+fn Gauge.reseat(
+  edit self,
+  topology: Topology,
+  constraints: Constraints,
+  halfedge: Int,
+  point: Point,
+) -> Bool {
   if not point.length_squared().is_finite() { return false }
 
   kept = topology.target(halfedge)
   (faces, lines) = @changes(topology, constraints, halfedge, point)
   line_seats = @new_seats(@on_lines, lines.hosts, lines.pieces) else return false
-  face_seats = @new_seats(@on_faces, faces.hosts, faces.pieces) else return false
+
+  // Building a tree of very many faces is slow, and the vertex that goes is the likeliest to be too
+  // far.
+  gone = @original_points[topology.origin(halfedge)]
   enough = @limit * @limit
+  if faces.pieces.size > patience
+      and faces.pieces.all(piece => Triangle(piece.corners).distance_squared(gone) > enough) {
+    return false
+  }
+
+  face_seats = @new_seats(@on_faces, faces.hosts, faces.pieces) else return false
   if point != @points[kept] and @original_surface.near(point, enough).distance_squared > enough {
     return false
   }

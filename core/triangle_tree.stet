@@ -40,6 +40,8 @@ pub fn TriangleTree.new(take pieces: List<Piece>) -> TriangleTree {
 fn grow(edit pieces: [Piece], start: Int, edit forks: List<[Branch; 2]>) -> Node {
   if pieces.size <= leaf_size { return :leaf(start, start + pieces.size) }
   middle = part_in_two(edit pieces)
+
+  // allow(may-not-terminate): Each part has fewer pieces, and half the spread or half the number.
   left = grow(edit pieces[..middle], start, edit forks)
   right = grow(edit pieces[middle..], start + middle, edit forks)
   forks.push([
@@ -118,6 +120,7 @@ fn TriangleTree.search(self, node: Node, point: Point, enough: F64, edit best: N
       nearer = Int(gaps[1] < gaps[0])
       for side in [nearer, 1 - nearer] {
         if best.distance_squared > max(enough, gaps[side]) {
+          // allow(may-not-terminate): A fork only leads to earlier ones.
           @search(@forks[fork][side].node, point, enough, edit best)
         }
       }

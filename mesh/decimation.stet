@@ -178,10 +178,14 @@ fn Mesh.decimate_once(
   has_seams = constraints.has_seams()
   var is_waiting = List.filled(@vertex_pool.index_limit(), false)
   var queue = EdgeQueue(constraints.candidate_limit())
-  for edge in @edge_pool.indexes() { offer(edit queue, decimator, @topology, constraints, edge) }
+  for edge in @edge_pool.indexes() {
+    offer(edit queue, decimator, @topology, constraints, gauge, edge)
+  }
+
   while @face_count() > target_faces {
     candidate = queue.pop() else return
     collapse = decimator.plan(@topology, constraints, candidate) else continue
+    if gauge is some(limits) and limits.has_ruled_out(@topology, collapse.halfedge) { continue }
     ends = [@topology.origin(collapse.halfedge), @topology.target(collapse.halfedge)]
     if puts_off_crowds and ends.any(end => @topology.has_more_edges_than(end, crowded_valence)) {
       continue
@@ -207,13 +211,13 @@ fn Mesh.decimate_once(
     kept = @merge_ends(collapse.halfedge, merged, blend, spared)
     constraints.record(gone, kept)
     decimator.record(kept, collapse)
-    offer_around(edit queue, decimator, @topology, constraints, kept)
+    offer_around(edit queue, decimator, @topology, constraints, gauge, kept)
     if not has_seams { continue }
     @topology.each_in_fan(@topology.vertex_starts[kept], halfedge => {
       neighbor = @topology.target(halfedge)
       if is_waiting[neighbor] and not @topology.has_more_edges_than(neighbor, crowded_valence) {
         is_waiting[neighbor] = false
-        offer_around(edit queue, decimator, @topology, constraints, neighbor)
+        offer_around(edit queue, decimator, @topology, constraints, gauge, neighbor)
       }
     })
   }
@@ -224,10 +228,11 @@ fn offer_around(
   decimator: Decimator,
   topology: Topology,
   constraints: Constraints,
+  gauge: Gauge?,
   vertex: Int,
 ) {
   topology.each_in_fan(topology.vertex_starts[vertex], halfedge => {
-    offer(edit queue, decimator, topology, constraints, edge_of(halfedge))
+    offer(edit queue, decimator, topology, constraints, gauge, edge_of(halfedge))
   })
 }
 
@@ -236,10 +241,12 @@ fn offer(
   decimator: Decimator,
   topology: Topology,
   constraints: Constraints,
+  gauge: Gauge?,
   edge: Int,
 ) {
   constraints.each_candidate(edge, candidate => {
     if decimator.plan(topology, constraints, candidate) is some(collapse) {
+      if gauge is some(limits) and limits.has_ruled_out(topology, collapse.halfedge) { return }
       queue.put(candidate, collapse.cost)
     }
   })

@@ -57,8 +57,26 @@ fn time_of(label: Str, original: Solid, pins: Bool) -> Duration {
   taken
 }
 
+fn time_within(tolerance: F64, label: Str, original: Solid, pins: Bool) -> Duration {
+  var mesh = copy original
+  start = Clock.monotonic()
+  _ = mesh.decimate_within(
+    tolerance,
+    16,
+    at => at,
+    (edit vertex, at) => { vertex = at },
+    blend_vertices(Vec3.mix),
+    pins,
+  )
+  taken = Clock.monotonic() - start
+  Console.print("{label}, within {tolerance}: {mesh.face_count()} left in {taken.ms()} ms")
+  taken
+}
+
 fn main() {
-  plain = time_of("sheet", grid(125, false, (x, y) => vec3(F64(x), F64(y), 0.0)), false)
+  sheet = grid(125, false, (x, y) => vec3(F64(x), F64(y), 0.0))
+  plain = time_of("sheet", sheet, false)
+  plain_within = time_within(0.0, "sheet", sheet, false)
   shapes = [
     ("disk", fan(0.0, 0.0)),
     ("cone", fan(1.0, 0.0)),
@@ -73,6 +91,11 @@ fn main() {
   for (label, mesh) in shapes {
     for pins in [false, true] {
       if time_of(label, mesh, pins) > plain * margin { panic("wrong: that shape is slow") }
+      for tolerance in [0.0, 0.0001] {
+        if time_within(tolerance, label, mesh, pins) > plain_within * margin {
+          panic("wrong: that shape is slow")
+        }
+      }
     }
   }
 }

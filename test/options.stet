@@ -1,0 +1,78 @@
+// Times the decimation of a million triangles with seams, locks and a tolerance, against that with
+// none of them.
+import halfedge { Blend, Mesh, Point, from_polygons_with, no_data }
+import vectors { vec3 }
+
+data Node { at: Point, is_locked: Bool = false }
+
+// A face's data is its material.
+type Tile = Mesh<Node, (), Bool>
+
+const size = 708
+const target = 1_000
+
+// It should take at most about 10 times as long, and the rest is left for a busy machine.
+const margin = 15
+
+fn position(node: Node) -> Point { node.at }
+fn move_to(edit node: Node, at: Point) { node.at = at }
+fn mix(a: Node, b: Node, fraction: F64) -> Node { Node { at: a.at.mix(b.at, fraction) } }
+
+fn tile(height: F64) -> Tile {
+  nodes = List.filled_by((size + 1) * (size + 1), at => {
+    (x, y) = (F64(at % (size + 1)) / F64(size), F64(at / (size + 1)) / F64(size))
+    Node { at: vec3(x, y, height * (9.0 * x).sin() * (7.0 * y).cos()), is_locked: at % 1009 == 0 }
+  })
+
+  var triangles = List<List<Int>>()
+  for cell in 0..size * size {
+    at = cell + cell / size
+    triangles.push([at, at + 1, at + size + 2])
+    triangles.push([at, at + size + 2, at + size + 1])
+  }
+
+  from_polygons_with(
+    nodes,
+    triangles,
+    (_, _) => (),
+    face => {
+      corner = nodes[triangles[face][0]].at
+      (11.0 * corner.x).sin() * (13.0 * corner.y).cos() > 0.3
+    },
+  )
+}
+
+fn time_of<E>(label: Str, original: Tile, work: fn(edit Tile) fails E) -> Duration fails E {
+  var mesh = copy original
+  start = Clock.monotonic()
+  work(edit mesh)
+  taken = Clock.monotonic() - start
+  Console.print("{label}: {mesh.face_count()} left in {taken.ms()} ms")
+  taken
+}
+
+fn main() {
+  blend = Blend<Node, (), Bool> { mix_vertices: mix, new_edge: no_data }
+
+  // The curved tile stops at about a third of its triangles, and so has the most to try again.
+  for (label, height) in [("flat", 0.0), ("curved", 0.05)] {
+    original = tile(height)
+    plain = time_of(label, original, (edit mesh) => {
+      _ = mesh.decimate(target, position, move_to, blend)
+    })
+
+    with_options = time_of("{label}, with every option", original, (edit mesh) => {
+      _ = mesh.decimate_within(
+        0.000002,
+        target,
+        position,
+        move_to,
+        blend,
+        is_seam: (_, left, right) => left != right,
+        is_locked: node => node.is_locked,
+      )
+    })
+
+    if with_options > plain * margin { panic("wrong: the options are slow") }
+  }
+}
