@@ -26,18 +26,23 @@ pub fn Constraints.new(
   is_seam: fn(Int) -> Bool,
   is_locked: fn(Int) -> Bool,
 ) -> Constraints {
-  seam_flags = List.filled_by(topology.links.size / 2, edge => {
-    not topology.is_vacant(edge) and not topology.is_on_boundary(first_half(edge)) and is_seam(edge)
-  })
+  var seam_flags = List.filled(topology.links.size / 2, false)
+  var seam_counts = List.filled(topology.vertex_starts.size, 0)
+  var boundary_flags = List.filled(topology.vertex_starts.size, false)
+  for edge in 0..seam_flags.size {
+    if topology.is_vacant(edge) { continue }
+    ends = [topology.origin(first_half(edge)), topology.target(first_half(edge))]
+    if topology.is_on_boundary(first_half(edge)) {
+      for end in ends { boundary_flags[end] = true }
+    } else if is_seam(edge) {
+      seam_flags[edge] = true
+      for end in ends { seam_counts[end] += 1 }
+    }
+  }
 
   standings = List.filled_by(topology.vertex_starts.size, vertex => {
     if not topology.has_vertex(vertex) { return Standing {} }
-    var seam_edges = 0, is_on_boundary = false
-    topology.each_in_fan(topology.vertex_starts[vertex], halfedge => {
-      seam_edges += Int(seam_flags[edge_of(halfedge)])
-      if topology.is_on_hole(halfedge) { is_on_boundary = true }
-    })
-
+    (seam_edges, is_on_boundary) = (seam_counts[vertex], boundary_flags[vertex])
     has_seam = seam_edges > 0
     is_junction = has_seam and (seam_edges != 2 or is_on_boundary)
     is_fixed = is_locked(vertex) or is_junction or (pins_boundary and is_on_boundary)
@@ -97,14 +102,14 @@ pub fn Constraints.may_change(self, vertex: Int) -> Bool { @standings[vertex].ro
 // second candidate, which is numbered after all of the first ones.
 pub fn Constraints.candidate_limit(self) -> Size { 2 * @seam_flags.size }
 
-pub fn Constraints.each_candidate(self, edge: Int, visit: fn(Int)) {
+pub inline fn Constraints.each_candidate(self, edge: Int, visit: fn(Int)) {
   visit(edge)
   if @seam_flags[edge] { visit(@seam_flags.size + edge) }
 }
 
 // The half-edge whose origin a candidate would merge into its target, or none if the edge has been
 // removed or can't be collapsed that way.
-pub fn Constraints.direction(self, topology: Topology, candidate: Int) -> Int? {
+pub inline fn Constraints.direction(self, topology: Topology, candidate: Int) -> Int? {
   is_second = candidate >= @seam_flags.size
   first = first_half(if is_second { candidate - @seam_flags.size } else { candidate })
   if not topology.is_linked(first) { return none }
@@ -117,7 +122,7 @@ pub fn Constraints.direction(self, topology: Topology, candidate: Int) -> Int? {
   if @may_merge(topology, twin(first)) { twin(first) } else { none }
 }
 
-fn Constraints.may_merge(self, topology: Topology, halfedge: Int) -> Bool {
+inline fn Constraints.may_merge(self, topology: Topology, halfedge: Int) -> Bool {
   (origin, target) = (@standings[topology.origin(halfedge)], @standings[topology.target(halfedge)])
   match origin.role {
     // That would bring the boundary to a seam.
@@ -138,7 +143,7 @@ pub fn Constraints.would_join_lines(self, topology: Topology, halfedge: Int) -> 
     return true
   }
 
-  [halfedge, twin(halfedge)].any(side => {
+  @standings[ends[1]].has_seam and [halfedge, twin(halfedge)].any(side => {
     others = [topology.next(side), topology.previous(side)]
     not topology.is_on_hole(side)
       and others.any(other => @is_on_seam(other))

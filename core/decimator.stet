@@ -80,9 +80,8 @@ pub fn Decimator.plan(
   (origin, target) = (topology.origin(halfedge), topology.target(halfedge))
   along = @points[target] - @points[origin]
   at_target = @quadrics[target] + @quadrics[origin].moved(along)
-  best = best_offset(at_target, -along)
-  can_move = constraints.may_change(target) and ((@points[target] + best) * @unit).is_finite()
-  offset = if can_move { best } else { Point.zero() }
+  best = if constraints.may_change(target) { best_offset(at_target, -along) } else { Point.zero() }
+  offset = if ((@points[target] + best) * @unit).is_finite() { best } else { Point.zero() }
   quadric = at_target.moved(offset)
   cost = quadric.error + tie_breaker * along.length_squared().powi(2)
   Collapse { halfedge, point: @points[target] + offset, quadric, cost }
@@ -93,11 +92,8 @@ pub fn Decimator.plan(
 fn best_offset(quadric: Quadric, other_end: Point) -> Point {
   var start = other_end / 2.0
   var least = quadric.moved(start).error - tie_breaker * quadric.weight() * start.length_squared()
-  for end in [Point.zero(), other_end] {
-    error = quadric.moved(end).error
-    if error < least { (start, least) = (end, error) }
-  }
-
+  if quadric.error < least { (start, least) = (Point.zero(), quadric.error) }
+  if quadric.moved(other_end).error < least { start = other_end }
   start + quadric.moved(start).best_offset()
 }
 

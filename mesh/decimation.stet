@@ -236,7 +236,7 @@ fn offer_around(
   })
 }
 
-fn offer(
+inline fn offer(
   edit queue: EdgeQueue,
   decimator: Decimator,
   topology: Topology,
