@@ -97,6 +97,21 @@ fn Constraints.next_on_line(self, topology: Topology, halfedge: Int) -> Int? {
 // Whether a vertex may get a new position and new data when another merges into it.
 pub fn Constraints.may_change(self, vertex: Int) -> Bool { @standings[vertex].role == :free }
 
+pub spec fn Constraints.is_fixed(self, vertex: Int) -> Bool {
+  0 <= vertex < @standings.size and @standings[vertex].role == :fixed
+}
+
+// Whether a vertex is either fixed or on a seam.
+pub spec fn Constraints.is_held(self, vertex: Int) -> Bool {
+  0 <= vertex < @standings.size and @standings[vertex].role != :free
+}
+
+pub spec fn Constraints.has_same_roles(self, earlier: Constraints) -> Bool {
+  every vertex: Int {
+    @is_fixed(vertex) == earlier.is_fixed(vertex) and @is_held(vertex) == earlier.is_held(vertex)
+  }
+}
+
 // A candidate is a number for one way to collapse an edge, and is usually the edge's own. If either
 // end of a seam edge may merge into the other, the two ways have different costs, so the edge has a
 // second candidate, which is numbered after all of the first ones.
@@ -160,5 +175,7 @@ pub fn Constraints.edge_to_spare(self, topology: Topology, halfedge: Int) -> Int
 
 // Notes that one vertex has merged into another.
 pub fn Constraints.record(edit self, gone: Int, kept: Int) {
+  claim @has_same_roles(old self)
+
   if @standings[gone].is_on_boundary { @standings[kept].is_on_boundary = true }
 }

@@ -2,7 +2,7 @@
 import ./constraints { Constraints }
 import ./geometry { Point }
 import ./quadric { Quadric }
-import ./topology { Topology, twin }
+import ./topology { Topology, edge_of, first_half, twin }
 
 // How much more it costs to move a boundary or a seam sideways than to move off the surface.
 const line_weight = 10.0
@@ -76,6 +76,12 @@ pub fn Decimator.plan(
   constraints: Constraints,
   candidate: Int,
 ) -> Collapse? {
+  claim if result is some(collapse) {
+    topology.is_linked(first_half(edge_of(collapse.halfedge)))
+      and collapse.halfedge >= 0
+      and not constraints.is_fixed(topology.origin(collapse.halfedge))
+  }
+
   halfedge = try constraints.direction(topology, candidate)
   (origin, target) = (topology.origin(halfedge), topology.target(halfedge))
   along = @points[target] - @points[origin]

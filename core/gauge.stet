@@ -251,7 +251,7 @@ pub fn Gauge.error(self, topology: Topology, constraints: Constraints) -> F64 {
   }
 
   distance = worst.sqrt()
-  if distance > @limit + rounding * (1.0 + @limit) {
+  if not distance <= @limit + rounding * (1.0 + @limit) {
     panic("each collapse was within the tolerance")
   }
 

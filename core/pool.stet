@@ -104,6 +104,11 @@ pub spec fn Pool.follows(self, earlier: Pool<T>) -> Bool {
   }
 }
 
+// Whether an index has the same stamp and value as in the earlier pool.
+pub spec fn Pool.is_same_at(self, index: Int, earlier: Pool<T>) -> Bool {
+  @has(index) and earlier.has(index) and identical(@slots[index], earlier.slots[index])
+}
+
 pub spec fn Pool.differs_only_at(self, changed: Int, earlier: Pool<T>) -> Bool {
   @slots.size >= earlier.slots.size and every index, slot in @slots {
     index == changed or (index < earlier.slots.size and identical(slot, earlier.slots[index]))

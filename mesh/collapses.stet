@@ -170,6 +170,21 @@ fn Mesh.merge_ends(
   spared: Int? = none,
 ) -> Int {
   proved require @topology.can_collapse(halfedge)
+  claim result == (old @topology).target(halfedge)
+    and not @vertex_pool.has((old @topology).origin(halfedge))
+  claim every vertex: Int {
+    if vertex != (old @topology).origin(halfedge) {
+      @vertex_pool.has(vertex) == (old @vertex_pool).has(vertex)
+    }
+  }
+
+  claim every vertex: Int {
+    if @vertex_pool.has(vertex)
+        and (vertex != result or identical(old merged, (old @vertex_pool).at(vertex))) {
+      @vertex_pool.is_same_at(vertex, old @vertex_pool)
+    }
+  }
+
   claim @euler_characteristic() == (old self).euler_characteristic()
 
   back = twin(halfedge)

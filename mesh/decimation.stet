@@ -75,6 +75,10 @@ pub fn Mesh.decimate_within(
     (result.outcome == :reached_target) == (@face_count() <= target_faces)
   }
 
+  claim (fails ToleranceError) == not tolerance >= 0.0
+  claim if succeeds { result.error <= tolerance }
+  claim if succeeds and @face_count() == (old self).face_count() { result.error == 0.0 }
+
   if not tolerance >= 0.0 { fail ToleranceError.invalid_tolerance }
   @check_triangles()
   positions = @positions(position)
@@ -91,7 +95,7 @@ pub fn Mesh.decimate_within(
 
   // The gauge has checked that only rounding can put its error above the tolerance.
   error = gauge?.error(@topology, constraints) else panic("simplify keeps its gauge")
-  MeasuredDecimation { outcome, error: min(error, tolerance) }
+  MeasuredDecimation { outcome, error: if error <= tolerance { error } else { tolerance } }
 }
 
 // The default for is_seam.
@@ -121,6 +125,17 @@ fn Mesh.is_seam_edge(self, edge: Int, is_seam: fn(E, F, F) -> Bool) -> Bool {
   is_seam(@edge_pool.at(edge), left, right) or is_seam(@edge_pool.at(edge), right, left)
 }
 
+// Whether each fixed vertex of the earlier mesh, and each seam vertex that's still here, has the
+// same id and data.
+spec fn Mesh.keeps_held(self, earlier: Mesh<V, E, F>, constraints: Constraints) -> Bool {
+  every vertex: Int {
+    if (constraints.is_fixed(vertex) and earlier.vertex_pool.has(vertex))
+        or (constraints.is_held(vertex) and @vertex_pool.has(vertex)) {
+      @vertex_pool.is_same_at(vertex, earlier.vertex_pool)
+    }
+  }
+}
+
 fn Mesh.simplify(
   edit self,
   positions: [Point],
@@ -133,6 +148,7 @@ fn Mesh.simplify(
 ) -> Decimation {
   claim @euler_characteristic() == (old self).euler_characteristic()
   claim (result == :reached_target) == (@face_count() <= target_faces)
+  claim constraints.has_same_roles(old constraints) and @keeps_held(old self, old constraints)
 
   var decimator = Decimator(@topology, @face_pool.indexes(), positions, constraints)
 
@@ -140,6 +156,8 @@ fn Mesh.simplify(
   // vertices get their turn when nothing else can be done.
   var puts_off_crowds = true
   while @face_count() > target_faces {
+    invariant constraints.has_same_roles(old constraints) and @keeps_held(old self, old constraints)
+
     before = @face_count()
     @decimate_once(
       edit decimator,
@@ -174,6 +192,7 @@ fn Mesh.decimate_once(
   blend: Blend<V, E, F>,
 ) {
   claim @euler_characteristic() == (old self).euler_characteristic()
+  claim constraints.has_same_roles(old constraints) and @keeps_held(old self, old constraints)
 
   has_seams = constraints.has_seams()
   var is_waiting = List.filled(@vertex_pool.index_limit(), false)
@@ -183,6 +202,8 @@ fn Mesh.decimate_once(
   }
 
   while @face_count() > target_faces {
+    invariant constraints.has_same_roles(old constraints) and @keeps_held(old self, old constraints)
+
     candidate = queue.pop() else return
     collapse = decimator.plan(@topology, constraints, candidate) else continue
     if gauge is some(limits) and limits.has_ruled_out(@topology, collapse.halfedge) { continue }
@@ -260,6 +281,10 @@ fn Mesh.merged_vertex(
   move_to: fn(edit V, Point),
   blend: Blend<V, E, F>,
 ) -> V {
+  claim if constraints.is_held(@topology.target(collapse.halfedge)) {
+    identical(result, @vertex_pool.at(@topology.target(collapse.halfedge)))
+  }
+
   target = @topology.target(collapse.halfedge)
   if not constraints.may_change(target) { return @vertex_pool.at(target) }
   var merged = @mix_along(collapse.halfedge, decimator.fraction(@topology, collapse), blend)
