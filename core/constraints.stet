@@ -168,7 +168,7 @@ pub fn Constraints.would_join_lines(self, topology: Topology, halfedge: Int) -> 
 
 // The seam edge that a collapse would remove, along with a triangle, unless it's spared. An origin
 // has at most one besides the collapsed edge.
-pub fn Constraints.edge_to_spare(self, topology: Topology, halfedge: Int) -> Int? {
+pub fn Constraints.edge_to_spare(self, topology: Topology, halfedge: Int) -> Size? {
   at_origin = [topology.previous(halfedge), topology.next(twin(halfedge))]
   edge_of(try at_origin.first_where(side => @is_on_seam(side)))
 }

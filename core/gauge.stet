@@ -206,7 +206,7 @@ fn Gauge.changes(
 }
 
 // The edge that another will have merged into after a collapse, or else that one itself.
-fn edge_after(topology: Topology, halfedge: Int, spared: Int?, edge: Int) -> Int {
+fn edge_after(topology: Topology, halfedge: Int, spared: Size?, edge: Int) -> Int {
   for merge in [topology.left_merge(halfedge, spared), topology.right_merge(halfedge, spared)] {
     if edge == edge_of(merge.gone) and not topology.is_on_hole(merge.gone) {
       return edge_of(merge.kept)

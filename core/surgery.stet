@@ -70,7 +70,7 @@ pub fn Topology.add_face(edit self, start: Int, face: Int) {
 pub data Merge { kept: Int, gone: Int }
 
 // The edge at the collapse's target stays, unless the one at its origin is to be spared.
-fn Merge.of(at_origin: Int, at_target: Int, spared: Int?) -> Merge {
+fn Merge.of(at_origin: Int, at_target: Int, spared: Size?) -> Merge {
   if spared == edge_of(at_origin) {
     Merge { kept: at_origin, gone: at_target }
   } else {
@@ -79,18 +79,18 @@ fn Merge.of(at_origin: Int, at_target: Int, spared: Int?) -> Merge {
 }
 
 // For the triangle on a half-edge that's to be collapsed.
-pub fn Topology.left_merge(self, halfedge: Int, spared: Int?) -> Merge {
+pub fn Topology.left_merge(self, halfedge: Int, spared: Size?) -> Merge {
   Merge.of(@previous(halfedge), @next(halfedge), spared)
 }
 
 // For the triangle on its twin.
-pub fn Topology.right_merge(self, halfedge: Int, spared: Int?) -> Merge {
+pub fn Topology.right_merge(self, halfedge: Int, spared: Size?) -> Merge {
   Merge.of(@next(twin(halfedge)), @previous(twin(halfedge)), spared)
 }
 
 // Merges a half-edge's origin into its target. A triangle beside the edge is removed, along with
 // its edge at the origin. If that's the spared edge, its edge at the target goes instead.
-pub fn Topology.collapse(edit self, halfedge: Int, spared: Int?) {
+pub fn Topology.collapse(edit self, halfedge: Int, spared: Size?) {
   proved require @can_collapse(halfedge)
   claim @is_manifold() and @is_collapse(old self, halfedge, spared)
 

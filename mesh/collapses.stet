@@ -167,7 +167,7 @@ fn Mesh.merge_ends(
   halfedge: Int,
   take merged: V,
   blend: Blend<V, E, F>,
-  spared: Int? = none,
+  spared: Size? = none,
 ) -> Int {
   proved require @topology.can_collapse(halfedge)
   claim result == (old @topology).target(halfedge)

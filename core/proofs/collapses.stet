@@ -46,7 +46,7 @@ pub spec fn Topology.has_more_than_four_around(self, vertex: Int) -> Bool {
 }
 
 // What collapse does to the vertices, edges and faces.
-pub spec fn Topology.is_collapse(self, before: Topology, halfedge: Int, spared: Int?) -> Bool {
+pub spec fn Topology.is_collapse(self, before: Topology, halfedge: Int, spared: Size?) -> Bool {
   @has_collapsed_links(before, halfedge, spared)
     and before.has_one_more_vertex(before.origin(halfedge), self)
     and every f: Int {
@@ -54,7 +54,7 @@ pub spec fn Topology.is_collapse(self, before: Topology, halfedge: Int, spared: 
     }
 }
 
-spec fn Topology.has_collapsed_links(self, before: Topology, halfedge: Int, spared: Int?) -> Bool {
+spec fn Topology.has_collapsed_links(self, before: Topology, halfedge: Int, spared: Size?) -> Bool {
   before.is_linked(halfedge)
     and @links.size <= before.links.size
     and every h in 0..before.links.size {
@@ -68,7 +68,7 @@ spec fn Topology.has_collapsed_links(self, before: Topology, halfedge: Int, spar
     }
 }
 
-pub spec fn Topology.loses_edge(self, halfedge: Int, spared: Int?, edge: Int) -> Bool {
+pub spec fn Topology.loses_edge(self, halfedge: Int, spared: Size?, edge: Int) -> Bool {
   edge == halfedge / 2
     or (@is_on_triangle(halfedge) and edge == @left_merge(halfedge, spared).gone / 2)
     or (@is_on_triangle(twin(halfedge)) and edge == @right_merge(halfedge, spared).gone / 2)
@@ -80,7 +80,7 @@ pub spec fn Topology.loses_face(self, halfedge: Int, face: Int) -> Bool {
 }
 
 // The half-edge whose place h has after a collapse, which is nearly always its own.
-spec fn Topology.place_taken(self, halfedge: Int, spared: Int?, h: Int) -> Int {
+spec fn Topology.place_taken(self, halfedge: Int, spared: Size?, h: Int) -> Int {
   (left, right) = (@left_merge(halfedge, spared), @right_merge(halfedge, spared))
   if @is_on_triangle(halfedge) and h == left.kept { return twin(left.gone) }
   if @is_on_triangle(twin(halfedge)) and h == right.kept { twin(right.gone) } else { h }
@@ -203,7 +203,7 @@ proof fn slit_from_other_side(t: Topology, side: Int) {
   sound_at(t, t.next(side))
 }
 
-proof fn either_side_can_go(before: Topology, after: Topology, halfedge: Int, spared: Int?) {
+proof fn either_side_can_go(before: Topology, after: Topology, halfedge: Int, spared: Size?) {
   spec left = before.left_merge(halfedge, spared)
   spec right = before.right_merge(halfedge, spared)
 
@@ -275,7 +275,7 @@ proof fn steps_make_collapse(
   halfway: Topology,
   after: Topology,
   halfedge: Int,
-  spared: Int?,
+  spared: Size?,
 ) {
   spec back = twin(halfedge)
   spec left = before.left_merge(halfedge, spared)
@@ -319,7 +319,7 @@ proof fn steps_make_collapse(
   }
 }
 
-proof fn collapse_doubles_no_edge(before: Topology, after: Topology, halfedge: Int, spared: Int?) {
+proof fn collapse_doubles_no_edge(before: Topology, after: Topology, halfedge: Int, spared: Size?) {
   require before.can_collapse(halfedge),
     after.is_surface(),
     after.has_collapsed_links(before, halfedge, spared)
@@ -341,7 +341,7 @@ proof fn collapse_doubles_no_edge(before: Topology, after: Topology, halfedge: I
 }
 
 // Of two edges that go from the two ends to one neighbor, the collapse removes one.
-proof fn edges_stay_apart(t: Topology, halfedge: Int, spared: Int?, a: Int, b: Int) {
+proof fn edges_stay_apart(t: Topology, halfedge: Int, spared: Size?, a: Int, b: Int) {
   require t.can_collapse(halfedge), t.is_linked(a), t.is_linked(b)
   claim if t.origin(a) == t.origin(halfedge)
       and t.origin(b) == t.target(halfedge)
@@ -389,7 +389,7 @@ proof fn closed_off_before(
   before: Topology,
   after: Topology,
   halfedge: Int,
-  spared: Int?,
+  spared: Size?,
   three: Four,
   four: Four,
 ) {
@@ -421,7 +421,7 @@ pub proof fn closed_off_at(t: Topology, four: Four, h: Int) {
 
 // A half-edge that outlasts the collapse, and is on a hole if h was. Unless h is on the collapsed
 // edge itself, it has the same ends.
-spec fn Topology.survivor_of(self, halfedge: Int, spared: Int?, h: Int) -> Int {
+spec fn Topology.survivor_of(self, halfedge: Int, spared: Size?, h: Int) -> Int {
   opaque
   back = twin(halfedge)
   if h == halfedge { return @heir_of(halfedge, spared, @next(halfedge)) }
@@ -429,7 +429,7 @@ spec fn Topology.survivor_of(self, halfedge: Int, spared: Int?, h: Int) -> Int {
 }
 
 // The half-edge that h merges into, or else h itself.
-spec fn Topology.heir_of(self, halfedge: Int, spared: Int?, h: Int) -> Int {
+spec fn Topology.heir_of(self, halfedge: Int, spared: Size?, h: Int) -> Int {
   opaque
   back = twin(halfedge)
   (left, right) = (@left_merge(halfedge, spared), @right_merge(halfedge, spared))
@@ -439,7 +439,7 @@ spec fn Topology.heir_of(self, halfedge: Int, spared: Int?, h: Int) -> Int {
   if @is_on_triangle(back) and h == twin(right.gone) { right.kept } else { h }
 }
 
-proof fn survivor(before: Topology, after: Topology, halfedge: Int, spared: Int?, h: Int) {
+proof fn survivor(before: Topology, after: Topology, halfedge: Int, spared: Size?, h: Int) {
   spec stand_in = before.survivor_of(halfedge, spared, h)
 
   require before.is_manifold(),
@@ -471,7 +471,7 @@ proof fn survivor(before: Topology, after: Topology, halfedge: Int, spared: Int?
   }
 }
 
-proof fn heir_survives(before: Topology, after: Topology, halfedge: Int, spared: Int?, h: Int) {
+proof fn heir_survives(before: Topology, after: Topology, halfedge: Int, spared: Size?, h: Int) {
   spec heir = before.heir_of(halfedge, spared, h)
 
   require before.is_manifold(),
@@ -501,7 +501,7 @@ proof fn pair_was_there(
   before: Topology,
   after: Topology,
   halfedge: Int,
-  spared: Int?,
+  spared: Size?,
   three: Four,
   a: Int,
 ) {
@@ -533,7 +533,7 @@ proof fn collapse_adds_no_pair(
   before: Topology,
   after: Topology,
   halfedge: Int,
-  spared: Int?,
+  spared: Size?,
   a: Int,
 ) {
   require before.can_collapse(halfedge),
@@ -567,7 +567,7 @@ proof fn collapse_adds_no_pair(
   }
 }
 
-proof fn collapse_makes_manifold(before: Topology, after: Topology, halfedge: Int, spared: Int?) {
+proof fn collapse_makes_manifold(before: Topology, after: Topology, halfedge: Int, spared: Size?) {
   require before.can_collapse(halfedge),
     after.is_surface(),
     after.has_collapsed_links(before, halfedge, spared)
