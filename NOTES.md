@@ -24,6 +24,7 @@
 - A knot of slivers can block collapses that would cost nothing, so a very low target may be met by changing the shape elsewhere.
 - Decimation puts off the edges of a vertex that has more than 64, until it has fewer or nothing else can be done.
 - An edge is a seam edge if my function says so with its two faces in either order.
-- When a seam edge and an ordinary edge become one, the seam edge keeps its id, and comes first when their data is merged.
-- Moving a seam's line counts as error, so straight runs thin out before corners are cut.
+- Unless the boundary is pinned, a boundary vertex may merge into a locked vertex that's on no seam, which is then on the boundary.
+- A tolerance judges the position that my `move_to` really gave. So it and `mix_vertices` may be called on a copy for a collapse that's then passed over, as one always is if that position isn't finite.
+- A distance of less than about 2e-15 of the coordinates around it counts as 0, so a tolerance of 0 thins out a tilted plane too.
 - A tolerance that's negative or not a number is refused before anything else is looked at.

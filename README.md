@@ -58,7 +58,8 @@ A refused edit fails with a `Refusal`, such as `:would_pinch_boundary`.
 | `triangulate(position, blend)` | Cuts every face into triangles in the same way. `triangulate_face` cuts one. |
 | `subdivide_loop(blend)` | Smooths a mesh of triangles, making four of each. |
 | `subdivide_catmull_clark(blend)` | Smooths any mesh, into quads. In both schemes, a boundary is smoothed as a curve, and a vertex that has only one face stays put. |
-| `decimate(target_faces, position, move_to, blend)` | Simplifies a mesh of triangles by quadric error, and returns `:reached_target` or `:stopped_short`. With `pin_boundary: true`, boundary vertices stay as they are. |
+| `decimate(target_faces, position, move_to, blend)` | Simplifies a mesh of triangles by quadric error, and returns `:reached_target` or `:stopped_short`. With `pin_boundary: true`, boundary vertices stay as they are. `is_seam` and `is_locked` are described below. |
+| `decimate_within(tolerance, target_faces, position, move_to, blend)` | The same, with the same options, but within a tolerance. It returns that `outcome` and an `error`. |
 
 A `Blend` holds the named functions that make your data when elements appear or merge. `blend_vertices(mix)` makes one for a mesh that has data only on its vertices.
 
@@ -70,6 +71,61 @@ A `Blend` holds the named functions that make your data when elements appear or 
 | `merge_edges(kept, gone)` | Two edges that become one | The first |
 
 A split or a collapse takes time in proportion to the faces and edges around it, apart from when the mesh's lists grow. Filling a hole of n sides usually takes about n log n, and up to n² if its outline is very spiky. Decimation usually takes about n log n too, but that isn't guaranteed around a vertex that has thousands of edges. On one core, a million triangles take about 0.3 s to build, and 2 s to decimate to 60,000.
+
+## Seams, locks and a tolerance
+These work alone or together, and with a pinned boundary.
+
+```stet
+import geometry/halfedge { Blend, Point, from_polygons_with, no_data }
+import vectors { Vec3, vec3 }
+
+type Material = wood | steel
+
+fn position(vertex: Point) -> Point { vertex }
+fn move_to(edit vertex: Point, at: Point) { vertex = at }
+
+fn main() {
+  // A flat panel of 4 by 4 cells, which is half wood and half steel.
+  points = List.filled_by(25, at => vec3(F64(at % 5), F64(at / 5), 0.0))
+  var triangles = List<List<Int>>()
+  for cell in 0..16 {
+    at = cell + cell / 4
+    triangles.push([at, at + 1, at + 6])
+    triangles.push([at, at + 6, at + 5])
+  }
+
+  var panel = from_polygons_with(points, triangles, (_, _) => (), face => {
+    if face % 8 < 4 { Material.wood } else { Material.steel }
+  })
+
+  (tolerance, target_faces) = (0.001, 0)
+  blend = Blend<Point, (), Material> { mix_vertices: Vec3.mix, new_edge: no_data }
+  measured = panel.decimate_within(
+    tolerance, target_faces, position, move_to, blend,
+    is_seam: (_edge, left, right) => left != right,
+    is_locked: vertex => vertex == vec3(2.0, 1.0, 0.0),
+  )
+
+  // stopped_short: 6 triangles, error 0
+  Console.print("{measured.outcome}: {panel.face_count()} triangles, error {measured.error}")
+}
+```
+
+**Seams.** `is_seam` is given the data of an edge and of its two faces, as they were when the call began. A junction is a vertex with one seam edge, or three or more, or any if it's on the boundary. A seam runs from junction to junction, or is a ring, and seams divide the faces into regions.
+- A junction is never removed, and any other seam vertex goes only by merging into a neighbor along its seam. Those that stay keep their ids, positions and data.
+- No seam vanishes, breaks, or comes to touch itself, another seam or the boundary anywhere new. A ring keeps at least three edges. No region vanishes, splits or joins another.
+- When a seam edge and an ordinary edge become one, the seam edge keeps its id, and comes first in `merge_edges`.
+- Moving a seam's line counts as error, so straight runs thin out before corners are cut.
+
+**Locks.** `is_locked` is given a vertex's data when the call begins. A locked vertex keeps its id, position and data, and others may merge into it.
+
+**Tolerance.** This is a distance in your positions' units. Allowing for rounding, each original vertex ends within it of the new surface, and of any seam or boundary loop that it was on, and each vertex that's left is within it of the original surface. A collapse that would break that is passed over, so decimation may stop short.
+- It's measured at vertices, so the middle of a triangle may be further away.
+- It's measured afresh for each call, so the errors of several calls can add up. To make levels of detail, decimate a copy of the original for each.
+- `error` is the greatest of those distances, and is 0 if nothing changed. With `F64.infinity()`, you get the same mesh as from `decimate`, and its error.
+- Zero is allowed. A tolerance that's negative or not a number fails with `:invalid_tolerance`, which is a `ToleranceError` and not a `Refusal`.
+
+With all three, a million triangles take about 2 to 6 times as long as with none.
 
 ## What's proved
 These hold for every call that returns or is refused. Nothing proves that a call won't panic or run forever. A generic call is proved for the types and functions that the demo, test/ and proved.stet give it, or for Int if they don't call it.
@@ -84,11 +140,14 @@ These hold for every call that returns or is refused. Nothing proves that a call
 - `outgoing` and `sides` find just the half-edges of their vertex or face, and `halfedge_between` finds one exactly when there is one.
 - Splitting an edge, or a face at its center, is refused only for an id that the mesh doesn't have or a fraction that's out of range.
 - Decimation says that it reached its target exactly when it did.
+- Decimation never removes a vertex that it found to be locked, pinned or a junction. Those, and each seam vertex that it found and that stays, keep their ids and data exactly. Finding them is only tested.
+- A tolerance is refused as invalid exactly when it's negative or not a number, and the error is 0 if no triangle was removed.
 
 ## What's checked at run time
 A bug in one of these would cause a panic or a refused build, and not a broken mesh.
 - The builder isn't proved to wire a mesh rightly. Each build ends with a check, which is proved to pass only manifolds.
 - Each cut that ear clipping or Loop subdivision plans is checked not to double an edge.
+- A decimation with a tolerance ends by measuring its distances again, and checks that they're within it but for rounding. The error is then capped at the tolerance, and is proved to be no more.
 - Indexes are checked, and so are each step's other assumptions, such as that both ends of a cut are on one face.
 
 ## What's only tested
@@ -98,6 +157,8 @@ Random runs of all the edits are compared with a naive model on polygon lists. W
 - That the builder and the other edits refuse nothing that's sound, and which reason a refusal gives. The proofs would allow a collapse or a fill that's always refused, and a decimation that stops short at once.
 - What the other walks find, and the order of every walk.
 - Where your data goes, including through decimation.
-- All of the geometry, including how far a collapse may turn a triangle, that a pinned boundary stays put, and that a flat outline's triangles don't overlap.
-- The running times. test/local.stet fails if any local edit, or the walks, take 20 times as long beside a million triangles as on a small mesh. test/crowded.stet fails if decimating a fan, a strip or a tube takes 30 times as long as a plain sheet. test/large.stet runs the rest at full size and prints their times, but sets no limit on those.
-- That a program which imports the package can prove it. slow/importer.sh tries that, and the example above.
+- Which vertices are found to be locked, pinned, junctions or on seams, that seams and regions are kept, and that seam edges keep their ids.
+- That the distances are measured rightly, and so that the result is within the tolerance and the error doesn't understate it. The tests compare the error with a search of every triangle.
+- All of the geometry, including how far a collapse may turn a triangle, and that a flat outline's triangles don't overlap.
+- The running times. test/local.stet fails if any local edit, or the walks, take 20 times as long beside a million triangles as on a small mesh. test/crowded.stet fails if decimating a fan, a strip or a tube takes 30 times as long as a plain sheet, with or without a tolerance. test/options.stet fails if all three options make a million triangles take 15 times as long. test/large.stet runs the rest at full size and prints their times, but sets no limit on those.
+- That a program which imports the package can prove it. slow/importer.sh tries that, and the examples above.
