@@ -31,6 +31,9 @@ pub fn EdgeQueue.put(edit self, edge: Int, cost: F64) {
   }
 }
 
+// Starts to load what a put of this edge will read, which in a large queue is seldom in the cache.
+pub fn EdgeQueue.prefetch(self, edge: Int) { @heap.prefetch(@places[edge]) }
+
 // Removes the cheapest edge.
 pub fn EdgeQueue.pop(edit self) -> Int? {
   cheapest = (try @heap.first()).edge
@@ -56,6 +59,9 @@ fn EdgeQueue.sift_down(edit self, start: Int, entry: Entry) {
   var place = start
   while place * branching + 1 < @heap.size {
     first = place * branching + 1
+
+    // The next level is loaded while this one is compared.
+    for child in first..first + branching { @heap.prefetch(child * branching + 1) }
     var least = first
     for child in first + 1..min(first + branching, @heap.size) {
       if @heap[child].cost < @heap[least].cost { least = child }

@@ -266,6 +266,7 @@ inline fn offer(
   edge: Int,
 ) {
   constraints.each_candidate(edge, candidate => {
+    queue.prefetch(candidate)
     if decimator.plan(topology, constraints, candidate) is some(collapse) {
       if gauge is some(limits) and limits.has_ruled_out(topology, collapse.halfedge) { return }
       queue.put(candidate, collapse.cost)
