@@ -173,6 +173,12 @@ pub fn Constraints.edge_to_spare(self, topology: Topology, halfedge: Int) -> Siz
   edge_of(try at_origin.first_where(side => @is_on_seam(side)))
 }
 
+// The origin's other seam half-edge, which a collapse along a seam stretches to reach its target.
+pub fn Constraints.stretched_by(self, topology: Topology, halfedge: Int) -> Int? {
+  if not @is_on_seam(halfedge) { return none }
+  topology.find_in_fan(topology.origin(halfedge), side => side != halfedge and @is_on_seam(side))
+}
+
 // Notes that one vertex has merged into another.
 pub fn Constraints.record(edit self, gone: Int, kept: Int) {
   claim @has_same_roles(old self)

@@ -192,3 +192,11 @@ pub fn Decimator.record(edit self, kept: Int, collapse: Collapse) {
   @points[kept] = collapse.point
   @quadrics[kept] = collapse.quadric
 }
+
+// Holds a half-edge's target to the edge's line once it has been stretched. Otherwise, an edge that
+// had next to no length would have no wall, and the corner at its target could be cut for free.
+pub fn Decimator.record_stretch(edit self, topology: Topology, halfedge: Int) {
+  (origin, target) = (topology.origin(halfedge), topology.target(halfedge))
+  tip = topology.target(topology.next(halfedge))
+  @quadrics[target] += wall_on(@points[origin], @points[target], @points[tip])
+}

@@ -229,9 +229,16 @@ fn Mesh.decimate_once(
     }
 
     spared = constraints.edge_to_spare(@topology, collapse.halfedge)
+    stretched = constraints.stretched_by(@topology, collapse.halfedge)
     kept = @merge_ends(collapse.halfedge, merged, blend, spared)
     constraints.record(gone, kept)
     decimator.record(kept, collapse)
+    if stretched is some(side) {
+      // That changes the costs at its far end, so those have to be offered again.
+      decimator.record_stretch(@topology, side)
+      is_waiting[@topology.target(side)] = true
+    }
+
     offer_around(edit queue, decimator, @topology, constraints, gauge, kept)
     if not has_seams { continue }
     @topology.each_in_fan(@topology.vertex_starts[kept], halfedge => {

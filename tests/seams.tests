@@ -126,3 +126,31 @@ test "a cube with a material on each side stops at two triangles of each" {
   expect corners.size == 8 and panel.vertices() == corners
   expect corners.all(corner => panel.vertex(corner) == before.vertex(corner))
 }
+
+fn plain_strand(_material: Int) -> panels.Strand { panels.Strand { originals: [] } }
+
+test "a corner that has two vertices outlasts the straight runs" {
+  var panel = painted(solids.sheet(8), at => Int(2.0 < at.x < 6.0 and 2.0 < at.y < 6.0))
+  splitting = halfedge.Blend { ..blend(), new_edge: plain_strand }
+  (x, y) = each((3.0, 2.0), (2.0, 3.0))
+  corner = vertex_at(panel, 2.0, 2.0)
+
+  // The corner's neighbors can't merge into it, so only it can move.
+  for neighbor in [vertex_at(panel, 3.0, 2.0), vertex_at(panel, 2.0, 3.0)] {
+    panel.vertex(neighbor).is_locked = true
+  }
+
+  side = panel.halfedge_between(corner, vertex_at(panel, x, y)) else panic("they're neighbors")
+  double = panel.split_edge(side, each(0.0, 1e-9), splitting)
+
+  // The tiny edge can't be collapsed, since its ends have one locked neighbor too many in common.
+  tiny = panel.halfedge_between(corner, double) else panic("they're neighbors")
+  face = panel.face_of(each(tiny, tiny.twin())) else panic("it's not on the boundary")
+  center = panel.split_face_at_center(face, splitting)
+  for vertex in panel.neighbors(center) + [center] {
+    panel.vertex(vertex).is_locked = vertex != corner and vertex != double
+  }
+
+  expect decimate(edit panel, 30) == :reached_target
+  expect (area_of(panel, 1) - 16.0).abs() < 1e-6
+}
