@@ -2,6 +2,7 @@
 
 ## Open questions about the spec
 - **May a tolerance pass over a collapse that would have fitted?** We say yes in two cases, to keep to the time limit, so decimation can stop a little early. An original vertex is only tried against the triangles, and the seam or boundary edges, around the collapse, and not against another part that happens to be near. And once 64 collapses at one vertex have been passed over, its others wait until a face around it changes. Trying them all took 7 s on a cone of only 4,000 triangles.
+- **May decimation's meshes change, to keep a boundary's corner that has two vertices?** If they're in one place and can't merge, each may slide away along its own side, and the corner is cut while flat parts are still left. We leave that, since programs that use no option have to get the same meshes. A tolerance or a pinned boundary prevents it, and seams don't have the fault. It makes the test "a flat sheet keeps its area, however thin its triangles are" fail on rare inputs, such as thinness 0, target 40 and seed 16711744.
 
 ## Rules that must always hold
 1. My mesh is always a consistently oriented manifold: an edge has one face, or two that run along it in opposite directions, and the faces at a vertex form one fan.

@@ -271,3 +271,12 @@ test "every pinned vertex and edge stays as it was, on any surface" (sample: Sam
     expect mesh.origin(side) == vertex and mesh.next(side) == before.next(side)
   }
 }
+
+// Without a tolerance, this sheet loses a corner that has two vertices. NOTES.md asks about that.
+test "a tolerance keeps a boundary's corner that has two vertices" {
+  var mesh = sheet_with_slivers(0.0, 16711744)
+  measured =
+    mesh.decimate_within(0.000001, 40, itself, (edit vertex, point) => { vertex = point }, linear())
+  expect measured.outcome == :reached_target
+  expect (math.sum(solids.areas_from_above(mesh)) - 36.0).abs() < 1e-4
+}
