@@ -156,8 +156,6 @@ fn Mesh.simplify(
   // vertices get their turn when nothing else can be done.
   var puts_off_crowds = true
   while @face_count() > target_faces {
-    invariant constraints.has_same_roles(old constraints) and @keeps_held(old self, old constraints)
-
     before = @face_count()
     @decimate_once(
       edit decimator,

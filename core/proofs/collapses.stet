@@ -181,26 +181,16 @@ proof fn contraction_leaves_slits(before: Topology, after: Topology, halfedge: I
     triangle_at(before, halfedge)
     far_sides_differ(before, halfedge)
     wired_at(after, before.previous(halfedge))
-    wired_at(after, before.next(halfedge))
     prove after.is_slit(before.previous(halfedge))
   }
 
   if before.is_on_triangle(back) {
     triangle_at(before, back)
     far_sides_differ(before, back)
-    wired_at(after, before.previous(back))
     wired_at(after, before.next(back))
     prove after.is_slit(before.next(back))
     if before.is_on_triangle(halfedge) { tips_differ(before, halfedge) }
   }
-}
-
-proof fn slit_from_other_side(t: Topology, side: Int) {
-  require t.is_surface(), t.is_slit(side)
-  claim t.is_slit(t.next(side))
-
-  wired_at(t, side)
-  sound_at(t, t.next(side))
 }
 
 proof fn either_side_can_go(before: Topology, after: Topology, halfedge: Int, spared: Size?) {
@@ -222,10 +212,6 @@ proof fn either_side_can_go(before: Topology, after: Topology, halfedge: Int, sp
   }
 
   contraction_leaves_slits(before, after, halfedge)
-  if before.is_on_triangle(halfedge) { slit_from_other_side(after, before.previous(halfedge)) }
-  if before.is_on_triangle(twin(halfedge)) {
-    slit_from_other_side(after, before.next(twin(halfedge)))
-  }
 }
 
 // Whether two slits have no edge in common.
@@ -247,7 +233,6 @@ proof fn slit_outlasts_another(before: Topology, after: Topology, first: Int, se
   claim after.is_slit(second) and after.next(second) == before.next(second)
 
   wired_at(before, twin(first))
-  wired_at(before, second)
   wired_at(before, before.next(second))
   prove after.is_linked(second) and after.is_linked(twin(second))
 }
@@ -349,7 +334,6 @@ proof fn edges_stay_apart(t: Topology, halfedge: Int, spared: Size?, a: Int, b: 
     t.loses_edge(halfedge, spared, a / 2) or t.loses_edge(halfedge, spared, b / 2)
   }
 
-  sound_at(t, halfedge)
   sound_at(t, twin(a))
   if t.is_on_triangle(halfedge) { triangle_at(t, halfedge) }
   if t.is_on_triangle(twin(halfedge)) { triangle_at(t, twin(halfedge)) }
@@ -460,8 +444,6 @@ proof fn survivor(before: Topology, after: Topology, halfedge: Int, spared: Size
   back = twin(halfedge)
   wired_at(before, halfedge)
   wired_at(before, back)
-  sound_at(before, halfedge)
-  unfold before.survivor_of(halfedge, spared, h)
   if h == halfedge {
     heir_survives(before, after, halfedge, spared, before.next(halfedge))
   } else if h == back {
@@ -488,7 +470,6 @@ proof fn heir_survives(before: Topology, after: Topology, halfedge: Int, spared:
   sound_at(before, halfedge)
   wired_at(before, halfedge)
   wired_at(before, h)
-  unfold before.heir_of(halfedge, spared, h)
   if before.is_on_triangle(halfedge) { triangle_at(before, halfedge) }
   if before.is_on_triangle(back) { triangle_at(before, back) }
   if before.is_on_triangle(halfedge) and before.is_on_triangle(back) {
@@ -516,7 +497,6 @@ proof fn pair_was_there(
   claim before.is_linked(a) and before.next(a) == after.next(a) and before.face(a) == after.face(a)
   claim three.has(after.target(a)) and three.has(after.origin(after.next(a)))
 
-  sound_at(before, halfedge)
   wired_at(before, halfedge)
   wired_at(before, twin(halfedge))
   wired_at(after, a)
