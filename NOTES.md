@@ -1,8 +1,7 @@
 # Notes
 
 ## Open questions about the spec
-- **May a tolerance pass over a collapse that would have fitted?** We say yes in two cases, to keep to the time limit, so decimation can stop a little early. An original vertex is only tried against the triangles, and the seam or boundary edges, around the collapse, and not against another part that happens to be near. And once 64 collapses at one vertex have been passed over, its others wait until a face around it changes. Trying them all took 7 s on a cone of only 4,000 triangles.
-- **May decimation's meshes change, to keep a boundary's corner that has two vertices?** If they're in one place and can't merge, each may slide away along its own side, and the corner is cut while flat parts are still left. We leave that, since programs that use no option have to get the same meshes. A tolerance or a pinned boundary prevents it, and seams don't have the fault. It makes the test "a flat sheet keeps its area, however thin its triangles are" fail on rare inputs, such as thinness 0, target 40 and seed 16711744.
+- **What should removing a face do if it touches the boundary at a corner, but along neither of its sides there?** The faces left at that corner would be two fans that meet at a point, which rule 1 forbids. We refuse it with `:would_pinch_boundary`. So the order of removals matters, and only a face with four or more sides can join two holes or cut a piece in two. A ring of triangles can't be removed until one of its holes is closed, and a handle made of triangles can't be cut. The other way is to give each fan its own copy of the vertex, but then one of them wouldn't keep its id.
 
 ## Rules that must always hold
 1. My mesh is always a consistently oriented manifold: an edge has one face, or two that run along it in opposite directions, and the faces at a vertex form one fan.
@@ -14,6 +13,7 @@
 7. Decimation keeps all my seams and regions. No seam vanishes, breaks, or comes to touch itself, another seam or the boundary anywhere new, and no region vanishes, splits or joins another.
 8. Decimation never removes or changes a junction or a locked vertex. Any other seam vertex either stays exactly as it was, or merges into a neighbor along its seam.
 9. A decimated mesh is within my tolerance, and the reported error never understates how far it is, allowing for rounding.
+10. Removing a face takes just that face, with the edges and vertices that only it used. Everything else keeps its id and its data, and each of its sides that stays runs along the hole.
 
 ## Other rules that a user would notice
 - A mesh can always be written out as a polygon list and read back. So a face has three or more different corners, two vertices share at most one edge, every vertex has a face, and no two triangles are back to back on the same three corners.
@@ -27,5 +27,6 @@
 - An edge is a seam edge if my function says so with its two faces in either order.
 - Unless the boundary is pinned, a boundary vertex may merge into a locked vertex that's on no seam, which is then on the boundary.
 - A tolerance judges the position that my `move_to` really gave. So it and `mix_vertices` may be called on a copy for a collapse that's then passed over, as one always is if that position isn't finite.
+- To keep to the time limit, a tolerance may pass over a collapse that would have fitted, in two cases. An original vertex is only tried against the triangles, and the seam or boundary edges, around the collapse, and not against another part that happens to be near. And once 64 collapses at one vertex have been passed over, its others wait until a face around it changes.
 - A distance of less than about 2e-15 of the coordinates around it counts as 0, so a tolerance of 0 thins out a tilted plane too.
 - A tolerance that's negative or not a number is refused before anything else is looked at.

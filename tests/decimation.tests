@@ -272,7 +272,7 @@ test "every pinned vertex and edge stays as it was, on any surface" (sample: Sam
   }
 }
 
-// Without a tolerance, this sheet loses a corner that has two vertices. NOTES.md asks about that.
+// Without a tolerance, this sheet loses a corner that has two vertices, as README.md warns.
 test "a tolerance keeps a boundary's corner that has two vertices" {
   var mesh = sheet_with_slivers(0.0, 16711744)
   measured =
