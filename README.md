@@ -1,5 +1,5 @@
 # halfedge
-Editable surface meshes for Stet, with your own data on their vertices, edges and faces. Build one from a polygon list, walk it, and split, collapse, fill, subdivide or decimate it. Each edit either leaves a consistently oriented manifold, which may have a boundary, or fails with a reason and changes nothing. That's about connectivity, so a surface may still pass through itself.
+Editable surface meshes for Stet, with your own data on their vertices, edges and faces. Build one from a polygon list, walk it, remove faces from it, and split, collapse, fill, subdivide or decimate it. Each edit either leaves a consistently oriented manifold, which may have a boundary, or fails with a reason and changes nothing. That's about connectivity, so a surface may still pass through itself.
 
 Add the package with `stet add PATH/TO/THIS/FOLDER geometry/halfedge`, and then:
 
@@ -54,6 +54,7 @@ A refused edit fails with a `Refusal`, such as `:would_pinch_boundary`.
 | `split_face(face, a, b, blend)` | Cuts a face between two of its corners. |
 | `split_face_at_center(face, blend)` | Cuts a face into triangles around a new vertex. |
 | `collapse_edge(halfedge, fraction, blend)` | Merges the origin into the target. Triangles beside the edge go, and other faces lose a corner. `collapse_refusal(edge)` asks first. |
+| `remove_face(face)` | Removes a face, with the edges and vertices that only it used, and returns its data. Its other sides keep their ids and run along the hole, so any of them can fill it. It may open a hole, widen one, join two, cut a piece in two or leave an empty mesh. It fails with `:would_pinch_boundary` if the face touches the boundary at a corner but along neither side there, so remove a patch by working out from one face. For that reason, a triangle can't join two holes or cut a piece in two. |
 | `fill_hole(rim, data, position, blend)` | Closes a hole with triangles between its own vertices, by ear clipping. It adds a vertex only if clipping any of the corners that are left would double an edge. Triangles may overlap if the rim crosses itself when it's flattened, or if the cuts that it needs are already edges. `cap_hole(rim, data)` uses one face. Neither will close the back of a lone triangle. |
 | `triangulate(position, blend)` | Cuts every face into triangles in the same way. `triangulate_face` cuts one. |
 | `subdivide_loop(blend)` | Smooths a mesh of triangles, making four of each. |
@@ -70,7 +71,7 @@ A `Blend` holds the named functions that make your data when elements appear or 
 | `edge_piece(edge, share)`, `face_piece(face, share)` | A piece of an edge or a face, whose shares add up to 1 | A copy |
 | `merge_edges(kept, gone)` | Two edges that become one | The first |
 
-A split or a collapse takes time in proportion to the faces and edges around it, apart from when the mesh's lists grow. Filling a hole of n sides usually takes about n log n, and up to n² if its outline is very spiky. Decimation usually takes about n log n too, but that isn't guaranteed around a vertex that has thousands of edges. On one core, a million triangles take about 0.3 s to build, and 2 s to decimate to 60,000.
+A split, a collapse or a removal takes time in proportion to the faces and edges around it, apart from when the mesh's lists grow. Filling a hole of n sides usually takes about n log n, and up to n² if its outline is very spiky. Decimation usually takes about n log n too, but that isn't guaranteed around a vertex that has thousands of edges. On one core, a million triangles take about 0.3 s to build, and 2 s to decimate to 60,000.
 
 Decimation has a known limit. If a boundary's corner has two vertices in one place that can't merge, each may slide away along its own side, so the corner is cut while flat parts are still left. A tolerance or a pinned boundary prevents that, and it doesn't happen to seams.
 

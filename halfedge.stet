@@ -6,7 +6,8 @@
 pub module
 
 part mesh/ids, mesh/polygons, mesh/walks
-part mesh/blend, mesh/splits, mesh/collapses, mesh/filling, mesh/subdivision, mesh/decimation
+part mesh/blend, mesh/splits, mesh/collapses, mesh/removal, mesh/filling
+part mesh/subdivision, mesh/decimation
 
 import math
 import ./core/constraints { Constraints }
@@ -72,7 +73,7 @@ pub Refusal is Shown {
       :not_a_corner => "the vertex isn't a corner of the face"
       :same_corner => "an edge can't join a corner to itself"
       :already_joined => "the two vertices already share an edge"
-      :would_pinch_boundary => "the edge crosses the surface between two boundary vertices"
+      :would_pinch_boundary => "the boundary would pass through a vertex twice"
       :would_close_hole => "the edge is on a hole that has only three sides"
       :would_double_edge => "the edge's ends share a neighbor that isn't on a triangle with it"
       :would_pinch_face => "the edge's ends are both corners of another face"

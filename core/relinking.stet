@@ -119,11 +119,12 @@ fn Topology.relink_dissolve(edit self, side: Int) {
     }
   }
 
-  @close_slit(side)
+  @erase_edge(side)
 }
 
-// Removes one side of a loop that has two, and puts the other in the place of its twin.
-fn Topology.close_slit(edit self, side: Int) {
+// Removes an edge that has one face, or holes, on both sides. At each of its ends, the half-edge
+// that led into it goes on to the one that led out.
+fn Topology.erase_edge(edit self, side: Int) {
   proved require @is_oriented() and @is_linked(side) and @face(side) == @face(twin(side))
   claim @is_oriented()
     and @has_same_starts(old self)

@@ -66,6 +66,30 @@ pub fn Topology.add_face(edit self, start: Int, face: Int) {
   proof cap_makes_manifold(old self, self, start, face)
 }
 
+// Makes a hole of a face. An edge that's left with a hole on both sides goes, and so does a vertex
+// that's left with no edge.
+pub fn Topology.remove_face(edit self, face: Int) {
+  sides = @sides(face)
+  @set_faces(@face_starts[face], no_face)
+  @face_starts[face] = unlinked
+  for side in sides {
+    if @is_on_hole(twin(side)) { @remove_bare_edge(side) }
+  }
+}
+
+// Removes an edge that has no face, and either end of it that has no other edge.
+fn Topology.remove_bare_edge(edit self, halfedge: Int) {
+  back = twin(halfedge)
+  @vertex_starts[@origin(halfedge)] = @other_in_fan(halfedge)
+  @vertex_starts[@origin(back)] = @other_in_fan(back)
+  @erase_edge(halfedge)
+}
+
+// Another half-edge that leaves the same vertex, or unlinked if there's none.
+fn Topology.other_in_fan(self, halfedge: Int) -> Int {
+  if @rotate(halfedge) == halfedge { unlinked } else { @rotate(halfedge) }
+}
+
 // Two sides of a triangle, whose edges become one when its third side is collapsed.
 pub data Merge { kept: Int, gone: Int }
 

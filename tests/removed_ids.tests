@@ -71,4 +71,5 @@ test "every call refuses a removed face" {
   expect mesh.split_face(face, named(mesh, "k"), named(mesh, "g"), spelling()) fails :removed_face
   expect mesh.split_face_at_center(face, spelling()) fails :removed_face
   expect mesh.triangulate_face(face, nowhere, spelling()) fails :removed_face
+  expect mesh.remove_face(face) fails :removed_face
 }
