@@ -1,7 +1,7 @@
 // Runs random edits on both a mesh and the model. The mesh has to allow an edit exactly when the
 // model's result is a manifold of the same shape, apart from a hole that it closes, and then it has
-// to give that same result. Where geometry decides the result, the model judges what the mesh
-// chose.
+// to give that same result. Only removing a face may leave any shape. Where geometry decides the
+// result, the model judges what the mesh chose.
 import halfedge { Blend, EdgeId, FaceId, HalfedgeId, Mesh, Point, VertexId, from_polygons_with }
 import random { Rng }
 import vectors { vec3 }
@@ -35,6 +35,7 @@ type Edit =
   | split_face
   | split_face_at_center
   | collapse_edge
+  | remove_face
   | cap_hole
   | fill_hole
   | triangulate_face
@@ -44,7 +45,7 @@ type Edit =
   | decimate
 
 // Whether the mesh allowed an edit, and what the model makes of it. added is the number of vertices
-// that it should add, unless geometry decides that.
+// that it should add, unless geometry or the naive result decides that.
 data Attempt { is_allowed: Bool, naive: List<List<Int>>?, added: Int?, closes_hole: Bool = false }
 
 type Run { mesh: Numbered, rng: Rng, last_number: Int = 0 }
@@ -115,6 +116,7 @@ fn Run.attempt(edit self, kind: Edit) -> Attempt {
     :split_face => @split_face(at, @mesh.origin(halfedge))
     :split_face_at_center => @split_face_at_center(at)
     :collapse_edge => @collapse_edge(halfedge)
+    :remove_face => @remove_face(at)
     :cap_hole => @cap_hole(@likely_rim(halfedge))
     :fill_hole => @fill_hole(@likely_rim(halfedge))
     :triangulate_face => @triangulate_face(at)
@@ -160,6 +162,27 @@ fn Run.collapse_edge(edit self, halfedge: HalfedgeId) -> Attempt {
   vertex = @mesh.collapse_edge(halfedge, 0.5, blend()) catch _ { return refused(naive, -1) }
   @mesh.vertex(vertex) = b
   Attempt { is_allowed: true, naive, added: -1 }
+}
+
+// What's left has to have the ids and data that it had. Comparing polygons shows what that is.
+fn Run.remove_face(edit self, at: Int) -> Attempt {
+  before = copy @mesh
+  face = before.faces()[at]
+  naive = model_edits.without(polygons_of(before), at)
+  removed = @mesh.remove_face(face) catch reason {
+    expect reason == :would_pinch_boundary
+    return Attempt { is_allowed: false, naive, added: none }
+  }
+
+  expect removed == before.face(face)
+  expect @mesh.vertices().all(vertex => @mesh.vertex(vertex) == before.vertex(vertex))
+  expect @mesh.edges().all(edge => @mesh.edge(edge) == before.edge(edge))
+  expect @mesh.faces().all(other => @mesh.face(other) == before.face(other))
+  for side in before.sides(face).filter(side => @mesh.has_edge(side.edge())) {
+    expect @mesh.face_of(side) is none and ends(@mesh, side) == ends(before, side)
+  }
+
+  Attempt { is_allowed: true, naive, added: none }
 }
 
 // Few half-edges are on a hole, so one that's picked from them all would mostly be refused.
@@ -275,6 +298,8 @@ const most_to_subdivide = 32
 
 // Returns whether the edit was allowed.
 fn Run.step(edit self, kind: Edit) -> Bool {
+  // An empty mesh has nothing to pick.
+  if @mesh.face_count() == 0 { return false }
   if kind is :subdivide_loop | :subdivide_catmull_clark and @mesh.face_count() > most_to_subdivide {
     return false
   }
@@ -284,8 +309,9 @@ fn Run.step(edit self, kind: Edit) -> Bool {
   shape = model.shape(polygons_of(before))
   is_sound = naive is some(polygons)
     and model.is_manifold(polygons)
-    and model.shape(polygons)
-      == Shape { ..shape, boundary_loops: shape.boundary_loops - Int(closes_hole) }
+    and (kind == :remove_face
+      or model.shape(polygons)
+        == Shape { ..shape, boundary_loops: shape.boundary_loops - Int(closes_hole) })
     and (added is none
       or added == Set.of(polygons.flat_map(corners => corners)).size - before.vertex_count())
   expect is_allowed == is_sound
@@ -303,15 +329,15 @@ fn Run.step(edit self, kind: Edit) -> Bool {
   expect data_by_place(before)
     .all((place, number) => after.get(place) is none or after.get(place) == number)
 
-  // An id that's still here has its own data, or what a blend made of it. Only a collapse removes
-  // any.
+  // An id that's still here has its own data, or what a blend made of it. Only a collapse or a
+  // removal takes any away.
   (edges, faces) = (
     before.edges().filter(edge => @mesh.has_edge(edge)),
     before.faces().filter(face => @mesh.has_face(face)),
   )
   expect edges.all(edge => [before.edge(edge), blended].has(@mesh.edge(edge)))
   expect faces.all(face => [before.face(face), blended].has(@mesh.face(face)))
-  if kind is not :collapse_edge | :decimate {
+  if kind is not :collapse_edge | :remove_face | :decimate {
     expect edges == before.edges() and faces == before.faces()
     expect before.vertices().all(vertex => @mesh.has_vertex(vertex))
   }
@@ -356,7 +382,16 @@ test "meshes that are mostly collapsed agree with the model" {
   }
 }
 
-// Holes never open again, so a random run has mostly closed its own before it reuses an index.
+// Pieces come apart and vanish, and what's added in between reuses their indexes.
+test "meshes whose faces are mostly removed agree with the model" {
+  var run = Run(each(Sample.all), each(u64(1), 2, 3))
+  if each(true, false) { _ = run.step(:subdivide_catmull_clark) }
+  for at in 0..60 {
+    _ = run.step(if at % 6 == 5 { pick(edit run.rng, Edit.all) } else { :remove_face })
+  }
+}
+
+// Holes seldom open, so a random run has often closed its own before it reuses an index.
 test "each edit works on a decimated mesh, both before and after its indexes are reused" {
   var run = Run(each(Sample.sheet, :tube, :punctured_torus), 1)
   expect run.step(:subdivide_loop)
