@@ -1,6 +1,6 @@
 // Runs and times each operation at a real size, and on shapes that tend to show up a quadratic
 // cost.
-import halfedge { Blend, Mesh, Point, blend_vertices, from_polygons }
+import halfedge { Blend, FaceId, Mesh, Point, blend_vertices, from_polygons }
 import math { tau }
 import random
 import vectors { Vec3, vec3 }
@@ -120,10 +120,42 @@ fn crowded_neighborhoods() {
   })
 }
 
+fn remove_all(edit mesh: Solid, faces: [FaceId], label: Str) {
+  _ = timed("remove {label}", () => {
+    for face in faces { mesh.remove_face(face) }
+  })
+
+  check_manifold(mesh)
+}
+
+// Quads in a row, with one boundary loop around them all.
+fn strip(size: Int) -> Solid {
+  points = List.filled_by(2 * size + 2, at => vec3(F64(at / 2), F64(at % 2), 0.0))
+  quads = List.filled_by(size, at => [2 * at, 2 * at + 2, 2 * at + 3, 2 * at + 1].list())
+  from_polygons(points, quads)
+}
+
+// A removal that turned around a whole vertex, or walked a whole hole, would take hours on these.
+fn removals() {
+  var mesh = cone(1_000_000, 1.0, 0.0)
+  lid = mesh.cap_hole(mesh.boundary_loops()[0][0], ())
+  fan = mesh.faces().filter(face => face != lid)
+  remove_all(edit mesh, fan, "1,000,000 triangles around one vertex")
+  check(mesh.vertex_count() == 1_000_000 and mesh.edge_count() == 1_000_000, "just the lid is left")
+  remove_all(edit mesh, [lid], "a face of 1,000,000 sides")
+  check(mesh.vertex_count() == 0 and mesh.edge_count() == 0, "nothing is left")
+
+  mesh = strip(1_000_000)
+  quads = mesh.faces()
+  remove_all(edit mesh, List.filled_by(500_000, at => quads[2 * at]), "half of 1,000,000 quads")
+  check(mesh.boundary_loops().size == 500_000, "each of the others is a piece")
+}
+
 fn main() {
   whole_mesh_operations()
 
   // The margin is for a busy machine. The second mesh is 10,000 times the size of the first.
   check(time_local_edits(7) * 20 > time_local_edits(700), "local edits slow down with size")
   crowded_neighborhoods()
+  removals()
 }

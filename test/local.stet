@@ -22,6 +22,7 @@ type Operation =
   | split_face
   | split_face_at_center
   | collapse_edge
+  | remove_face
   | cap_hole
   | fill_hole
   | triangulate_face
@@ -67,6 +68,7 @@ fn perform(edit mesh: Solid, operation: Operation, rim: HalfedgeId) {
     :split_face => _ = mesh.split_face(face, origin, target, linear())
     :split_face_at_center => _ = mesh.split_face_at_center(face, linear())
     :collapse_edge => _ = mesh.collapse_edge(rim, 0.5, linear())
+    :remove_face => mesh.remove_face(face)
     :cap_hole => _ = mesh.cap_hole(rim, ())
     :fill_hole => _ = mesh.fill_hole(rim, (), itself, linear())
     :triangulate_face => _ = mesh.triangulate_face(face, itself, linear())
