@@ -1,7 +1,9 @@
 // Decimation's older rules, with seams, locks and a tolerance all given too.
 import random
+import ./distances
 import ./panels { decimate_within, painted }
 import ./samples { Sample }
+import ./seam_checks { expect_kept }
 import ./solids
 
 const tolerances = [0.0, 0.01, 0.1, F64.infinity()]
@@ -31,4 +33,24 @@ test "no triangle of a flat panel is turned over with every option" (pins: Bool,
     corners = panel.corners(face).map(corner => panel.vertex(corner).at)
     expect (corners[1] - corners[0]).cross(corners[2] - corners[0]).z > 0.0
   }
+}
+
+test "every option holds on what's left once faces are removed" (
+  sample: Sample,
+  pins: Bool,
+  seed: u64,
+) {
+  var before = panels.at_random(sample, seed), rng = random.new(seed)
+  for face in before.faces() {
+    if rng.below(3) == 0 {
+      _ = before.remove_face(face) catch :would_pinch_boundary {}
+    }
+  }
+
+  tolerance = tolerances[Int(seed % 4)]
+  var panel = copy before
+  measured = decimate_within(edit panel, tolerance, 0, pins)
+  expect_kept(before, panel)
+  expect measured.error <= tolerance
+  expect (measured.error - distances.greatest(before, panel)).abs() < 1e-11
 }
