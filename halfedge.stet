@@ -19,7 +19,8 @@ import ./core/geometry
 import ./core/pool { Pool }
 import ./core/topology {
   Merge, Topology, chord_joins, edge_of, ends_are_here, first_half, has_no_slits,
-  have_different_origins, no_face, tips_are_new, turn_begins, turn_once, twin, two_spokes_are_made,
+  have_different_origins, no_face, removal_keeps_shared_vertices, tips_are_new, turn_begins,
+  turn_once, twin, two_spokes_are_made,
 }
 import ./core/wiring
 

@@ -26,6 +26,14 @@ pub proof fn removed_ids_stay_removed(first: AnyMesh, second: AnyMesh, third: An
   }
 }
 
+// A cap may reuse the index of the face that it replaces, but never has its id.
+pub fn replace_face(edit mesh: AnyMesh, face: FaceId, rim: HalfedgeId) {
+  claim if succeeds { not mesh.has_face(face) }
+
+  removed = mesh.remove_face(face)
+  _ = mesh.cap_hole(rim, removed)
+}
+
 // The calls that lend the user's data refuse just the ids that the mesh doesn't have.
 pub fn read_data(mesh: AnyMesh, vertex: VertexId, edge: EdgeId, face: FaceId) -> (Int, Int, Int) {
   claim succeeds == (mesh.has_vertex(vertex) and mesh.has_edge(edge) and mesh.has_face(face))

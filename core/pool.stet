@@ -109,6 +109,13 @@ pub spec fn Pool.is_same_at(self, index: Int, earlier: Pool<T>) -> Bool {
   @has(index) and earlier.has(index) and identical(@slots[index], earlier.slots[index])
 }
 
+// Whether every element here was in the earlier pool, with the same stamp and value.
+pub spec fn Pool.is_part_of(self, earlier: Pool<T>) -> Bool {
+  every index in 0..@slots.size {
+    if @has(index) { @is_same_at(index, earlier) }
+  }
+}
+
 pub spec fn Pool.differs_only_at(self, changed: Int, earlier: Pool<T>) -> Bool {
   @slots.size >= earlier.slots.size and every index, slot in @slots {
     index == changed or (index < earlier.slots.size and identical(slot, earlier.slots[index]))

@@ -135,22 +135,7 @@ fn Topology.erase_edge(edit self, side: Int) {
     }
   }
 
-  claim every h in 0..@links.size {
-    (back, heir) = (twin(side), (old self).next(side))
-    if @is_linked(h)
-        and (old self).next(heir) == side
-        and (old self).origin(side) != (old self).target(side)
-        and heir != back {
-      @next(h)
-        == if h == heir {
-          (old self).next(back)
-        } else if h == (old self).previous(back) {
-          heir
-        } else {
-          (old self).next(h)
-        }
-    }
-  }
+  claim if (old self).origin(side) != (old self).target(side) { @has_erased_links(old self, side) }
 
   back = twin(side)
   proof wired_at(self, side)

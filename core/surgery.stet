@@ -69,20 +69,69 @@ pub fn Topology.add_face(edit self, start: Int, face: Int) {
 // Makes a hole of a face. An edge that's left with a hole on both sides goes, and so does a vertex
 // that's left with no edge.
 pub fn Topology.remove_face(edit self, face: Int) {
+  proved require @is_manifold() and @has_face(face) and not @would_pinch_without(face)
+  claim @is_manifold() and @is_removal(old self, face)
+
   sides = @sides(face)
+  @open_face(face)
+  for at, side in sides {
+    invariant @is_partial_removal(old self, face) and @has_lost_just(old self, sides[..at])
+
+    proof side_is_still_here(old self, self, face, sides, at)
+    spec earlier = self
+    if @is_on_hole(twin(side)) {
+      @remove_bare_edge(side)
+      proof erasure_goes_on_removing(old self, earlier, self, face, side)
+    }
+  }
+
+  proof {
+    last_side_ends_removal(old self, self, face, sides)
+    removal_makes_manifold(old self, self, face)
+  }
+}
+
+// Makes a face's loop a hole, which may leave edges that have no face.
+fn Topology.open_face(edit self, face: Int) {
+  proved require @is_surface() and @has_face(face)
+  claim @is_partial_removal(old self, face) and @has_same_halfedges(old self)
+
+  proof unfold @is_surface()
+  proof loops_have_one_face(self)
   @set_faces(@face_starts[face], no_face)
   @face_starts[face] = unlinked
-  for side in sides {
-    if @is_on_hole(twin(side)) { @remove_bare_edge(side) }
+  proof {
+    same_order_makes_same_rings(old self, self)
+    prove @has_one_fan_per_vertex()
+    prove @has_face_starts()
   }
 }
 
 // Removes an edge that has no face, and either end of it that has no other edge.
 fn Topology.remove_bare_edge(edit self, halfedge: Int) {
+  proved require @is_oriented() and @has_one_fan_per_vertex() and @is_bare(halfedge)
+  claim @is_oriented() and @has_one_fan_per_vertex() and @has_erased_links(old self, halfedge)
+  claim identical(@face_starts, old @face_starts)
+
   back = twin(halfedge)
-  @vertex_starts[@origin(halfedge)] = @other_in_fan(halfedge)
-  @vertex_starts[@origin(back)] = @other_in_fan(back)
+  (origin, target) = (@origin(halfedge), @origin(back))
+  (at_origin, at_target) = (@other_in_fan(halfedge), @other_in_fan(back))
+  proof wired_at(self, halfedge)
+  proof wired_at(self, back)
   @erase_edge(halfedge)
+  @vertex_starts[origin] = at_origin
+  @vertex_starts[target] = at_target
+  proof {
+    prove @has_erased_links(old self, halfedge)
+    prove @is_oriented()
+    erasure_keeps_fans(old self, self, halfedge)
+    fan_of_one(old self, halfedge)
+    fan_of_one(old self, back)
+    prove @has_vertex_starts()
+    prove every h in 0..@links.size {
+      if @is_linked(h) { @has_vertex(@origin(h)) }
+    }
+  }
 }
 
 // Another half-edge that leaves the same vertex, or unlinked if there's none.

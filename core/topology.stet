@@ -5,7 +5,7 @@
 
 part manifold, surgery, relinking
 part proofs/walks, proofs/changes, proofs/edge_splits, proofs/face_splits
-part proofs/collapse_steps, proofs/collapses
+part proofs/collapse_steps, proofs/collapses, proofs/removals
 
 import ./proofs/rings
 
