@@ -75,6 +75,7 @@ pub fn Topology.remove_face(edit self, face: Int) {
   sides = @sides(face)
   @open_face(face)
   for at, side in sides {
+    // This isn't a surface until the last bare edge has gone, but each vertex keeps one fan.
     invariant @is_partial_removal(old self, face) and @has_lost_just(old self, sides[..at])
 
     proof side_is_still_here(old self, self, face, sides, at)
@@ -96,7 +97,6 @@ fn Topology.open_face(edit self, face: Int) {
   proved require @is_surface() and @has_face(face)
   claim @is_partial_removal(old self, face) and @has_same_halfedges(old self)
 
-  proof unfold @is_surface()
   proof loops_have_one_face(self)
   @set_faces(@face_starts[face], no_face)
   @face_starts[face] = unlinked
@@ -122,15 +122,10 @@ fn Topology.remove_bare_edge(edit self, halfedge: Int) {
   @vertex_starts[origin] = at_origin
   @vertex_starts[target] = at_target
   proof {
-    prove @has_erased_links(old self, halfedge)
-    prove @is_oriented()
     erasure_keeps_fans(old self, self, halfedge)
     fan_of_one(old self, halfedge)
     fan_of_one(old self, back)
     prove @has_vertex_starts()
-    prove every h in 0..@links.size {
-      if @is_linked(h) { @has_vertex(@origin(h)) }
-    }
   }
 }
 

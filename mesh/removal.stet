@@ -79,7 +79,6 @@ fn would_pinch_corner(topology: Topology, side: Int) -> Bool {
   spec is_sound = topology.is_surface() and topology.is_linked(side)
   claim if is_sound { result == topology.only_touches_hole(side) }
 
-  proof if is_sound { ends_are_here(topology, side) }
   not topology.is_on_hole(twin(side))
     and not topology.is_on_hole(topology.rotate(side))
     and topology.hole_at(topology.origin(side)) is not none

@@ -73,11 +73,6 @@ proof fn side_is_still_here(before: Topology, now: Topology, face: Int, sides: [
   claim now.is_linked(sides[at]) and now.is_linked(twin(sides[at]))
   claim now.is_on_hole(twin(sides[at])) == before.is_on_hole(twin(sides[at]))
   claim if now.is_on_hole(twin(sides[at])) { now.is_bare(sides[at]) }
-
-  sound_at(before, sides[at])
-  wired_at(before, sides[at])
-  prove now.is_linked(sides[at])
-  wired_at(now, sides[at])
 }
 
 // Only half-edges on holes led into a bare edge, so the other faces' loops are as they were.
@@ -92,10 +87,6 @@ proof fn erasure_goes_on_removing(
   require after.is_oriented(), after.has_one_fan_per_vertex(), after.has_erased_links(earlier, side)
   require identical(after.face_starts, earlier.face_starts)
   claim after.is_partial_removal(before, face)
-
-  wired_at(earlier, side)
-  wired_at(earlier, twin(side))
-  prove after.has_face_starts()
 }
 
 proof fn last_side_ends_removal(before: Topology, after: Topology, face: Int, sides: [Int]) {
@@ -107,18 +98,6 @@ proof fn last_side_ends_removal(before: Topology, after: Topology, face: Int, si
   }
 
   claim after.is_removal(before, face)
-
-  prove every h in 0..after.links.size {
-    after.is_linked(h) == (before.is_on_another(h, face) or before.is_on_another(twin(h), face))
-  } by {
-    if before.is_linked(h) {
-      sound_at(before, h)
-      wired_at(before, h)
-    } else if before.is_linked(twin(h)) {
-      sound_at(before, twin(h))
-      wired_at(before, twin(h))
-    }
-  }
 }
 
 // Whether an edge has gone, and the loops that led into it at each end now go straight on.
@@ -174,10 +153,8 @@ proof fn erasure_keeps_fans(before: Topology, after: Topology, halfedge: Int) {
   } by {
     if before.is_linked(h) {
       wired_at(before, h)
-      if after.is_linked(h) { wired_at(after, h) }
       if after.is_linked(before.previous(h)) { wired_at(after, before.previous(h)) }
       if after.is_linked(before.previous(halfedge)) { wired_at(after, before.previous(halfedge)) }
-      if after.is_linked(before.previous(back)) { wired_at(after, before.previous(back)) }
     }
   }
 
@@ -196,16 +173,7 @@ proof fn fan_of_one(t: Topology, lone: Int) {
     }
   }
 
-  if t.rotate(lone) == lone {
-    prove every h in 0..t.links.size {
-      if t.is_linked(h) { (t.rotate(h) == lone) == (h == lone) }
-    } by {
-      wired_at(t, lone)
-      if t.is_linked(h) { wired_at(t, h) }
-    }
-
-    spreads_around_vertices(t, h => Int(h == lone))
-  }
+  if t.rotate(lone) == lone { spreads_around_vertices(t, h => Int(h == lone)) }
 }
 
 proof fn removal_keeps_loops(before: Topology, after: Topology, face: Int) {
@@ -213,30 +181,12 @@ proof fn removal_keeps_loops(before: Topology, after: Topology, face: Int) {
   claim after.has_one_loop_per_face()
 
   nexts_stay_in_loops(after)
-  prove every h in 0..before.links.size {
-    if before.is_linked(h) {
-      before.is_on_another(before.next(h), face) == before.is_on_another(h, face)
-    }
-  } by {
-    if before.is_linked(h) { wired_at(before, h) }
-  }
 
   spreads_around_faces(before, h => if before.is_on_another(h, face) {
     after.loop_name(h)
   } else {
     0
   })
-
-  prove every a in 0..after.links.size {
-    every b in 0..after.links.size {
-      if after.is_linked(a)
-          and after.is_linked(b)
-          and after.face(a) == after.face(b)
-          and not after.is_on_hole(a) {
-        after.loop_name(a) == after.loop_name(b)
-      }
-    }
-  }
 }
 
 // Whether a face other than this one has the vertex as a corner.
@@ -249,33 +199,19 @@ pub proof fn removal_keeps_shared_vertices(before: Topology, after: Topology, fa
   claim every vertex: Int {
     after.has_vertex(vertex) == before.is_corner_of_another(vertex, face)
   } by {
-    if after.has_vertex(vertex) {
-      start = after.vertex_starts[vertex]
-      sound_at(before, start)
-      wired_at(before, start)
-      wired_at(before, twin(start))
-      prove before.is_on_another(start, face)
-        or before.is_on_another(before.next(twin(start)), face)
-    }
+    if after.has_vertex(vertex) { wired_at(before, twin(after.vertex_starts[vertex])) }
   }
 
+  // Only the face's own corners can go.
   claim every vertex: Int {
-    if after.has_vertex(vertex) {
-      before.has_vertex(vertex)
-    } else if before.has_vertex(vertex) {
-      any side in 0..before.links.size {
+    if after.has_vertex(vertex) != before.has_vertex(vertex) {
+      before.has_vertex(vertex) and any side in 0..before.links.size {
         before.leaves(side, vertex) and before.is_side_of(side, face)
       }
-    } else {
-      true
     }
   } by {
-    unfold before.is_surface()
     if before.has_vertex(vertex) {
       start = before.vertex_starts[vertex]
-      sound_at(before, start)
-      wired_at(before, start)
-      wired_at(before, twin(start))
       prove before.leaves(before.next(twin(start)), vertex)
     }
   }
@@ -286,7 +222,6 @@ proof fn removal_pinches_nothing(before: Topology, after: Topology, face: Int) {
   require before.is_surface(), not before.would_pinch_without(face), after.is_removal(before, face)
   claim after.has_no_repeated_corner()
 
-  prove before.has_no_repeated_corner()
   prove every side in 0..after.links.size {
     every rim in 0..after.links.size {
       if after.is_linked(side)
@@ -297,10 +232,7 @@ proof fn removal_pinches_nothing(before: Topology, after: Topology, face: Int) {
       }
     }
   } by {
-    if before.is_linked(side) {
-      wired_at(before, side)
-      wired_at(before, before.previous(side))
-    }
+    if before.is_linked(side) { wired_at(before, side) }
   }
 }
 
@@ -308,28 +240,15 @@ proof fn removal_makes_manifold(before: Topology, after: Topology, face: Int) {
   require before.is_manifold(), not before.would_pinch_without(face), after.is_removal(before, face)
   claim after.is_manifold()
 
-  unfold before.is_surface()
   removal_keeps_loops(before, after, face)
   removal_pinches_nothing(before, after, face)
   prove every h in 0..after.links.size {
     if after.is_linked(h) {
       after.is_linked(twin(h)) and after.target(h) == before.target(h)
     }
-  } by {
-    if after.is_linked(h) { wired_at(after, h) }
   }
 
-  prove after.edges_have_two_sides()
-  prove after.has_no_doubled_edge()
   prove every h in 0..after.links.size {
     if after.is_linked(h) and not after.is_on_boundary(h) { not after.is_flat_at(h) }
-  } by {
-    if after.is_linked(h) and not after.is_on_boundary(h) and after.is_flat_at(h) {
-      wired_at(after, h)
-      wired_at(after, after.next(h))
-      wired_at(after, twin(h))
-      wired_at(after, after.next(twin(h)))
-      prove before.is_flat_at(h)
-    }
   }
 }
