@@ -142,6 +142,8 @@ These hold for every call that returns or is refused. Nothing proves that a call
 - Once an element is removed, the mesh never has its id again, and every edit refuses that id. The walks, and the calls that lend your data, refuse just the ids that the mesh doesn't have.
 - `outgoing` and `sides` find just the half-edges of their vertex or face, and `halfedge_between` finds one exactly when there is one.
 - Splitting an edge, or a face at its center, is refused only for an id that the mesh doesn't have or a fraction that's out of range.
+- Removing a face returns its data, and takes just that face and the edges and vertices that no other face uses. All the rest keep their ids and data, the other faces keep their sides and corners, and the removed face's sides that stay run along a hole.
+- A removal is refused exactly when the mesh doesn't have the face, which gives `:removed_face`, or the face touches the boundary at a corner but along neither side there.
 - Decimation says that it reached its target exactly when it did.
 - Decimation never removes a vertex that it found to be locked, pinned or a junction. Those, and each seam vertex that it found and that stays, keep their ids and data exactly. Finding them is only tested.
 - A tolerance is refused as invalid exactly when it's negative or not a number, and the error is 0 if no triangle was removed.
@@ -156,8 +158,9 @@ A bug in one of these would cause a panic or a refused build, and not a broken m
 ## What's only tested
 Random runs of all the edits are compared with a naive model on polygon lists. Where geometry decides the result, as in filling and decimation, the model judges what the mesh chose.
 - That components, boundary loops and tunnels are each kept, and not just the sum above, and that filling closes just the hole that you named.
-- That a build or an edit gives the polygons that it should, and that the ids of what it doesn't remove stay good.
-- That the builder and the other edits refuse nothing that's sound, and which reason a refusal gives. The proofs would allow a collapse or a fill that's always refused, and a decimation that stops short at once.
+- That a build, or an edit other than a removal, gives the polygons that it should, and that the ids of what it doesn't remove stay good.
+- That a removal which is refused for touching the boundary would really have left something that isn't a manifold.
+- That the builder and the other edits refuse nothing that's sound, and which reason their refusals give. The proofs would allow a collapse or a fill that's always refused, and a decimation that stops short at once.
 - What the other walks find, and the order of every walk.
 - Where your data goes, including through decimation.
 - Which vertices are found to be locked, pinned, junctions or on seams, that seams and regions are kept, and that seam edges keep their ids.
