@@ -131,12 +131,12 @@ fn main() {
 With all three, a million triangles take about 2 to 6 times as long as with none.
 
 ## What's proved
-These hold for every call that returns or is refused. Nothing proves that a call won't panic or run forever. A generic call is proved for the types and functions that the demo, test/ and proved.stet give it, or for Int if they don't call it.
+These hold for every call that returns or is refused. Nothing proves that a call won't panic or run forever. The proofs here use sample data types and functions, not yours: those in the demo, test/ and proved.stet, or else Int.
 - A mesh is always a consistently oriented manifold, as core/manifold.stet defines one. Every edit is proved to keep all of this, and a new mesh is checked for it as it's built:
   - Half-edges come in opposite pairs, and run head to tail in closed loops that each have one face or none.
   - Each vertex has one fan, which a hole interrupts at most once. Each face has one loop, and no corner twice.
   - An edge joins two different vertices, and lies between two different faces, or a face and a hole. No edge is doubled, and no two triangles are back to back.
-- The links lead to just the vertices, edges and faces that the mesh has, and never to a removed one. `vertices()`, `edges()` and `faces()` list just those, and their sizes are the three counts.
+- Every vertex, edge and face is linked into the surface, and nothing is linked to a removed one. `vertices()`, `edges()` and `faces()` list each one once.
 - A refused edit leaves the mesh and its data exactly as they were.
 - Splits, collapses, triangulation, subdivision and decimation keep vertices − edges + faces the same, and filling or capping a hole adds one to it.
 - Once an element is removed, the mesh never has its id again, and every edit refuses that id. The walks, and the calls that lend your data, refuse just the ids that the mesh doesn't have.
@@ -145,11 +145,11 @@ These hold for every call that returns or is refused. Nothing proves that a call
 - Removing a face returns its data, and takes just that face and the edges and vertices that no other face uses. All the rest keep their ids and data, the other faces keep their sides and corners, and the removed face's sides that stay run along a hole.
 - A removal is refused exactly when the mesh doesn't have the face, which gives `:removed_face`, or the face touches the boundary at a corner but along neither side there.
 - Decimation says that it reached its target exactly when it did.
-- Decimation never removes a vertex that it found to be locked, pinned or a junction. Those, and each seam vertex that it found and that stays, keep their ids and data exactly. Finding them is only tested.
+- Decimation never removes or changes a vertex that it found to be locked, pinned or a junction. One that it found to be on a seam either goes, or keeps its id and data exactly. Finding them is only tested.
 - A tolerance is refused as invalid exactly when it's negative or not a number, and the error is 0 if no triangle was removed.
 
 ## What's checked at run time
-A bug in one of these would cause a panic or a refused build, and not a broken mesh.
+These checks turn a bug into a panic or a refused build, so that you never get a mesh that isn't a manifold. They don't show that it's the mesh you asked for.
 - The builder isn't proved to wire a mesh rightly. Each build ends with a check, which is proved to pass only manifolds.
 - Each cut that ear clipping or Loop subdivision plans is checked not to double an edge.
 - A decimation with a tolerance ends by measuring its distances again, and checks that they're within it but for rounding. The error is then capped at the tolerance, and is proved to be no more.
@@ -161,10 +161,11 @@ Random runs of all the edits are compared with a naive model on polygon lists. W
 - That a build, or an edit other than a removal, gives the polygons that it should, and that the ids of what it doesn't remove stay good.
 - That a removal which is refused for touching the boundary would really have left something that isn't a manifold.
 - That the builder and the other edits refuse nothing that's sound, and which reason their refusals give. The proofs would allow a collapse or a fill that's always refused, and a decimation that stops short at once.
+- That `to_polygons` copies the mesh out faithfully, and that `vertex`, `edge` and `face` give you the right element's data. The proofs are about the mesh itself, and not the lists that you save.
 - What the other walks find, and the order of every walk.
-- Where your data goes, including through decimation.
+- Where your data goes, apart from in a removal and at the vertices that decimation has to leave alone.
 - Which vertices are found to be locked, pinned, junctions or on seams, that seams and regions are kept, and that seam edges keep their ids.
 - That the distances are measured rightly, and so that the result is within the tolerance and the error doesn't understate it. The tests compare the error with a search of every triangle.
 - All of the geometry, including how far a collapse may turn a triangle, and that a flat outline's triangles don't overlap.
-- The running times. test/local.stet fails if any local edit, or the walks, take 20 times as long beside a million triangles as on a small mesh. test/crowded.stet fails if decimating a fan, a strip or a tube takes 30 times as long as a plain sheet, with or without a tolerance. test/options.stet fails if all three options make a million triangles take 15 times as long. test/large.stet runs the rest at full size and prints their times, but sets no limit on those.
+- The running times. test/local.stet fails if any local edit, or the walks, take 20 times as long beside a million triangles as on a small mesh. test/crowded.stet fails if decimating a fan, a strip or a tube takes 30 times as long as a plain sheet, with no tolerance or a tight one. It doesn't try a loose or infinite one, which can be far slower. test/options.stet fails if all three options make a million triangles take 15 times as long. test/large.stet runs the rest at full size and prints their times, but sets no limit on those.
 - That a program which imports the package can prove it. slow/importer.sh tries that, and the examples above.
