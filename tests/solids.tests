@@ -51,14 +51,17 @@ pub fn gridded_cube(size: Int) -> Solid {
   from_polygons(points, triangles)
 }
 
-// The points of a grid of unit squares, which face up.
-pub fn sheet_points(size: Int) -> List<Point> {
+// The points of a grid of unit squares, row by row.
+pub fn grid_points(across: Int, up: Int) -> List<Point> {
   List.filled_by(
-    (size + 1) * (size + 1),
-    at => vec3(F64(at % (size + 1)), F64(at / (size + 1)), 0.0),
+    (across + 1) * (up + 1),
+    at => vec3(F64(at % (across + 1)), F64(at / (across + 1)), 0.0),
   )
 }
 
+pub fn sheet_points(size: Int) -> List<Point> { grid_points(size, size) }
+
+// A square grid of halved cells, which face up.
 pub fn sheet(size: Int) -> Solid {
   from_polygons(sheet_points(size), samples.halved(samples.grid(size, size)))
 }
