@@ -1,6 +1,6 @@
 // Triangulates flat outlines of any shape that doesn't cross itself. They're drawn on whole
 // numbers, so that whether they cross, and which way a triangle faces, are judged exactly.
-import halfedge { blend_vertices, from_polygons }
+import halfedge { Point, blend_vertices, from_polygons }
 import random { Rng }
 import vectors { vec3 }
 
@@ -51,6 +51,17 @@ fn random_outline(edit rng: Rng, cell: Int) -> List<Spot> {
 
 fn first(a: Int, _b: Int, _fraction: F64) -> Int { a }
 
+// Triangulates an outline whose corners are at some points. The triangles' signed areas add up to
+// the outline's, so whatever faces the other way is overlap.
+fn overlap(outline: [Spot], points: [Point]) -> Int {
+  corners = List.filled_by(outline.size, at => Int(at))
+  var mesh = from_polygons(corners, [corners])
+  mesh.triangulate(at => points[at], blend_vertices<Int>(first))
+  areas = mesh.to_polygons().polygons
+    .map(at => twice_area(outline[at[0]], outline[at[1]], outline[at[2]]))
+  areas.sum(area => area.abs()) - areas.sum().abs()
+}
+
 // A cell is this many digits wide, and a gap can be as narrow as one over its square. With more
 // digits, the floats that the mesh is given couldn't hold every gap, and would cross.
 type Digits = Int where 1 <= it <= 6
@@ -90,15 +101,85 @@ test "triangles cover an outline once, however close its corners are" (
       }
     }
 
-    corners = List.filled_by(outline.size, at => Int(at))
-    var mesh = from_polygons(corners, [corners])
-    mesh.triangulate(at => points[at], blend_vertices<Int>(first))
+    // A sliver's worth is allowed.
+    expect F64(overlap(outline, points)) < 1e-3 * F64(cell * cell)
+  }
+}
 
-    // The signed areas add up to the outline's, so whatever faces the other way is overlap. A
-    // sliver's worth is allowed.
-    areas = mesh.to_polygons().polygons
-      .map(at => twice_area(outline[at[0]], outline[at[1]], outline[at[2]]))
-    overlap = areas.sum(area => area.abs()) - areas.sum().abs()
-    expect F64(overlap) < 1e-3 * F64(cell * cell)
+// The steps to a vertex's neighbors in a grid of halved cells, counterclockwise.
+const steps: [Spot; 6] = [(1, 0), (1, 1), (0, 1), (-1, 0), (-1, -1), (0, -1)]
+
+// Joins triangles of a grid to an outline one at a time, each by one side. Where its branches meet,
+// they leave slits between them, or touch at a corner.
+fn branching_outline(edit rng: Rng, size: Int) -> List<Spot> {
+  var outline: List<Spot> = [(0, 0), (1, 0), (1, 1)], taken = Set.of([outline.sorted()]), at = 0
+  wanders = rng.below(2) == 0
+  for _ in 0..rng.below(12 * size * size) {
+    at = (at + if wanders { rng.below(3) } else { rng.below(outline.size) }) % outline.size
+    (a, b) = (outline[at], outline[(at + 1) % outline.size])
+    direction = steps.find((b.0 - a.0, b.1 - a.1)) else panic("each side is one step")
+    outward = steps[(direction + 5) % 6]
+    tip = (a.0 + outward.0, a.1 + outward.1)
+    triangle = [a, b, tip].sorted()
+    if 0 <= tip.0 <= size and 0 <= tip.1 <= size and not taken.has(triangle) {
+      taken.add(triangle)
+      outline.insert(at + 1, tip)
+    }
+  }
+
+  outline
+}
+
+// Where the lines of a grid go when some of its columns or rows are given no width.
+fn uneven_lines(edit rng: Rng, size: Int) -> List<Int> {
+  var lines: List<Int> = [0]
+  closed_in_four = rng.below(4)
+  for at in 0..size {
+    lines.push(lines[at] + if rng.below(4) < closed_in_four { 0 } else { 1 + rng.below(3) })
+  }
+
+  lines
+}
+
+// Closing up columns and rows can't make an outline cross itself, but leaves it with pinches,
+// spikes and corridors, often several deep. Some corners along straight runs are then dropped, so
+// that others touch the middle of a side.
+fn touching_outline(edit rng: Rng) -> List<Spot> {
+  size = 2 + rng.below(6)
+  (xs, ys) = (uneven_lines(edit rng, size), uneven_lines(edit rng, size))
+  var outline = branching_outline(edit rng, size).map(((x, y)) => (xs[x], ys[y]))
+  for _ in 0..rng.below(3) * outline.size {
+    at = rng.below(outline.size)
+    (before, after) = ((at + outline.size - 1) % outline.size, (at + 1) % outline.size)
+    if outline.size > 3 and is_on(outline[before], outline[after], outline[at]) {
+      _ = outline.remove(at)
+    }
+  }
+
+  start = rng.below(outline.size)
+  outline[start..] + outline[..start]
+}
+
+type Plane = level | upright | tilted | far_off | huge | tiny | in_32_bits
+
+fn Plane.point_at(self, spot: Spot) -> Point {
+  (x, y) = (F64(spot.0), F64(spot.1))
+  tilted = vec3(0.6, 0.0, 0.8) * x + vec3(-0.64, 0.6, 0.48) * y
+  match self {
+    :level => vec3(x, y, 0.0)
+    :upright => vec3(3.0, x, y)
+    :tilted => tilted
+    :far_off => tilted + vec3(1e6, -3e5, 7e4)
+    :huge => tilted * 1e300
+    :tiny => tilted * 1e-300
+    :in_32_bits => tilted.to_f32().to_f64()
+  }
+}
+
+test "triangles cover an outline once, however it touches itself" (plane: Plane, seed: u64) {
+  var rng = random.new(seed)
+  for _ in 0..20 {
+    outline = touching_outline(edit rng)
+    expect overlap(outline, outline.map(spot => plane.point_at(spot))) == 0
   }
 }

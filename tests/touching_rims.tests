@@ -1,6 +1,7 @@
 // Flat holes whose rims touch or run along themselves, without crossing.
 import halfedge { HalfedgeId, Point, from_polygons }
 import math
+import random { Rng }
 import vectors { vec3 }
 import ./checks { expect_sound }
 import ./samples
@@ -60,4 +61,47 @@ test "a crack with no width is filled with no area" {
   var mesh = cracked_sheet()
   expect patch_areas(edit mesh, rim_of(mesh, 160)[each(0, 1, 57)]) == List.filled(158, 0.0)
   expect math.sum(areas_from_above(mesh)) == 3600.0
+}
+
+// A sheet that has lost some triangles and been cut along some edges. Each fan that's left has a
+// vertex of its own.
+fn torn_sheet(edit rng: Rng) -> Solid {
+  (losses, cuts) = (rng.below(5), rng.below(4))
+  triangles = samples.halved(samples.grid(7, 7)).filter(_ => rng.below(16) >= losses)
+  corners = triangles.flat_map(triangle => triangle)
+
+  // Each corner starts as a fan of its own, and an edge that isn't cut joins the fans at its ends.
+  var fans = List.filled_by(corners.size, at => Int(at)), sides = Map<(Int, Int), (Int, Int)>()
+  for start in 0..corners.size {
+    end = start - start % 3 + (start + 1) % 3
+    sides[(corners[start], corners[end])] = (start, end)
+    (other_start, other_end) = sides.get((corners[end], corners[start])) else continue
+    if rng.below(12) < cuts { continue }
+    for (here, there) in [(start, other_end), (end, other_start)] {
+      (gone, kept) = (fans[here], fans[there])
+      fans = fans.map(fan => if fan == gone { kept } else { fan })
+    }
+  }
+
+  (used, points) = (Set.of(fans).keys(), solids.sheet_points(7))
+  from_polygons(
+    used.map(fan => points[corners[fan]]),
+    List.filled_by(triangles.size, at => {
+      fans[3 * at..3 * at + 3].map(fan => used.find(fan) else panic("every fan is used"))
+    }),
+  )
+}
+
+test "every hole and crack in a torn sheet is covered once, facing up" (seed: u64) {
+  var rng = random.new(seed), mesh = torn_sheet(edit rng)
+  for rim in mesh.boundary_loops() {
+    area = math.sum(rim.map(side => {
+      mesh.vertex(mesh.origin(side)).cross(mesh.vertex(mesh.target(side))).z / 2.0
+    }))
+
+    // The outer rim of a piece runs the other way.
+    if area < 0.0 { continue }
+    areas = patch_areas(edit mesh, rim[rng.below(rim.size)])
+    expect areas.all(piece => piece >= 0.0) and math.sum(areas) == area
+  }
 }
