@@ -14,12 +14,14 @@
 8. Decimation never removes or changes a junction or a locked vertex. Any other seam vertex either stays exactly as it was, or merges into a neighbor along its seam.
 9. A decimated mesh is within my tolerance, and the reported error never understates how far it is, allowing for rounding.
 10. Removing a face takes just that face, with the edges and vertices that only it used. Everything else keeps its id and its data, and each of its sides that stays runs along the hole.
+11. A flat outline that doesn't cross itself is covered exactly once, even if it touches or runs along itself, unless a cut that it needs is already an edge.
 
 ## Other rules that a user would notice
 - A mesh can always be written out as a polygon list and read back. So a face has three or more different corners, two vertices share at most one edge, every vertex has a face, and no two triangles are back to back on the same three corners.
 - When a list has several faults, the builder reports the first that it finds.
 - A face keeps its first corner when one of its edges is split, but may start elsewhere once it's cut.
-- Filling or triangulating an outline that has two corners in one place gives a triangle with no area there.
+- Filling or triangulating gives a triangle with no area where two corners in a row are in one place, or where the outline doubles straight back. A slit that ends inside the outline is closed up in that way, and then covered over.
+- An outline that crosses itself by less than about a millionth of its size is taken to touch itself there.
 - Decimation removes one or two triangles at a time, so it may end one below its target.
 - Decimation turns down a collapse that would turn a triangle by more than about 78 degrees, or squash it into a line. A triangle that's a line already may not open out against the way that its surroundings face.
 - A knot of slivers can block collapses that would cost nothing, so a very low target may be met by changing the shape elsewhere.

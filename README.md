@@ -55,7 +55,7 @@ A refused edit fails with a `Refusal`, such as `:would_pinch_boundary`.
 | `split_face_at_center(face, blend)` | Cuts a face into triangles around a new vertex. |
 | `collapse_edge(halfedge, fraction, blend)` | Merges the origin into the target. Triangles beside the edge go, and other faces lose a corner. `collapse_refusal(edge)` asks first. |
 | `remove_face(face)` | Removes a face, with the edges and vertices that only it used, and returns its data. Its other sides keep their ids and run along the hole, so any of them can fill it. It may open a hole, widen one, join two, cut a piece in two or leave an empty mesh. It fails with `:would_pinch_boundary` if the face touches the boundary at a corner but along neither side there, so remove a patch by working out from one face. For that reason, a triangle can't join two holes or cut a piece in two. |
-| `fill_hole(rim, data, position, blend)` | Closes a hole with triangles between its own vertices, by ear clipping. It adds a vertex only if clipping any of the corners that are left would double an edge. Triangles may overlap if the rim crosses itself when it's flattened, or if the cuts that it needs are already edges. `cap_hole(rim, data)` uses one face. Neither will close the back of a lone triangle. |
+| `fill_hole(rim, data, position, blend)` | Closes a hole with triangles between its own vertices, by ear clipping. It adds a vertex only if clipping any of the corners that are left would double an edge. A flat rim may touch or run along itself, as a crack does, and gets triangles with no area there. Triangles may overlap if the rim crosses itself when it's flattened, or if the cuts that it needs are already edges. `cap_hole(rim, data)` uses one face. Neither will close the back of a lone triangle. |
 | `triangulate(position, blend)` | Cuts every face into triangles in the same way. `triangulate_face` cuts one. |
 | `subdivide_loop(blend)` | Smooths a mesh of triangles, making four of each. |
 | `subdivide_catmull_clark(blend)` | Smooths any mesh, into quads. In both schemes, a boundary is smoothed as a curve, and a vertex that has only one face stays put. |

@@ -1,4 +1,4 @@
-// Finds whether a triangle covers any of a flat polygon's corners, without trying them all.
+// Finds the corners of a flat polygon that are near a triangle, without trying them all.
 //
 // Corners that are close in order are close in space. So a binary tree of boxes over the corners,
 // in their own order, lets a search pass over most of them.
@@ -22,12 +22,12 @@ fn Bounds.overlaps(self, other: Bounds, slack: F64) -> Bool {
   gap.x <= slack and gap.y <= slack
 }
 
-// Whether any of the box is on the left of the line from start to end.
-fn Bounds.reaches_left_of(self, start: Vec2<F64>, end: Vec2<F64>, margin: F64) -> Bool {
+// Whether any of the box is on the left of the line from start to end, or about that close to it.
+fn Bounds.reaches_left_of(self, start: Vec2<F64>, end: Vec2<F64>, slack: F64) -> Bool {
   along = end - start
   x = if along.y > 0.0 { @low.x } else { @high.x }
   y = if along.x > 0.0 { @high.y } else { @low.y }
-  along.cross(vec2(x, y) - start) >= -margin * along.length_squared()
+  along.cross(vec2(x, y) - start) >= -slack * (along.x.abs() + along.y.abs())
 }
 
 // Node 1 is the root, node k has the children 2k and 2k + 1, and the second half is the corners.
@@ -49,24 +49,28 @@ pub fn CornerTree.remove(edit self, corner: Int) {
   }
 }
 
-// Whether a corner is in a triangle, or within a margin of it that's a fraction of its size. The
-// triangle has to be counterclockwise. Corners in the same places as its own don't count.
-pub fn CornerTree.any_within(self, triangle: [Vec2<F64>; 3], margin: F64) -> Bool {
+// Whether any corner that's in a triangle, or within about the slack of it, passes a test. The
+// triangle has to be counterclockwise.
+pub fn CornerTree.any_within(
+  self,
+  triangle: [Vec2<F64>; 3],
+  slack: F64,
+  passes: fn(Int) -> Bool,
+) -> Bool {
   [a, b, c] = triangle
   around = Bounds.of(a).union(Bounds.of(b)).union(Bounds.of(c))
-  slack = margin * (around.high - around.low).max_abs_component()
   var waiting: List<Int> = [1]
   while waiting.pop() is some(node) {
     bounds = @nodes[node]
     is_near = bounds.overlaps(around, slack)
-      and bounds.reaches_left_of(a, b, margin)
-      and bounds.reaches_left_of(b, c, margin)
-      and bounds.reaches_left_of(c, a, margin)
+      and bounds.reaches_left_of(a, b, slack)
+      and bounds.reaches_left_of(b, c, slack)
+      and bounds.reaches_left_of(c, a, slack)
     if not is_near { continue }
 
     if node < @nodes.size / 2 {
       waiting.extend([2 * node, 2 * node + 1])
-    } else if not triangle.has(bounds.low) {
+    } else if passes(node - @nodes.size / 2) {
       return true
     }
   }

@@ -2,6 +2,10 @@
 //
 // Ears are judged on the plane that fits the polygon best. If the polygon doesn't cross itself
 // there, and no cut is forbidden, the triangles cover it, and overlap by no more than slivers.
+//
+// It may touch itself, or run along itself. Wherever it doubles straight back, it has a spur, which
+// is clipped at once as a triangle with no area. With those gone, two stretches that run together
+// have to part somewhere, and that shows which is on which side.
 import vectors { Vec2, vec2, vec3 }
 import ./corner_tree { CornerTree }
 import ./geometry { Point }
@@ -12,16 +16,25 @@ pub data Ear { previous: Int, corner: Int, next: Int }
 // A gap that's less than this fraction of the lengths around it can only hold a sliver.
 const sliver_ratio = 1e-6
 
-// One that's less than this fraction may be nothing but rounding error.
-const rounding_ratio = 1e-14
+// A gap that's less than this fraction of the coordinates may be nothing but rounding error.
+const rounding_ratio = 16.0 * F64.epsilon()
 
 // Corners that are closer than this are in one place. It's well above rounding_ratio, so that a cut
 // from a corner is clear of the neighbor that's left.
 const repeat_ratio = 1e-11
 
-// From best to worst. A worse ear is clipped only if there's no better one. A cut that grazes a
-// corner leaves a sliver there, and the last two make triangles overlap.
-type Fit = clean | grazes_a_corner | covers_a_corner | not_convex
+// From best to worst. A worse ear is clipped only if there's no better one.
+type Fit =
+  | clean
+  // The outline also turns this corner the other way.
+  | has_a_twin
+  // The cut leaves a sliver beside another corner.
+  | grazes_a_corner
+  // Another corner is on the ear's edge, which may leave a triangle with no area.
+  | touches_a_corner
+  // These two make triangles overlap.
+  | covers_a_corner
+  | not_convex
 
 data Candidate { fit: Fit, cost: F64, ear: Ear }
 
@@ -33,11 +46,15 @@ fn is_better(a: Candidate, b: Candidate) -> Bool {
 // between corners that is_joined says already have an edge. The corners have to be finite.
 pub fn plan(corners: [Point], is_joined: fn(Int, Int) -> Bool) -> List<Ear> {
   var outline = Outline(corners)
-  outline.clip_repeats(repeat_ratio, is_joined)
-  outline.clip_ears(:grazes_a_corner, is_joined)
+  if outline.clip_without_overlap(is_joined) { return outline.clipped }
 
-  // If more than a triangle is left, the outline may cross itself only where noise has swapped
-  // corners that are close together.
+  // Noise may have made stretches cross that should run together, as 32-bit floats do on a slope.
+  var blurred = Outline(corners)
+  blurred.noise = sliver_ratio * blurred.extent()
+  if blurred.clip_without_overlap(is_joined) { return blurred.clipped }
+
+  // The outline may still cross itself only where noise has swapped corners that are close
+  // together.
   outline.clip_repeats(sliver_ratio, is_joined)
   outline.clip_ears(:not_convex, is_joined)
   outline.clipped
@@ -47,6 +64,9 @@ pub fn plan(corners: [Point], is_joined: fn(Int, Int) -> Bool) -> List<Ear> {
 type Outline {
   points: List<Point>,
   flat: List<Vec2<F64>>,
+  average_side: F64,
+  // A corner that's this close to a line is on it.
+  noise: F64,
   tree: CornerTree,
   ears: List<Ear?>,
   clipped: List<Ear> = [],
@@ -67,7 +87,19 @@ fn Outline.new(corners: [Point]) -> Outline {
     Ear { previous: (corner + size - 1) % size, corner, next: (corner + 1) % size }
   })
 
-  Outline { points, tree: CornerTree(flat), flat, ears }
+  var perimeter = 0.0
+  for corner, point in flat { perimeter += (flat[(corner + 1) % size] - point).length() }
+  average_side = perimeter / F64(size)
+
+  // However far off the outline is, no more than a sliver is put down to rounding.
+  noise = min(rounding_ratio, sliver_ratio * average_side)
+  Outline { points, tree: CornerTree(flat), flat, average_side, noise, ears }
+}
+
+fn Outline.extent(self) -> F64 {
+  var extent = 0.0
+  for point in @points { extent = max(extent, point.max_abs_component()) }
+  extent
 }
 
 fn Outline.ear_at(self, corner: Int) -> edit Ear {
@@ -84,49 +116,82 @@ fn Outline.clip(edit self, ear: Ear) {
 
 fn Outline.is_triangle(self) -> Bool { @clipped.size + 3 == @ears.size }
 
+fn Outline.all_corners(self) -> List<Int> { List.filled_by(@ears.size, corner => Int(corner)) }
+
+// Clips what it can, and returns whether that leaves just a triangle that isn't upside down.
+fn Outline.clip_without_overlap(edit self, is_joined: fn(Int, Int) -> Bool) -> Bool {
+  _ = @clip_each(@all_corners(), Outline.is_spur, is_joined)
+  @clip_repeats(repeat_ratio, is_joined)
+  @clip_ears(:touches_a_corner, is_joined)
+  @is_triangle() and @ears.all(left => left is not some(ear) or @turn(ear) >= 0)
+}
+
 // Clips the best ear each time, until none is left that fits as well as worst.
 fn Outline.clip_ears(edit self, worst: Fit, is_joined: fn(Int, Int) -> Bool) {
   if @is_triangle() { return }
   var candidates = Heap<Candidate>()
-  for corner, ear in @ears {
-    if ear is not none { @offer(corner, edit candidates, is_joined) }
-  }
+  for corner in 0..@ears.size { @offer(corner, edit candidates, is_joined) }
 
   while not @is_triangle() {
-    Candidate { fit, ear, .. } = candidates.pop(is_better) else return
+    Candidate { fit, cost, ear } = candidates.pop(is_better) else return
     if Int(fit) > Int(worst) { return }
     if @ears[ear.corner] != ear { continue }
-    @clip(ear)
+    if fit is :has_a_twin | :grazes_a_corner | :touches_a_corner and @overlaps(ear) {
+      candidates.push(Candidate { fit: :covers_a_corner, cost, ear }, is_better)
+      continue
+    }
 
-    // Clipping an ear can only change how its two neighbors fit.
-    @offer(ear.previous, edit candidates, is_joined)
-    @offer(ear.next, edit candidates, is_joined)
+    // Clipping a corner can only change how its two neighbors fit.
+    @clip(ear)
+    for corner in @clip_each([ear.previous, ear.next], Outline.is_spur, is_joined) {
+      @offer(corner, edit candidates, is_joined)
+    }
   }
+}
+
+// Clips each waiting corner that should go, and then tries its neighbors. Returns the corners that
+// it tried and didn't clip then.
+fn Outline.clip_each(
+  edit self,
+  take waiting: List<Int>,
+  should_go: fn(Outline, Ear) -> Bool,
+  is_joined: fn(Int, Int) -> Bool,
+) -> List<Int> {
+  var passed_over = List<Int>()
+  while not @is_triangle() {
+    corner = waiting.pop() else break
+    ear = @ears[corner] else continue
+    if should_go(self, ear) and not is_joined(ear.previous, ear.next) {
+      @clip(ear)
+      waiting.extend([ear.previous, ear.next])
+    } else {
+      passed_over.push(corner)
+    }
+  }
+
+  passed_over
+}
+
+// Whether the outline doubles straight back at a corner, or one of its sides there has no length.
+// This is judged in space, since an outline that's all spurs has no plane of its own.
+fn Outline.is_spur(self, ear: Ear) -> Bool {
+  corner = @points[ear.corner]
+  (back, onward) = (@points[ear.previous] - corner, @points[ear.next] - corner)
+  slack = @noise * max(back.max_abs_component(), onward.max_abs_component())
+  back.dot(onward) >= -slack and back.cross(onward).max_abs_component() <= slack
 }
 
 // Clips each corner that's as close to a neighbor as this fraction of an average side. The outline
 // is much the same without it, and with it, there's no telling whether the two are convex.
 fn Outline.clip_repeats(edit self, ratio: F64, is_joined: fn(Int, Int) -> Bool) {
-  if @is_triangle() { return }
-  size = @flat.size
-  var perimeter = 0.0
-  for corner, point in @flat { perimeter += (@flat[(corner + 1) % size] - point).length() }
-  least_gap = ratio * perimeter / F64(size)
-
-  var waiting = List.filled_by(size, corner => Int(corner))
-  while not @is_triangle() {
-    corner = waiting.pop() else return
-    ear = @ears[corner] else continue
-    (a, b, c) = (@flat[ear.previous], @flat[corner], @flat[ear.next])
+  least_gap = ratio * @average_side
+  _ = @clip_each(@all_corners(), (outline, ear) => {
+    [a, b, c] = outline.triangle(ear)
 
     // A run of repeats is clipped from its ends. It may be an upright row in space, within which an
     // ear would have no area.
-    is_repeat = min((b - a).length(), (c - b).length()) <= least_gap < (c - a).length()
-    if not is_repeat or is_joined(ear.previous, ear.next) { continue }
-
-    @clip(ear)
-    waiting.extend([ear.previous, ear.next])
-  }
+    min((b - a).length(), (c - b).length()) <= least_gap < (c - a).length()
+  }, is_joined)
 }
 
 fn Outline.offer(
@@ -135,16 +200,105 @@ fn Outline.offer(
   edit candidates: Heap<Candidate>,
   is_joined: fn(Int, Int) -> Bool,
 ) {
-  ear = @ear_at(corner)
+  ear = @ears[corner] else return
   if is_joined(ear.previous, ear.next) { return }
   candidates.push(Candidate { fit: @fit(ear), cost: @cost(ear), ear }, is_better)
 }
 
+fn Outline.triangle(self, ear: Ear) -> [Vec2<F64>; 3] {
+  [@flat[ear.previous], @flat[ear.corner], @flat[ear.next]]
+}
+
+// This is 1 if a corner is left of the line from start to end, -1 if it's right, and 0 if it's on
+// it.
+fn Outline.side_of(self, start: Int, end: Int, corner: Int) -> Int {
+  (along, offset) = (@flat[end] - @flat[start], @flat[corner] - @flat[start])
+  slack = @noise * max(along.max_abs_component(), offset.max_abs_component())
+  Int(along.cross(offset) > slack) - Int(along.cross(offset) < -slack)
+}
+
+fn Outline.turn(self, ear: Ear) -> Int { @side_of(ear.previous, ear.corner, ear.next) }
+
+// An ear that has corners on or beside it may yet overlap. That can take long to settle, so it's
+// left until the ear's turn comes, which it seldom does.
 fn Outline.fit(self, ear: Ear) -> Fit {
-  (a, b, c) = (@flat[ear.previous], @flat[ear.corner], @flat[ear.next])
+  [a, b, c] = @triangle(ear)
   if (b - a).cross(c - b) <= 0.0 { return :not_convex }
-  if not @tree.any_within([a, b, c], sliver_ratio) { return :clean }
-  if @tree.any_within([a, b, c], rounding_ratio) { :covers_a_corner } else { :grazes_a_corner }
+  var worst = Fit.clean
+  _ = @any_near(ear, other => {
+    fit = @fit_beside(ear, other)
+    if Int(fit) > Int(worst) { worst = fit }
+    worst is :touches_a_corner | :covers_a_corner
+  })
+
+  worst
+}
+
+// Whether any other corner that's in a convex ear, or within a sliver of it, passes a test.
+fn Outline.any_near(self, ear: Ear, passes: fn(Ear) -> Bool) -> Bool {
+  [a, b, c] = @triangle(ear)
+  size = (a.max(b).max(c) - a.min(b).min(c)).max_abs_component()
+  @tree.any_within([a, b, c], @noise + sliver_ratio * size, corner => {
+    not [ear.previous, ear.corner, ear.next].has(corner) and passes(@ear_at(corner))
+  })
+}
+
+// How a convex ear fits, as far as one other corner and its two sides can tell.
+fn Outline.fit_beside(self, ear: Ear, other: Ear) -> Fit {
+  (first, second) = @sides_of(ear, other.corner)
+  cut = @side_of(ear.next, ear.previous, other.corner)
+  if min(min(first, second), cut) < 0 { return :grazes_a_corner }
+  if first == 1 and second == 1 {
+    return if cut == 1 { :covers_a_corner } else { :touches_a_corner }
+  }
+
+  // A side that comes in at an end of the cut can't get out again, so its far corner will tell.
+  if cut == 0 { return :clean }
+
+  // The other corner is on one or both of the ear's sides, and its own sides may lead inside.
+  neighbors = [@sides_of(ear, other.previous), @sides_of(ear, other.next)]
+  if neighbors.any(sides => (first == 1 or sides.0 == 1) and (second == 1 or sides.1 == 1)) {
+    return :covers_a_corner
+  }
+
+  if first == 1 or second == 1 { return :touches_a_corner }
+  if neighbors == [(1, 0), (0, 1)] { :has_a_twin } else { :clean }
+}
+
+// Where a corner is from each of an ear's two sides, whose left is the ear's inside.
+fn Outline.sides_of(self, ear: Ear, corner: Int) -> (Int, Int) {
+  (@side_of(ear.previous, ear.corner, corner), @side_of(ear.corner, ear.next, corner))
+}
+
+// Whether a convex ear covers a corner, or a twin runs between its sides and its inside. In that
+// case, its corner is a bend in a corridor that has no width.
+fn Outline.overlaps(self, ear: Ear) -> Bool {
+  @any_near(ear, other => {
+    fit = @fit_beside(ear, other)
+    fit == :covers_a_corner or (fit == :has_a_twin and @runs_on_left(ear, other))
+  })
+}
+
+// Follows the outline forward from an ear, and backward from its twin, to see which way they part.
+fn Outline.runs_on_left(self, ear: Ear, twin: Ear) -> Bool {
+  var from = ear.previous, at = ear.corner, ours = ear.next, theirs = twin.previous
+  for _ in 0..@ears.size {
+    (our_way, their_way) = (@flat[ours] - @flat[at], @flat[theirs] - @flat[at])
+    parting = @side_of(at, ours, theirs)
+    if parting != 0 or our_way.dot(their_way) <= 0.0 {
+      (our_turn, their_turn) = (@side_of(from, at, ours), @side_of(from, at, theirs))
+      return if our_turn == their_turn { parting == 1 } else { their_turn > our_turn }
+    }
+
+    // Both go on to the nearer of their next corners.
+    lead = their_way.length() - our_way.length()
+    (from, at) = (at, if lead > 0.0 { ours } else { theirs })
+    if lead >= -@noise { ours = @ear_at(ours).next }
+    if lead <= @noise { theirs = @ear_at(theirs).previous }
+  }
+
+  // They never part, so the outline has no inside.
+  true
 }
 
 // Short cuts come first, which keeps triangles compact. A corner that's nearly straight would make

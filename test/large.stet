@@ -120,6 +120,22 @@ fn crowded_neighborhoods() {
   })
 }
 
+// Settling each ear that other corners touch would take time in the square of their number.
+fn touching_outlines() {
+  zigzag = List.filled_by(100_000, at => vec3(F64(at), F64(at % 2), 0.0))
+  (right, left) =
+    ([vec3(2e5, -5.0, 0.0), vec3(2e5, 5.0, 0.0)], [vec3(-5.0, 5.0, 0.0), vec3(-5.0, -5.0, 0.0)])
+  corridor = zigzag + right + zigzag.reversed() + left
+  steps = List.filled_by(200_000, at => vec3(F64((at + 1) / 2), F64(at / 2), 0.0))
+  for (label, points) in [("corridor", corridor), ("staircase", steps + [vec3(0.0, 1e5, 0.0)])] {
+    var mesh = from_polygons(points, [List.filled_by(points.size, at => Int(at))])
+    _ = timed("triangulate a {label} of 200,000 corners", () => mesh.triangulate(itself, linear()))
+    faces_up = mesh.to_polygons().polygons
+      .all(at => (points[at[1]] - points[at[0]]).cross(points[at[2]] - points[at[0]]).z >= 0.0)
+    check(faces_up, "no overlap")
+  }
+}
+
 fn remove_all(edit mesh: Solid, faces: [FaceId], label: Str) {
   _ = timed("remove {label}", () => {
     for face in faces { mesh.remove_face(face) }
@@ -157,5 +173,6 @@ fn main() {
   // The margin is for a busy machine. The second mesh is 10,000 times the size of the first.
   check(time_local_edits(7) * 20 > time_local_edits(700), "local edits slow down with size")
   crowded_neighborhoods()
+  touching_outlines()
   removals()
 }

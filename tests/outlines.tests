@@ -183,3 +183,17 @@ test "triangles cover an outline once, however it touches itself" (plane: Plane,
     expect overlap(outline, outline.map(spot => plane.point_at(spot))) == 0
   }
 }
+
+test "two triangles are covered once when the corridor between them is wrapped around both" {
+  // The corridor has no width. It leaves a triangle, loops back, and runs around the outside of it,
+  // so each of the triangle's ears looks just like a bend in the corridor.
+  triangle: List<Spot> = [(0, 0), (each(2, 9), 0), (0, 2), (0, 0)]
+  corridor: List<Spot> = [(-4, -5), (0, -5), (0, 0), triangle[1], (0, 2), (0, 0), (-6, 0)]
+  half = corridor.reversed() + triangle + corridor
+  var outline = half + half.map(((x, y)) => (-20 - x, -y))
+  if each(false, true) { outline = outline.reversed().map(((x, y)) => (y, x)) }
+
+  (plane, start) = (each(Plane.level, :tilted), each(0..outline.size))
+  outline = outline[start..] + outline[..start]
+  expect overlap(outline, outline.map(spot => plane.point_at(spot))) == 0
+}
