@@ -1,10 +1,10 @@
-import halfedge { Decimation, FaceId, Point, blend_vertices, from_polygons }
+import halfedge { Decimation, Point, blend_vertices, from_polygons }
 import math
 import random
 import vectors { vec3 }
 import ./checks { expect_sound }
 import ./samples { Sample }
-import ./solids { Solid, crumpled, is_all_triangles, itself, linear, points_of, shape_of }
+import ./solids { Solid, crumpled, is_all_triangles, itself, linear, normal_of, points_of, shape_of }
 
 fn decimate(edit mesh: Solid, target: Int, pin_boundary: Bool = false) -> Decimation {
   mesh.decimate(target, itself, (edit vertex, point) => { vertex = point }, linear(), pin_boundary)
@@ -141,11 +141,6 @@ test "no vertex is placed beyond the largest float" {
 
   _ = decimate(edit mesh, 0)
   expect points_of(mesh).all(point => point.is_finite())
-}
-
-fn normal_of(mesh: Solid, face: FaceId) -> Point {
-  corners = mesh.corners(face).map(corner => mesh.vertex(corner))
-  (corners[1] - corners[0]).cross(corners[2] - corners[0]).normalize_or_zero()
 }
 
 // Decimates by one collapse at a time for as long as it can, and returns the most that any of those

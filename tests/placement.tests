@@ -1,7 +1,10 @@
 // Decimation with a move_to that doesn't put a vertex where it was asked to.
 import halfedge { Decimation, Point }
 import math
-import ./solids { Solid, areas_from_above, itself, linear }
+import random
+import vectors { vec3 }
+import ./samples { Sample }
+import ./solids { Solid, areas_from_above, crumpled, itself, linear, normal_of, points_of }
 
 // With no tolerance, this calls decimate.
 fn decimate(
@@ -22,4 +25,79 @@ test "snapping to a grid turns no triangle over, and leaves no lines" {
   expect decimate(edit mesh, target, each(none, 0.0), snap) == :reached_target
   areas = areas_from_above(mesh)
   expect areas.all(area => area > 0.0) and math.sum(areas) == F64(size * size)
+}
+
+type Placement = snapped | left_as_mixed | shifted | scattered | far_away | not_finite
+
+// This keeps a vertex of a level sheet level. The last two only go astray for some positions.
+fn Placement.move_to(self, step: F64, edit vertex: Point, at: Point) {
+  var rng = random.new(at.x.bits() ^ at.y.bits())
+  vertex = match self {
+    :snapped => at.map(x => (x / step).round() * step)
+    :left_as_mixed => vertex
+    :shifted => at + vec3(step, 0.0, 0.0)
+    :scattered => at + vec3(rng.float() - 0.5, rng.float() - 0.5, 0.0) * step
+    :far_away => if rng.below(3) == 0 { at * F64(10).powi(rng.below(300)) } else { at }
+    :not_finite => if rng.below(3) == 0 { at / 0.0 } else { at }
+  }
+}
+
+const tolerances: [F64?; 4] = [none, 0.0, 0.3, F64.infinity()]
+
+test "every triangle of a level sheet faces up, wherever its vertices are put" (
+  placement: Placement,
+  seed: u64,
+) {
+  var rng = random.new(seed), mesh = solids.sheet(4 + rng.below(9))
+  step = [0.3, 0.5, 1.0, 2.0][rng.below(4)]
+  _ = decimate(
+    edit mesh,
+    rng.below(mesh.face_count()),
+    tolerances[rng.below(4)],
+    (edit vertex, at) => placement.move_to(step, edit vertex, at),
+  )
+  expect points_of(mesh).all(point => point.is_finite())
+  expect areas_from_above(mesh).all(area => area > 1e-9)
+}
+
+test "no collapse turns a triangle far or squashes it, wherever its vertex is put" (
+  sample: Sample,
+  placement: Placement,
+  seed: u64,
+) {
+  var mesh = crumpled(sample, seed)
+  mesh.triangulate(itself, linear())
+  mesh.subdivide_loop(linear())
+  loop {
+    before = copy mesh
+    outcome = decimate(
+      edit mesh,
+      mesh.face_count() - 1,
+      tolerances[Int(seed % 4)],
+      (edit vertex, at) => placement.move_to(0.125, edit vertex, at),
+    )
+    if outcome == :stopped_short { break }
+
+    // That's about 78 degrees. A line has no normal, so it gives 0.
+    expect mesh.faces().all(face => normal_of(before, face).dot(normal_of(mesh, face)) > 0.199)
+  }
+}
+
+test "an infinite tolerance gives the same mesh as none, wherever vertices are put" (
+  sample: Sample,
+  placement: Placement,
+  seed: u64,
+) {
+  var plain = crumpled(sample, seed)
+  plain.triangulate(itself, linear())
+  plain.subdivide_loop(linear())
+  var measured = copy plain
+  _ = decimate(edit plain, 0, none, (edit vertex, at) => placement.move_to(0.125, edit vertex, at))
+  _ = decimate(
+    edit measured,
+    0,
+    F64.infinity(),
+    (edit vertex, at) => placement.move_to(0.125, edit vertex, at),
+  )
+  expect measured.to_polygons() == plain.to_polygons()
 }

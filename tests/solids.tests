@@ -1,5 +1,5 @@
 // Meshes whose vertices are positions, for tests of geometry.
-import halfedge { Blend, Mesh, Point, blend_vertices, from_polygons }
+import halfedge { Blend, FaceId, Mesh, Point, blend_vertices, from_polygons }
 import math { tau }
 import random
 import vectors { Vec3, vec3 }
@@ -89,6 +89,11 @@ pub fn torus(across: Int, up: Int) -> Solid {
 pub fn triangles_of(mesh: Solid) -> List<(Point, Point, Point)> {
   out = mesh.to_polygons()
   out.polygons.map(at => (out.vertices[at[0]], out.vertices[at[1]], out.vertices[at[2]]))
+}
+
+pub fn normal_of(mesh: Solid, face: FaceId) -> Point {
+  corners = mesh.corners(face).map(corner => mesh.vertex(corner))
+  (corners[1] - corners[0]).cross(corners[2] - corners[0]).normalize_or_zero()
 }
 
 // The area of each triangle as it's seen from above, which is negative if it faces down.
