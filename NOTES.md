@@ -15,6 +15,7 @@
 9. A decimated mesh is within my tolerance, and the reported error never understates how far it is, allowing for rounding.
 10. Removing a face takes just that face, with the edges and vertices that only it used. Everything else keeps its id and its data, and each of its sides that stays runs along the hole.
 11. A flat outline that doesn't cross itself is covered exactly once, even if it touches or runs along itself, unless a cut that it needs is already an edge.
+12. No collapse in a decimation turns a triangle over or squashes it, wherever I put the vertex.
 
 ## Other rules that a user would notice
 - A mesh can always be written out as a polygon list and read back. So a face has three or more different corners, two vertices share at most one edge, every vertex has a face, and no two triangles are back to back on the same three corners.
@@ -28,7 +29,7 @@
 - Decimation puts off the edges of a vertex that has more than 64, until it has fewer or nothing else can be done.
 - An edge is a seam edge if my function says so with its two faces in either order.
 - Unless the boundary is pinned, a boundary vertex may merge into a locked vertex that's on no seam, which is then on the boundary.
-- A tolerance judges the position that my `move_to` really gave. So it and `mix_vertices` may be called on a copy for a collapse that's then passed over, as one always is if that position isn't finite.
+- Decimation passes over a collapse if my `move_to` gives a position that isn't finite, or is over about 1e77 times the mesh's largest coordinate.
 - To keep to the time limit, a tolerance may pass over a collapse that would have fitted, in two cases. An original vertex is only tried against the triangles, and the seam or boundary edges, around the collapse, and not against another part that happens to be near. And once 64 collapses at one vertex have been passed over, its others wait until a face around it changes.
 - A distance of less than about 2e-15 of the coordinates around it counts as 0, so a tolerance of 0 thins out a tilted plane too.
 - A tolerance that's negative or not a number is refused before anything else is looked at.

@@ -62,6 +62,8 @@ A refused edit fails with a `Refusal`, such as `:would_pinch_boundary`.
 | `decimate(target_faces, position, move_to, blend)` | Simplifies a mesh of triangles by quadric error, and returns `:reached_target` or `:stopped_short`. With `pin_boundary: true`, boundary vertices stay as they are. `is_seam` and `is_locked` are described below. |
 | `decimate_within(tolerance, target_faces, position, move_to, blend)` | The same, with the same options, but within a tolerance. It returns that `outcome` and an `error`. |
 
+Your `move_to` may round a position or snap it to a grid. Decimation judges each collapse by the position that it really gives, and passes over one that would turn a triangle over or squash it. So your functions may be called on copies, for collapses that aren't made.
+
 A `Blend` holds the named functions that make your data when elements appear or merge. `blend_vertices(mix)` makes one for a mesh that has data only on its vertices.
 
 | Field | It gives the data for | Default |

@@ -103,6 +103,14 @@ fn best_offset(quadric: Quadric, other_end: Point) -> Point {
   start + quadric.moved(start).best_offset()
 }
 
+// A planned collapse, with its vertex at the position that it was really given. This is none if
+// that isn't finite, or is too far off for its costs to be.
+pub fn Decimator.placed(self, planned: Collapse, position: Point) -> Collapse? {
+  point = position / @unit
+  if not point.length_squared().powi(2).is_finite() { return none }
+  Collapse { ..planned, point, quadric: planned.quadric.moved(point - planned.point) }
+}
+
 // Whether a collapse would turn any triangle over, or squash it into a line.
 pub fn Decimator.would_fold(self, topology: Topology, collapse: Collapse) -> Bool {
   ends = [topology.origin(collapse.halfedge), topology.target(collapse.halfedge)]

@@ -107,8 +107,8 @@ pub fn Gauge.has_ruled_out(self, topology: Topology, halfedge: Int) -> Bool {
     or ends.any(end => end.passed_over >= patience)
 }
 
-// Says whether a collapse that leaves its vertex at a position is within the tolerance. If it is,
-// the gauge takes it as made, so the caller has to make it next.
+// Says whether a collapse that leaves its vertex at a finite position is within the tolerance. If
+// it is, the gauge takes it as made, so the caller has to make it next.
 pub fn Gauge.admit(
   edit self,
   topology: Topology,
@@ -141,8 +141,6 @@ fn Gauge.reseat(
   halfedge: Int,
   point: Point,
 ) -> Bool {
-  if not point.length_squared().is_finite() { return false }
-
   kept = topology.target(halfedge)
   (faces, lines) = @changes(topology, constraints, halfedge, point)
   line_seats = @new_seats(@on_lines, lines.hosts, lines.pieces) else return false

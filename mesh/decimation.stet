@@ -22,7 +22,8 @@ const crowded_valence = 64
 
 // Collapses edges, starting with those that change the surface least, until there are at most
 // target_faces. Every face has to be a triangle. A merged vertex's data is mixed along its edge,
-// and then move_to gives it its best position.
+// and then move_to gives it its best position. A collapse is judged by the position that it really
+// gets, so both may be called on copies for collapses that are then passed over.
 //
 // With pin_boundary, boundary vertices stay exactly as they are, so that no crack opens between
 // tiles. So do the vertices that is_locked picks when the call begins. Others may merge into them.
@@ -203,32 +204,38 @@ fn Mesh.decimate_once(
     invariant constraints.has_same_roles(old constraints) and @keeps_held(old self, old constraints)
 
     candidate = queue.pop() else return
-    collapse = decimator.plan(@topology, constraints, candidate) else continue
-    if gauge is some(limits) and limits.has_ruled_out(@topology, collapse.halfedge) { continue }
-    ends = [@topology.origin(collapse.halfedge), @topology.target(collapse.halfedge)]
-    if puts_off_crowds and ends.any(end => @topology.has_more_edges_than(end, crowded_valence)) {
+    planned = decimator.plan(@topology, constraints, candidate) else continue
+    halfedge = planned.halfedge
+    if gauge is some(limits) and limits.has_ruled_out(@topology, halfedge) { continue }
+    (gone, target) = (@topology.origin(halfedge), @topology.target(halfedge))
+    if puts_off_crowds
+        and [gone, target].any(end => @topology.has_more_edges_than(end, crowded_valence)) {
       continue
     }
 
-    gone = @topology.origin(collapse.halfedge)
-    if constraints.would_join_lines(@topology, collapse.halfedge)
-        or decimator.would_fold(@topology, collapse)
-        or collapse_refusal(@topology, collapse.halfedge) is not none {
+    if constraints.would_join_lines(@topology, halfedge) {
       is_waiting[gone] = true
       continue
     }
 
-    merged = @merged_vertex(decimator, constraints, collapse, move_to, blend)
-
     // The position is read back, since move_to may have rounded it or snapped it to a grid.
-    if edit gauge is some(limits)
-        and not limits.admit(@topology, constraints, collapse.halfedge, position(merged)) {
+    merged = @merged_vertex(decimator, constraints, planned, move_to, blend)
+    placed_at = position(merged)
+    collapse = decimator.placed(planned, placed_at) else continue
+    if decimator.would_fold(@topology, collapse)
+        or collapse_refusal(@topology, halfedge) is not none {
+      is_waiting[gone] = true
       continue
     }
 
-    spared = constraints.edge_to_spare(@topology, collapse.halfedge)
-    stretched = constraints.stretched_by(@topology, collapse.halfedge)
-    kept = @merge_ends(collapse.halfedge, merged, blend, spared)
+    if edit gauge is some(limits)
+        and not limits.admit(@topology, constraints, halfedge, placed_at) {
+      continue
+    }
+
+    spared = constraints.edge_to_spare(@topology, halfedge)
+    stretched = constraints.stretched_by(@topology, halfedge)
+    kept = @merge_ends(halfedge, merged, blend, spared)
     constraints.record(gone, kept)
     decimator.record(kept, collapse)
     if stretched is some(side) {
@@ -239,8 +246,8 @@ fn Mesh.decimate_once(
 
     offer_around(edit queue, decimator, @topology, constraints, gauge, kept)
     if not has_seams { continue }
-    @topology.each_in_fan(@topology.vertex_starts[kept], halfedge => {
-      neighbor = @topology.target(halfedge)
+    @topology.each_in_fan(@topology.vertex_starts[kept], spoke => {
+      neighbor = @topology.target(spoke)
       if is_waiting[neighbor] and not @topology.has_more_edges_than(neighbor, crowded_valence) {
         is_waiting[neighbor] = false
         offer_around(edit queue, decimator, @topology, constraints, gauge, neighbor)

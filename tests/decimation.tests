@@ -4,7 +4,9 @@ import random
 import vectors { vec3 }
 import ./checks { expect_sound }
 import ./samples { Sample }
-import ./solids { Solid, crumpled, is_all_triangles, itself, linear, normal_of, points_of, shape_of }
+import ./solids {
+  Solid, crumpled, is_all_triangles, itself, linear, normal_of, points_of, shape_of,
+}
 
 fn decimate(edit mesh: Solid, target: Int, pin_boundary: Bool = false) -> Decimation {
   mesh.decimate(target, itself, (edit vertex, point) => { vertex = point }, linear(), pin_boundary)

@@ -26,8 +26,19 @@ fn blend() -> Blend<Int, Int, Int> {
 
 // The vertices are scattered, so the surface passes through itself all over.
 fn position(number: Int) -> Point {
+  if number <= blended {
+    digits = blended - number
+    return vec3(F64(digits % 1000), F64(digits / 1000 % 1000), F64(digits / 1_000_000)) / 1000.0
+  }
+
   var rng = random.new(u64(number))
   vec3(rng.float(), rng.float(), rng.float())
+}
+
+// Until it's renumbered, a vertex that has been moved holds three digits of each coordinate.
+fn move_to(edit number: Int, at: Point) {
+  digits = [at.x, at.y, at.z].map(x => (x * 1000.0).to_int_clamped(0, 999))
+  number = blended - (digits[0] + 1000 * digits[1] + 1_000_000 * digits[2])
 }
 
 type Edit =
@@ -66,7 +77,7 @@ fn next_number(edit last: Int) -> Int {
 
 fn Run.number_vertices(edit self) {
   for vertex in @mesh.vertices() {
-    if @mesh.vertex(vertex) == blended { @mesh.vertex(vertex) = next_number(edit @last_number) }
+    if @mesh.vertex(vertex) <= blended { @mesh.vertex(vertex) = next_number(edit @last_number) }
   }
 }
 
@@ -283,7 +294,7 @@ fn Run.decimate(edit self) -> Attempt {
   before = copy @mesh
   is_all_triangles = polygons_of(before).all(corners => corners.size == 3)
   (target, pins) = (@rng.below(before.face_count()), @rng.below(2) == 0)
-  _ = @mesh.decimate(target, position, (edit _, _) => {}, blend(), pins) catch _ {
+  _ = @mesh.decimate(target, position, move_to, blend(), pins) catch _ {
     return refused(if is_all_triangles { polygons_of(before) } else { none }, 0)
   }
 
