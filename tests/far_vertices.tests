@@ -1,4 +1,6 @@
 // Decimation of meshes that have a few huge coordinates, as height maps do where data is missing.
+import halfedge { FaceId, Point }
+import random { Rng }
 import vectors { vec3 }
 import ./distances
 import ./panels { Panel, decimate_within, painted, vertex_at }
@@ -34,4 +36,60 @@ test "a sheet keeps its peak and its corners beside one huge height" {
   expect error <= 0.01 and panel.face_count() <= 20
   expect panel.to_polygons().vertices
     .any(node => (node.at - vec3(10.0, 10.0, 5.0)).length() <= 0.01)
+}
+
+// A rough sheet, some of whose vertices are far off. They're mostly above or below it.
+fn sheet_with_far_vertices(edit rng: Rng, cell: F64) -> Panel {
+  var panel = painted(solids.sheet(6), _ => 0)
+  roughness = [0.0, 0.1, 2.0][rng.below(3)]
+  far = [3.4e38, 1e100, 1e162, 1e300, F64.max_value()][rng.below(5)]
+  (vertices, rarity) = (panel.vertices(), 2 + rng.below(30))
+  chosen = vertices[rng.below(vertices.size)]
+  for vertex in vertices {
+    edit at = panel.vertex(vertex).at
+    at = vec3(at.x, at.y, if rng.below(3) == 0 { roughness * rng.float() } else { 0.0 }) * cell
+    if vertex == chosen and rng.below(4) == 0 {
+      at = vec3(rng.float(), rng.float(), 1.0) * far
+    } else if vertex == chosen or rng.below(rarity) == 0 {
+      at.z = if rng.below(4) == 0 { far } else { -far }
+    }
+  }
+
+  panel
+}
+
+const cells = [1.0, 1e-43, 1e-300, 1e15]
+
+test "the tolerance holds and the error is true, however far off some vertices are" (seed: u64) {
+  var rng = random.new(seed)
+  cell = cells[rng.below(cells.size)]
+  before = sheet_with_far_vertices(edit rng, cell)
+  tolerance = [0.0, 0.01, 0.3, 3.0, F64.infinity()][rng.below(5)] * cell
+  var panel = copy before
+  error = decimate_within(edit panel, tolerance, rng.below(60)).error
+  expect error <= tolerance
+  expect distances.greatest(drawn_in(before, cell), drawn_in(panel, cell)) <= error / cell + margin
+}
+
+test "no collapse turns a triangle far or squashes it, however far off some vertices are" (
+  seed: u64,
+) {
+  var rng = random.new(seed)
+  cell = cells[rng.below(cells.size)]
+  var panel = sheet_with_far_vertices(edit rng, cell)
+  loop {
+    before = copy panel
+    if panels.decimate(edit panel, panel.face_count() - 1) == :stopped_short { break }
+    for face in panel.faces() {
+      normal = near_normal(before, face, cell) else continue
+      expect near_normal(panel, face, cell) is some(turned) and normal.dot(turned) > 0.199
+    }
+  }
+}
+
+// This is none for a line, or for a triangle that has a far corner and so is as good as one.
+fn near_normal(panel: Panel, face: FaceId, cell: F64) -> Point? {
+  corners = panel.corners(face).map(corner => panel.vertex(corner).at / cell)
+  if corners.any(corner => corner.max_abs_component() > 1e5) { return none }
+  (corners[1] - corners[0]).cross(corners[2] - corners[0]).normalize()
 }
