@@ -29,7 +29,8 @@
 - Decimation puts off the edges of a vertex that has more than 64, until it has fewer or nothing else can be done.
 - An edge is a seam edge if my function says so with its two faces in either order.
 - Unless the boundary is pinned, a boundary vertex may merge into a locked vertex that's on no seam, which is then on the boundary.
-- Decimation passes over a collapse if my `move_to` gives a position that isn't finite, or is over about 1e77 times the mesh's largest coordinate.
+- Decimation passes over a collapse if my `move_to` gives a position that isn't finite, or is so large that it would overflow when it's measured against the mesh.
 - To keep to the time limit, a tolerance may pass over a collapse that would have fitted, in two cases. An original vertex is only tried against the triangles, and the seam or boundary edges, around the collapse, and not against another part that happens to be near. And once 64 collapses at one vertex have been passed over, its others wait until a face around it changes.
-- A distance of less than about 2e-15 of the coordinates around it counts as 0, so a tolerance of 0 thins out a tilted plane too.
+- A distance of less than about 2e-15 of the coordinates around it counts as 0, so a tolerance of 0 thins out a tilted plane too. That stops where it would be over about a thousandth of the mesh's shorter edges, as it is beside a huge coordinate.
+- Collapses beside a vertex that's over about 1e77 edges away are tried last.
 - A tolerance that's negative or not a number is refused before anything else is looked at.

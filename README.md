@@ -128,6 +128,7 @@ fn main() {
 - It's measured at vertices, so the middle of a triangle may be further away.
 - It's measured afresh for each call, so the errors of several calls can add up. To make levels of detail, decimate a copy of the original for each.
 - `error` is the greatest of those distances, and is 0 if nothing changed. With `F64.infinity()`, you get the same mesh as from `decimate`, and its error.
+- Any finite coordinates are accepted, and a few huge ones, as where a height map has no data, don't loosen it for the rest.
 - Zero is allowed. A tolerance that's negative or not a number fails with `:invalid_tolerance`, which is a `ToleranceError` and not a `Refusal`.
 
 With all three, a million triangles take about 2 to 6 times as long as with none.

@@ -17,8 +17,9 @@ const least_cosine = 0.2
 // A triangle whose height is less than this fraction of its length has no normal worth keeping.
 const sliver_ratio = 1e-6
 
-// The lists are by vertex, and points and quadrics are measured in units.
-pub type Decimator { unit: F64, points: List<Point>, quadrics: List<Quadric> }
+// The lists are by vertex. Points are measured in units. Quadrics and costs are measured in steps,
+// each of which is about a typical edge, so that they only overflow beside a vertex that's far off.
+pub type Decimator { unit: F64, step: F64, points: List<Point>, quadrics: List<Quadric> }
 
 // The half-edge's origin would merge into its target, which would then be at the point.
 pub data Collapse { halfedge: Int, point: Point, quadric: Quadric, cost: F64 }
@@ -30,15 +31,15 @@ pub fn Decimator.new(
   positions: [Point],
   constraints: Constraints,
 ) -> Decimator {
-  unit = geometry.unit_for(positions)
+  unit = geometry.sum_unit_for(positions)
   points = positions.map(position => position / unit)
+  step = geometry.typical_edge(topology, points)
   var quadrics = List.filled(points.size, Quadric.zero())
   for face in faces {
     start = topology.face_starts[face]
     sides = [start, topology.next(start), topology.previous(start)]
-    corner = points[topology.origin(start)]
-    area =
-      (points[topology.origin(sides[1])] - corner).cross(points[topology.origin(sides[2])] - corner)
+    (a, b, c) = (topology.origin(sides[0]), topology.origin(sides[1]), topology.origin(sides[2]))
+    area = area_in_steps(points[a], points[b], points[c], step)
     normal = area.normalize_or_zero()
     plane = Quadric.of_plane(normal, area.length() / 2.0)
     for side in sides {
@@ -46,19 +47,25 @@ pub fn Decimator.new(
       quadrics[origin] += plane
       if not constraints.is_on_line(topology, side) { continue }
 
-      wall = wall_on(points[origin], points[target], points[topology.target(topology.next(side))])
+      tip = topology.target(topology.next(side))
+      wall = wall_on(points[origin], points[target], points[tip], step)
       quadrics[origin] += wall
       quadrics[target] += wall
     }
   }
 
-  Decimator { unit, points, quadrics }
+  Decimator { unit, step, points, quadrics }
+}
+
+// Points along a triangle's normal, and is twice as long as its area.
+fn area_in_steps(a: Point, b: Point, c: Point, step: F64) -> Point {
+  ((b - a) / step).cross((c - a) / step)
 }
 
 // A plane that stands on a boundary or seam edge keeps its line in place. If the edge's triangle is
 // a line, there's no telling which way is sideways, so two planes hold it from every side.
-fn wall_on(origin: Point, target: Point, tip: Point) -> Quadric {
-  along = target - origin
+fn wall_on(origin: Point, target: Point, tip: Point, step: F64) -> Quadric {
+  along = (target - origin) / step
   weight = line_weight * along.length_squared()
   direction = along.normalize() else return Quadric.zero()
   if clear_normal(origin, target, tip) is some(normal) {
@@ -84,13 +91,19 @@ pub fn Decimator.plan(
 
   halfedge = try constraints.direction(topology, candidate)
   (origin, target) = (topology.origin(halfedge), topology.target(halfedge))
-  along = @points[target] - @points[origin]
+  along = (@points[target] - @points[origin]) / @step
   at_target = @quadrics[target] + @quadrics[origin].moved(along)
   best = if constraints.may_change(target) { best_offset(at_target, -along) } else { Point.zero() }
-  offset = if ((@points[target] + best) * @unit).is_finite() { best } else { Point.zero() }
+  is_in_range = ((@points[target] + best * @step) * @unit).is_finite()
+  offset = if is_in_range { best } else { Point.zero() }
   quadric = at_target.moved(offset)
   cost = quadric.error + tie_breaker * along.length_squared().powi(2)
-  Collapse { halfedge, point: @points[target] + offset, quadric, cost }
+  Collapse {
+    halfedge,
+    point: @points[target] + offset * @step,
+    quadric,
+    cost: if cost.is_finite() { cost } else { F64.infinity() },
+  }
 }
 
 // The search is damped, so it starts from the better end if that beats the middle. That leaves a
@@ -104,11 +117,11 @@ fn best_offset(quadric: Quadric, other_end: Point) -> Point {
 }
 
 // A planned collapse, with its vertex at the position that it was really given. This is none if
-// that isn't finite, or is too far off for its costs to be.
+// that's too large to measure from, or isn't finite.
 pub fn Decimator.placed(self, planned: Collapse, position: Point) -> Collapse? {
   point = position / @unit
-  if not point.length_squared().powi(2).is_finite() { return none }
-  Collapse { ..planned, point, quadric: planned.quadric.moved(point - planned.point) }
+  if not (point * geometry.headroom).is_finite() { return none }
+  Collapse { ..planned, point, quadric: planned.quadric.moved((point - planned.point) / @step) }
 }
 
 // Whether a collapse would turn any triangle over, or squash it into a line.
@@ -156,7 +169,7 @@ fn Decimator.normal_around(self, topology: Topology, vertices: [Int]) -> Point {
     topology.each_in_fan(topology.vertex_starts[vertex], side => {
       if topology.is_on_hole(side) { return }
       (second, third) = (topology.target(side), topology.origin(topology.previous(side)))
-      total += geometry.area_vector([@points[vertex], @points[second], @points[third]])
+      total += area_in_steps(@points[vertex], @points[second], @points[third], @step)
     })
   }
 
@@ -179,8 +192,10 @@ fn folds(
 }
 
 fn clear_normal(a: Point, b: Point, c: Point) -> Point? {
-  area = (b - a).cross(c - a)
-  longest = max((b - a).length_squared(), max((c - b).length_squared(), (a - c).length_squared()))
+  (first, second) = geometry.in_range(b - a, c - a)
+  area = first.cross(second)
+  longest =
+    max(first.length_squared(), max(second.length_squared(), (second - first).length_squared()))
   length = area.length()
   if length > sliver_ratio * longest { area / length } else { none }
 }
@@ -191,9 +206,10 @@ pub fn Decimator.position(self, collapse: Collapse) -> Point { collapse.point * 
 // How far along the half-edge the nearest place to the collapse's point is.
 pub fn Decimator.fraction(self, topology: Topology, collapse: Collapse) -> F64 {
   origin = @points[topology.origin(collapse.halfedge)]
-  along = @points[topology.target(collapse.halfedge)] - origin
+  (along, offset) =
+    geometry.in_range(@points[topology.target(collapse.halfedge)] - origin, collapse.point - origin)
   if along.length_squared() == 0.0 { return 0.5 }
-  ((collapse.point - origin).dot(along) / along.length_squared()).clamp(0.0, 1.0)
+  (offset.dot(along) / along.length_squared()).clamp(0.0, 1.0)
 }
 
 pub fn Decimator.record(edit self, kept: Int, collapse: Collapse) {
@@ -206,5 +222,5 @@ pub fn Decimator.record(edit self, kept: Int, collapse: Collapse) {
 pub fn Decimator.record_stretch(edit self, topology: Topology, halfedge: Int) {
   (origin, target) = (topology.origin(halfedge), topology.target(halfedge))
   tip = topology.target(topology.next(halfedge))
-  @quadrics[target] += wall_on(@points[origin], @points[target], @points[tip])
+  @quadrics[target] += wall_on(@points[origin], @points[target], @points[tip], @step)
 }

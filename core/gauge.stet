@@ -10,8 +10,11 @@ import ./topology { Topology, edge_of, first_half, twin }
 import ./triangle { Triangle }
 import ./triangle_tree { Piece, TriangleTree }
 
-// Far more than two measurements of one distance can differ by, in units.
+// Far more than two measurements of one distance can differ by, as a fraction of the coordinates.
 const rounding = 1e-12
+
+// The most rounding that's forgiven, as a fraction of a typical edge.
+const grain_ratio = 1e-3
 
 // Trying a collapse takes time in proportion to its ends' edges, so passing over each edge of the
 // tip of a fine cone would be quadratic. A vertex is left alone once this many of its collapses
@@ -26,6 +29,9 @@ data Record { changed_at: Int = 0, passed_over: Int = 0 }
 pub type Gauge {
   unit: F64,
   limit: F64,
+  // How far above the limit rounding might put a distance that was found to be within it.
+  slack: F64,
+  grain: F64,
   original_vertices: List<Int>,
   original_points: List<Point>,
   original_surface: TriangleTree,
@@ -47,8 +53,9 @@ pub fn Gauge.new(
   positions: [Point],
   tolerance: F64,
 ) -> Gauge {
-  unit = geometry.unit_for(positions)
+  unit = geometry.sum_unit_for(positions)
   points = positions.map(position => position / unit)
+  grain = grain_ratio * geometry.typical_edge(topology, points)
   var on_faces = Riders(topology.face_starts.size, points.size)
   var on_lines = Riders(topology.links.size / 2, points.size)
   for vertex in vertices {
@@ -65,9 +72,11 @@ pub fn Gauge.new(
   Gauge {
     unit,
     limit: tolerance / unit,
+    slack: rounding * (geometry.unit_for(points) + tolerance / unit),
+    grain,
     original_vertices: vertices,
     original_points: points,
-    original_surface: surface_of(topology, points),
+    original_surface: surface_of(topology, points, grain),
     points,
     on_faces,
     on_lines,
@@ -76,7 +85,7 @@ pub fn Gauge.new(
   }
 }
 
-fn surface_of(topology: Topology, points: [Point]) -> TriangleTree {
+fn surface_of(topology: Topology, points: [Point], grain: F64) -> TriangleTree {
   var pieces = List<Piece>()
   for face, start in topology.face_starts {
     if topology.has_face(face) {
@@ -84,7 +93,7 @@ fn surface_of(topology: Topology, points: [Point]) -> TriangleTree {
     }
   }
 
-  TriangleTree(pieces)
+  TriangleTree(pieces, grain)
 }
 
 // A half-edge's triangle, with the half-edge's origin at the given point.
@@ -148,14 +157,13 @@ fn Gauge.reseat(
   // Building a tree of very many faces is slow, and the vertex that goes is the likeliest to be too
   // far.
   gone = @original_points[topology.origin(halfedge)]
-  enough = @limit * @limit
   if faces.pieces.size > patience
-      and faces.pieces.all(piece => Triangle(piece.corners).distance_squared(gone) > enough) {
+      and faces.pieces.all(piece => Triangle(piece.corners).distance(gone, @grain) > @limit) {
     return false
   }
 
   face_seats = @new_seats(@on_faces, faces.hosts, faces.pieces) else return false
-  if point != @points[kept] and @original_surface.near(point, enough).distance_squared > enough {
+  if point != @points[kept] and @original_surface.near(point, @limit).distance > @limit {
     return false
   }
 
@@ -216,13 +224,13 @@ fn edge_after(topology: Topology, halfedge: Int, spared: Size?, edge: Int) -> In
 
 // A seat on one of the pieces for each rider on the hosts, or none if any rider is too far away.
 fn Gauge.new_seats(self, riders: Riders, hosts: [Int], take pieces: List<Piece>) -> List<Seat>? {
-  (tree, enough) = (TriangleTree(pieces), @limit * @limit)
+  tree = TriangleTree(pieces, @grain)
   var seats = List<Seat>(), hint = 0
   all_fit = riders.all_on(hosts, vertex => {
-    found = tree.near(@original_points[vertex], enough, hint)
+    found = tree.near(@original_points[vertex], @limit, hint)
     hint = found.place
     seats.push(Seat { vertex, host: found.number })
-    found.distance_squared <= enough
+    found.distance <= @limit
   })
 
   if all_fit { seats } else { none }
@@ -235,7 +243,7 @@ pub fn Gauge.error(self, topology: Topology, constraints: Constraints) -> F64 {
     vertex => not topology.has_vertex(vertex) or @points[vertex] != @original_points[vertex]
   )
   moved = changed.filter(vertex => topology.has_vertex(vertex))
-  var worst = farthest(changed, @original_points, surface_of(topology, @points), 0.0)
+  var worst = farthest(changed, @original_points, surface_of(topology, @points, @grain), 0.0)
   worst = farthest(moved, @points, @original_surface, worst)
   for edges in constraints.lines(topology) {
     pieces = edges.map(
@@ -245,23 +253,19 @@ pub fn Gauge.error(self, topology: Topology, constraints: Constraints) -> F64 {
         @points[topology.target(first_half(edge))],
       )
     )
-    worst = farthest(@on_lines.list(edges), @original_points, TriangleTree(pieces), worst)
+    worst = farthest(@on_lines.list(edges), @original_points, TriangleTree(pieces, @grain), worst)
   }
 
-  distance = worst.sqrt()
-  if not distance <= @limit + rounding * (1.0 + @limit) {
-    panic("each collapse was within the tolerance")
-  }
-
-  distance * (1.0 + rounding) * @unit
+  if not worst <= @limit + @slack { panic("each collapse was within the tolerance") }
+  worst * (1.0 + rounding) * @unit
 }
 
-// The greatest distance squared from some vertices to a tree, or at_least if that's more.
+// The greatest distance from some vertices to a tree, or at_least if that's more.
 fn farthest(vertices: [Int], points: [Point], tree: TriangleTree, at_least: F64) -> F64 {
   var worst = at_least, hint = 0
   for vertex in vertices {
     found = tree.near(points[vertex], worst, hint)
-    (worst, hint) = (max(worst, found.distance_squared), found.place)
+    (worst, hint) = (max(worst, found.distance), found.place)
   }
 
   worst

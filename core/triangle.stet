@@ -1,12 +1,16 @@
 // How far a point is from a triangle.
 //
 // A triangle is held in axes of its own. Unlike a normal from a cross product, those stay accurate
-// however thin it is, so a line or a point will do as a triangle too.
+// however thin it is, so a line or a point will do as a triangle too. No two lengths are ever
+// multiplied, so one corner may be any number of times as far off as the others.
 import vectors { Vec2, vec2, vec3 }
-import ./geometry { Point }
+import ./geometry { Point, length_of }
 
 // A distance that's less than this fraction of the coordinates that it came from is only rounding.
 const rounding = 8.0 * F64.epsilon()
+
+// A direction loses any part that's less than about this fraction of it.
+const underflow = 1e-320
 
 // Three directions at right angles, each with a length of 1.
 pub type Axes { x: Point, y: Point, z: Point }
@@ -15,51 +19,91 @@ pub fn Axes.coordinates(self, offset: Point) -> Point {
   vec3(@x.dot(offset), @y.dot(offset), @z.dot(offset))
 }
 
-// Its longest side runs along x from the origin, and its tip is on the side of that where y > 0.
-pub type Triangle { origin: Point, pub readonly axes: Axes, length: F64, tip: Vec2<F64> }
+// A vector that has the given length, scaled to a length of 1. If it's zero, this runs along x.
+inline fn direction_of(vector: Point, length: F64) -> Point {
+  // A length that's any smaller may have too few digits to divide by.
+  if length > 1e-300 { return vector / length }
+  (vector * 1e300).normalize() else vec3(1.0, 0.0, 0.0)
+}
+
+// A side in the triangle's plane. Its direction has a length of 1.
+data Side { direction: Vec2<F64>, length: F64 }
+
+fn Side.new(along: Vec2<F64>) -> Side {
+  vector = vec3(along.x, along.y, 0.0)
+  length = length_of(vector)
+  Side { direction: direction_of(vector, length).xy(), length }
+}
+
+// For a point that's measured from the side's start.
+fn Side.distance(self, at: Point) -> F64 {
+  reach = @direction.dot(at.xy())
+  length_of(vec3(reach - reach.clamp(0.0, @length), @direction.cross(at.xy()), at.z))
+}
+
+// The longer side from the origin is the base, which runs along x. The other rises to the tip,
+// where y > 0, and the third falls from there to the base's end.
+pub type Triangle {
+  origin: Point,
+  pub readonly axes: Axes,
+  base: F64,
+  rise: Side,
+  fall: Side,
+  // How far rounding may have put it from where it should be.
+  noise: F64,
+}
 
 pub fn Triangle.new(corners: [Point; 3]) -> Triangle {
-  var start = corners[0], end = corners[1], tip = corners[2]
-  if (tip - start).length_squared() > (end - start).length_squared() { swap(edit end, edit tip) }
-  if (tip - end).length_squared() > (end - start).length_squared() { swap(edit start, edit tip) }
+  // Corners that are very far away mustn't cost the others their precision.
+  var origin = corners[0], end = corners[1], tip = corners[2]
+  if origin.max_abs_component() > end.max_abs_component() { swap(edit origin, edit end) }
+  if origin.max_abs_component() > tip.max_abs_component() { swap(edit origin, edit tip) }
+  (to_end, to_tip) = (length_of(end - origin), length_of(tip - origin))
+  if to_tip > to_end { swap(edit end, edit tip) }
 
-  // One corner that's very far away mustn't cost the other two their precision.
-  if start.max_abs_component() > end.max_abs_component() { swap(edit start, edit end) }
-
-  x = (end - start).normalize() else vec3(1.0, 0.0, 0.0)
+  base = max(to_end, to_tip)
+  x = direction_of(end - origin, base)
   across = x.unit_perpendicular() else panic("x has a length of 1")
   up = x.cross(across)
-  toward = vec2(across.dot(tip - start), up.dot(tip - start)).normalize() else vec2(1.0, 0.0)
-  y = across * toward.x + up * toward.y
-  axes = Axes { x, y, z: x.cross(y) }
+  height = Side(vec2(across.dot(tip - origin), up.dot(tip - origin)))
+  y = across * height.direction.x + up * height.direction.y
+  top = vec2(x.dot(tip - origin), height.length)
+  z = x.cross(y)
   Triangle {
-    origin: start,
-    axes,
-    length: x.dot(end - start),
-    tip: axes.coordinates(tip - start).xy(),
+    origin,
+    axes: Axes { x, y, z },
+    base,
+    rise: Side(top),
+    fall: Side(vec2(base, 0.0) - top),
+    // Rounding that only slides the origin along the base doesn't move the triangle's middle.
+    noise: rounding * y.abs().max(z.abs()).dot(origin.abs()) + underflow * base,
   }
 }
 
 // This is 0 for a point that's on the triangle but for rounding, so that a tolerance of 0 is met.
-pub fn Triangle.distance_squared(self, point: Point) -> F64 {
-  at = @axes.coordinates(point - @origin)
-  squared = at.z * at.z + @flat_distance_squared(at.xy())
-  noise = rounding * max(point.max_abs_component(), @origin.max_abs_component())
-  if squared <= noise * noise { 0.0 } else { squared }
+//
+// Beside huge coordinates, rounding may be wider than the mesh's own details. So none is forgiven
+// if it's more than the grain, and a triangle that's much vaguer than the point is taken at its
+// worst.
+pub fn Triangle.distance(self, point: Point, grain: F64 = F64.infinity()) -> F64 {
+  distance = @distance_in_axes(@axes.coordinates(point - @origin))
+  point_noise = rounding * point.max_abs_component()
+  noise = max(@noise, point_noise)
+  if noise > grain {
+    return if @noise > 4.0 * point_noise { distance + @noise } else { distance }
+  }
+
+  if distance <= noise { 0.0 } else { distance }
 }
 
-// The angles at the longest side are acute, so the nearest side is one that the point is beyond.
-fn Triangle.flat_distance_squared(self, at: Vec2<F64>) -> F64 {
-  end = vec2(@length, 0.0)
-  if at.y <= 0.0 { return to_segment_squared(at, end) }
-  if @tip.cross(at) < 0.0 and (@tip - end).cross(at - end) > 0.0 { return 0.0 }
-  min(to_segment_squared(at, @tip), to_segment_squared(at - end, @tip - end))
-}
-
-// For a segment that starts at zero.
-fn to_segment_squared(at: Vec2<F64>, end: Vec2<F64>) -> F64 {
-  reach = at.dot(end)
-  if reach <= 0.0 { return at.length_squared() }
-  if reach >= end.length_squared() { return (at - end).length_squared() }
-  end.cross(at).powi(2) / end.length_squared()
+// The angle at the base's end is acute, so the base is the nearest side to all that's below it.
+fn Triangle.distance_in_axes(self, at: Point) -> F64 {
+  if at.y <= 0.0 and at.x >= 0.0 { return length_of(vec3(max(at.x - @base, 0.0), at.y, at.z)) }
+  tip = @rise.direction * @rise.length
+  from_tip = at - vec3(tip.x, tip.y, 0.0)
+  is_inside = at.y > 0.0
+    and at.x < @base
+    and @rise.direction.cross(at.xy()) < 0.0
+    and @fall.direction.cross(from_tip.xy()) < 0.0
+  if is_inside { at.z.abs() } else { min(@rise.distance(at), @fall.distance(from_tip)) }
 }

@@ -2,7 +2,7 @@ import random
 
 fn from_right_triangle(x: F64, y: F64, z: F64) -> F64 {
   triangle = Triangle([vec3(0.0, 0.0, 0.0), vec3(4.0, 0.0, 0.0), vec3(0.0, 3.0, 0.0)])
-  (triangle.distance_squared(vec3(x, y, z)).sqrt() * 1e9).round() / 1e9
+  (triangle.distance(vec3(x, y, z)) * 1e9).round() / 1e9
 }
 
 test "a point is measured to the inside, a side or a corner" {
@@ -56,11 +56,23 @@ test "a distance is the one that a search of the whole triangle finds" (form: Fo
   // The second is in line with a side, where rounding decides which side of it the point is on.
   for point in [anywhere(edit rng), a.mix(b, rng.float() * 3.0 - 1.0)] {
     searched = least_of(s => least_of(t => (a.mix(b.mix(c, t), s) - point).length()))
-    expect (Triangle([a, b, c]).distance_squared(point).sqrt() - searched).abs() < 1e-9
+    expect (Triangle([a, b, c]).distance(point) - searched).abs() < 1e-9
   }
 }
 
 test "a corner that's very far away doesn't hide a distance near the others" {
-  spike = Triangle([vec3(1e30, 0.0, 0.0), vec3(0.0, 1.0, 0.0), vec3(0.0, -1.0, 0.0)])
-  expect (spike.distance_squared(vec3(1.0, 0.0, 0.5)) - 0.25).abs() < 1e-15
+  spike = Triangle([vec3(each(1e30, 1e300), 0.0, 0.0), vec3(0.0, 1.0, 0.0), vec3(0.0, -1.0, 0.0)])
+  expect (spike.distance(vec3(1.0, 0.0, 0.5)) - 0.5).abs() < 1e-15
+  expect (spike.distance(vec3(-3.0, each(-1.0, 1.0), 0.0)) - 3.0).abs() < 1e-15
+}
+
+test "a side that runs far off both ways doesn't hide a distance near its middle" {
+  side = Triangle([vec3(2.0, 6.0, -1e38), vec3(4.0, 6.0, 1e38), vec3(4.0, 6.0, 1e38)])
+  expect (side.distance(vec3(3.0, 5.5, 0.0)) - 0.5).abs() < 1e-14
+}
+
+test "a triangle that's as thin or as small as a float can be is measured truly" {
+  (length, least) = (each(0.0, 1.0), 5e-324)
+  corners = [Point.zero(), vec3(length + least, least, least), vec3(0.0, least, -least)]
+  expect (Triangle(corners).distance(vec3(0.0, 3.0, 4.0)) - 5.0).abs() < 1e-14
 }

@@ -2,7 +2,7 @@
 //
 // Each box is turned to match one of its triangles. Upright boxes around long, thin triangles would
 // nearly all overlap, and decimation makes many of those.
-import ./geometry { Point }
+import ./geometry { Point, length_of }
 import ./triangle { Axes, Triangle }
 
 // The triangles around most edges fit in one leaf, which needs no box.
@@ -10,9 +10,9 @@ const leaf_size = 12
 
 data Bounds { axes: Axes, low: Point, high: Point }
 
-fn Bounds.distance_squared(self, point: Point) -> F64 {
+fn Bounds.distance(self, point: Point) -> F64 {
   at = @axes.coordinates(point)
-  (@low - at).max(at - @high).max(Point.zero()).length_squared()
+  length_of((@low - at).max(at - @high).max(Point.zero()))
 }
 
 // A leaf has the entries from one position up to another, and a fork is a position in forks.
@@ -27,13 +27,14 @@ fn Piece.center(self) -> Point { (@corners[0] + @corners[1] + @corners[2]) / 3.0
 
 data Entry { number: Int, triangle: Triangle }
 
-pub type TriangleTree { entries: List<Entry>, forks: List<[Branch; 2]>, root: Node }
+// The grain is as in Triangle.distance.
+pub type TriangleTree { entries: List<Entry>, forks: List<[Branch; 2]>, root: Node, grain: F64 }
 
-pub fn TriangleTree.new(take pieces: List<Piece>) -> TriangleTree {
+pub fn TriangleTree.new(take pieces: List<Piece>, grain: F64 = F64.infinity()) -> TriangleTree {
   var forks = List<[Branch; 2]>()
   root = grow(edit pieces, 0, edit forks)
   entries = pieces.map(piece => Entry { number: piece.number, triangle: Triangle(piece.corners) })
-  TriangleTree { entries, forks, root }
+  TriangleTree { entries, forks, root, grain }
 }
 
 // Puts the pieces in the order of their leaves. start is the position of the first among them all.
@@ -87,20 +88,20 @@ fn bounds_of(pieces: [Piece]) -> Bounds {
 }
 
 // place is where the tree keeps the triangle.
-pub data Nearby { place: Int, number: Int, distance_squared: F64 }
+pub data Nearby { place: Int, number: Int, distance: F64 }
 
-// Finds any triangle whose distance squared is small enough, or else the nearest. It tries the one
+// Finds any triangle that's near enough, or else the nearest. It tries the one
 // at the hinted place first, so pass the place that was found for a point close by. The tree has to
 // have a triangle.
 pub fn TriangleTree.near(self, point: Point, enough: F64, hint: Int = 0) -> Nearby {
   var best = @nearby(hint, point)
-  if best.distance_squared > enough { @search(@root, point, enough, edit best) }
+  if best.distance > enough { @search(@root, point, enough, edit best) }
   best
 }
 
 fn TriangleTree.nearby(self, place: Int, point: Point) -> Nearby {
   entry = @entries[place]
-  Nearby { place, number: entry.number, distance_squared: entry.triangle.distance_squared(point) }
+  Nearby { place, number: entry.number, distance: entry.triangle.distance(point, @grain) }
 }
 
 fn TriangleTree.search(self, node: Node, point: Point, enough: F64, edit best: Nearby) {
@@ -108,18 +109,15 @@ fn TriangleTree.search(self, node: Node, point: Point, enough: F64, edit best: N
     :leaf(start, end) => {
       for place in start..end {
         found = @nearby(place, point)
-        if found.distance_squared < best.distance_squared { best = found }
-        if best.distance_squared <= enough { return }
+        if found.distance < best.distance { best = found }
+        if best.distance <= enough { return }
       }
     }
     :fork(fork) => {
-      gaps = [
-        @forks[fork][0].bounds.distance_squared(point),
-        @forks[fork][1].bounds.distance_squared(point),
-      ]
+      gaps = [@forks[fork][0].bounds.distance(point), @forks[fork][1].bounds.distance(point)]
       nearer = Int(gaps[1] < gaps[0])
       for side in [nearer, 1 - nearer] {
-        if best.distance_squared > max(enough, gaps[side]) {
+        if best.distance > max(enough, gaps[side]) {
           // allow(may-not-terminate): A fork only leads to earlier ones.
           @search(@forks[fork][side].node, point, enough, edit best)
         }

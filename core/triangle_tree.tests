@@ -12,11 +12,11 @@ test "a tree finds a triangle that's near enough, or else the nearest" (extra: u
   })
 
   tree = TriangleTree(pieces)
-  for enough in [0.0, 0.0, 0.001, 0.01, 0.1] {
+  for enough in [0.0, 0.0, 0.03, 0.1, 0.3] {
     point = anywhere(edit rng)
-    distances = pieces.map(piece => Triangle(piece.corners).distance_squared(point))
+    distances = pieces.map(piece => Triangle(piece.corners).distance(point))
     found = tree.near(point, enough, rng.below(pieces.size))
-    expect found.distance_squared == distances[found.number]
-    expect distances.all(other => found.distance_squared <= max(enough, other + 1e-15))
+    expect found.distance == distances[found.number]
+    expect distances.all(other => found.distance <= max(enough, other + 1e-15))
   }
 }

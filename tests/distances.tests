@@ -20,11 +20,13 @@ fn to_triangle(point: Point, a: Point, b: Point, c: Point) -> F64 {
 }
 
 // The greatest distance from one mesh's vertices to another's surface.
-fn to_surface(from: Panel, to: Panel) -> F64 {
+fn to_surface(from: Panel, to: Panel, reach: F64) -> F64 {
   out = to.to_polygons()
   triangles = out.polygons.map(corners => corners.map(corner => out.vertices[corner].at))
   var worst = 0.0, at = 0
   for node in from.to_polygons().vertices {
+    if node.at.length() > reach { continue }
+
     // The search goes on from where the last one ended, until this vertex can't be the worst.
     var least = F64.infinity()
     for _ in triangles {
@@ -44,11 +46,18 @@ fn to_surface(from: Panel, to: Panel) -> F64 {
 }
 
 // The greatest distance from a line's original vertices to some edges of the result.
-fn to_line(before: Panel, line: [HalfedgeId], after: Panel, sides: [HalfedgeId]) -> F64 {
+fn to_line(
+  before: Panel,
+  line: [HalfedgeId],
+  after: Panel,
+  sides: [HalfedgeId],
+  reach: F64,
+) -> F64 {
   ends =
     sides.map(side => (after.vertex(after.origin(side)).at, after.vertex(after.target(side)).at))
   var worst = 0.0
   for side in line {
+    if before.vertex(before.origin(side)).at.length() > reach { continue }
     var least = F64.infinity()
     for (a, b) in ends {
       least = min(least, to_segment(before.vertex(before.origin(side)).at, a, b))
@@ -60,11 +69,14 @@ fn to_line(before: Panel, line: [HalfedgeId], after: Panel, sides: [HalfedgeId])
   worst
 }
 
-pub fn greatest(before: Panel, after: Panel) -> F64 {
-  var worst = max(to_surface(before, after), to_surface(after, before))
+// Vertices that are further from zero than the reach aren't measured from.
+pub fn greatest(before: Panel, after: Panel, reach: F64 = F64.infinity()) -> F64 {
+  var worst = max(to_surface(before, after, reach), to_surface(after, before, reach))
   for seam in seam_checks.seams(before) {
-    worst =
-      max(worst, to_line(before, seam, after, seam.filter(side => after.has_edge(side.edge()))))
+    worst = max(
+      worst,
+      to_line(before, seam, after, seam.filter(side => after.has_edge(side.edge())), reach),
+    )
   }
 
   // Each edge of a loop has the data of one of that loop's original edges.
@@ -73,7 +85,7 @@ pub fn greatest(before: Panel, after: Panel) -> F64 {
     heirs = after.boundary_loops()
       .filter(sides => after.edge(sides[0].edge()).originals.any(edge => originals.has(edge)))
     expect heirs.size == 1
-    worst = max(worst, to_line(before, rim, after, heirs[0]))
+    worst = max(worst, to_line(before, rim, after, heirs[0], reach))
   }
 
   worst

@@ -6,20 +6,16 @@ import ./distances
 import ./panels { Panel, decimate_within, painted, vertex_at }
 import ./solids
 
-// The slow search can't measure beside a huge coordinate. So this brings each far vertex in along
-// its own direction, which moves the surface near the others by much less than this margin.
+// The slow search can't measure beside a huge coordinate. So those are scaled down to about ten
+// million cells, which moves the surface near the other vertices by less than this.
 const margin = 1e-3
 
-// The result is in units of the size of the mesh's cells.
-fn drawn_in(panel: Panel, cell: F64) -> Panel {
+// The result is measured in cells.
+fn drawn_in(panel: Panel, cell: F64, far: F64) -> Panel {
   var near = copy panel
   for vertex in near.vertices() {
     edit at = near.vertex(vertex).at
-    at = if at.max_abs_component() > 1e7 * cell {
-      at / at.max_abs_component() * 1e7
-    } else {
-      at / cell
-    }
+    at = at.map(x => if x.abs() > 1e7 * cell { x / far * 1e7 } else { x / cell })
   }
 
   near
@@ -29,20 +25,35 @@ test "a sheet keeps its peak and its corners beside one huge height" {
   var before = painted(solids.sheet(20), _ => 0)
   (peak, corner) = (vertex_at(before, 10.0, 10.0), vertex_at(before, 0.0, 0.0))
   before.vertex(peak).at.z = 5.0
-  before.vertex(corner).at.z = each(-1e300, -1e162, -F64.max_value(), -3.4e38)
+  far = each(1e300, 1e162, F64.max_value(), 3.4e38)
+  before.vertex(corner).at.z = -far
   var panel = copy before
   error = decimate_within(edit panel, 0.01, 0).error
-  expect distances.greatest(drawn_in(before, 1.0), drawn_in(panel, 1.0)) <= error + margin
+  expect distances.greatest(drawn_in(before, 1.0, far), drawn_in(panel, 1.0, far)) <= error + margin
   expect error <= 0.01 and panel.face_count() <= 20
+  expect panel.to_polygons().vertices.any(node => node.at == vec3(0.0, 0.0, -far))
   expect panel.to_polygons().vertices
     .any(node => (node.at - vec3(10.0, 10.0, 5.0)).length() <= 0.01)
 }
 
+test "a whole patch of missing heights keeps its own outline" {
+  var before = painted(solids.sheet(12), _ => 0)
+  far = each(3.4e38, F64.max_value())
+  for vertex in before.vertices() {
+    edit at = before.vertex(vertex).at
+    if (at - vec3(4.0, 5.0, 0.0)).length() < 5.5 { at.z = -far }
+  }
+
+  var panel = copy before
+  error = decimate_within(edit panel, 0.01, 0).error
+  expect distances.greatest(drawn_in(before, 1.0, far), drawn_in(panel, 1.0, far)) <= error + margin
+  expect error <= 0.01 and panel.face_count() < before.face_count() / 2
+}
+
 // A rough sheet, some of whose vertices are far off. They're mostly above or below it.
-fn sheet_with_far_vertices(edit rng: Rng, cell: F64) -> Panel {
+fn sheet_with_far_vertices(edit rng: Rng, cell: F64, far: F64) -> Panel {
   var panel = painted(solids.sheet(6), _ => 0)
   roughness = [0.0, 0.1, 2.0][rng.below(3)]
-  far = [3.4e38, 1e100, 1e162, 1e300, F64.max_value()][rng.below(5)]
   (vertices, rarity) = (panel.vertices(), 2 + rng.below(30))
   chosen = vertices[rng.below(vertices.size)]
   for vertex in vertices {
@@ -59,24 +70,29 @@ fn sheet_with_far_vertices(edit rng: Rng, cell: F64) -> Panel {
 }
 
 const cells = [1.0, 1e-43, 1e-300, 1e15]
+const fars = [3.4e38, 1e100, 1e162, 1e300, F64.max_value()]
 
 test "the tolerance holds and the error is true, however far off some vertices are" (seed: u64) {
   var rng = random.new(seed)
-  cell = cells[rng.below(cells.size)]
-  before = sheet_with_far_vertices(edit rng, cell)
+  (cell, far) = (cells[rng.below(cells.size)], fars[rng.below(fars.size)])
+  before = sheet_with_far_vertices(edit rng, cell, far)
   tolerance = [0.0, 0.01, 0.3, 3.0, F64.infinity()][rng.below(5)] * cell
   var panel = copy before
   error = decimate_within(edit panel, tolerance, rng.below(60)).error
   expect error <= tolerance
-  expect distances.greatest(drawn_in(before, cell), drawn_in(panel, cell)) <= error / cell + margin
+
+  // A far vertex's own distance may be lost in the rounding of its coordinates.
+  greatest =
+    distances.greatest(drawn_in(before, cell, far), drawn_in(panel, cell, far), reach: 100.0)
+  expect greatest <= error / cell + margin
 }
 
 test "no collapse turns a triangle far or squashes it, however far off some vertices are" (
   seed: u64,
 ) {
   var rng = random.new(seed)
-  cell = cells[rng.below(cells.size)]
-  var panel = sheet_with_far_vertices(edit rng, cell)
+  (cell, far) = (cells[rng.below(cells.size)], fars[rng.below(fars.size)])
+  var panel = sheet_with_far_vertices(edit rng, cell, far)
   loop {
     before = copy panel
     if panels.decimate(edit panel, panel.face_count() - 1) == :stopped_short { break }
