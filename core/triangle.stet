@@ -45,7 +45,7 @@ fn Side.distance(self, at: Point) -> F64 {
 // where y > 0, and the third falls from there to the base's end.
 pub type Triangle {
   origin: Point,
-  pub readonly axes: Axes,
+  axes: Axes,
   base: F64,
   rise: Side,
   fall: Side,
@@ -78,6 +78,13 @@ pub fn Triangle.new(corners: [Point; 3]) -> Triangle {
     // Rounding that only slides the origin along the base doesn't move the triangle's middle.
     noise: rounding * y.abs().max(z.abs()).dot(origin.abs()) + underflow * base,
   }
+}
+
+// Axes in which x runs along the longest side, and z is the normal.
+pub fn Triangle.lengthwise_axes(self) -> Axes {
+  if @fall.length <= @base { return @axes }
+  x = @axes.x * @fall.direction.x + @axes.y * @fall.direction.y
+  Axes { x, y: @axes.z.cross(x), z: @axes.z }
 }
 
 // This is 0 for a point that's on the triangle but for rounding, so that a tolerance of 0 is met.

@@ -75,7 +75,7 @@ fn part_in_two(edit pieces: [Piece]) -> Int {
 }
 
 fn bounds_of(pieces: [Piece]) -> Bounds {
-  axes = Triangle(pieces[pieces.size / 2].corners).axes
+  axes = Triangle(pieces[pieces.size / 2].corners).lengthwise_axes()
   var low = axes.coordinates(pieces[0].corners[0]), high = low
   for piece in pieces {
     for corner in piece.corners {
