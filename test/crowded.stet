@@ -1,5 +1,5 @@
 // Times the decimation of shapes whose vertices have, or come to have, very many edges, against
-// that of a plain sheet with as many triangles.
+// that of a plain sheet with as many triangles. Also times loose tolerances against tight ones.
 import halfedge { Mesh, Point, blend_vertices, from_polygons }
 import math { tau }
 import random
@@ -11,6 +11,9 @@ const triangle_count = 64_000
 
 // A quadratic cost makes it over 100, and the rest is left for a busy machine.
 const margin = 30
+
+// A loose tolerance should take about as long as a tight one.
+const loose_margin = 8
 
 fn on_circle(step: Int, steps: Int) -> Point {
   angle = tau * F64(step) / F64(steps)
@@ -40,6 +43,13 @@ fn fan(height: F64, roughness: F64) -> Solid {
   rim = List.filled_by(size, at => on_circle(at, size) * (1.0 + roughness * rng.float()))
   triangles = List.filled_by(size, at => [Int(at), (at + 1) % size, size].list())
   from_polygons(rim + [vec3(0.0, 0.0, height)], triangles)
+}
+
+// Triangles that all meet at one point of a circle.
+fn shell() -> Solid {
+  size = triangle_count
+  rim = List.filled_by(size + 2, at => on_circle(at, size + 2))
+  from_polygons(rim, List.filled_by(size, at => [0, at + 1, at + 2].list()))
 }
 
 fn time_of(label: Str, original: Solid, pins: Bool) -> Duration {
@@ -83,17 +93,26 @@ fn main() {
     ("star", fan(0.0, 0.5)),
     ("rough cone", fan(1.0, 0.001)),
     ("strip", grid(4_000, false, (x, y) => vec3(F64(x), F64(y), 0.0))),
+    ("thin strip", grid(32_000, false, (x, y) => vec3(F64(x), F64(y), 0.0))),
+    ("shell", shell()),
     ("wide tube", grid(8_000, true, (x, y) => on_circle(x, 8_000) + vec3(0.0, 0.0, F64(y)))),
     ("long tube", grid(8, true, (x, y) => on_circle(x, 8) + vec3(0.0, 0.0, F64(y)))),
     ("point", grid(125, false, (_, _) => Point.zero())),
+    ("strip at a point", grid(32_000, false, (_, _) => Point.zero())),
   ]
 
   for (label, mesh) in shapes {
     for pins in [false, true] {
       if time_of(label, mesh, pins) > plain * margin { panic("wrong: that shape is slow") }
+      var tight = plain_within
       for tolerance in [0.0, 0.0001] {
-        if time_within(tolerance, label, mesh, pins) > plain_within * margin {
-          panic("wrong: that shape is slow")
+        tight = max(tight, time_within(tolerance, label, mesh, pins))
+        if tight > plain_within * margin { panic("wrong: that shape is slow") }
+      }
+
+      for tolerance in [1.0, F64.infinity()] {
+        if time_within(tolerance, label, mesh, pins) > tight * loose_margin {
+          panic("wrong: a loose tolerance is slow")
         }
       }
     }
