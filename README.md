@@ -131,7 +131,7 @@ fn main() {
 - Any finite coordinates are accepted, and a few huge ones, as where a height map has no data, don't loosen it for the rest.
 - Zero is allowed. A tolerance that's negative or not a number fails with `:invalid_tolerance`, which is a `ToleranceError` and not a `Refusal`.
 
-With all three, a million triangles take about 2 to 6 times as long as with none.
+With all three, a million triangles take about 2 to 6 times as long as with none. A loose or infinite tolerance takes about as long as a tight one.
 
 ## What's proved
 These hold for every call that returns or is refused. Nothing proves that a call won't panic or run forever. The proofs here use sample data types and functions, not yours: those in the demo, test/ and proved.stet, or else Int.
@@ -170,5 +170,5 @@ Random runs of all the edits are compared with a naive model on polygon lists. W
 - Which vertices are found to be locked, pinned, junctions or on seams, that seams and regions are kept, and that seam edges keep their ids.
 - That the distances are measured rightly, and so that the result is within the tolerance and the error doesn't understate it. The tests compare the error with a search of every triangle.
 - All of the geometry, including how far a collapse may turn a triangle, and that a flat outline's triangles don't overlap.
-- The running times. test/local.stet fails if any local edit, or the walks, take 20 times as long beside a million triangles as on a small mesh. test/crowded.stet fails if decimating a fan, a strip or a tube takes 30 times as long as a plain sheet, with no tolerance or a tight one. It doesn't try a loose or infinite one, which can be far slower. test/options.stet fails if all three options make a million triangles take 15 times as long. test/large.stet runs the rest at full size and prints their times, but sets no limit on those.
+- The running times. test/local.stet fails if any local edit, or the walks, take 20 times as long beside a million triangles as on a small mesh. test/crowded.stet fails if decimating a fan, a strip or a tube takes 30 times as long as a plain sheet, or if a loose or infinite tolerance takes 8 times as long as a tight one. test/loose.stet fails if one makes a long strip or a fine fan take 15 times as long as with none. test/options.stet fails if all three options make a million triangles take 15 times as long. test/large.stet runs the rest at full size and prints their times, but sets no limit on those.
 - That a program which imports the package can prove it. slow/importer.sh tries that, and the examples above.

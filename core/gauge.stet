@@ -163,7 +163,11 @@ fn Gauge.reseat(
   }
 
   face_seats = @new_seats(@on_faces, faces.hosts, faces.pieces) else return false
-  if point != @points[kept] and @original_surface.near(point, @limit).distance > @limit {
+
+  // Under a loose limit, the place where the vertex began is usually near enough.
+  if point != @points[kept]
+      and geometry.length_of(point - @original_points[kept]) > @limit
+      and @original_surface.near(point, @limit).distance > @limit {
     return false
   }
 
@@ -223,14 +227,21 @@ fn edge_after(topology: Topology, halfedge: Int, spared: Size?, edge: Int) -> In
 }
 
 // A seat on one of the pieces for each rider on the hosts, or none if any rider is too far away.
+//
+// No seat is further off than some rider's has to be, however loose the limit is. Otherwise they'd
+// all crowd onto the first piece, and each collapse near it would move them on and add some more.
 fn Gauge.new_seats(self, riders: Riders, hosts: [Int], take pieces: List<Piece>) -> List<Seat>? {
   tree = TriangleTree(pieces, @grain)
-  var seats = List<Seat>(), hint = 0
+  var seats = List<Seat>(), worst = 0.0, hint = 0
   all_fit = riders.all_on(hosts, vertex => {
-    found = tree.near(@original_points[vertex], @limit, hint)
-    hint = found.place
+    // Riders that are in one place would crowd together too, and one can stand for them all.
+    point = @original_points[vertex]
+    if seats.last() is some(seat) and @original_points[seat.vertex] == point { return true }
+
+    found = tree.near(point, worst, hint)
+    (worst, hint) = (max(worst, found.distance), found.place)
     seats.push(Seat { vertex, host: found.number })
-    found.distance <= @limit
+    worst <= @limit
   })
 
   if all_fit { seats } else { none }

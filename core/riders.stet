@@ -40,7 +40,7 @@ pub fn Riders.list(self, hosts: [Int]) -> List<Int> {
   vertices
 }
 
-// There has to be one new seat for each vertex on those hosts.
+// The seats have to be for vertices on those hosts. Any that has none stops riding.
 pub fn Riders.reseat(edit self, hosts: [Int], seats: [Seat]) {
   for host in hosts { @firsts[host] = nobody }
   for seat in seats { @add(seat) }
