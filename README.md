@@ -75,8 +75,6 @@ A `Blend` holds the named functions that make your data when elements appear or 
 
 A split, a collapse or a removal takes time in proportion to the faces and edges around it, apart from when the mesh's lists grow. Filling a hole of n sides usually takes about n log n, and up to n² if its outline is very spiky. Decimation usually takes about n log n too, but that isn't guaranteed around a vertex that has thousands of edges. On one core, a million triangles take about 0.3 s to build, and 2 s to decimate to 60,000.
 
-Decimation has a known limit. If a boundary's corner has two vertices in one place that can't merge, each may slide away along its own side, so the corner is cut while flat parts are still left. A tolerance or a pinned boundary prevents that, and it doesn't happen to seams.
-
 ## Seams, locks and a tolerance
 These work alone or together, and with a pinned boundary.
 

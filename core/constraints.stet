@@ -56,6 +56,8 @@ pub fn Constraints.new(
 pub fn Constraints.has_seams(self) -> Bool { @seam_flags.has(true) }
 pub fn Constraints.is_on_seam(self, halfedge: Int) -> Bool { @seam_flags[edge_of(halfedge)] }
 
+pub fn Constraints.is_on_boundary(self, vertex: Int) -> Bool { @standings[vertex].is_on_boundary }
+
 // Seams and boundary loops are both called lines.
 pub fn Constraints.is_on_line(self, topology: Topology, halfedge: Int) -> Bool {
   @is_on_seam(halfedge) or topology.is_on_boundary(halfedge)

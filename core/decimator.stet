@@ -17,6 +17,9 @@ const least_cosine = 0.2
 // A triangle whose height is less than this fraction of its length has no normal worth keeping.
 const sliver_ratio = 1e-6
 
+// A boundary edge's wall is too weak to hold it once it's this many times as long.
+const most_stretch = 100.0
+
 // The lists are by vertex. Points are measured in units. Quadrics and costs are measured in steps,
 // each of which is about a typical edge, so that they only overflow beside a vertex that's far off.
 pub type Decimator { unit: F64, step: F64, points: List<Point>, quadrics: List<Quadric> }
@@ -217,10 +220,33 @@ pub fn Decimator.record(edit self, kept: Int, collapse: Collapse) {
   @quadrics[kept] = collapse.quadric
 }
 
-// Holds a half-edge's target to the edge's line once it has been stretched. Otherwise, an edge that
-// had next to no length would have no wall, and the corner at its target could be cut for free.
-pub fn Decimator.record_stretch(edit self, topology: Topology, halfedge: Int) {
-  (origin, target) = (topology.origin(halfedge), topology.target(halfedge))
-  tip = topology.target(topology.next(halfedge))
-  @quadrics[target] += wall_on(@points[origin], @points[target], @points[tip], @step)
+// The boundary half-edges that leave a collapse's ends, and that it would make far longer.
+pub fn Decimator.stretched_rims(
+  self,
+  topology: Topology,
+  constraints: Constraints,
+  collapse: Collapse,
+) -> List<Int> {
+  var stretched = List<Int>()
+  for start in [collapse.halfedge, twin(collapse.halfedge)] {
+    end = topology.origin(start)
+    if not constraints.is_on_boundary(end) { continue }
+    hole = topology.hole_at(end) else panic("the vertex is on the boundary")
+    for side in [hole, twin(topology.previous(hole))] {
+      far = @points[topology.target(side)]
+      most = most_stretch * geometry.length_of(far - @points[end])
+      if side != start and geometry.length_of(far - collapse.point) > most { stretched.push(side) }
+    }
+  }
+
+  stretched
+}
+
+// Holds a half-edge's target to the line that it'll run along once a collapse has stretched it.
+// Otherwise, an edge that had next to no length would have no wall, and the corner at its target
+// could be cut for free.
+pub fn Decimator.record_stretch(edit self, topology: Topology, halfedge: Int, collapse: Collapse) {
+  on_face = if topology.is_on_hole(halfedge) { twin(halfedge) } else { halfedge }
+  (target, tip) = (topology.target(halfedge), topology.target(topology.next(on_face)))
+  @quadrics[target] += wall_on(collapse.point, @points[target], @points[tip], @step)
 }

@@ -228,11 +228,17 @@ fn Mesh.decimate_once(
       continue
     }
 
+    // A vertex that leaves both of its neighbors on the boundary behind would drag a slit after it.
+    rims = decimator.stretched_rims(@topology, constraints, collapse)
+    if rims.size == 2 and @topology.origin(rims[0]) == @topology.origin(rims[1]) { continue }
+
     if edit gauge is some(limits)
         and not limits.admit(@topology, constraints, halfedge, placed_at) {
       continue
     }
 
+    far_ends = rims.map(side => @topology.target(side))
+    for side in rims { decimator.record_stretch(@topology, side, collapse) }
     spared = constraints.edge_to_spare(@topology, halfedge)
     stretched = constraints.stretched_by(@topology, halfedge)
     kept = @merge_ends(halfedge, merged, blend, spared)
@@ -240,11 +246,15 @@ fn Mesh.decimate_once(
     decimator.record(kept, collapse)
     if stretched is some(side) {
       // That changes the costs at its far end, so those have to be offered again.
-      decimator.record_stretch(@topology, side)
+      decimator.record_stretch(@topology, side, collapse)
       is_waiting[@topology.target(side)] = true
     }
 
     offer_around(edit queue, decimator, @topology, constraints, gauge, kept)
+    for end in far_ends {
+      offer_around(edit queue, decimator, @topology, constraints, gauge, end)
+    }
+
     if not has_seams { continue }
     @topology.each_in_fan(@topology.vertex_starts[kept], spoke => {
       neighbor = @topology.target(spoke)

@@ -269,11 +269,12 @@ test "every pinned vertex and edge stays as it was, on any surface" (sample: Sam
   }
 }
 
-// Without a tolerance, this sheet loses a corner that has two vertices, as README.md warns.
-test "a tolerance keeps a boundary's corner that has two vertices" {
-  var mesh = sheet_with_slivers(0.0, 16711744)
+test "a boundary's corner that has two vertices is kept, with a tolerance or without" {
+  var plain = sheet_with_slivers(0.0, 16711744), mesh = copy plain
   measured =
     mesh.decimate_within(0.000001, 40, itself, (edit vertex, point) => { vertex = point }, linear())
-  expect measured.outcome == :reached_target
-  expect (math.sum(solids.areas_from_above(mesh)) - 36.0).abs() < 1e-4
+  expect measured.outcome == :reached_target and decimate(edit plain, 40) == :reached_target
+  for decimated in [mesh, plain] {
+    expect (math.sum(solids.areas_from_above(decimated)) - 36.0).abs() < 1e-4
+  }
 }

@@ -1,5 +1,5 @@
 // Decimation of boundaries whose corners have several vertices in one place.
-import halfedge { Decimation, Point, from_polygons }
+import halfedge { Decimation, from_polygons }
 import math
 import random
 import vectors { vec3 }
@@ -51,7 +51,6 @@ fn perimeter(mesh: Solid) -> F64 {
 // The seeds are fixed, since at a lower target or about once in 10,000 tries, a knot blocks every
 // collapse that's free. That happens to corners with one vertex too, and NOTES.md allows it.
 test "a square keeps its outline, however many vertices its corners have" {
-  set_time_limit(120s)
   (fraction, size) = (each(0.0, 1e-15, 1e-9, 1e-5), each(2, 3))
   for seed in u64(0)..300 {
     var mesh = knotted_square(size, fraction, seed)
