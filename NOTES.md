@@ -1,7 +1,7 @@
 # Notes
 
 ## Open questions about the spec
-- **What should removing a face do if it touches the boundary at a corner, but along neither of its sides there?** The faces left at that corner would be two fans that meet at a point, which rule 1 forbids. We refuse it with `:would_pinch_boundary`. So the order of removals matters, and only a face with four or more sides can join two holes or cut a piece in two. A ring of triangles can't be removed until one of its holes is closed, and a handle made of triangles can't be cut. The other way is to give each fan its own copy of the vertex, but then one of them wouldn't keep its id.
+None.
 
 ## Rules that must always hold
 1. My mesh is always a consistently oriented manifold: an edge has one face, or two that run along it in opposite directions, and the faces at a vertex form one fan.
@@ -13,7 +13,7 @@
 7. Decimation keeps all my seams and regions. No seam vanishes, breaks, or comes to touch itself, another seam or the boundary anywhere new, and no region vanishes, splits or joins another.
 8. Decimation never removes or changes a junction or a locked vertex. Any other seam vertex either stays exactly as it was, or merges into a neighbor along its seam.
 9. A decimated mesh is within my tolerance, and the reported error never understates how far it is, allowing for rounding.
-10. Removing a face takes just that face, with the edges and vertices that only it used. Everything else keeps its id and its data, and each of its sides that stays runs along the hole.
+10. Removing a face takes just that face, with the edges and vertices that only it used. Everything else keeps its id and its data, and each of its sides that stays runs along the hole. No vertex is ever copied, so a removal that would pinch a corner is refused.
 11. A flat outline that doesn't cross itself is covered exactly once, even if it touches or runs along itself, unless a cut that it needs is already an edge.
 12. No collapse in a decimation turns a triangle over or squashes it, wherever I put the vertex.
 

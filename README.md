@@ -54,13 +54,18 @@ A refused edit fails with a `Refusal`, such as `:would_pinch_boundary`.
 | `split_face(face, a, b, blend)` | Cuts a face between two of its corners. |
 | `split_face_at_center(face, blend)` | Cuts a face into triangles around a new vertex. |
 | `collapse_edge(halfedge, fraction, blend)` | Merges the origin into the target. Triangles beside the edge go, and other faces lose a corner. `collapse_refusal(edge)` asks first. |
-| `remove_face(face)` | Removes a face, with the edges and vertices that only it used, and returns its data. Its other sides keep their ids and run along the hole, so any of them can fill it. It may open a hole, widen one, join two, cut a piece in two or leave an empty mesh. It fails with `:would_pinch_boundary` if the face touches the boundary at a corner but along neither side there, so remove a patch by working out from one face. For that reason, a triangle can't join two holes or cut a piece in two. |
+| `remove_face(face)` | Removes a face, with the edges and vertices that only it used, and returns its data. Its other sides keep their ids and run along the hole, so any of them can fill it. It may open a hole, widen one, join two, cut a piece in two or leave an empty mesh. It fails with `:would_pinch_boundary` if the face touches the boundary at a corner but along neither side there, as described below. |
 | `fill_hole(rim, data, position, blend)` | Closes a hole with triangles between its own vertices, by ear clipping. It adds a vertex only if clipping any of the corners that are left would double an edge. A flat rim may touch or run along itself, as a crack does, and gets triangles with no area there. Triangles may overlap if the rim crosses itself when it's flattened, or if the cuts that it needs are already edges. `cap_hole(rim, data)` uses one face. Neither will close the back of a lone triangle. |
 | `triangulate(position, blend)` | Cuts every face into triangles in the same way. `triangulate_face` cuts one. |
 | `subdivide_loop(blend)` | Smooths a mesh of triangles, making four of each. |
 | `subdivide_catmull_clark(blend)` | Smooths any mesh, into quads. In both schemes, a boundary is smoothed as a curve, and a vertex that has only one face stays put. |
 | `decimate(target_faces, position, move_to, blend)` | Simplifies a mesh of triangles by quadric error, and returns `:reached_target` or `:stopped_short`. With `pin_boundary: true`, boundary vertices stay as they are. `is_seam` and `is_locked` are described below. |
 | `decimate_within(tolerance, target_faces, position, move_to, blend)` | The same, with the same options, but within a tolerance. It returns that `outcome` and an `error`. |
+
+A removal never copies a vertex, since ids have to be kept, so one that would leave two fans meeting at a corner is refused. That has a cost:
+- The order matters. To remove a large patch, work outward from one face, and retry the ones that were refused.
+- A band of triangles can't be cut through. Only a face with four or more sides can join two holes or cut a piece in two.
+- A ring, a tube or a torus can't be removed as it is. When nothing more will go, cap a hole with `cap_hole` and carry on, trying the triangles before the caps.
 
 Your `move_to` may round a position or snap it to a grid. Decimation judges each collapse by the position that it really gives, and passes over one that would turn a triangle over or squash it. So your functions may be called on copies, for collapses that aren't made.
 
@@ -166,7 +171,8 @@ Random runs of all the edits are compared with a naive model on polygon lists. W
 - What the other walks find, and the order of every walk.
 - Where your data goes, apart from in a removal and at the vertices that decimation has to leave alone.
 - Which vertices are found to be locked, pinned, junctions or on seams, that seams and regions are kept, and that seam edges keep their ids.
-- That the distances are measured rightly, and so that the result is within the tolerance and the error doesn't understate it. The tests compare the error with a search of every triangle.
-- All of the geometry, including how far a collapse may turn a triangle, and that a flat outline's triangles don't overlap.
+- That the distances are measured rightly, and so that the result is within the tolerance and the error doesn't understate it. The tests compare the error with a search of every triangle, and also try that beside huge coordinates.
+- All of the geometry. That includes how far a collapse may turn a triangle wherever `move_to` puts its vertex, that a corner with several vertices is kept, and that a flat outline is covered just once, even where it touches itself.
+- That the ways above to remove a patch, a tube or a torus work.
 - The running times. test/local.stet fails if any local edit, or the walks, take 20 times as long beside a million triangles as on a small mesh. test/crowded.stet fails if decimating a fan, a strip or a tube takes 30 times as long as a plain sheet, or if a loose or infinite tolerance takes 8 times as long as a tight one. test/loose.stet fails if one makes a long strip or a fine fan take 15 times as long as with none. test/options.stet fails if all three options make a million triangles take 15 times as long. test/large.stet runs the rest at full size and prints their times, but sets no limit on those.
 - That a program which imports the package can prove it. slow/importer.sh tries that, and the examples above.

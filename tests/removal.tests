@@ -1,9 +1,11 @@
-import halfedge { Decimation, Mesh, from_polygons, from_polygons_with }
+import halfedge { Decimation, FaceId, Mesh, from_polygons, from_polygons_with }
+import random
+import vectors { vec3 }
 import ./checks { expect_sound }
 import ./labeled { Labeled, between, labeled, named }
 import ./model { Shape }
 import ./samples { Sample }
-import ./solids { crumpled, is_all_triangles, itself, linear, shape_of }
+import ./solids { Solid, crumpled, is_all_triangles, itself, linear, shape_of }
 
 fn counts<V: Owned + Copy, E: Owned + Copy, F: Owned + Copy>(
   mesh: Mesh<V, E, F>,
@@ -135,4 +137,55 @@ test "a face that touches the boundary at just a corner is refused, and nothing 
   expect mesh.remove_face(faces[second]) fails :would_pinch_boundary
   expect counts(mesh) == counts(before)
   expect_part_of(mesh, before)
+}
+
+// Removes what it can of some faces, trying those that were refused again until none will go.
+fn remove_patch(edit mesh: Solid, faces: [FaceId]) {
+  loop {
+    before = mesh.face_count()
+    for face in faces {
+      if not mesh.has_face(face) { continue }
+      is_first = faces.all(other => mesh.has_face(other))
+      is_beside_hole = mesh.sides(face).any(side => mesh.is_boundary_edge(side.edge()))
+      if is_first or is_beside_hole {
+        _ = mesh.remove_face(face) catch :would_pinch_boundary {}
+      }
+    }
+
+    if mesh.face_count() == before { return }
+  }
+}
+
+test "a large patch goes if it's worked outward from one face, in any order" (seed: u64) {
+  var mesh = solids.sheet(10), rng = random.new(seed)
+  var patch = mesh.faces().filter(face => {
+    mesh.corners(face).all(corner => (mesh.vertex(corner) - vec3(5.0, 5.0, 0.0)).length() < 4.5)
+  })
+
+  rng.shuffle(edit patch)
+  remove_patch(edit mesh, patch)
+  expect mesh.face_count() == 200 - patch.size
+}
+
+test "a band of triangles can't be cut through" {
+  var band = from_polygons(solids.grid_points(3, 1), samples.halved(samples.grid(3, 1)))
+  expect band.remove_face(band.faces()[each(2, 3)]) fails :would_pinch_boundary
+}
+
+test "a tube or a torus goes only if holes are capped along the way" (seed: u64) {
+  var rng = random.new(seed)
+  var mesh = if each(true, false) { solids.torus(8, 6) } else { solids.crumpled(:tube, seed) }
+  var faces = mesh.faces()
+  rng.shuffle(edit faces)
+  remove_patch(edit mesh, faces)
+  expect mesh.face_count() > 0
+  for _ in 0..4 {
+    [rim, ..] = mesh.boundary_loops() else break
+    _ = mesh.cap_hole(rim[0], ())
+
+    // The triangles come before the caps, or a cap could just open its own hole again.
+    remove_patch(edit mesh, mesh.faces().sorted_by(face => mesh.sides(face).size))
+  }
+
+  expect mesh.face_count() == 0
 }
