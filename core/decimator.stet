@@ -220,6 +220,17 @@ pub fn Decimator.record(edit self, kept: Int, collapse: Collapse) {
   @quadrics[kept] = collapse.quadric
 }
 
+// Whether a collapse would take a boundary vertex far from both of its neighbors there. Its edges
+// have next to no walls, so it could drag a slit into the surface for free.
+pub fn Decimator.would_stretch_both(
+  self,
+  topology: Topology,
+  collapse: Collapse,
+  vertex: Int,
+) -> Bool {
+  rims_at(topology, vertex).all(side => @would_stretch(topology, collapse, side))
+}
+
 // The boundary half-edges that leave a collapse's ends, and that it would make far longer.
 pub fn Decimator.stretched_rims(
   self,
@@ -228,18 +239,27 @@ pub fn Decimator.stretched_rims(
   collapse: Collapse,
 ) -> List<Int> {
   var stretched = List<Int>()
-  for start in [collapse.halfedge, twin(collapse.halfedge)] {
-    end = topology.origin(start)
+  for end in [topology.origin(collapse.halfedge), topology.target(collapse.halfedge)] {
     if not constraints.is_on_boundary(end) { continue }
-    hole = topology.hole_at(end) else panic("the vertex is on the boundary")
-    for side in [hole, twin(topology.previous(hole))] {
-      far = @points[topology.target(side)]
-      most = most_stretch * geometry.length_of(far - @points[end])
-      if side != start and geometry.length_of(far - collapse.point) > most { stretched.push(side) }
+    for side in rims_at(topology, end) {
+      if @would_stretch(topology, collapse, side) { stretched.push(side) }
     }
   }
 
   stretched
+}
+
+// The two half-edges that leave a vertex along the boundary.
+fn rims_at(topology: Topology, vertex: Int) -> [Int; 2] {
+  hole = topology.hole_at(vertex) else panic("the vertex is on the boundary")
+  [hole, twin(topology.previous(hole))]
+}
+
+// For a half-edge that leaves one of the collapse's ends.
+fn Decimator.would_stretch(self, topology: Topology, collapse: Collapse, side: Int) -> Bool {
+  (near, far) = (@points[topology.origin(side)], @points[topology.target(side)])
+  edge_of(side) != edge_of(collapse.halfedge)
+    and (far - collapse.point).max_abs_component() > most_stretch * (far - near).max_abs_component()
 }
 
 // Holds a half-edge's target to the line that it'll run along once a collapse has stretched it.

@@ -222,21 +222,19 @@ fn Mesh.decimate_once(
     merged = @merged_vertex(decimator, constraints, planned, move_to, blend)
     placed_at = position(merged)
     collapse = decimator.placed(planned, placed_at) else continue
-    if decimator.would_fold(@topology, collapse)
+    if would_slit(decimator, @topology, constraints, collapse)
+        or decimator.would_fold(@topology, collapse)
         or collapse_refusal(@topology, halfedge) is not none {
       is_waiting[gone] = true
       continue
     }
-
-    // A vertex that leaves both of its neighbors on the boundary behind would drag a slit after it.
-    rims = decimator.stretched_rims(@topology, constraints, collapse)
-    if rims.size == 2 and @topology.origin(rims[0]) == @topology.origin(rims[1]) { continue }
 
     if edit gauge is some(limits)
         and not limits.admit(@topology, constraints, halfedge, placed_at) {
       continue
     }
 
+    rims = decimator.stretched_rims(@topology, constraints, collapse)
     far_ends = rims.map(side => @topology.target(side))
     for side in rims { decimator.record_stretch(@topology, side, collapse) }
     spared = constraints.edge_to_spare(@topology, halfedge)
@@ -264,6 +262,21 @@ fn Mesh.decimate_once(
       }
     })
   }
+}
+
+// This is asked before the slower questions, so it mustn't turn all around a crowded vertex.
+fn would_slit(
+  decimator: Decimator,
+  topology: Topology,
+  constraints: Constraints,
+  collapse: Collapse,
+) -> Bool {
+  ends = [topology.origin(collapse.halfedge), topology.target(collapse.halfedge)]
+  not topology.is_on_boundary(collapse.halfedge) and ends.any(end => {
+    constraints.is_on_boundary(end)
+      and not topology.has_more_edges_than(end, crowded_valence)
+      and decimator.would_stretch_both(topology, collapse, end)
+  })
 }
 
 fn offer_around(
