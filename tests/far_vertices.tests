@@ -4,6 +4,7 @@ import random { Rng }
 import vectors { vec3 }
 import ./distances
 import ./panels { Panel, decimate_within, painted, vertex_at }
+import ./samples { Sample }
 import ./solids
 
 // The slow search can't measure beside a huge coordinate. So those are scaled down to about ten
@@ -108,4 +109,29 @@ fn near_normal(panel: Panel, face: FaceId, cell: F64) -> Point? {
   corners = panel.corners(face).map(corner => panel.vertex(corner).at / cell)
   if corners.any(corner => corner.max_abs_component() > 1e5) { return none }
   (corners[1] - corners[0]).cross(corners[2] - corners[0]).normalize()
+}
+
+type Spread = near_overflow | near_underflow | each_vertex_apart | each_coordinate_apart
+
+test "any finite coordinates are accepted, and an infinite tolerance still changes nothing" (
+  sample: Sample,
+  spread: Spread,
+  seed: u64,
+) {
+  var rng = random.new(seed), plain = panels.at_random(sample, seed)
+  for vertex in plain.vertices() {
+    edit at = plain.vertex(vertex).at
+    at = match spread {
+      :near_overflow => (at * 100.0).map(x => x.sin()) * F64.max_value()
+      :near_underflow => at * 1e-322
+      :each_vertex_apart => at * F64(10).powi(rng.below(600) - 300)
+      :each_coordinate_apart => (at - 0.5).map(x => x * F64(10).powi(rng.below(600) - 300))
+    }
+  }
+
+  var limited = copy plain, measured = copy plain
+  tolerance = [0.0, 5e-324, 1e-300, 1.0, 1e100, F64.max_value()][rng.below(6)]
+  expect 0.0 <= decimate_within(edit limited, tolerance, 0).error <= tolerance
+  expect decimate_within(edit measured, F64.infinity(), 0).outcome == panels.decimate(edit plain, 0)
+  expect measured.to_polygons() == plain.to_polygons()
 }
