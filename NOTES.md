@@ -24,7 +24,7 @@ None.
 - Filling or triangulating gives a triangle with no area where two corners in a row are in one place, or where the outline doubles straight back. A slit that ends inside the outline is closed up in that way, and then covered over.
 - An outline that crosses itself by less than about a millionth of its size is taken to touch itself there.
 - Decimation removes one or two triangles at a time, so it may end one below its target.
-- Decimation turns down a collapse that would turn a triangle by more than about 78 degrees, or squash it into a line. A triangle that's a line already may not open out against the way that its surroundings face.
+- Decimation turns down a collapse that would turn a triangle by more than about 78 degrees, or squash it into a line, which is any whose height is under a millionth of its length. A triangle that's a line already may not open out against the way that its surroundings face.
 - A boundary's corner that has several vertices in one place is kept as well as one that has one. A vertex in the middle of such a run isn't moved away from both of its neighbors, since that would leave a slit, unless it has more than 64 edges.
 - A knot of slivers can block collapses that would cost nothing, so a very low target may be met by changing the shape elsewhere.
 - Decimation puts off the edges of a vertex that has more than 64, until it has fewer or nothing else can be done.

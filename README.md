@@ -158,7 +158,7 @@ These hold for every call that returns or is refused. Nothing proves that a call
 These checks turn a bug into a panic or a refused build, so that you never get a mesh that isn't a manifold. They don't show that it's the mesh you asked for.
 - The builder isn't proved to wire a mesh rightly. Each build ends with a check, which is proved to pass only manifolds.
 - Each cut that ear clipping or Loop subdivision plans is checked not to double an edge.
-- A decimation with a tolerance ends by measuring its distances again, and checks that they're within it but for rounding. The error is then capped at the tolerance, and is proved to be no more.
+- A decimation with a tolerance ends by measuring its distances again, and checks that they're within it but for rounding. That allowance goes by the largest coordinate, so beside a huge one, only the tests cover this. The error is then capped at the tolerance, and is proved to be no more.
 - Indexes are checked, and so are each step's other assumptions, such as that both ends of a cut are on one face.
 
 ## What's only tested
