@@ -45,25 +45,48 @@ fn to_surface(from: Panel, to: Panel, reach: F64) -> F64 {
   worst
 }
 
-// The greatest distance from a line's original vertices to some edges of the result.
+// The greatest distance from the vertices of a line in one mesh to some edges of another.
 fn to_line(
-  before: Panel,
+  from: Panel,
   line: [HalfedgeId],
-  after: Panel,
+  to: Panel,
   sides: [HalfedgeId],
   reach: F64,
 ) -> F64 {
   ends =
-    sides.map(side => (after.vertex(after.origin(side)).at, after.vertex(after.target(side)).at))
+    sides.map(side => (to.vertex(to.origin(side)).at, to.vertex(to.target(side)).at))
   var worst = 0.0
   for side in line {
-    if before.vertex(before.origin(side)).at.length() > reach { continue }
+    if from.vertex(from.origin(side)).at.length() > reach { continue }
     var least = F64.infinity()
     for (a, b) in ends {
-      least = min(least, to_segment(before.vertex(before.origin(side)).at, a, b))
+      least = min(least, to_segment(from.vertex(from.origin(side)).at, a, b))
     }
 
     worst = max(worst, least)
+  }
+
+  worst
+}
+
+// Each boundary loop, with what's left of it. Each edge of a loop has the data of one of that loop's
+// original edges.
+pub fn paired_loops(before: Panel, after: Panel) -> List<(List<HalfedgeId>, List<HalfedgeId>)> {
+  loops = after.boundary_loops()
+  before.boundary_loops().map(rim => {
+    originals = rim.map(side => before.edge(side.edge()).originals[0])
+    heirs =
+      loops.filter(sides => after.edge(sides[0].edge()).originals.any(edge => originals.has(edge)))
+    expect heirs.size == 1
+    (rim, heirs[0])
+  })
+}
+
+// The greatest distance from a boundary vertex of the result to its own original loop.
+pub fn stray(before: Panel, after: Panel, reach: F64 = F64.infinity()) -> F64 {
+  var worst = 0.0
+  for (rim, heir) in paired_loops(before, after) {
+    worst = max(worst, to_line(after, heir, before, rim, reach))
   }
 
   worst
@@ -79,13 +102,8 @@ pub fn greatest(before: Panel, after: Panel, reach: F64 = F64.infinity()) -> F64
     )
   }
 
-  // Each edge of a loop has the data of one of that loop's original edges.
-  for rim in before.boundary_loops() {
-    originals = rim.map(side => before.edge(side.edge()).originals[0])
-    heirs = after.boundary_loops()
-      .filter(sides => after.edge(sides[0].edge()).originals.any(edge => originals.has(edge)))
-    expect heirs.size == 1
-    worst = max(worst, to_line(before, rim, after, heirs[0], reach))
+  for (rim, heir) in paired_loops(before, after) {
+    worst = max(worst, to_line(before, rim, after, heir, reach))
   }
 
   worst

@@ -1,0 +1,48 @@
+// Decimation of surfaces whose holes are smaller than their cells.
+import halfedge { from_polygons }
+import ./distances { stray }
+import ./hills
+import ./panels { area_of, decimate, decimate_within, painted, vertex_at }
+import ./samples
+import ./solids
+
+test "pinholes stay within a tolerance of where they were" {
+  before = hills.pierced(40, 0.01)
+  var panel = copy before
+  measured = decimate_within(edit panel, 0.01, 0)
+  expect stray(before, panel) <= measured.error <= 0.01
+  expect before.face_count() == 3_325
+  expect measured.outcome == :stopped_short and panel.face_count() <= 1_500
+}
+
+test "screw holes stay within a tolerance of where they were" {
+  before = hills.drilled(40, 16, 0.1)
+  var panel = copy before
+  measured = decimate_within(edit panel, 0.05, 0)
+  expect stray(before, panel) <= measured.error <= 0.05
+  expect measured.outcome == :stopped_short and panel.face_count() <= 700
+}
+
+test "an infinite tolerance measures how far pinholes have strayed" {
+  before = hills.pierced(40, 0.01)
+  var panel = copy before, plain = copy before
+  expect decimate_within(edit panel, F64.infinity(), 400).error >= stray(before, panel)
+  expect decimate(edit plain, 400) == :reached_target
+  expect panel.to_polygons() == plain.to_polygons()
+}
+
+test "a tolerance of zero keeps a notch from reaching a locked vertex" {
+  triangles = samples.halved(samples.grid(2, 3))
+  var panel = painted(from_polygons(solids.grid_points(2, 3), triangles[1..]), _ => 0)
+  locked = vertex_at(panel, 1.0, 2.0)
+  panel.vertex(locked).is_locked = true
+  expect decimate_within(edit panel, 0.0, 0).error == 0.0
+  expect area_of(panel, 0) == 5.5 and not panel.is_boundary_vertex(locked)
+}
+
+test "hills with no holes come down to few triangles, and stay close" {
+  var limited = hills.whole(40), measured = hills.whole(40)
+  _ = decimate_within(edit limited, 0.01, 0)
+  expect limited.face_count() <= 1_280
+  expect decimate_within(edit measured, F64.infinity(), 400).error <= 0.09
+}
