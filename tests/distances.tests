@@ -46,15 +46,8 @@ fn to_surface(from: Panel, to: Panel, reach: F64) -> F64 {
 }
 
 // The greatest distance from the vertices of a line in one mesh to some edges of another.
-fn to_line(
-  from: Panel,
-  line: [HalfedgeId],
-  to: Panel,
-  sides: [HalfedgeId],
-  reach: F64,
-) -> F64 {
-  ends =
-    sides.map(side => (to.vertex(to.origin(side)).at, to.vertex(to.target(side)).at))
+fn to_line(from: Panel, line: [HalfedgeId], to: Panel, sides: [HalfedgeId], reach: F64) -> F64 {
+  ends = sides.map(side => (to.vertex(to.origin(side)).at, to.vertex(to.target(side)).at))
   var worst = 0.0
   for side in line {
     if from.vertex(from.origin(side)).at.length() > reach { continue }
@@ -69,8 +62,8 @@ fn to_line(
   worst
 }
 
-// Each boundary loop, with what's left of it. Each edge of a loop has the data of one of that loop's
-// original edges.
+// Each boundary loop, with what's left of it. Each edge of a loop has the data of one of that
+// loop's original edges.
 pub fn paired_loops(before: Panel, after: Panel) -> List<(List<HalfedgeId>, List<HalfedgeId>)> {
   loops = after.boundary_loops()
   before.boundary_loops().map(rim => {
@@ -106,5 +99,5 @@ pub fn greatest(before: Panel, after: Panel, reach: F64 = F64.infinity()) -> F64
     worst = max(worst, to_line(before, rim, after, heir, reach))
   }
 
-  worst
+  max(worst, stray(before, after, reach))
 }

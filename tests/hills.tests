@@ -21,7 +21,9 @@ fn with_cuts(size: Int, cut: fn(edit List<Point>, [Int]) -> List<List<Int>>) -> 
   painted(from_polygons(points, triangles), _ => 0)
 }
 
-pub fn whole(size: Int) -> Panel { with_cuts(size, (edit _, cell) => samples.halved([copy cell])) }
+pub fn whole(size: Int) -> Panel {
+  with_cuts(size, (edit _, cell) => samples.halved([copy cell]))
+}
 
 // Each hole is a copy of its cell's first triangle, at a share of the size.
 pub fn pierced(size: Int, share: F64) -> Panel {
@@ -52,7 +54,11 @@ pub fn drilled(size: Int, sides: Int, radius: F64) -> Panel {
     }
 
     for quarter in 0..4 {
-      triangles.push([cell[(quarter + 1) % 4], cell[(quarter + 2) % 4], first + quarter * sides / 4])
+      triangles.push([
+        cell[(quarter + 1) % 4],
+        cell[(quarter + 2) % 4],
+        first + quarter * sides / 4,
+      ])
     }
 
     triangles
