@@ -12,7 +12,7 @@ None.
 6. On average, a local edit takes no longer on a huge mesh than on a small one.
 7. Decimation keeps all my seams and regions. No seam vanishes, breaks, or comes to touch itself, another seam or the boundary anywhere new, and no region vanishes, splits or joins another.
 8. Decimation never removes or changes a junction or a locked vertex. Any other seam vertex either stays exactly as it was, or merges into a neighbor along its seam.
-9. A decimated mesh is within my tolerance, and the reported error never understates how far it is, allowing for rounding.
+9. A decimated mesh is within my tolerance, and the reported error never understates how far it is, allowing for rounding. That includes how far each boundary vertex ends from its own original loop.
 10. Removing a face takes just that face, with the edges and vertices that only it used. Everything else keeps its id and its data, and each of its sides that stays runs along the hole. No vertex is ever copied, so a removal that would pinch a corner is refused.
 11. A flat outline that doesn't cross itself is covered exactly once, even if it touches or runs along itself, unless a cut that it needs is already an edge.
 12. No collapse in a decimation turns a triangle over or squashes it, wherever I put the vertex.

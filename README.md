@@ -127,7 +127,7 @@ fn main() {
 
 **Locks.** `is_locked` is given a vertex's data when the call begins. A locked vertex keeps its id, position and data, and others may merge into it.
 
-**Tolerance.** This is a distance in your positions' units. Allowing for rounding, each original vertex ends within it of the new surface, and of any seam or boundary loop that it was on, and each vertex that's left is within it of the original surface. A collapse that would break that is passed over, so decimation may stop short.
+**Tolerance.** This is a distance in your positions' units. Allowing for rounding, each original vertex ends within it of the new surface, and of any seam or boundary loop that it was on. Each vertex that's left is within it of the original surface, and each that's on a boundary loop is within it of that loop as it was when the call began. That includes a locked vertex that the boundary has merged into. A collapse that would break any of this is passed over, so decimation may stop short.
 - It's measured at vertices, so the middle of a triangle may be further away.
 - It's measured afresh for each call, so the errors of several calls can add up. To make levels of detail, decimate a copy of the original for each.
 - `error` is the greatest of those distances, and is 0 if nothing changed. With `F64.infinity()`, you get the same mesh as from `decimate`, and its error.

@@ -2,7 +2,8 @@
 //
 // Each original vertex rides on a face that's within the tolerance of it. One that was on a seam or
 // a boundary loop also rides on such an edge of that line. A collapse is admitted only if the
-// riders of all that it changes find new seats around the merged vertex.
+// riders of all that it changes find new seats around the merged vertex. That vertex has to be near
+// the original surface too, and if it's on a boundary loop, near that loop as it was.
 import ./constraints { Constraints }
 import ./geometry { Point }
 import ./riders { Riders, Seat }
@@ -35,7 +36,10 @@ pub type Gauge {
   original_vertices: List<Int>,
   original_points: List<Point>,
   original_surface: TriangleTree,
+  original_loops: List<TriangleTree>,
   points: List<Point>,
+  // By vertex, the position in original_loops of the boundary loop that it's on now.
+  loop_numbers: List<Size?>,
   on_faces: Riders,
   on_lines: Riders,
   collapse_count: Int = 0,
@@ -69,6 +73,17 @@ pub fn Gauge.new(
     }
   }
 
+  var original_loops = List<TriangleTree>()
+  var loop_numbers = List<Size?>.filled(points.size, none)
+  for edges in constraints.lines(topology) {
+    if constraints.is_on_seam(first_half(edges[0])) { continue }
+    for edge in edges {
+      for end in ends_of(topology, edge) { loop_numbers[end] = original_loops.size }
+    }
+
+    original_loops.push(line_of(topology, points, edges, grain))
+  }
+
   Gauge {
     unit,
     limit: tolerance / unit,
@@ -77,7 +92,9 @@ pub fn Gauge.new(
     original_vertices: vertices,
     original_points: points,
     original_surface: surface_of(topology, points, grain),
+    original_loops,
     points,
+    loop_numbers,
     on_faces,
     on_lines,
     records: List.filled(positions.size, Record {}),
@@ -94,6 +111,19 @@ fn surface_of(topology: Topology, points: [Point], grain: F64) -> TriangleTree {
   }
 
   TriangleTree(pieces, grain)
+}
+
+fn line_of(topology: Topology, points: [Point], edges: [Int], grain: F64) -> TriangleTree {
+  pieces = edges.map(edge => {
+    ends = ends_of(topology, edge)
+    edge_piece(edge, points[ends[0]], points[ends[1]])
+  })
+
+  TriangleTree(pieces, grain)
+}
+
+fn ends_of(topology: Topology, edge: Int) -> [Int; 2] {
+  [topology.origin(first_half(edge)), topology.target(first_half(edge))]
 }
 
 // A half-edge's triangle, with the half-edge's origin at the given point.
@@ -151,6 +181,9 @@ fn Gauge.reseat(
   point: Point,
 ) -> Bool {
   kept = topology.target(halfedge)
+  on_loop = if @loop_numbers[kept] is none { topology.origin(halfedge) } else { kept }
+  if point != @points[on_loop] and @stray(on_loop, point, @limit) > @limit { return false }
+
   (faces, lines) = @changes(topology, constraints, halfedge, point)
   line_seats = @new_seats(@on_lines, lines.hosts, lines.pieces) else return false
 
@@ -174,7 +207,15 @@ fn Gauge.reseat(
   @on_lines.reseat(lines.hosts, line_seats)
   @on_faces.reseat(faces.hosts, face_seats)
   @points[kept] = point
+  @loop_numbers[kept] = @loop_numbers[on_loop]
   true
+}
+
+// How far a point is from the original of a vertex's boundary loop, or 0 if the vertex isn't on
+// one. The search may stop at any distance that's near enough.
+fn Gauge.stray(self, vertex: Int, point: Point, enough: F64) -> F64 {
+  number = @loop_numbers[vertex] else return 0.0
+  @original_loops[number].near(point, enough).distance
 }
 
 // What a collapse does to faces, and to a line. The edges are all on one line, since an end that
@@ -257,14 +298,12 @@ pub fn Gauge.error(self, topology: Topology, constraints: Constraints) -> F64 {
   var worst = farthest(changed, @original_points, surface_of(topology, @points, @grain), 0.0)
   worst = farthest(moved, @points, @original_surface, worst)
   for edges in constraints.lines(topology) {
-    pieces = edges.map(
-      edge => edge_piece(
-        edge,
-        @points[topology.origin(first_half(edge))],
-        @points[topology.target(first_half(edge))],
-      )
-    )
-    worst = farthest(@on_lines.list(edges), @original_points, TriangleTree(pieces, @grain), worst)
+    line = line_of(topology, @points, edges, @grain)
+    worst = farthest(@on_lines.list(edges), @original_points, line, worst)
+  }
+
+  for vertex in @original_vertices {
+    if topology.has_vertex(vertex) { worst = max(worst, @stray(vertex, @points[vertex], worst)) }
   }
 
   if not worst <= @limit + @slack { panic("each collapse was within the tolerance") }

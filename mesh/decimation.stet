@@ -57,8 +57,9 @@ pub fn Mesh.decimate(
 
 // Decimates in the same way, but passes over any collapse that would break a tolerance, which is a
 // distance in the positions' units. Each original vertex stays that close to the new surface, and
-// to any seam or boundary loop that it was on, and each vertex that's left stays that close to the
-// original surface. An infinite tolerance just measures.
+// to any seam or boundary loop that it was on. Each vertex that's left stays that close to the
+// original surface, and if it's on a boundary loop, to that loop as it was. An infinite tolerance
+// just measures.
 pub fn Mesh.decimate_within(
   edit self,
   tolerance: F64,
