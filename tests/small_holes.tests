@@ -40,6 +40,21 @@ test "a tolerance of zero keeps a notch from reaching a locked vertex" {
   expect area_of(panel, 0) == 5.5 and not panel.is_boundary_vertex(locked)
 }
 
+test "pinholes of every size keep their place with no tolerance" {
+  before = hills.pierced(40, each(0.9, 0.3, 0.1, 0.03, 0.01, 0.0001))
+  (target, most_stray) = each((1_600, 0.05), (400, 0.25))
+  var panel = copy before
+  expect decimate(edit panel, target) == :reached_target
+  expect stray(before, panel) <= most_stray
+}
+
+test "screw holes keep their place with no tolerance" {
+  before = hills.drilled(40, 16, 0.1)
+  var panel = copy before
+  expect decimate(edit panel, 400) == :reached_target
+  expect stray(before, panel) <= 0.25
+}
+
 test "hills with no holes come down to few triangles, and stay close" {
   var limited = hills.whole(40), measured = hills.whole(40)
   _ = decimate_within(edit limited, 0.01, 0)
