@@ -42,14 +42,17 @@ pub fn pierced(size: Int, share: F64) -> Panel {
   })
 }
 
-// Each hole is round, and each quarter of its rim is joined to that corner of its cell.
-pub fn drilled(size: Int, sides: Int, radius: F64) -> Panel {
+// Each hole is round, or is a slot whose width is a share of its length. Each quarter of its rim is
+// joined to that corner of its cell.
+pub fn drilled(size: Int, sides: Int, radius: F64, share: F64 = 1.0) -> Panel {
   with_cuts(size, (edit points, cell) => {
     (first, middle) = (points.size, points[cell[0]] + 0.5)
     var triangles = List<List<Int>>()
     for at in 0..sides {
       angle = tau * F64(at) / F64(sides)
-      points.push(on_hills(middle.x + radius * angle.cos(), middle.y + radius * angle.sin()))
+      points.push(
+        on_hills(middle.x + radius * angle.cos(), middle.y + share * radius * angle.sin())
+      )
       triangles.push([cell[(at * 4 / sides + 2) % 4], first + (at + 1) % sides, first + at])
     }
 

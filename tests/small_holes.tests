@@ -1,8 +1,9 @@
 // Decimation of surfaces whose holes are smaller than their cells.
-import halfedge { from_polygons }
+import halfedge { HalfedgeId, from_polygons }
+import random { Rng }
 import ./distances { stray }
 import ./hills
-import ./panels { area_of, decimate, decimate_within, painted, vertex_at }
+import ./panels { Panel, area_of, decimate, decimate_within, painted, vertex_at }
 import ./samples
 import ./solids
 
@@ -60,4 +61,36 @@ test "hills with no holes come down to few triangles, and stay close" {
   _ = decimate_within(edit limited, 0.01, 0)
   expect limited.face_count() <= 1_280
   expect decimate_within(edit measured, F64.infinity(), 400).error <= 0.09
+}
+
+// Pinholes, screw holes, slots or cracks, from nearly as wide as a cell down to no size at all.
+fn hills_with_any_holes(edit rng: Rng) -> Panel {
+  size = if rng.below(10) == 0 { 0.0 } else { F64(0.1).pow(8.0 * rng.float().powi(2)) }
+  if rng.below(3) == 0 { return hills.pierced(16, 0.9 * size) }
+  hills.drilled(16, 4 + 4 * rng.below(8), 0.4 * size, [1.0, 1.0, 0.3, 0.01, 0.0][rng.below(5)])
+}
+
+// The greatest distance between two vertices of a loop.
+fn span(panel: Panel, rim: [HalfedgeId]) -> F64 {
+  points = rim.map(side => panel.vertex(panel.origin(side)).at)
+  points.flat_map(a => points.map(b => (a - b).length())).max() else panic("a loop has vertices")
+}
+
+test "no hole is pulled open, whatever its size and shape, and whatever is locked" (seed: u64) {
+  var rng = random.new(seed), before = hills_with_any_holes(edit rng), whole = hills.whole(16)
+  for _ in 0..rng.below(12) {
+    at = rng.below(whole.vertex_count())
+    before.vertex(before.vertices()[at]).is_locked = true
+    whole.vertex(whole.vertices()[at]).is_locked = true
+  }
+
+  // The same hills with no holes show how much the shape has to change.
+  target = 100 + rng.below(300)
+  needed = decimate_within(edit whole, F64.infinity(), target).error
+  var panel = copy before
+  expect decimate(edit panel, target) == :reached_target
+  expect stray(before, panel) <= 4.0 * needed
+  for (rim, heir) in distances.paired_loops(before, panel) {
+    expect span(panel, heir) <= 1.5 * span(before, rim)
+  }
 }
