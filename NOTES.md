@@ -16,6 +16,7 @@ None.
 10. Removing a face takes just that face, with the edges and vertices that only it used. Everything else keeps its id and its data, and each of its sides that stays runs along the hole. No vertex is ever copied, so a removal that would pinch a corner is refused.
 11. A flat outline that doesn't cross itself is covered exactly once, even if it touches or runs along itself, unless a cut that it needs is already an edge.
 12. No collapse in a decimation turns a triangle over or squashes it, wherever I put the vertex.
+13. However small a hole is, decimation doesn't pull it open while it has collapses left that would change the shape far less.
 
 ## Other rules that a user would notice
 - A mesh can always be written out as a polygon list and read back. So a face has three or more different corners, two vertices share at most one edge, every vertex has a face, and no two triangles are back to back on the same three corners.
@@ -29,7 +30,7 @@ None.
 - A knot of slivers can block collapses that would cost nothing, so a very low target may be met by changing the shape elsewhere.
 - Decimation puts off the edges of a vertex that has more than 64, until it has fewer or nothing else can be done.
 - An edge is a seam edge if my function says so with its two faces in either order.
-- Unless the boundary is pinned, a boundary vertex may merge into a locked vertex that's on no seam, which is then on the boundary.
+- Unless the boundary is pinned, a boundary vertex may merge into a locked vertex that's on no seam, which is then on the boundary. That counts as a change of shape, however small the hole is.
 - Decimation passes over a collapse if my `move_to` gives a position that isn't finite, or is so large that it would overflow when it's measured against the mesh.
 - To keep to the time limit, a tolerance may pass over a collapse that would have fitted, in two cases. An original vertex is only tried against the triangles, and the seam or boundary edges, around the collapse, and not against another part that happens to be near. And once 64 collapses at one vertex have been passed over, its others wait until a face around it changes.
 - A distance of less than about 2e-15 of the coordinates around it counts as 0, so a tolerance of 0 thins out a tilted plane too. That stops where it would be over about a thousandth of the mesh's shorter edges, as it is beside a huge coordinate.

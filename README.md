@@ -67,6 +67,8 @@ A removal never copies a vertex, since ids have to be kept, so one that would le
 - A band of triangles can't be cut through. Only a face with four or more sides can join two holes or cut a piece in two.
 - A ring, a tube or a torus can't be removed as it is. When nothing more will go, cap a hole with `cap_hole` and carry on, trying the triangles before the caps.
 
+Decimation keeps a small hole's place and size about as well as a large one's, with no need to lock or pin it. Its rim may lose vertices, down to three.
+
 Your `move_to` may round a position or snap it to a grid. Decimation judges each collapse by the position that it really gives, and passes over one that would turn a triangle over or squash it. So your functions may be called on copies, for collapses that aren't made.
 
 A `Blend` holds the named functions that make your data when elements appear or merge. `blend_vertices(mix)` makes one for a mesh that has data only on its vertices.
@@ -172,7 +174,7 @@ Random runs of all the edits are compared with a naive model on polygon lists. W
 - Where your data goes, apart from in a removal and at the vertices that decimation has to leave alone.
 - Which vertices are found to be locked, pinned, junctions or on seams, that seams and regions are kept, and that seam edges keep their ids.
 - That the distances are measured rightly, and so that the result is within the tolerance and the error doesn't understate it. The tests compare the error with a search of every triangle, and also try that beside huge coordinates.
-- All of the geometry. That includes how far a collapse may turn a triangle wherever `move_to` puts its vertex, that a corner with several vertices is kept, and that a flat outline is covered just once, even where it touches itself.
+- All of the geometry. That includes how far a collapse may turn a triangle wherever `move_to` puts its vertex, that a corner with several vertices is kept, that small holes aren't pulled open, and that a flat outline is covered just once, even where it touches itself.
 - That the ways above to remove a patch, a tube or a torus work.
 - The running times. test/local.stet fails if any local edit, or the walks, take 20 times as long beside a million triangles as on a small mesh. test/crowded.stet fails if decimating a fan, a strip or a tube takes 30 times as long as a plain sheet, or if a loose or infinite tolerance takes 8 times as long as a tight one. test/loose.stet fails if one makes a long strip or a fine fan take 15 times as long as with none. test/options.stet fails if all three options make a million triangles take 15 times as long. test/large.stet runs the rest at full size and prints their times, but sets no limit on those.
 - That a program which imports the package can prove it. slow/importer.sh tries that, and the examples above.

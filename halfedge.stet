@@ -11,7 +11,7 @@ part mesh/subdivision, mesh/decimation
 
 import math
 import ./core/constraints { Constraints }
-import ./core/decimator { Collapse, Decimator }
+import ./core/decimator { Collapse, Decimator, crowded_valence }
 import ./core/ears
 import ./core/edge_queue { EdgeQueue }
 import ./core/gauge { Gauge }

@@ -1,4 +1,5 @@
 // The geometry of decimation: what each collapse would cost, and where it would put its vertex.
+import ./bend { Bend }
 import ./constraints { Constraints }
 import ./geometry { Point }
 import ./quadric { Quadric }
@@ -19,6 +20,15 @@ const sliver_ratio = 1e-6
 
 // A boundary edge's wall is too weak to hold it once it's this many times as long.
 const most_stretch = 100.0
+
+// A vertex's best point may move the boundary by this fraction of its width there. The walls of a
+// hole that's smaller than the triangles around it weigh too little to keep the point near.
+const leeway = 0.2
+
+// Trying a collapse takes time in proportion to its ends' edges, so trying each edge of the tip of
+// a fine cone would be quadratic. The edges of a vertex that has more than this wait for it to thin
+// out.
+pub const crowded_valence = 64
 
 // The lists are by vertex. Points are measured in units. Quadrics and costs are measured in steps,
 // each of which is about a typical edge, so that they only overflow beside a vertex that's far off.
@@ -96,27 +106,69 @@ pub fn Decimator.plan(
   (origin, target) = (topology.origin(halfedge), topology.target(halfedge))
   along = (@points[target] - @points[origin]) / @step
   at_target = @quadrics[target] + @quadrics[origin].moved(along)
-  best = if constraints.may_change(target) { best_offset(at_target, -along) } else { Point.zero() }
-  is_in_range = ((@points[target] + best * @step) * @unit).is_finite()
-  offset = if is_in_range { best } else { Point.zero() }
-  quadric = at_target.moved(offset)
-  cost = quadric.error + tie_breaker * along.length_squared().powi(2)
-  Collapse {
-    halfedge,
-    point: @points[target] + offset * @step,
-    quadric,
-    cost: if cost.is_finite() { cost } else { F64.infinity() },
+  may_move = constraints.may_change(target)
+  var (start, offset) = (Point.zero(), Point.zero())
+  if may_move {
+    nearby = best_start(at_target, -along)
+    best = nearby + at_target.moved(nearby).best_offset()
+    if ((@points[target] + best * @step) * @unit).is_finite() { (start, offset) = (nearby, best) }
   }
+
+  var point = @points[target] + offset * @step, shift_cost = 0.0
+  if @bend_at(topology, constraints, halfedge, start) is some(bend) {
+    shift = bend.shift_to(point)
+    if not may_move {
+      // The boundary has to come to a locked vertex, and that counts as if everything there moved.
+      shift_cost = at_target.weight() * (shift / @step).powi(2)
+    } else if shift > leeway * bend.width() {
+      (point, offset) = (bend.at, (bend.at - @points[target]) / @step)
+    }
+  }
+
+  quadric = at_target.moved(offset)
+  cost = quadric.error + shift_cost + tie_breaker * along.length_squared().powi(2)
+  Collapse { halfedge, point, quadric, cost: if cost.is_finite() { cost } else { F64.infinity() } }
 }
 
-// The search is damped, so it starts from the better end if that beats the middle. That leaves a
-// sharp corner exactly where it was.
-fn best_offset(quadric: Quadric, other_end: Point) -> Point {
+// The search for the best point is damped, so it starts from the better end if that beats the
+// middle. That leaves a sharp corner exactly where it was.
+fn best_start(quadric: Quadric, other_end: Point) -> Point {
   var start = other_end / 2.0
   var least = quadric.moved(start).error - tie_breaker * quadric.weight() * start.length_squared()
   if quadric.error < least { (start, least) = (Point.zero(), quadric.error) }
-  if quadric.moved(other_end).error < least { start = other_end }
-  start + quadric.moved(start).best_offset()
+  if quadric.moved(other_end).error < least { other_end } else { start }
+}
+
+// The boundary that a collapse would leave if its vertex stayed on it, or none if there's none to
+// move. On a boundary edge, the vertex is at the given offset from the target.
+fn Decimator.bend_at(
+  self,
+  topology: Topology,
+  constraints: Constraints,
+  halfedge: Int,
+  offset: Point,
+) -> Bend? {
+  (origin, target) = (topology.origin(halfedge), topology.target(halfedge))
+  if constraints.is_on_boundary(target) and not constraints.may_change(target) { return none }
+  if constraints.is_on_boundary(origin) and constraints.is_on_boundary(target) {
+    hole = try [halfedge, twin(halfedge)].first_where(side => topology.is_on_hole(side))
+    return Bend {
+      before: @points[topology.origin(topology.previous(hole))],
+      at: @points[target] + offset * @step,
+      after: @points[topology.target(topology.next(hole))],
+    }
+  }
+
+  end = try [origin, target].first_where(vertex => constraints.is_on_boundary(vertex))
+  at = @points[end]
+
+  // A crowded vertex's neighbors take too long to find, so it gets a bend that has no width.
+  if topology.has_more_edges_than(end, crowded_valence) {
+    return Bend { before: at, at, after: at }
+  }
+
+  sides = rims_at(topology, end)
+  Bend { before: @points[topology.target(sides[1])], at, after: @points[topology.target(sides[0])] }
 }
 
 // A planned collapse, with its vertex at the position that it was really given. This is none if
@@ -208,11 +260,8 @@ pub fn Decimator.position(self, collapse: Collapse) -> Point { collapse.point * 
 
 // How far along the half-edge the nearest place to the collapse's point is.
 pub fn Decimator.fraction(self, topology: Topology, collapse: Collapse) -> F64 {
-  origin = @points[topology.origin(collapse.halfedge)]
-  (along, offset) =
-    geometry.in_range(@points[topology.target(collapse.halfedge)] - origin, collapse.point - origin)
-  if along.length_squared() == 0.0 { return 0.5 }
-  (offset.dot(along) / along.length_squared()).clamp(0.0, 1.0)
+  (origin, target) = (topology.origin(collapse.halfedge), topology.target(collapse.halfedge))
+  geometry.fraction_along(@points[origin], @points[target], collapse.point)
 }
 
 pub fn Decimator.record(edit self, kept: Int, collapse: Collapse) {

@@ -55,6 +55,13 @@ pub inline fn length_of(vector: Point) -> F64 {
   if size == 0.0 { 0.0 } else { (vector / size).length() * size }
 }
 
+// How far along an edge the nearest place to a point is.
+pub fn fraction_along(start: Point, end: Point, point: Point) -> F64 {
+  (along, offset) = in_range(end - start, point - start)
+  if along.length_squared() == 0.0 { return 0.5 }
+  (offset.dot(along) / along.length_squared()).clamp(0.0, 1.0)
+}
+
 // Points along a polygon's normal, and is twice as long as the polygon's area.
 pub fn area_vector(corners: [Point]) -> Point {
   var total = Point.zero()

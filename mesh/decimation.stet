@@ -15,11 +15,6 @@ pub ToleranceError is Shown {
   fn text(self) -> Text { "the tolerance is negative or not a number" }
 }
 
-// Trying a collapse takes time in proportion to its ends' edges, so trying each edge of the tip of
-// a fine cone would be quadratic. The edges of a vertex that has more than this wait for it to thin
-// out.
-const crowded_valence = 64
-
 // Collapses edges, starting with those that change the surface least, until there are at most
 // target_faces. Every face has to be a triangle. A merged vertex's data is mixed along its edge,
 // and then move_to gives it its best position. A collapse is judged by the position that it really
