@@ -180,18 +180,15 @@ fn Gauge.reseat(
   halfedge: Int,
   point: Point,
 ) -> Bool {
-  kept = topology.target(halfedge)
-  on_loop = if @loop_numbers[kept] is none { topology.origin(halfedge) } else { kept }
-  if point != @points[on_loop] and @stray(on_loop, point, @limit) > @limit { return false }
-
+  (origin, kept) = (topology.origin(halfedge), topology.target(halfedge))
   (faces, lines) = @changes(topology, constraints, halfedge, point)
   line_seats = @new_seats(@on_lines, lines.hosts, lines.pieces) else return false
 
   // Building a tree of very many faces is slow, and the vertex that goes is the likeliest to be too
-  // far.
-  gone = @original_points[topology.origin(halfedge)]
+  // far, unless the other is coming to its place.
+  leaving = @original_points[if point == @points[origin] { kept } else { origin }]
   if faces.pieces.size > patience
-      and faces.pieces.all(piece => Triangle(piece.corners).distance(gone, @grain) > @limit) {
+      and faces.pieces.all(piece => Triangle(piece.corners).distance(leaving, @grain) > @limit) {
     return false
   }
 
@@ -203,6 +200,9 @@ fn Gauge.reseat(
       and @original_surface.near(point, @limit).distance > @limit {
     return false
   }
+
+  on_loop = if @loop_numbers[kept] is none { origin } else { kept }
+  if point != @points[on_loop] and @stray(on_loop, point, @limit) > @limit { return false }
 
   @on_lines.reseat(lines.hosts, line_seats)
   @on_faces.reseat(faces.hosts, face_seats)

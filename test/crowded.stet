@@ -52,6 +52,23 @@ fn shell() -> Solid {
   from_polygons(rim, List.filled_by(size, at => [0, at + 1, at + 2].list()))
 }
 
+// Half of a rough disk, whose center is on the boundary and is joined to an inner ring.
+fn half_disk() -> Solid {
+  var rng = random.new(1), triangles = List<List<Int>>()
+  size = triangle_count / 3
+  rings = List.filled_by(2 * size + 2, at => {
+    on_circle(at / 2, 2 * size) * F64(1 + at % 2) + vec3(0.0, 0.0, 1e-6 * rng.float())
+  })
+
+  for at in 0..2 * size by 2 {
+    triangles.push([rings.size, at, at + 2])
+    triangles.push([at, at + 1, at + 3])
+    triangles.push([at, at + 3, at + 2])
+  }
+
+  from_polygons(rings + [Point.zero()], triangles)
+}
+
 fn time_of(label: Str, original: Solid, pins: Bool) -> Duration {
   var mesh = copy original
   start = Clock.monotonic()
@@ -95,6 +112,7 @@ fn main() {
     ("strip", grid(4_000, false, (x, y) => vec3(F64(x), F64(y), 0.0))),
     ("thin strip", grid(32_000, false, (x, y) => vec3(F64(x), F64(y), 0.0))),
     ("shell", shell()),
+    ("half disk", half_disk()),
     ("wide tube", grid(8_000, true, (x, y) => on_circle(x, 8_000) + vec3(0.0, 0.0, F64(y)))),
     ("long tube", grid(8, true, (x, y) => on_circle(x, 8) + vec3(0.0, 0.0, F64(y)))),
     ("point", grid(125, false, (_, _) => Point.zero())),
