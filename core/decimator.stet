@@ -25,6 +25,9 @@ const most_stretch = 100.0
 // hole that's smaller than the triangles around it weigh too little to keep the point near.
 const leeway = 0.2
 
+// A rim that loses an edge needs more, or a round hole would shrink as it came down to a triangle.
+const thinning_leeway = 0.35
+
 // Trying a collapse takes time in proportion to its ends' edges, so trying each edge of the tip of
 // a fine cone would be quadratic. The edges of a vertex that has more than this wait for it to thin
 // out.
@@ -117,10 +120,11 @@ pub fn Decimator.plan(
   var point = @points[target] + offset * @step, shift_cost = 0.0
   if @bend_at(topology, constraints, halfedge, start) is some(bend) {
     shift = bend.shift_to(point)
+    allowed = if topology.is_on_boundary(halfedge) { thinning_leeway } else { leeway }
     if not may_move {
       // The boundary has to come to a locked vertex, and that counts as if everything there moved.
       shift_cost = at_target.weight() * (shift / @step).powi(2)
-    } else if shift > leeway * bend.width() {
+    } else if shift > allowed * bend.width() {
       (point, offset) = (bend.at, (bend.at - @points[target]) / @step)
     }
   }

@@ -1,5 +1,6 @@
 // Decimation of surfaces whose holes are smaller than their cells.
 import halfedge { HalfedgeId, from_polygons }
+import math
 import random { Rng }
 import ./distances { stray }
 import ./hills
@@ -54,6 +55,22 @@ test "screw holes keep their place with no tolerance" {
   var panel = copy before
   expect decimate(edit panel, 400) == :reached_target
   expect stray(before, panel) <= 0.25
+}
+
+// As it's seen from above.
+fn area_inside(panel: Panel, rim: [HalfedgeId]) -> F64 {
+  math.sum(rim.map(side => {
+    panel.vertex(panel.origin(side)).at.cross(panel.vertex(panel.target(side)).at).z / 2.0
+  })).abs()
+}
+
+test "a round hole that comes down to a triangle is no smaller than the largest that fits in it" {
+  before = hills.drilled(16, each(16, 64), each(0.01, 0.1))
+  var panel = copy before
+  expect decimate(edit panel, 100) == :reached_target
+  for (rim, heir) in distances.paired_loops(before, panel) {
+    expect 0.41 < area_inside(panel, heir) / area_inside(before, rim) < 1.1
+  }
 }
 
 test "hills with no holes come down to few triangles, and stay close" {
