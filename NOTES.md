@@ -27,6 +27,7 @@ None.
 - Decimation removes one or two triangles at a time, so it may end one below its target.
 - Decimation turns down a collapse that would turn a triangle by more than about 78 degrees, or squash it into a line, which is any whose height is under a millionth of its length. A triangle that's a line already may not open out against the way that its surroundings face.
 - A boundary's corner that has several vertices in one place is kept as well as one that has one. A vertex in the middle of such a run isn't moved away from both of its neighbors, since that would leave a slit, unless it has more than 64 edges.
+- With no tolerance, a crack or a thin slot may get shorter as its rim loses vertices.
 - A knot of slivers can block collapses that would cost nothing, so a very low target may be met by changing the shape elsewhere.
 - Decimation puts off the edges of a vertex that has more than 64, until it has fewer or nothing else can be done.
 - An edge is a seam edge if my function says so with its two faces in either order.
