@@ -176,5 +176,5 @@ Random runs of all the edits are compared with a naive model on polygon lists. W
 - That the distances are measured rightly, and so that the result is within the tolerance and the error doesn't understate it. The tests compare the error with a search of every triangle, and also try that beside huge coordinates.
 - All of the geometry. That includes how far a collapse may turn a triangle wherever `move_to` puts its vertex, that a corner with several vertices is kept, that small holes aren't pulled open, and that a flat outline is covered just once, even where it touches itself.
 - That the ways above to remove a patch, a tube or a torus work.
-- The running times. test/local.stet fails if any local edit, or the walks, take 20 times as long beside a million triangles as on a small mesh. test/crowded.stet fails if decimating a fan, a strip or a tube takes 30 times as long as a plain sheet, or if a loose or infinite tolerance takes 8 times as long as a tight one. test/loose.stet fails if one makes a long strip or a fine fan take 15 times as long as with none. test/options.stet fails if all three options make a million triangles take 15 times as long. test/large.stet runs the rest at full size and prints their times, but sets no limit on those.
+- The running times. test/local.stet fails if any local edit, or the walks, take 20 times as long beside a million triangles as on a small mesh. test/crowded.stet and test/crowded_pinned.stet fail if decimating a fan, a strip or a tube takes 30 times as long as a plain sheet, or if a loose or infinite tolerance takes 8 times as long as a tight one. test/loose.stet fails if one makes a long strip or a fine fan take 15 times as long as with none. test/options.stet fails if all three options make a million triangles take 15 times as long. test/large.stet runs the rest at full size and prints their times, but sets no limit on those.
 - That a program which imports the package can prove it. slow/importer.sh tries that, and the examples above.
