@@ -96,6 +96,20 @@ test "a mesh that already meets the target is left alone" {
   expect mesh.to_polygons() == solids.sheet(2).to_polygons()
 }
 
+test "a target below zero gives the same mesh as zero" {
+  var below = solids.sheet(4), at_zero = solids.sheet(4)
+  expect decimate(edit below, -5) == :stopped_short and below.face_count() == 1
+  expect decimate(edit at_zero, 0) == :stopped_short
+  expect below.to_polygons() == at_zero.to_polygons()
+}
+
+test "an octahedron loses two triangles at a time, and keeps at least four" {
+  (target, outcome, left) =
+    each((7, Decimation.reached_target, 6), (3, Decimation.stopped_short, 4))
+  var mesh = solids.octahedron()
+  expect decimate(edit mesh, target) == outcome and mesh.face_count() == left
+}
+
 test "other polygons and positions that aren't finite are refused" {
   var cube = solids.cube(), sheet = solids.sheet(2)
   expect decimate(edit cube, 4) fails :not_all_triangles

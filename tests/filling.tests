@@ -131,3 +131,12 @@ test "a hole that has two corners in one place is filled without overlapping" {
   _ = mesh.fill_hole(mesh.boundary_loops()[0][0], (), itself, linear())
   expect solids.areas_from_above(mesh)[6..].all(area => area > -1e-6)
 }
+
+test "a face that crosses itself is cut with no new vertex" {
+  points = [(0.0, 0.0), (4.0, 4.0), (4.0, 0.0), (0.0, 2.0)].map(((x, y)) => vec3(x, y, 0.0))
+  var mesh = from_polygons(points, [[0, 1, 2, 3]])
+  mesh.triangulate(itself, linear())
+  corners = mesh.vertices()
+  expect corners.size == 4 and mesh.halfedge_between(corners[0], corners[2]) is not none
+  expect solids.areas_from_above(mesh).sorted() == [-8.0, 4.0]
+}

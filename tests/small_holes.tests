@@ -6,6 +6,7 @@ import ./distances { stray }
 import ./hills
 import ./panels { Panel, area_of, decimate, decimate_within, painted, vertex_at }
 import ./samples
+import ./seam_checks
 import ./solids
 
 test "pinholes stay within a tolerance of where they were" {
@@ -110,4 +111,56 @@ test "no hole is pulled open, whatever its size and shape, and whatever is locke
   for (rim, heir) in distances.paired_loops(before, panel) {
     expect span(panel, heir) <= 1.5 * span(before, rim)
   }
+}
+
+fn scaled(original: Panel, scale: F64) -> Panel {
+  var panel = copy original
+  for vertex in panel.vertices() { panel.vertex(vertex).at *= scale }
+  panel
+}
+
+test "scaling by a power of two scales the result and its error exactly" {
+  scale = F64(2).powi(each(40, -40))
+  var plain = hills.pierced(40, 0.01), resized = scaled(plain, scale)
+  if each(false, true) {
+    error = decimate_within(edit plain, 0.01, 0).error
+    expect decimate_within(edit resized, 0.01 * scale, 0).error == error * scale
+  } else {
+    expect decimate(edit resized, 400) == decimate(edit plain, 400)
+  }
+
+  expect resized.to_polygons() == scaled(plain, scale).to_polygons()
+}
+
+test "pinned pinholes and a seam all stay where they were within a tolerance" {
+  var before = hills.pierced(40, 0.01)
+  for face in before.faces() {
+    center_x = math.sum(before.corners(face).map(corner => before.vertex(corner).at.x)) / 3.0
+    before.face(face) = Int(center_x < 18.0)
+  }
+
+  var panel = copy before
+  expect decimate_within(edit panel, 0.01, 0, pin_boundary: true).outcome == :stopped_short
+  expect panel.face_count() <= 1_500
+  loops = panel.boundary_loops()
+  on_loops = loops.flat_map(rim => rim.map(side => panel.origin(side)))
+  expect loops.size == 26 and on_loops.size == 235
+  expect on_loops.all(vertex => panel.vertex(vertex) == before.vertex(vertex))
+  [seam] = seam_checks.seams(panel) else panic("there's one seam")
+  for side in seam {
+    expect [panel.origin(side), panel.target(side)].all(end => panel.vertex(end).at.x == 18.0)
+  }
+}
+
+test "each pinhole is filled by one tiny triangle after a decimation" {
+  var panel = hills.pierced(40, 0.01)
+  expect decimate(edit panel, 400) == :reached_target
+  holes = panel.boundary_loops().filter(rim => rim.size == 3)
+  expect holes.size == 25
+  for rim in holes {
+    patch = panel.fill_hole(rim[0], 0, panels.position, panels.blend())
+    expect patch.size == 1 and area_inside(panel, panel.sides(patch[0])) < 0.0001
+  }
+
+  expect panel.boundary_loops().size == 1
 }

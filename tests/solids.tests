@@ -27,6 +27,12 @@ pub fn crumpled(sample: Sample, seed: u64) -> Solid {
   from_polygons(points, polygons)
 }
 
+// Its corners are 1 from zero along each axis.
+pub fn octahedron() -> Solid {
+  (x, y, z) = (vec3(1.0, 0.0, 0.0), vec3(0.0, 1.0, 0.0), vec3(0.0, 0.0, 1.0))
+  from_polygons([z, x, y, -x, -y, -z], Sample.octahedron.polygons())
+}
+
 // From -1 to 1 on each axis.
 pub fn cube() -> Solid {
   points = List.filled_by(8, at => vec3(F64(at % 2), F64(at / 2 % 2), F64(at / 4)) * 2.0 - 1.0)

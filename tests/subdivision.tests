@@ -20,8 +20,7 @@ test "Catmull-Clark puts a cube's points where the textbook does" {
 }
 
 test "Loop puts an octahedron's points where the textbook does" {
-  (x, y, z) = (vec3(1.0, 0.0, 0.0), vec3(0.0, 1.0, 0.0), vec3(0.0, 0.0, 1.0))
-  var mesh = from_polygons([z, x, y, -x, -y, -z], Sample.octahedron.polygons())
+  var mesh = solids.octahedron()
   mesh.subdivide_loop(linear())
   expect (mesh.vertex_count(), mesh.face_count()) == (18, 32)
 

@@ -196,3 +196,17 @@ test "an infinite tolerance measures a terrain tile" {
   greatest = distances.greatest(terrain(), panel)
   expect measured.outcome == :reached_target and greatest <= measured.error <= 1.000001 * greatest
 }
+
+test "a loose tolerance keeps a thin ribbon's ends" {
+  set_time_limit(120s)
+  points = solids.grid_points(25_000, 4)
+    .map(at => vec3(at.x, at.y + 20.0 * (at.x / 100.0).sin(), 3.0 * (at.x / 300.0).sin()))
+  var mesh = from_polygons(points, samples.halved(samples.grid(25_000, 4)))
+  measured = mesh.decimate_within(50.0, 100, solids.itself, (edit vertex, at) => {
+    vertex = at
+  }, solids.linear())
+
+  expect measured.outcome == :reached_target
+  left = solids.points_of(mesh)
+  expect left.any(at => at.x <= 50.0) and left.any(at => at.x >= 24_950.0)
+}
