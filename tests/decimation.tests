@@ -5,11 +5,7 @@ import vectors { vec3 }
 import ./checks { expect_sound }
 import ./samples { Sample }
 import ./solids {
-  Solid, crumpled, is_all_triangles, itself, linear, normal_of, points_of, shape_of,
-}
-
-fn decimate(edit mesh: Solid, target: Int, pin_boundary: Bool = false) -> Decimation {
-  mesh.decimate(target, itself, (edit vertex, point) => { vertex = point }, linear(), pin_boundary)
+  Solid, decimate, is_all_triangles, itself, linear, normal_of, points_of, shape_of, smoothed,
 }
 
 test "a flat sheet comes down to two triangles on its own corners" {
@@ -127,9 +123,7 @@ test "decimation keeps the shape, wherever the vertices are" (
   pins: Bool,
   seed: u64,
 ) {
-  var mesh = crumpled(sample, seed)
-  mesh.triangulate(itself, linear())
-  mesh.subdivide_loop(linear())
+  var mesh = smoothed(sample, seed)
   for vertex in mesh.vertices() {
     edit point = mesh.vertex(vertex)
     match layout {
@@ -178,9 +172,7 @@ test "collapses turn triangles by up to about 78 degrees, and no further" {
   var sharpest = 0.0
   for sample in [Sample.sheet, :tube, :torus, :punctured_torus, :islands] {
     for seed in u64(0)..4 {
-      var mesh = crumpled(sample, seed)
-      mesh.triangulate(itself, linear())
-      mesh.subdivide_loop(linear())
+      var mesh = smoothed(sample, seed)
       sharpest = max(sharpest, sharpest_turn(edit mesh))
     }
   }
@@ -271,9 +263,7 @@ test "a flat sheet keeps its area, however thin its triangles are" (
 }
 
 test "every pinned vertex and edge stays as it was, on any surface" (sample: Sample, seed: u64) {
-  var mesh = crumpled(sample, seed)
-  mesh.triangulate(itself, linear())
-  mesh.subdivide_loop(linear())
+  var mesh = smoothed(sample, seed)
   before = copy mesh
   _ = decimate(edit mesh, 0, pin_boundary: true)
   for side in before.boundary_loops().flat_map(rim => rim) {
@@ -285,9 +275,8 @@ test "every pinned vertex and edge stays as it was, on any surface" (sample: Sam
 
 test "a boundary's corner that has two vertices is kept, with a tolerance or without" {
   var plain = sheet_with_slivers(0.0, 16711744), mesh = copy plain
-  measured =
-    mesh.decimate_within(0.000001, 40, itself, (edit vertex, point) => { vertex = point }, linear())
-  expect measured.outcome == :reached_target and decimate(edit plain, 40) == :reached_target
+  expect decimate(edit mesh, 40, tolerance: 0.000001) == :reached_target
+  expect decimate(edit plain, 40) == :reached_target
   for decimated in [mesh, plain] {
     expect (math.sum(solids.areas_from_above(decimated)) - 36.0).abs() < 1e-4
   }

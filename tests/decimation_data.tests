@@ -2,7 +2,7 @@
 import halfedge { Blend, Mesh, Point, from_polygons, from_polygons_with }
 import vectors { vec3 }
 import ./samples { Sample }
-import ./solids { Solid, crumpled, itself, linear }
+import ./solids { Solid, smoothed }
 
 // Each vertex lists the original vertices that have merged into it, and each edge the original
 // edges. A face's data is its position in the original list.
@@ -26,13 +26,6 @@ fn tracing() -> Blend<Cluster, Bundle, Int> {
     face_piece: no_piece,
     merge_edges: bundled,
   }
-}
-
-fn smoothed(sample: Sample, seed: u64) -> Solid {
-  var mesh = crumpled(sample, seed)
-  mesh.triangulate(itself, linear())
-  mesh.subdivide_loop(linear())
-  mesh
 }
 
 fn traced(solid: Solid) -> Traced {

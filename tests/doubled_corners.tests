@@ -1,14 +1,10 @@
 // Decimation of boundaries whose corners have several vertices in one place.
-import halfedge { Decimation, from_polygons }
+import halfedge { from_polygons }
 import math
 import random
 import vectors { vec3 }
 import ./samples
-import ./solids { Solid, areas_from_above, itself, linear, points_of }
-
-fn decimate(edit mesh: Solid, target: Int) -> Decimation {
-  mesh.decimate(target, itself, (edit vertex, point) => { vertex = point }, linear())
-}
+import ./solids { Solid, areas_from_above, decimate, linear, points_of }
 
 test "a square keeps a corner that has three vertices" {
   added = [vec3(1.5, 0.0, 0.0), vec3(2.0, 0.0, 0.0), vec3(2.0, 0.0, 0.0), vec3(2.0, 0.5, 0.0)]

@@ -3,7 +3,7 @@ import halfedge { Blend, Decimation, MeasuredDecimation, Mesh, Point, VertexId, 
 import random
 import vectors { vec3 }
 import ./samples { Sample }
-import ./solids { Solid, crumpled, itself, linear }
+import ./solids { Solid, smoothed }
 
 // members lists the original vertices that have been mixed into this one.
 pub data Node { at: Point, members: List<Int>, is_locked: Bool = false }
@@ -46,9 +46,7 @@ pub fn painted(solid: Solid, material_at: fn(Point) -> Int) -> Panel {
 
 // A crumpled sample, with some vertices locked, some edges marked, and up to three materials.
 pub fn at_random(sample: Sample, seed: u64) -> Panel {
-  var rng = random.new(seed), solid = crumpled(sample, seed)
-  solid.triangulate(itself, linear())
-  solid.subdivide_loop(linear())
+  var rng = random.new(seed), solid = smoothed(sample, seed)
   (materials, marks) = (rng.below(3) + 1, rng.below(4))
   var panel = painted(solid, at => (at.x * 6.0).to_int_clamped(0, 6) % materials)
   for edge in panel.edges() { panel.edge(edge).is_marked = rng.below(16) < marks }

@@ -1,28 +1,17 @@
 // Decimation with a move_to that doesn't put a vertex where it was asked to.
-import halfedge { Decimation, Point }
+import halfedge { Point }
 import math
 import random
 import vectors { vec3 }
 import ./samples { Sample }
-import ./solids { Solid, areas_from_above, crumpled, itself, linear, normal_of, points_of }
-
-// With no tolerance, this calls decimate.
-fn decimate(
-  edit mesh: Solid,
-  target: Int,
-  tolerance: F64?,
-  move_to: fn(edit Point, Point),
-) -> Decimation {
-  limit = tolerance else return mesh.decimate(target, itself, move_to, linear())
-  mesh.decimate_within(limit, target, itself, move_to, linear()).outcome
-}
+import ./solids { Solid, areas_from_above, decimate, normal_of, points_of, smoothed }
 
 fn snap(edit vertex: Point, at: Point) { vertex = at.map(x => x.round()) }
 
 test "snapping to a grid turns no triangle over, and leaves no lines" {
   (size, target) = each((22, 432), (10, 100))
   var mesh = solids.sheet(size)
-  expect decimate(edit mesh, target, each(none, 0.0), snap) == :reached_target
+  expect decimate(edit mesh, target, tolerance: each(none, 0.0), move_to: snap) == :reached_target
   areas = areas_from_above(mesh)
   expect areas.all(area => area > 0.0) and math.sum(areas) == F64(size * size)
 }
@@ -53,8 +42,8 @@ test "every triangle of a level sheet faces up, wherever its vertices are put" (
   _ = decimate(
     edit mesh,
     rng.below(mesh.face_count()),
-    tolerances[rng.below(4)],
-    (edit vertex, at) => placement.move_to(step, edit vertex, at),
+    tolerance: tolerances[rng.below(4)],
+    move_to: (edit vertex, at) => placement.move_to(step, edit vertex, at),
   )
   expect points_of(mesh).all(point => point.is_finite())
   expect areas_from_above(mesh).all(area => area > 1e-9)
@@ -65,16 +54,14 @@ test "no collapse turns a triangle far or squashes it, wherever its vertex is pu
   placement: Placement,
   seed: u64,
 ) {
-  var mesh = crumpled(sample, seed)
-  mesh.triangulate(itself, linear())
-  mesh.subdivide_loop(linear())
+  var mesh = smoothed(sample, seed)
   loop {
     before = copy mesh
     outcome = decimate(
       edit mesh,
       mesh.face_count() - 1,
-      tolerances[Int(seed % 4)],
-      (edit vertex, at) => placement.move_to(0.125, edit vertex, at),
+      tolerance: tolerances[Int(seed % 4)],
+      move_to: (edit vertex, at) => placement.move_to(0.125, edit vertex, at),
     )
     if outcome == :stopped_short { break }
 
@@ -88,16 +75,18 @@ test "an infinite tolerance gives the same mesh as none, wherever vertices are p
   placement: Placement,
   seed: u64,
 ) {
-  var plain = crumpled(sample, seed)
-  plain.triangulate(itself, linear())
-  plain.subdivide_loop(linear())
+  var plain = smoothed(sample, seed)
   var measured = copy plain
-  _ = decimate(edit plain, 0, none, (edit vertex, at) => placement.move_to(0.125, edit vertex, at))
+  _ = decimate(
+    edit plain,
+    0,
+    move_to: (edit vertex, at) => placement.move_to(0.125, edit vertex, at),
+  )
   _ = decimate(
     edit measured,
     0,
-    F64.infinity(),
-    (edit vertex, at) => placement.move_to(0.125, edit vertex, at),
+    tolerance: F64.infinity(),
+    move_to: (edit vertex, at) => placement.move_to(0.125, edit vertex, at),
   )
   expect measured.to_polygons() == plain.to_polygons()
 }

@@ -1,5 +1,5 @@
 // Meshes whose vertices are positions, for tests of geometry.
-import halfedge { Blend, FaceId, Mesh, Point, blend_vertices, from_polygons }
+import halfedge { Blend, Decimation, FaceId, Mesh, Point, blend_vertices, from_polygons }
 import math { tau }
 import random
 import vectors { Vec3, vec3 }
@@ -10,6 +10,19 @@ pub type Solid = Mesh<Point, (), ()>
 
 pub fn linear() -> Blend<Point, (), ()> { blend_vertices(Vec3.mix) }
 pub fn itself(point: Point) -> Point { point }
+pub fn move_exactly(edit vertex: Point, at: Point) { vertex = at }
+
+// With a tolerance, this calls decimate_within.
+pub fn decimate(
+  edit mesh: Solid,
+  target: Int,
+  pin_boundary: Bool = false,
+  tolerance: F64? = none,
+  move_to: fn(edit Point, Point) = move_exactly,
+) -> Decimation {
+  limit = tolerance else return mesh.decimate(target, itself, move_to, linear(), pin_boundary)
+  mesh.decimate_within(limit, target, itself, move_to, linear(), pin_boundary).outcome
+}
 
 pub fn shape_of(mesh: Solid) -> Shape { model.shape(mesh.to_polygons().polygons) }
 pub fn points_of(mesh: Solid) -> List<Point> { mesh.to_polygons().vertices }
@@ -25,6 +38,14 @@ pub fn crumpled(sample: Sample, seed: u64) -> Solid {
   points =
     List.filled_by(samples.vertex_count(polygons), _ => vec3(rng.float(), rng.float(), rng.float()))
   from_polygons(points, polygons)
+}
+
+// A crumpled sample that's been cut into triangles and subdivided once.
+pub fn smoothed(sample: Sample, seed: u64) -> Solid {
+  var mesh = crumpled(sample, seed)
+  mesh.triangulate(itself, linear())
+  mesh.subdivide_loop(linear())
+  mesh
 }
 
 // Its corners are 1 from zero along each axis.

@@ -202,11 +202,7 @@ test "a loose tolerance keeps a thin ribbon's ends" {
   points = solids.grid_points(25_000, 4)
     .map(at => vec3(at.x, at.y + 20.0 * (at.x / 100.0).sin(), 3.0 * (at.x / 300.0).sin()))
   var mesh = from_polygons(points, samples.halved(samples.grid(25_000, 4)))
-  measured = mesh.decimate_within(50.0, 100, solids.itself, (edit vertex, at) => {
-    vertex = at
-  }, solids.linear())
-
-  expect measured.outcome == :reached_target
+  expect solids.decimate(edit mesh, 100, tolerance: 50.0) == :reached_target
   left = solids.points_of(mesh)
   expect left.any(at => at.x <= 50.0) and left.any(at => at.x >= 24_950.0)
 }
