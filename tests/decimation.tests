@@ -7,6 +7,7 @@ import ./samples { Sample }
 import ./solids {
   Solid, decimate, is_all_triangles, itself, linear, normal_of, points_of, shape_of, smoothed,
 }
+import ./turns
 
 test "a flat sheet comes down to two triangles on its own corners" {
   var mesh = solids.sheet(8)
@@ -153,31 +154,21 @@ test "no vertex is placed beyond the largest float" {
   expect points_of(mesh).all(point => point.is_finite())
 }
 
-// Decimates by one collapse at a time for as long as it can, and returns the most that any of those
-// turned a triangle, in degrees. A triangle that's squashed into a line counts as 90.
-fn sharpest_turn(edit mesh: Solid) -> F64 {
-  var least_cosine = 1.0
-  loop {
-    before = copy mesh
-    if decimate(edit mesh, mesh.face_count() - 1) == :stopped_short { break }
-    for face in mesh.faces() {
-      least_cosine = min(least_cosine, normal_of(before, face).dot(normal_of(mesh, face)))
-    }
-  }
-
-  least_cosine.acos().to_degrees()
-}
-
 test "collapses turn triangles by up to about 78 degrees, and no further" {
-  var sharpest = 0.0
+  var least_cosine = 1.0
   for sample in [Sample.sheet, :tube, :torus, :punctured_torus, :islands] {
     for seed in u64(0)..4 {
-      var mesh = smoothed(sample, seed)
-      sharpest = max(sharpest, sharpest_turn(edit mesh))
+      // A line's normal is zero, so squashing a triangle counts as 90 degrees.
+      cosines = turns.cosines(
+        smoothed(sample, seed),
+        (edit mesh, target) => decimate(edit mesh, target),
+        (mesh, face) => normal_of(mesh, face),
+      )
+      for cosine in cosines { least_cosine = min(least_cosine, cosine) }
     }
   }
 
-  expect 77.0 < sharpest < 78.5
+  expect 77.0 < least_cosine.acos().to_degrees() < 78.5
 }
 
 // A flat sheet whose edges have been split at random, half of them at the given fraction. At 0 or

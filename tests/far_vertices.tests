@@ -6,6 +6,7 @@ import ./distances
 import ./panels { Panel, decimate_within, painted, vertex_at }
 import ./samples { Sample }
 import ./solids
+import ./turns
 
 // The slow search can't measure beside a huge coordinate. So those are scaled down to about ten
 // million cells, which moves the surface near the other vertices by less than this.
@@ -93,15 +94,12 @@ test "no collapse turns a triangle far or squashes it, however far off some vert
 ) {
   var rng = random.new(seed)
   (cell, far) = (cells[rng.below(cells.size)], fars[rng.below(fars.size)])
-  var panel = sheet_with_far_vertices(edit rng, cell, far)
-  loop {
-    before = copy panel
-    if panels.decimate(edit panel, panel.face_count() - 1) == :stopped_short { break }
-    for face in panel.faces() {
-      normal = near_normal(before, face, cell) else continue
-      expect near_normal(panel, face, cell) is some(turned) and normal.dot(turned) > 0.199
-    }
-  }
+  cosines = turns.cosines(
+    sheet_with_far_vertices(edit rng, cell, far),
+    (edit panel, target) => panels.decimate(edit panel, target),
+    (panel, face) => near_normal(panel, face, cell),
+  )
+  expect cosines.all(cosine => cosine > 0.199)
 }
 
 // This is none for a line, or for a triangle that has a far corner and so is as good as one.

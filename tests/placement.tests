@@ -5,6 +5,7 @@ import random
 import vectors { vec3 }
 import ./samples { Sample }
 import ./solids { Solid, areas_from_above, decimate, normal_of, points_of, smoothed }
+import ./turns
 
 fn snap(edit vertex: Point, at: Point) { vertex = at.map(x => x.round()) }
 
@@ -54,20 +55,21 @@ test "no collapse turns a triangle far or squashes it, wherever its vertex is pu
   placement: Placement,
   seed: u64,
 ) {
-  var mesh = smoothed(sample, seed)
-  loop {
-    before = copy mesh
-    outcome = decimate(
-      edit mesh,
-      mesh.face_count() - 1,
-      tolerance: tolerances[Int(seed % 4)],
-      move_to: (edit vertex, at) => placement.move_to(0.125, edit vertex, at),
-    )
-    if outcome == :stopped_short { break }
+  cosines = turns.cosines(
+    smoothed(sample, seed),
+    (edit mesh, target) => {
+      decimate(
+        edit mesh,
+        target,
+        tolerance: tolerances[Int(seed % 4)],
+        move_to: (edit vertex, at) => placement.move_to(0.125, edit vertex, at),
+      )
+    },
+    (mesh, face) => normal_of(mesh, face),
+  )
 
-    // That's about 78 degrees. A line has no normal, so it gives 0.
-    expect mesh.faces().all(face => normal_of(before, face).dot(normal_of(mesh, face)) > 0.199)
-  }
+  // That's about 78 degrees. A line's normal is zero, so it gives 0.
+  expect cosines.all(cosine => cosine > 0.199)
 }
 
 test "an infinite tolerance gives the same mesh as none, wherever vertices are put" (
