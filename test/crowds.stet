@@ -1,12 +1,10 @@
 // Times the decimation of shapes whose vertices have, or come to have, very many edges, against
 // that of a plain sheet with as many triangles. Also times loose tolerances against tight ones.
 // Two scripts share the work, so that each takes under a minute.
-import halfedge { Mesh, Point, blend_vertices, from_polygons }
-import math { tau }
+import halfedge { Point, blend_vertices, from_polygons }
 import random
 import vectors { Vec3, vec3 }
-
-type Solid = Mesh<Point, (), ()>
+import ./shapes { Grid, Solid, cone, fan, on_circle, on_plane }
 
 const triangle_count = 64_000
 
@@ -16,41 +14,9 @@ const margin = 30
 // A loose tolerance should take about as long as a tight one.
 const loose_margin = 8
 
-fn on_circle(step: Int, steps: Int) -> Point {
-  angle = tau * F64(step) / F64(steps)
-  vec3(angle.cos(), angle.sin(), 0.0)
-}
-
 // Rows of triangles. If they wrap, each row is a ring.
 fn grid(across: Int, wraps: Bool, place: fn(Int, Int) -> Point) -> Solid {
-  (columns, rows) = (if wraps { across } else { across + 1 }, triangle_count / 2 / across)
-  var triangles = List<List<Int>>()
-  for at in 0..across * rows {
-    start = at / across * columns
-    (here, beside) = (start + at % across, start + (at % across + 1) % columns)
-    triangles.push([here, beside, beside + columns])
-    triangles.push([here, beside + columns, here + columns])
-  }
-
-  from_polygons(
-    List.filled_by(columns * (rows + 1), at => place(at % columns, at / columns)),
-    triangles,
-  )
-}
-
-fn fan(height: F64, roughness: F64) -> Solid {
-  var rng = random.new(1)
-  size = triangle_count
-  rim = List.filled_by(size, at => on_circle(at, size) * (1.0 + roughness * rng.float()))
-  triangles = List.filled_by(size, at => [Int(at), (at + 1) % size, size].list())
-  from_polygons(rim + [vec3(0.0, 0.0, height)], triangles)
-}
-
-// Triangles that all meet at one point of a circle.
-fn shell() -> Solid {
-  size = triangle_count
-  rim = List.filled_by(size + 2, at => on_circle(at, size + 2))
-  from_polygons(rim, List.filled_by(size, at => [0, at + 1, at + 2].list()))
+  Grid { across, up: triangle_count / 2 / across, wraps_across: wraps }.solid(place)
 }
 
 // Half of a rough disk, whose center is on the boundary and is joined to an inner ring.
@@ -102,17 +68,17 @@ fn time_within(tolerance: F64, label: Str, original: Solid, pins: Bool) -> Durat
 }
 
 pub fn time_every_shape(pins: Bool) {
-  sheet = grid(125, false, (x, y) => vec3(F64(x), F64(y), 0.0))
+  sheet = grid(125, false, on_plane)
   plain = time_of("sheet", sheet, false)
   plain_within = time_within(0.0, "sheet", sheet, false)
-  shapes = [
-    ("disk", fan(0.0, 0.0)),
-    ("cone", fan(1.0, 0.0)),
-    ("star", fan(0.0, 0.5)),
-    ("rough cone", fan(1.0, 0.001)),
-    ("strip", grid(4_000, false, (x, y) => vec3(F64(x), F64(y), 0.0))),
-    ("thin strip", grid(32_000, false, (x, y) => vec3(F64(x), F64(y), 0.0))),
-    ("shell", shell()),
+  awkward = [
+    ("disk", cone(triangle_count, 0.0, 0.0)),
+    ("cone", cone(triangle_count, 1.0, 0.0)),
+    ("star", cone(triangle_count, 0.0, 0.5)),
+    ("rough cone", cone(triangle_count, 1.0, 0.001)),
+    ("strip", grid(4_000, false, on_plane)),
+    ("thin strip", grid(32_000, false, on_plane)),
+    ("shell", fan(triangle_count + 2)),
     ("half disk", half_disk()),
     ("wide tube", grid(8_000, true, (x, y) => on_circle(x, 8_000) + vec3(0.0, 0.0, F64(y)))),
     ("long tube", grid(8, true, (x, y) => on_circle(x, 8) + vec3(0.0, 0.0, F64(y)))),
@@ -120,7 +86,7 @@ pub fn time_every_shape(pins: Bool) {
     ("strip at a point", grid(32_000, false, (_, _) => Point.zero())),
   ]
 
-  for (label, mesh) in shapes {
+  for (label, mesh) in awkward {
     if time_of(label, mesh, pins) > plain * margin { panic("wrong: that shape is slow") }
     var tight = plain_within
     for tolerance in [0.0, 0.0001] {

@@ -1,15 +1,8 @@
 // Runs and times each operation at a real size, and on shapes that tend to show up a quadratic
 // cost.
-import halfedge { Blend, FaceId, Mesh, Point, blend_vertices, from_polygons }
-import math { tau }
-import random
-import vectors { Vec3, vec3 }
-
-type Solid = Mesh<Point, (), ()>
-
-fn linear() -> Blend<Point, (), ()> { blend_vertices(Vec3.mix) }
-fn itself(point: Point) -> Point { point }
-fn move_to(edit vertex: Point, point: Point) { vertex = point }
+import halfedge { FaceId, from_polygons }
+import vectors { vec3 }
+import ./shapes { Grid, Solid, cone, itself, linear, move_to, on_circle, on_plane }
 
 fn check(is_true: Bool, what: Str) {
   if not is_true { panic("wrong: {what}") }
@@ -31,33 +24,12 @@ fn check_manifold(mesh: Solid) {
   check(from_polygons(out.vertices, out.polygons).edge_count() == mesh.edge_count(), "edge count")
 }
 
-fn on_circle(step: Int, steps: Int) -> Point {
-  angle = tau * F64(step) / F64(steps)
-  vec3(angle.cos(), angle.sin(), 0.0)
-}
-
 // A bumpy torus of 2 * size * size triangles.
 fn torus(size: Int) -> Solid {
-  var points = List<Point>(), triangles = List<List<Int>>()
-  for at in 0..size * size {
-    (x, y) = (at % size, at / size)
+  Grid.torus(size).solid((x, y) => {
     tube = on_circle(y, size) * (1.0 + 0.1 * on_circle(9 * x + 4 * y, size).x)
-    points.push(on_circle(x, size) * (3.0 + tube.x) + vec3(0.0, 0.0, tube.y))
-
-    (right, row_above) = ((x + 1) % size, (y + 1) % size * size)
-    triangles.push([at, y * size + right, row_above + right])
-    triangles.push([at, row_above + right, row_above + x])
-  }
-
-  from_polygons(points, triangles)
-}
-
-// Triangles around one tip, with an open rim.
-fn cone(size: Int, height: F64, roughness: F64) -> Solid {
-  var rng = random.new(1)
-  points = List.filled_by(size, at => on_circle(at, size) * (1.0 + roughness * rng.float()))
-  triangles = List.filled_by(size, at => [Int(at), (at + 1) % size, size].list())
-  from_polygons(points + [vec3(0.0, 0.0, height)], triangles)
+    on_circle(x, size) * (3.0 + tube.x) + vec3(0.0, 0.0, tube.y)
+  })
 }
 
 fn whole_mesh_operations() {
@@ -122,11 +94,11 @@ fn crowded_neighborhoods() {
 
 // Settling each ear that other corners touch would take time in the square of their number.
 fn touching_outlines() {
-  zigzag = List.filled_by(100_000, at => vec3(F64(at), F64(at % 2), 0.0))
+  zigzag = List.filled_by(100_000, at => on_plane(at, at % 2))
   (right, left) =
     ([vec3(2e5, -5.0, 0.0), vec3(2e5, 5.0, 0.0)], [vec3(-5.0, 5.0, 0.0), vec3(-5.0, -5.0, 0.0)])
   corridor = zigzag + right + zigzag.reversed() + left
-  steps = List.filled_by(200_000, at => vec3(F64((at + 1) / 2), F64(at / 2), 0.0))
+  steps = List.filled_by(200_000, at => on_plane((at + 1) / 2, at / 2))
   for (label, points) in [("corridor", corridor), ("staircase", steps + [vec3(0.0, 1e5, 0.0)])] {
     var mesh = from_polygons(points, [List.filled_by(points.size, at => Int(at))])
     _ = timed("triangulate a {label} of 200,000 corners", () => mesh.triangulate(itself, linear()))
@@ -146,7 +118,7 @@ fn remove_all(edit mesh: Solid, faces: [FaceId], label: Str) {
 
 // Quads in a row, with one boundary loop around them all.
 fn strip(size: Int) -> Solid {
-  points = List.filled_by(2 * size + 2, at => vec3(F64(at / 2), F64(at % 2), 0.0))
+  points = List.filled_by(2 * size + 2, at => on_plane(at / 2, at % 2))
   quads = List.filled_by(size, at => [2 * at, 2 * at + 2, 2 * at + 3, 2 * at + 1].list())
   from_polygons(points, quads)
 }

@@ -1,10 +1,8 @@
 // Times each local edit and walk on the same few cones, first alone and then beside a million
 // triangles that it doesn't touch.
-import halfedge { Blend, HalfedgeId, Mesh, Point, blend_vertices, from_polygons }
-import math { tau }
-import vectors { Vec3, vec3 }
-
-type Solid = Mesh<Point, (), ()>
+import halfedge { HalfedgeId, from_polygons }
+import vectors { vec3 }
+import ./shapes { Grid, Solid, itself, linear, on_circle, on_plane }
 
 // An edit can't be undone, so each timed call gets a cone of its own.
 const batches = 5
@@ -32,27 +30,15 @@ fn Operation.needs_lid(self) -> Bool {
   self is :split_face | :split_face_at_center | :triangulate_face
 }
 
-fn linear() -> Blend<Point, (), ()> { blend_vertices(Vec3.mix) }
-fn itself(point: Point) -> Point { point }
-
 // A closed surface of 2 * size * size triangles, and then the cones, which are open underneath. So
 // a search from the start of any list has to pass all of the rest first.
 fn cones_after_torus(size: Int) -> Solid {
-  var points = List<Point>(), triangles = List<List<Int>>()
-  for at in 0..size * size {
-    (x, y) = (at % size, at / size)
-    (right, row_above) = ((x + 1) % size, (y + 1) % size * size)
-    points.push(vec3(F64(x), F64(y), 0.0))
-    triangles.push([at, y * size + right, row_above + right])
-    triangles.push([at, row_above + right, row_above + x])
-  }
-
+  var points = Grid.torus(size).points(on_plane), triangles = Grid.torus(size).triangles()
   for _ in 0..batches * cones_per_batch {
     tip = points.size
     points.push(vec3(0.0, 0.0, 1.0))
     for step in 0..rim_size {
-      angle = tau * F64(step) / F64(rim_size)
-      points.push(vec3(angle.cos(), angle.sin(), 0.0))
+      points.push(on_circle(step, rim_size))
       triangles.push([tip, tip + 1 + step, tip + 1 + (step + 1) % rim_size])
     }
   }

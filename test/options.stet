@@ -2,6 +2,7 @@
 // none of them.
 import halfedge { Blend, Mesh, Point, from_polygons_with, no_data }
 import vectors { vec3 }
+import ./shapes { Grid }
 
 data Node { at: Point, is_locked: Bool = false }
 
@@ -19,18 +20,14 @@ fn move_to(edit node: Node, at: Point) { node.at = at }
 fn mix(a: Node, b: Node, fraction: F64) -> Node { Node { at: a.at.mix(b.at, fraction) } }
 
 fn tile(height: F64) -> Tile {
-  nodes = List.filled_by((size + 1) * (size + 1), at => {
-    (x, y) = (F64(at % (size + 1)) / F64(size), F64(at / (size + 1)) / F64(size))
-    Node { at: vec3(x, y, height * (9.0 * x).sin() * (7.0 * y).cos()), is_locked: at % 1009 == 0 }
+  grid = Grid { across: size, up: size }
+  points = grid.points((column, row) => {
+    (x, y) = (F64(column) / F64(size), F64(row) / F64(size))
+    vec3(x, y, height * (9.0 * x).sin() * (7.0 * y).cos())
   })
 
-  var triangles = List<List<Int>>()
-  for cell in 0..size * size {
-    at = cell + cell / size
-    triangles.push([at, at + 1, at + size + 2])
-    triangles.push([at, at + size + 2, at + size + 1])
-  }
-
+  nodes = List.filled_by(points.size, n => Node { at: points[n], is_locked: n % 1009 == 0 })
+  triangles = grid.triangles()
   from_polygons_with(
     nodes,
     triangles,
