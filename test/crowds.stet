@@ -1,12 +1,14 @@
 // Times the decimation of shapes whose vertices have, or come to have, very many edges, against
 // that of a plain sheet with as many triangles. Also times loose tolerances against tight ones.
 // Two scripts share the work, so that each takes under a minute.
-import halfedge { Point, blend_vertices, from_polygons }
+import halfedge { Point, from_polygons }
 import random
-import vectors { Vec3, vec3 }
-import ./shapes { Grid, Solid, cone, fan, on_circle, on_plane }
+import vectors { vec3 }
+import ./shapes { Grid, Solid, cone, fan, itself, linear, move_to, on_circle, on_plane }
+import ./timing { check, timed_on_copy }
 
 const triangle_count = 64_000
+const target = 16
 
 // A quadratic cost makes it over 100, and the rest is left for a busy machine.
 const margin = 30
@@ -36,41 +38,22 @@ fn half_disk() -> Solid {
   from_polygons(rings + [Point.zero()], triangles)
 }
 
-fn time_of(label: Str, original: Solid, pins: Bool) -> Duration {
-  var mesh = copy original
-  start = Clock.monotonic()
-  _ = mesh.decimate(
-    16,
-    at => at,
-    (edit vertex, at) => { vertex = at },
-    blend_vertices(Vec3.mix),
-    pins,
-  )
-  taken = Clock.monotonic() - start
-  Console.print("{label}, with pin_boundary {pins}: {mesh.face_count()} left in {taken.ms()} ms")
-  taken
-}
-
-fn time_within(tolerance: F64, label: Str, original: Solid, pins: Bool) -> Duration {
-  var mesh = copy original
-  start = Clock.monotonic()
-  _ = mesh.decimate_within(
-    tolerance,
-    16,
-    at => at,
-    (edit vertex, at) => { vertex = at },
-    blend_vertices(Vec3.mix),
-    pins,
-  )
-  taken = Clock.monotonic() - start
-  Console.print("{label}, within {tolerance}: {mesh.face_count()} left in {taken.ms()} ms")
-  taken
+// With a tolerance, this calls decimate_within.
+fn time_of(label: Str, original: Solid, pins: Bool, tolerance: F64? = none) -> Duration {
+  options = if tolerance is some(limit) { "within {limit}" } else { "with pin_boundary {pins}" }
+  timed_on_copy("{label}, {options}", original, (edit mesh) => {
+    if tolerance is some(limit) {
+      _ = mesh.decimate_within(limit, target, itself, move_to, linear(), pins)
+    } else {
+      _ = mesh.decimate(target, itself, move_to, linear(), pins)
+    }
+  })
 }
 
 pub fn time_every_shape(pins: Bool) {
   sheet = grid(125, false, on_plane)
-  plain = time_of("sheet", sheet, false)
-  plain_within = time_within(0.0, "sheet", sheet, false)
+  plain = time_of("sheet", sheet, pins: false)
+  plain_within = time_of("sheet", sheet, pins: false, tolerance: 0.0)
   awkward = [
     ("disk", cone(triangle_count, 0.0, 0.0)),
     ("cone", cone(triangle_count, 1.0, 0.0)),
@@ -87,17 +70,16 @@ pub fn time_every_shape(pins: Bool) {
   ]
 
   for (label, mesh) in awkward {
-    if time_of(label, mesh, pins) > plain * margin { panic("wrong: that shape is slow") }
+    check(time_of(label, mesh, pins) <= plain * margin, "that shape is slow")
     var tight = plain_within
     for tolerance in [0.0, 0.0001] {
-      tight = max(tight, time_within(tolerance, label, mesh, pins))
-      if tight > plain_within * margin { panic("wrong: that shape is slow") }
+      tight = max(tight, time_of(label, mesh, pins, tolerance))
+      check(tight <= plain_within * margin, "that shape is slow")
     }
 
     for tolerance in [1.0, F64.infinity()] {
-      if time_within(tolerance, label, mesh, pins) > tight * loose_margin {
-        panic("wrong: a loose tolerance is slow")
-      }
+      loose = time_of(label, mesh, pins, tolerance)
+      check(loose <= tight * loose_margin, "a loose tolerance is slow")
     }
   }
 }

@@ -3,18 +3,7 @@
 import halfedge { FaceId, from_polygons }
 import vectors { vec3 }
 import ./shapes { Grid, Solid, cone, itself, linear, move_to, on_circle, on_plane }
-
-fn check(is_true: Bool, what: Str) {
-  if not is_true { panic("wrong: {what}") }
-}
-
-fn timed<E>(label: Str, work: fn() fails E) -> Duration fails E {
-  start = Clock.monotonic()
-  work()
-  taken = Clock.monotonic() - start
-  Console.print("{label}: {taken.ms()} ms")
-  taken
-}
+import ./timing { check, timed }
 
 fn euler(mesh: Solid) -> Int { mesh.vertex_count() - mesh.edge_count() + mesh.face_count() }
 

@@ -3,6 +3,7 @@
 import halfedge { HalfedgeId, from_polygons }
 import vectors { vec3 }
 import ./shapes { Grid, Solid, itself, linear, on_circle, on_plane }
+import ./timing { check, elapsed }
 
 // An edit can't be undone, so each timed call gets a cone of its own.
 const batches = 5
@@ -71,7 +72,7 @@ fn perform(edit mesh: Solid, operation: Operation, rim: HalfedgeId) {
         mesh.collapse_refusal(rim.edge()) is none,
       ]
 
-      if found.has(false) { panic("wrong: a walk around a cone") }
+      check(not found.has(false), "a walk around a cone")
     }
   }
 }
@@ -85,9 +86,9 @@ fn time_of(operation: Operation, original: Solid) -> Duration {
   }
 
   for batch in rims.chunks(cones_per_batch) {
-    start = Clock.monotonic()
-    for rim in batch { perform(edit mesh, operation, rim) }
-    times.push(Clock.monotonic() - start)
+    times.push(elapsed(() => {
+      for rim in batch { perform(edit mesh, operation, rim) }
+    }))
   }
 
   times.min() else panic("there are cones")
@@ -98,6 +99,6 @@ fn main() {
   for operation in Operation.all {
     (on_small, on_huge) = (time_of(operation, small), time_of(operation, huge))
     Console.print("{cones_per_batch} x {operation}: {on_small} when small, {on_huge} when huge")
-    if on_huge > max(on_small, least_time) * margin { panic("wrong: {operation} slows with size") }
+    check(on_huge <= max(on_small, least_time) * margin, "{operation} slows with size")
   }
 }

@@ -1,5 +1,6 @@
 // Times a long strip and a fine fan with loose tolerances, against the same with none.
 import ./shapes { Grid, Solid, fan, itself, linear, move_to, on_plane }
+import ./timing { check, timed }
 
 const target = 100
 
@@ -10,19 +11,14 @@ fn strip(size: Int) -> Solid { Grid { across: size, up: 1 }.solid(on_plane) }
 
 fn compare(label: Str, original: Solid, tolerance: F64, most_error: F64) {
   var plain = copy original, mesh = copy original
-  start = Clock.monotonic()
-  _ = plain.decimate(target, itself, move_to, linear())
-  middle = Clock.monotonic()
-  measured = mesh.decimate_within(tolerance, target, itself, move_to, linear())
-  (with_none, taken) = (middle - start, Clock.monotonic() - middle)
-  Console.print("{label}, within {tolerance}: {taken.ms()} ms, against {with_none.ms()} ms")
+  with_none = timed(label, () => { _ = plain.decimate(target, itself, move_to, linear()) })
+  taken = timed("{label}, within {tolerance}", () => {
+    measured = mesh.decimate_within(tolerance, target, itself, move_to, linear())
+    check(measured.outcome == :reached_target and measured.error <= most_error, "the error")
+  })
 
-  if measured.outcome != :reached_target or measured.error > most_error {
-    panic("wrong: the error")
-  }
-
-  if mesh.to_polygons() != plain.to_polygons() { panic("wrong: the tolerance changed the mesh") }
-  if taken > with_none * margin { panic("wrong: a loose tolerance is slow") }
+  check(mesh.to_polygons() == plain.to_polygons(), "the tolerance changed the mesh")
+  check(taken <= with_none * margin, "a loose tolerance is slow")
 }
 
 fn main() {

@@ -3,6 +3,7 @@
 import halfedge { Blend, Mesh, Point, from_polygons_with, no_data }
 import vectors { vec3 }
 import ./shapes { Grid }
+import ./timing { check, timed_on_copy }
 
 data Node { at: Point, is_locked: Bool = false }
 
@@ -39,26 +40,17 @@ fn tile(height: F64) -> Tile {
   )
 }
 
-fn time_of<E>(label: Str, original: Tile, work: fn(edit Tile) fails E) -> Duration fails E {
-  var mesh = copy original
-  start = Clock.monotonic()
-  work(edit mesh)
-  taken = Clock.monotonic() - start
-  Console.print("{label}: {mesh.face_count()} left in {taken.ms()} ms")
-  taken
-}
-
 fn main() {
   blend = Blend<Node, (), Bool> { mix_vertices: mix, new_edge: no_data }
 
   // The curved tile stops at about a third of its triangles, and so has the most to try again.
   for (label, height) in [("flat", 0.0), ("curved", 0.05)] {
     original = tile(height)
-    plain = time_of(label, original, (edit mesh) => {
+    plain = timed_on_copy(label, original, (edit mesh) => {
       _ = mesh.decimate(target, position, move_to, blend)
     })
 
-    with_options = time_of("{label}, with every option", original, (edit mesh) => {
+    with_options = timed_on_copy("{label}, with every option", original, (edit mesh) => {
       _ = mesh.decimate_within(
         0.000002,
         target,
@@ -70,6 +62,6 @@ fn main() {
       )
     })
 
-    if with_options > plain * margin { panic("wrong: the options are slow") }
+    check(with_options <= plain * margin, "the options are slow")
   }
 }
