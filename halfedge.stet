@@ -5,15 +5,15 @@
 
 pub module
 
-part mesh/ids, mesh/polygons, mesh/walks
+part mesh/ids, mesh/polygons, mesh/walks, mesh/inputs
 part mesh/blend, mesh/splits, mesh/collapses, mesh/removal, mesh/filling
 part mesh/subdivision, mesh/decimation
 
 import math
+import ./core/candidate_queue { CandidateQueue }
 import ./core/constraints { Constraints }
 import ./core/decimator { Collapse, Decimator, crowded_valence }
 import ./core/ears
-import ./core/edge_queue { EdgeQueue }
 import ./core/gauge { Gauge }
 import ./core/geometry
 import ./core/pool { Pool }

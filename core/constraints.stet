@@ -56,7 +56,9 @@ pub fn Constraints.new(
 pub fn Constraints.has_seams(self) -> Bool { @seam_flags.has(true) }
 pub fn Constraints.is_on_seam(self, halfedge: Int) -> Bool { @seam_flags[edge_of(halfedge)] }
 
-pub fn Constraints.is_on_boundary(self, vertex: Int) -> Bool { @standings[vertex].is_on_boundary }
+pub fn Constraints.is_boundary_vertex(self, vertex: Int) -> Bool {
+  @standings[vertex].is_on_boundary
+}
 
 // Seams and boundary loops are both called lines.
 pub fn Constraints.is_on_line(self, topology: Topology, halfedge: Int) -> Bool {
@@ -149,18 +151,19 @@ inline fn Constraints.may_merge(self, topology: Topology, halfedge: Int) -> Bool
   }
 }
 
+// Whether an inner edge has both ends on the boundary. The link condition catches that too, but it
+// takes a whole turn around each end, and a tolerance can leave a boundary vertex with very many
+// edges to try.
+pub fn Constraints.would_pinch_boundary(self, topology: Topology, halfedge: Int) -> Bool {
+  @is_boundary_vertex(topology.origin(halfedge))
+    and @is_boundary_vertex(topology.target(halfedge))
+    and not topology.is_on_boundary(halfedge)
+}
+
 // Whether a collapse would make a seam edge one with another, or with a boundary edge. That's the
 // only way left for a ring to close up, or for a region to vanish.
-//
-// This also catches a pinch of the boundary. So does the link condition, but that takes a whole
-// turn around each end, and a tolerance can leave a boundary vertex with very many edges to try.
 pub fn Constraints.would_join_lines(self, topology: Topology, halfedge: Int) -> Bool {
-  ends = [topology.origin(halfedge), topology.target(halfedge)]
-  if ends.all(end => @standings[end].is_on_boundary) and not topology.is_on_boundary(halfedge) {
-    return true
-  }
-
-  @standings[ends[1]].has_seam and [halfedge, twin(halfedge)].any(side => {
+  @standings[topology.target(halfedge)].has_seam and [halfedge, twin(halfedge)].any(side => {
     others = [topology.next(side), topology.previous(side)]
     not topology.is_on_hole(side)
       and others.any(other => @is_on_seam(other))

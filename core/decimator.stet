@@ -153,8 +153,8 @@ fn Decimator.bend_at(
   offset: Point,
 ) -> Bend? {
   (origin, target) = (topology.origin(halfedge), topology.target(halfedge))
-  if constraints.is_on_boundary(target) and not constraints.may_change(target) { return none }
-  if constraints.is_on_boundary(origin) and constraints.is_on_boundary(target) {
+  if constraints.is_boundary_vertex(target) and not constraints.may_change(target) { return none }
+  if constraints.is_boundary_vertex(origin) and constraints.is_boundary_vertex(target) {
     hole = try [halfedge, twin(halfedge)].first_where(side => topology.is_on_hole(side))
     return Bend {
       before: @points[topology.origin(topology.previous(hole))],
@@ -163,7 +163,7 @@ fn Decimator.bend_at(
     }
   }
 
-  end = try [origin, target].first_where(vertex => constraints.is_on_boundary(vertex))
+  end = try [origin, target].first_where(vertex => constraints.is_boundary_vertex(vertex))
   at = @points[end]
 
   // A crowded vertex's neighbors take too long to find, so it gets a bend that has no width.
@@ -293,7 +293,7 @@ pub fn Decimator.stretched_rims(
 ) -> List<Int> {
   var stretched = List<Int>()
   for end in [topology.origin(collapse.halfedge), topology.target(collapse.halfedge)] {
-    if not constraints.is_on_boundary(end) { continue }
+    if not constraints.is_boundary_vertex(end) { continue }
     for side in rims_at(topology, end) {
       if @would_stretch(topology, collapse, side) { stretched.push(side) }
     }

@@ -1,8 +1,12 @@
 // Simplifying a triangle mesh by quadric error.
 part of halfedge
 
-// A decimation stops short when every collapse that's left would change the surface's components,
-// boundary loops or tunnels, fold a triangle over, or break a rule that an option sets.
+// A decimation stops short when each collapse that's left would do one of these:
+// - change the components, boundary loops or tunnels, or leave something that isn't a manifold
+// - turn a triangle too far, squash it into a line, or drag a slit into the boundary
+// - get a position from move_to that isn't finite, or is too large to measure from
+// - break a rule of the seams, the locks or a pinned boundary
+// - break the tolerance, or take too long to show that it doesn't
 pub type Decimation = reached_target | stopped_short
 
 // The error is the greatest of the distances that a tolerance limits, in the positions' units.
@@ -191,7 +195,7 @@ fn Mesh.decimate_once(
 
   has_seams = constraints.has_seams()
   var is_waiting = List.filled(@vertex_pool.index_limit(), false)
-  var queue = EdgeQueue(constraints.candidate_limit())
+  var queue = CandidateQueue(constraints.candidate_limit())
   for edge in @edge_pool.indexes() {
     offer(edit queue, decimator, @topology, constraints, gauge, edge)
   }
@@ -209,7 +213,8 @@ fn Mesh.decimate_once(
       continue
     }
 
-    if constraints.would_join_lines(@topology, halfedge) {
+    if constraints.would_pinch_boundary(@topology, halfedge)
+        or constraints.would_join_lines(@topology, halfedge) {
       is_waiting[gone] = true
       continue
     }
@@ -269,14 +274,14 @@ fn would_slit(
 ) -> Bool {
   ends = [topology.origin(collapse.halfedge), topology.target(collapse.halfedge)]
   not topology.is_on_boundary(collapse.halfedge) and ends.any(end => {
-    constraints.is_on_boundary(end)
+    constraints.is_boundary_vertex(end)
       and not topology.has_more_edges_than(end, crowded_valence)
       and decimator.would_stretch_both(topology, collapse, end)
   })
 }
 
 fn offer_around(
-  edit queue: EdgeQueue,
+  edit queue: CandidateQueue,
   decimator: Decimator,
   topology: Topology,
   constraints: Constraints,
@@ -289,7 +294,7 @@ fn offer_around(
 }
 
 inline fn offer(
-  edit queue: EdgeQueue,
+  edit queue: CandidateQueue,
   decimator: Decimator,
   topology: Topology,
   constraints: Constraints,

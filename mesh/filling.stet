@@ -80,24 +80,6 @@ fn Mesh.cap(edit self, start: Int, take face: F) -> Int {
   index
 }
 
-// Every position that comes in goes through this.
-fn Mesh.position_of(self, vertex: Int, position: fn(V) -> Point) -> Point fails Refusal {
-  point = position(@vertex_pool.at(vertex))
-  if not point.is_finite() { fail :position_not_finite }
-  point
-}
-
-fn Mesh.loop_positions(self, start: Int, position: fn(V) -> Point) -> List<Point> fails Refusal {
-  @topology.loop_from(start).map(side => @position_of(@topology.origin(side), position))
-}
-
-// Each vertex's position by its index, with zero at any index that isn't in use.
-fn Mesh.positions(self, position: fn(V) -> Point) -> List<Point> fails Refusal {
-  var points = List.filled(@vertex_pool.index_limit(), Point.zero())
-  for vertex in @vertex_pool.indexes() { points[vertex] = @position_of(vertex, position) }
-  points
-}
-
 // corners has the position of each of the face's corners, in order.
 fn Mesh.cut_into_triangles(
   edit self,

@@ -42,12 +42,6 @@ pub fn Mesh.subdivide_catmull_clark(edit self, blend: Blend<V, E, F>) {
   }
 }
 
-fn Mesh.check_triangles(self) fails Refusal {
-  for face in @face_pool.indexes() {
-    if not @topology.has_three_sides(@topology.face_starts[face]) { fail :not_all_triangles }
-  }
-}
-
 // The lists have the new data for each vertex and for the middle of each edge, in order.
 fn Mesh.halve_edges(edit self, moved: [V], middles: [V], blend: Blend<V, E, F>) {
   claim @euler_characteristic() == (old self).euler_characteristic()

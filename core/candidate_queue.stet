@@ -1,4 +1,5 @@
-// A priority queue of edges, in which an edge's cost can be changed.
+// A priority queue in which a cost can be changed. It holds candidates, which are the numbers that
+// Constraints gives to the ways of collapsing edges.
 //
 // std's Heap can't do that, and would fill up with stale entries, several for each collapse.
 
@@ -7,20 +8,20 @@ const branching = 4
 
 const not_queued = -1
 
-data Entry { cost: F64, edge: Int }
+data Entry { cost: F64, candidate: Int }
 
-// places has each edge's position in the heap.
-pub type EdgeQueue { heap: List<Entry>, places: List<Int> }
+// places has each candidate's position in the heap.
+pub type CandidateQueue { heap: List<Entry>, places: List<Int> }
 
-// Makes an empty queue for the edges below the limit.
-pub fn EdgeQueue.new(edge_limit: Size) -> EdgeQueue {
-  EdgeQueue { heap: [], places: List.filled(edge_limit, not_queued) }
+// Makes an empty queue for the candidates below the limit.
+pub fn CandidateQueue.new(candidate_limit: Size) -> CandidateQueue {
+  CandidateQueue { heap: [], places: List.filled(candidate_limit, not_queued) }
 }
 
-// Adds an edge, or changes its cost if it's already there.
-pub fn EdgeQueue.put(edit self, edge: Int, cost: F64) {
-  entry = Entry { cost, edge }
-  place = @places[edge]
+// Adds a candidate, or changes its cost if it's already there.
+pub fn CandidateQueue.put(edit self, candidate: Int, cost: F64) {
+  entry = Entry { cost, candidate }
+  place = @places[candidate]
   if place == not_queued {
     @heap.push(entry)
     @sift_up(@heap.size - 1, entry)
@@ -31,19 +32,20 @@ pub fn EdgeQueue.put(edit self, edge: Int, cost: F64) {
   }
 }
 
-// Starts to load what a put of this edge will read, which in a large queue is seldom in the cache.
-pub fn EdgeQueue.prefetch(self, edge: Int) { @heap.prefetch(@places[edge]) }
+// Starts to load what a put of this candidate will read, which in a large queue is seldom in the
+// cache.
+pub fn CandidateQueue.prefetch(self, candidate: Int) { @heap.prefetch(@places[candidate]) }
 
-// Removes the cheapest edge.
-pub fn EdgeQueue.pop(edit self) -> Int? {
-  cheapest = (try @heap.first()).edge
+// Removes the cheapest candidate.
+pub fn CandidateQueue.pop(edit self) -> Int? {
+  cheapest = (try @heap.first()).candidate
   @places[cheapest] = not_queued
   last = try @heap.pop()
   if not @heap.is_empty() { @sift_down(0, last) }
   cheapest
 }
 
-fn EdgeQueue.sift_up(edit self, start: Int, entry: Entry) {
+fn CandidateQueue.sift_up(edit self, start: Int, entry: Entry) {
   var place = start
   while place > 0 {
     parent = (place - 1) / branching
@@ -55,7 +57,7 @@ fn EdgeQueue.sift_up(edit self, start: Int, entry: Entry) {
   @store(place, entry)
 }
 
-fn EdgeQueue.sift_down(edit self, start: Int, entry: Entry) {
+fn CandidateQueue.sift_down(edit self, start: Int, entry: Entry) {
   var place = start
   while place * branching + 1 < @heap.size {
     first = place * branching + 1
@@ -75,7 +77,7 @@ fn EdgeQueue.sift_down(edit self, start: Int, entry: Entry) {
   @store(place, entry)
 }
 
-fn EdgeQueue.store(edit self, place: Int, entry: Entry) {
+fn CandidateQueue.store(edit self, place: Int, entry: Entry) {
   @heap[place] = entry
-  @places[entry.edge] = place
+  @places[entry.candidate] = place
 }
