@@ -3,6 +3,7 @@ import ./bend { Bend }
 import ./constraints { Constraints }
 import ./geometry { Point }
 import ./quadric { Quadric }
+import ./scale { Scale }
 import ./topology { Topology, edge_of, first_half, twin }
 
 // How much more it costs to move a boundary or a seam sideways than to move off the surface.
@@ -33,9 +34,12 @@ const thinning_leeway = 0.35
 // out.
 pub const crowded_valence = 64
 
-// The lists are by vertex. Points are measured in units. Quadrics and costs are measured in steps,
-// each of which is about a typical edge, so that they only overflow beside a vertex that's far off.
-pub type Decimator { unit: F64, step: F64, points: List<Point>, quadrics: List<Quadric> }
+// The lists are by vertex. Points are measured in units, and quadrics and costs in steps.
+pub type Decimator {
+  pub readonly scale: Scale,
+  pub readonly points: List<Point>,
+  quadrics: List<Quadric>,
+}
 
 // The half-edge's origin would merge into its target, which would then be at the point.
 pub data Collapse { halfedge: Int, point: Point, quadric: Quadric, cost: F64 }
@@ -47,15 +51,13 @@ pub fn Decimator.new(
   positions: [Point],
   constraints: Constraints,
 ) -> Decimator {
-  unit = geometry.sum_unit_for(positions)
-  points = positions.map(position => position / unit)
-  step = geometry.typical_edge(topology, points)
+  (scale, points) = Scale.measure(topology, positions)
   var quadrics = List.filled(points.size, Quadric.zero())
   for face in faces {
     start = topology.face_starts[face]
     sides = [start, topology.next(start), topology.previous(start)]
     (a, b, c) = (topology.origin(sides[0]), topology.origin(sides[1]), topology.origin(sides[2]))
-    area = area_in_steps(points[a], points[b], points[c], step)
+    area = area_in_steps(points[a], points[b], points[c], scale.step)
     normal = area.normalize_or_zero()
     plane = Quadric.of_plane(normal, area.length() / 2.0)
     for side in sides {
@@ -64,13 +66,13 @@ pub fn Decimator.new(
       if not constraints.is_on_line(topology, side) { continue }
 
       tip = topology.target(topology.next(side))
-      wall = wall_on(points[origin], points[target], points[tip], step)
+      wall = wall_on(points[origin], points[target], points[tip], scale.step)
       quadrics[origin] += wall
       quadrics[target] += wall
     }
   }
 
-  Decimator { unit, step, points, quadrics }
+  Decimator { scale, points, quadrics }
 }
 
 // Points along a triangle's normal, and is twice as long as its area.
@@ -107,25 +109,27 @@ pub fn Decimator.plan(
 
   halfedge = try constraints.direction(topology, candidate)
   (origin, target) = (topology.origin(halfedge), topology.target(halfedge))
-  along = (@points[target] - @points[origin]) / @step
+  along = (@points[target] - @points[origin]) / @scale.step
   at_target = @quadrics[target] + @quadrics[origin].moved(along)
   may_move = constraints.may_change(target)
   var (start, offset) = (Point.zero(), Point.zero())
   if may_move {
     nearby = best_start(at_target, -along)
     best = nearby + at_target.moved(nearby).best_offset()
-    if ((@points[target] + best * @step) * @unit).is_finite() { (start, offset) = (nearby, best) }
+    if @scale.position_of(@points[target] + best * @scale.step).is_finite() {
+      (start, offset) = (nearby, best)
+    }
   }
 
-  var point = @points[target] + offset * @step, shift_cost = 0.0
+  var point = @points[target] + offset * @scale.step, shift_cost = 0.0
   if @bend_at(topology, constraints, halfedge, start) is some(bend) {
     shift = bend.shift_to(point)
     allowed = if topology.is_on_boundary(halfedge) { thinning_leeway } else { leeway }
     if not may_move {
       // The boundary has to come to a locked vertex, and that counts as if everything there moved.
-      shift_cost = at_target.weight() * (shift / @step).powi(2)
+      shift_cost = at_target.weight() * (shift / @scale.step).powi(2)
     } else if shift > allowed * bend.width() {
-      (point, offset) = (bend.at, (bend.at - @points[target]) / @step)
+      (point, offset) = (bend.at, (bend.at - @points[target]) / @scale.step)
     }
   }
 
@@ -158,7 +162,7 @@ fn Decimator.bend_at(
     hole = try [halfedge, twin(halfedge)].first_where(side => topology.is_on_hole(side))
     return Bend {
       before: @points[topology.origin(topology.previous(hole))],
-      at: @points[target] + offset * @step,
+      at: @points[target] + offset * @scale.step,
       after: @points[topology.target(topology.next(hole))],
     }
   }
@@ -178,9 +182,12 @@ fn Decimator.bend_at(
 // A planned collapse, with its vertex at the position that it was really given. This is none if
 // that's too large to measure from, or isn't finite.
 pub fn Decimator.placed(self, planned: Collapse, position: Point) -> Collapse? {
-  point = position / @unit
-  if not (point * geometry.headroom).is_finite() { return none }
-  Collapse { ..planned, point, quadric: planned.quadric.moved((point - planned.point) / @step) }
+  point = try @scale.point_at(position)
+  Collapse {
+    ..planned,
+    point,
+    quadric: planned.quadric.moved((point - planned.point) / @scale.step),
+  }
 }
 
 // Whether a collapse would turn any triangle over, or squash it into a line.
@@ -228,7 +235,7 @@ fn Decimator.normal_around(self, topology: Topology, vertices: [Int]) -> Point {
     topology.each_in_fan(topology.vertex_starts[vertex], side => {
       if topology.is_on_hole(side) { return }
       (second, third) = (topology.target(side), topology.origin(topology.previous(side)))
-      total += area_in_steps(@points[vertex], @points[second], @points[third], @step)
+      total += area_in_steps(@points[vertex], @points[second], @points[third], @scale.step)
     })
   }
 
@@ -259,8 +266,8 @@ fn clear_normal(a: Point, b: Point, c: Point) -> Point? {
   if length > sliver_ratio * longest { area / length } else { none }
 }
 
-// The collapse's point, in the mesh's own units.
-pub fn Decimator.position(self, collapse: Collapse) -> Point { collapse.point * @unit }
+// The collapse's point, as one of the caller's positions.
+pub fn Decimator.position(self, collapse: Collapse) -> Point { @scale.position_of(collapse.point) }
 
 // How far along the half-edge the nearest place to the collapse's point is.
 pub fn Decimator.fraction(self, topology: Topology, collapse: Collapse) -> F64 {
@@ -321,5 +328,5 @@ fn Decimator.would_stretch(self, topology: Topology, collapse: Collapse, side: I
 pub fn Decimator.record_stretch(edit self, topology: Topology, halfedge: Int, collapse: Collapse) {
   on_face = if topology.is_on_hole(halfedge) { twin(halfedge) } else { halfedge }
   (target, tip) = (topology.target(halfedge), topology.target(topology.next(on_face)))
-  @quadrics[target] += wall_on(collapse.point, @points[target], @points[tip], @step)
+  @quadrics[target] += wall_on(collapse.point, @points[target], @points[tip], @scale.step)
 }

@@ -7,15 +7,10 @@
 import ./constraints { Constraints }
 import ./geometry { Point }
 import ./riders { Riders, Seat }
+import ./scale { Scale, slack_for }
 import ./topology { Topology, edge_of, first_half, twin }
 import ./triangle { Triangle }
 import ./triangle_tree { Piece, TriangleTree }
-
-// Far more than two measurements of one distance can differ by, as a fraction of the coordinates.
-const rounding = 1e-12
-
-// The most rounding that's forgiven, as a fraction of a typical edge.
-const grain_ratio = 1e-3
 
 // Trying a collapse takes time in proportion to its ends' edges, so passing over each edge of the
 // tip of a fine cone would be quadratic. A vertex is left alone once this many of its collapses
@@ -26,18 +21,16 @@ const patience = 64
 // own have been passed over since.
 data Record { changed_at: Int = 0, passed_over: Int = 0 }
 
-// The points are by vertex, and they and the limit are measured in units.
+// Points are by vertex, and are measured in units. The gauge keeps the original ones, and its
+// methods are given the decimator's, which are where the vertices are now.
 pub type Gauge {
-  unit: F64,
+  scale: Scale,
+  // The tolerance, in units.
   limit: F64,
-  // How far above the limit rounding might put a distance that was found to be within it.
-  slack: F64,
-  grain: F64,
   original_vertices: List<Int>,
   original_points: List<Point>,
   original_surface: TriangleTree,
   original_loops: List<TriangleTree>,
-  points: List<Point>,
   // By vertex, the position in original_loops of the boundary loop that it's on now.
   loop_numbers: List<Size?>,
   on_faces: Riders,
@@ -49,17 +42,15 @@ pub type Gauge {
   passed_over_at: List<Int>,
 }
 
-// The faces have to be triangles, and the positions have to be finite.
+// The faces have to be triangles.
 pub fn Gauge.new(
   topology: Topology,
   constraints: Constraints,
   take vertices: List<Int>,
-  positions: [Point],
+  scale: Scale,
+  points: [Point],
   tolerance: F64,
 ) -> Gauge {
-  unit = geometry.sum_unit_for(positions)
-  points = positions.map(position => position / unit)
-  grain = grain_ratio * geometry.typical_edge(topology, points)
   var on_faces = Riders(topology.face_starts.size, points.size)
   var on_lines = Riders(topology.links.size / 2, points.size)
   for vertex in vertices {
@@ -81,23 +72,20 @@ pub fn Gauge.new(
       for end in ends_of(topology, edge) { loop_numbers[end] = original_loops.size }
     }
 
-    original_loops.push(line_of(topology, points, edges, grain))
+    original_loops.push(line_of(topology, points, edges, scale.grain()))
   }
 
   Gauge {
-    unit,
-    limit: tolerance / unit,
-    slack: rounding * (geometry.unit_for(points) + tolerance / unit),
-    grain,
+    scale,
+    limit: scale.in_units(tolerance),
     original_vertices: vertices,
     original_points: points,
-    original_surface: surface_of(topology, points, grain),
+    original_surface: surface_of(topology, points, scale.grain()),
     original_loops,
-    points,
     loop_numbers,
     on_faces,
     on_lines,
-    records: List.filled(positions.size, Record {}),
+    records: List.filled(points.size, Record {}),
     passed_over_at: List.filled(topology.links.size, -1),
   }
 }
@@ -146,17 +134,18 @@ pub fn Gauge.has_ruled_out(self, topology: Topology, halfedge: Int) -> Bool {
     or ends.any(end => end.passed_over >= patience)
 }
 
-// Says whether a collapse that leaves its vertex at a finite position is within the tolerance. If
+// Says whether a collapse that leaves its vertex at a point is within the tolerance. If
 // it is, the gauge takes it as made, so the caller has to make it next.
 pub fn Gauge.admit(
   edit self,
   topology: Topology,
   constraints: Constraints,
+  points: [Point],
   halfedge: Int,
-  position: Point,
+  point: Point,
 ) -> Bool {
   ends = [topology.origin(halfedge), topology.target(halfedge)]
-  if not @reseat(topology, constraints, halfedge, position / @unit) {
+  if not @reseat(topology, constraints, points, halfedge, point) {
     @passed_over_at[halfedge] = @collapse_count
     for end in ends { @records[end].passed_over += 1 }
     return false
@@ -172,41 +161,43 @@ pub fn Gauge.admit(
   true
 }
 
-// Moves the merged vertex and its riders, or returns false and changes nothing.
+// Moves the riders, or returns false and changes nothing.
 fn Gauge.reseat(
   edit self,
   topology: Topology,
   constraints: Constraints,
+  points: [Point],
   halfedge: Int,
   point: Point,
 ) -> Bool {
   (origin, kept) = (topology.origin(halfedge), topology.target(halfedge))
-  (faces, lines) = @changes(topology, constraints, halfedge, point)
+  (faces, lines) = changes(topology, constraints, points, halfedge, point)
   line_seats = @new_seats(@on_lines, lines.hosts, lines.pieces) else return false
 
   // Building a tree of very many faces is slow, and the vertex that goes is the likeliest to be too
   // far, unless the other is coming to its place.
-  leaving = @original_points[if point == @points[origin] { kept } else { origin }]
+  leaving = @original_points[if point == points[origin] { kept } else { origin }]
   if faces.pieces.size > patience
-      and faces.pieces.all(piece => Triangle(piece.corners).distance(leaving, @grain) > @limit) {
+      and faces.pieces.all(
+        piece => Triangle(piece.corners).distance(leaving, @scale.grain()) > @limit
+      ) {
     return false
   }
 
   face_seats = @new_seats(@on_faces, faces.hosts, faces.pieces) else return false
 
   // Under a loose limit, the place where the vertex began is usually near enough.
-  if point != @points[kept]
+  if point != points[kept]
       and geometry.length_of(point - @original_points[kept]) > @limit
       and @original_surface.near(point, @limit).distance > @limit {
     return false
   }
 
   on_loop = if @loop_numbers[kept] is none { origin } else { kept }
-  if point != @points[on_loop] and @stray(on_loop, point, @limit) > @limit { return false }
+  if point != points[on_loop] and @stray(on_loop, point, @limit) > @limit { return false }
 
   @on_lines.reseat(lines.hosts, line_seats)
   @on_faces.reseat(faces.hosts, face_seats)
-  @points[kept] = point
   @loop_numbers[kept] = @loop_numbers[on_loop]
   true
 }
@@ -220,10 +211,10 @@ fn Gauge.stray(self, vertex: Int, point: Point, enough: F64) -> F64 {
 
 // What a collapse does to faces, and to a line. The edges are all on one line, since an end that
 // moves isn't a junction, and no collapse joins two lines.
-fn Gauge.changes(
-  self,
+fn changes(
   topology: Topology,
   constraints: Constraints,
+  points: [Point],
   halfedge: Int,
   point: Point,
 ) -> (Change, Change) {
@@ -231,15 +222,13 @@ fn Gauge.changes(
   lost_faces = [topology.face(halfedge), topology.face(twin(halfedge))]
   spared = constraints.edge_to_spare(topology, halfedge)
   for start in [halfedge, twin(halfedge)] {
-    moves = start == halfedge or point != @points[topology.target(halfedge)]
+    moves = start == halfedge or point != points[topology.target(halfedge)]
     topology.each_in_fan(start, side => {
       if not topology.is_on_hole(side) {
         // A lost face is around both ends, and has to be listed just once.
         is_lost = lost_faces.has(topology.face(side))
         if start == halfedge or (moves and not is_lost) { faces.hosts.push(topology.face(side)) }
-        if not is_lost {
-          faces.pieces.push(face_piece(topology, @points, side, point))
-        }
+        if not is_lost { faces.pieces.push(face_piece(topology, points, side, point)) }
       }
 
       if not moves or not constraints.is_on_line(topology, side) or side == twin(halfedge) {
@@ -249,7 +238,7 @@ fn Gauge.changes(
       lines.hosts.push(edge_of(side))
       if side == halfedge { return }
       heir = edge_after(topology, halfedge, spared, edge_of(side))
-      lines.pieces.push(edge_piece(heir, point, @points[topology.target(side)]))
+      lines.pieces.push(edge_piece(heir, point, points[topology.target(side)]))
     })
   }
 
@@ -272,7 +261,7 @@ fn edge_after(topology: Topology, halfedge: Int, spared: Size?, edge: Int) -> In
 // No seat is further off than some rider's has to be, however loose the limit is. Otherwise they'd
 // all crowd onto the first piece, and each collapse near it would move them on and add some more.
 fn Gauge.new_seats(self, riders: Riders, hosts: [Int], take pieces: List<Piece>) -> List<Seat>? {
-  tree = TriangleTree(pieces, @grain)
+  tree = TriangleTree(pieces, @scale.grain())
   var seats = List<Seat>(), worst = 0.0, hint = 0
   all_fit = riders.all_on(hosts, vertex => {
     // Riders that are in one place would crowd together too, and one can stand for them all.
@@ -288,26 +277,27 @@ fn Gauge.new_seats(self, riders: Riders, hosts: [Int], take pieces: List<Piece>)
   if all_fit { seats } else { none }
 }
 
-// The greatest of the distances that the tolerance limits, in the mesh's own units and rounded up.
+// The greatest of the distances that the tolerance limits, as the caller measures them, rounded up.
 // A seat needn't be the nearest, so this measures each distance afresh.
-pub fn Gauge.error(self, topology: Topology, constraints: Constraints) -> F64 {
+pub fn Gauge.error(self, topology: Topology, constraints: Constraints, points: [Point]) -> F64 {
   changed = @original_vertices.filter(
-    vertex => not topology.has_vertex(vertex) or @points[vertex] != @original_points[vertex]
+    vertex => not topology.has_vertex(vertex) or points[vertex] != @original_points[vertex]
   )
   moved = changed.filter(vertex => topology.has_vertex(vertex))
-  var worst = farthest(changed, @original_points, surface_of(topology, @points, @grain), 0.0)
-  worst = farthest(moved, @points, @original_surface, worst)
+  var worst = farthest(changed, @original_points, surface_of(topology, points, @scale.grain()), 0.0)
+  worst = farthest(moved, points, @original_surface, worst)
   for edges in constraints.lines(topology) {
-    line = line_of(topology, @points, edges, @grain)
+    line = line_of(topology, points, edges, @scale.grain())
     worst = farthest(@on_lines.list(edges), @original_points, line, worst)
   }
 
   for vertex in @original_vertices {
-    if topology.has_vertex(vertex) { worst = max(worst, @stray(vertex, @points[vertex], worst)) }
+    if topology.has_vertex(vertex) { worst = max(worst, @stray(vertex, points[vertex], worst)) }
   }
 
-  if not worst <= @limit + @slack { panic("each collapse was within the tolerance") }
-  worst * (1.0 + rounding) * @unit
+  slack = slack_for(@original_points, @limit)
+  if not worst <= @limit + slack { panic("each collapse was within the tolerance") }
+  @scale.distance_rounded_up(worst)
 }
 
 // The greatest distance from some vertices to a tree, or at_least if that's more.

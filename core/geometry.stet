@@ -1,5 +1,4 @@
 import vectors { Vec3 }
-import ./topology { Topology, first_half }
 
 pub type Point = Vec3<F64>
 
@@ -10,33 +9,6 @@ pub fn unit_for(points: [Point]) -> F64 {
   for point in points { largest = max(largest, point.max_abs_component()) }
   (_, exponent) = largest.frexp()
   F64(0.5).ldexp(exponent)
-}
-
-// A power of two to divide points by, so that sums and differences of a few of them can't overflow.
-// Unlike unit_for, it doesn't let one huge point make the rest vanish, but products may overflow.
-pub fn sum_unit_for(points: [Point]) -> F64 { min(unit_for(points), headroom) }
-
-pub const headroom = 16.0
-
-// A power of two that's about as long as the mesh's shorter edges, however long most of them are. A
-// tenth of those that have any length are no longer.
-pub fn typical_edge(topology: Topology, points: [Point]) -> F64 {
-  // A float has fewer than this many exponents, and half of them are negative.
-  var counts = List.filled(2200, 0)
-  for edge in 0..topology.links.size / 2 {
-    if topology.is_vacant(edge) { continue }
-    along = points[topology.target(first_half(edge))] - points[topology.origin(first_half(edge))]
-    (fraction, exponent) = along.max_abs_component().frexp()
-    if fraction > 0.0 { counts[1100 + exponent] += 1 }
-  }
-
-  var left = counts.sum() / 10
-  for at, count in counts {
-    left -= count
-    if left < 0 { return F64(0.5).ldexp(at - 1100) }
-  }
-
-  1.0
 }
 
 // Two vectors, both scaled by one power of two if a product of four of their lengths could

@@ -5,9 +5,7 @@
 // multiplied, so one corner may be any number of times as far off as the others.
 import vectors { Vec2, vec2, vec3 }
 import ./geometry { Point, length_of }
-
-// A distance that's less than this fraction of the coordinates that it came from is only rounding.
-const rounding = 8.0 * F64.epsilon()
+import ./scale { noise_ratio }
 
 // A direction loses any part that's less than about this fraction of it.
 const underflow = 1e-320
@@ -76,7 +74,7 @@ pub fn Triangle.new(corners: [Point; 3]) -> Triangle {
     rise: Side(top),
     fall: Side(vec2(base, 0.0) - top),
     // Rounding that only slides the origin along the base doesn't move the triangle's middle.
-    noise: rounding * y.abs().max(z.abs()).dot(origin.abs()) + underflow * base,
+    noise: noise_ratio * y.abs().max(z.abs()).dot(origin.abs()) + underflow * base,
   }
 }
 
@@ -94,7 +92,7 @@ pub fn Triangle.lengthwise_axes(self) -> Axes {
 // worst.
 pub fn Triangle.distance(self, point: Point, grain: F64 = F64.infinity()) -> F64 {
   distance = @distance_in_axes(@axes.coordinates(point - @origin))
-  point_noise = rounding * point.max_abs_component()
+  point_noise = noise_ratio * point.max_abs_component()
   noise = max(@noise, point_noise)
   if noise > grain {
     return if @noise > 4.0 * point_noise { distance + @noise } else { distance }

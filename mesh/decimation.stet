@@ -50,8 +50,9 @@ pub fn Mesh.decimate(
   @check_triangles()
   positions = @positions(position)
   var constraints = @constraints(pin_boundary, is_seam, is_locked)
+  var decimator = Decimator(@topology, @face_pool.indexes(), positions, constraints)
   var gauge: Gauge? = none
-  @simplify(positions, edit constraints, edit gauge, target_faces, position, move_to, blend)
+  @simplify(edit decimator, edit constraints, edit gauge, target_faces, position, move_to, blend)
 }
 
 // Decimates in the same way, but passes over any collapse that would break a tolerance, which is a
@@ -89,13 +90,22 @@ pub fn Mesh.decimate_within(
   }
 
   var constraints = @constraints(pin_boundary, is_seam, is_locked)
-  var gauge: Gauge? = Gauge(@topology, constraints, @vertex_pool.indexes(), positions, tolerance)
+  var decimator = Decimator(@topology, @face_pool.indexes(), positions, constraints)
+  var gauge: Gauge? = Gauge(
+    @topology,
+    constraints,
+    @vertex_pool.indexes(),
+    decimator.scale,
+    decimator.points,
+    tolerance,
+  )
   outcome =
-    @simplify(positions, edit constraints, edit gauge, target_faces, position, move_to, blend)
+    @simplify(edit decimator, edit constraints, edit gauge, target_faces, position, move_to, blend)
   if @face_count() == before { return MeasuredDecimation { outcome, error: 0.0 } }
 
   // The gauge has checked that only rounding can put its error above the tolerance.
-  error = gauge?.error(@topology, constraints) else panic("simplify keeps its gauge")
+  error =
+    gauge?.error(@topology, constraints, decimator.points) else panic("simplify keeps its gauge")
   MeasuredDecimation { outcome, error: if error <= tolerance { error } else { tolerance } }
 }
 
@@ -139,7 +149,7 @@ spec fn Mesh.keeps_held(self, earlier: Mesh<V, E, F>, constraints: Constraints) 
 
 fn Mesh.simplify(
   edit self,
-  positions: [Point],
+  edit decimator: Decimator,
   edit constraints: Constraints,
   edit gauge: Gauge?,
   target_faces: Int,
@@ -150,8 +160,6 @@ fn Mesh.simplify(
   claim @euler_characteristic() == (old self).euler_characteristic()
   claim (result == :reached_target) == (@face_count() <= target_faces)
   claim constraints.has_same_roles(old constraints) and @keeps_held(old self, old constraints)
-
-  var decimator = Decimator(@topology, @face_pool.indexes(), positions, constraints)
 
   // A collapse that was turned down may be fine once its surroundings have changed. Crowded
   // vertices get their turn when nothing else can be done.
@@ -221,8 +229,7 @@ fn Mesh.decimate_once(
 
     // The position is read back, since move_to may have rounded it or snapped it to a grid.
     merged = @merged_vertex(decimator, constraints, planned, move_to, blend)
-    placed_at = position(merged)
-    collapse = decimator.placed(planned, placed_at) else continue
+    collapse = decimator.placed(planned, position(merged)) else continue
     if would_slit(decimator, @topology, constraints, collapse)
         or decimator.would_fold(@topology, collapse)
         or collapse_refusal(@topology, halfedge) is not none {
@@ -231,7 +238,7 @@ fn Mesh.decimate_once(
     }
 
     if edit gauge is some(limits)
-        and not limits.admit(@topology, constraints, halfedge, placed_at) {
+        and not limits.admit(@topology, constraints, decimator.points, halfedge, collapse.point) {
       continue
     }
 
