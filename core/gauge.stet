@@ -1,7 +1,7 @@
 // Keeps a decimation within a tolerance, and measures its error.
 //
 // Each original vertex rides on a face that's within the tolerance of it. One that was on a seam or
-// a boundary loop also rides on such an edge of that line. A collapse is admitted only if the
+// a boundary loop also rides on such an edge of that line. A collapse fits only if the
 // riders of all that it changes find new seats around the merged vertex. That vertex has to be near
 // the original surface too, and if it's on a boundary loop, near that loop as it was.
 import ./constraints { Constraints }
@@ -15,7 +15,10 @@ import ./triangle_tree { Piece, TriangleTree }
 // Trying a collapse takes time in proportion to its ends' edges, so passing over each edge of the
 // tip of a fine cone would be quadratic. A vertex is left alone once this many of its collapses
 // have been passed over, until a face around it changes.
-const patience = 64
+const most_passed_over = 64
+
+// With more faces than this around a collapse, a quick test comes before building a tree of them.
+const many_faces = 64
 
 // How many collapses had been made when a face around a vertex last changed, and how many of its
 // own have been passed over since.
@@ -127,29 +130,57 @@ fn edge_piece(edge: Int, start: Point, end: Point) -> Piece {
 // The hosts that a collapse would move or remove, and the pieces that their riders could go to.
 data Change { hosts: List<Int> = [], pieces: List<Piece> = [] }
 
+// The same hosts, and the seats that were found for their riders.
+data Reseating { hosts: List<Int>, seats: List<Seat> }
+
+// What was found for a collapse that's within the tolerance.
+pub type Fit { on_faces: Reseating, on_lines: Reseating }
+
 // Whether a collapse isn't worth trying until something near it has changed.
 pub fn Gauge.has_ruled_out(self, topology: Topology, halfedge: Int) -> Bool {
   ends = [@records[topology.origin(halfedge)], @records[topology.target(halfedge)]]
   ends.all(end => end.changed_at <= @passed_over_at[halfedge])
-    or ends.any(end => end.passed_over >= patience)
+    or ends.any(end => end.passed_over >= most_passed_over)
 }
 
-// Says whether a collapse that leaves its vertex at a point is within the tolerance. If
-// it is, the gauge takes it as made, so the caller has to make it next.
-pub fn Gauge.admit(
-  edit self,
+// Tests a collapse that would leave its vertex at a point. This is none if it breaks the tolerance.
+pub fn Gauge.fit(
+  self,
   topology: Topology,
   constraints: Constraints,
   points: [Point],
   halfedge: Int,
   point: Point,
-) -> Bool {
-  ends = [topology.origin(halfedge), topology.target(halfedge)]
-  if not @reseat(topology, constraints, points, halfedge, point) {
-    @passed_over_at[halfedge] = @collapse_count
-    for end in ends { @records[end].passed_over += 1 }
-    return false
+) -> Fit? {
+  (origin, target) = (topology.origin(halfedge), topology.target(halfedge))
+  (faces, lines) = changes(topology, constraints, points, halfedge, point)
+  on_lines = try @reseating(@on_lines, lines)
+
+  // The vertex that goes is the likeliest to be too far, unless the other is coming to its place.
+  leaving = if point == points[origin] { target } else { origin }
+  if faces.pieces.size > many_faces and @is_far_from_all(leaving, faces.pieces) { return none }
+  on_faces = try @reseating(@on_faces, faces)
+
+  if point != points[target] and @is_off_surface(target, point) { return none }
+  on_loop = @end_on_loop(origin, target)
+  if point != points[on_loop] and @stray(on_loop, point, @limit) > @limit { return none }
+  Fit { on_faces, on_lines }
+}
+
+// Notes that a collapse didn't fit.
+pub fn Gauge.pass_over(edit self, topology: Topology, halfedge: Int) {
+  @passed_over_at[halfedge] = @collapse_count
+  for end in [topology.origin(halfedge), topology.target(halfedge)] {
+    @records[end].passed_over += 1
   }
+}
+
+// Notes a collapse that's about to be made.
+pub fn Gauge.record(edit self, topology: Topology, halfedge: Int, fit: Fit) {
+  (origin, target) = (topology.origin(halfedge), topology.target(halfedge))
+  @on_lines.reseat(fit.on_lines.hosts, fit.on_lines.seats)
+  @on_faces.reseat(fit.on_faces.hosts, fit.on_faces.seats)
+  @loop_numbers[target] = @loop_numbers[@end_on_loop(origin, target)]
 
   @collapse_count += 1
   for start in [halfedge, twin(halfedge)] {
@@ -157,49 +188,24 @@ pub fn Gauge.admit(
       @records[topology.target(side)] = Record { changed_at: @collapse_count }
     })
   }
-
-  true
 }
 
-// Moves the riders, or returns false and changes nothing.
-fn Gauge.reseat(
-  edit self,
-  topology: Topology,
-  constraints: Constraints,
-  points: [Point],
-  halfedge: Int,
-  point: Point,
-) -> Bool {
-  (origin, kept) = (topology.origin(halfedge), topology.target(halfedge))
-  (faces, lines) = changes(topology, constraints, points, halfedge, point)
-  line_seats = @new_seats(@on_lines, lines.hosts, lines.pieces) else return false
+// Whether a vertex began too far from each of some pieces to ride on it.
+fn Gauge.is_far_from_all(self, vertex: Int, pieces: [Piece]) -> Bool {
+  point = @original_points[vertex]
+  pieces.all(piece => Triangle(piece.corners).distance(point, @scale.grain()) > @limit)
+}
 
-  // Building a tree of very many faces is slow, and the vertex that goes is the likeliest to be too
-  // far, unless the other is coming to its place.
-  leaving = @original_points[if point == points[origin] { kept } else { origin }]
-  if faces.pieces.size > patience
-      and faces.pieces.all(
-        piece => Triangle(piece.corners).distance(leaving, @scale.grain()) > @limit
-      ) {
-    return false
-  }
+// Whether a vertex's new point is too far from the original surface. Under a loose limit, the place
+// where the vertex began is usually near enough, which saves a search.
+fn Gauge.is_off_surface(self, vertex: Int, point: Point) -> Bool {
+  geometry.length_of(point - @original_points[vertex]) > @limit
+    and @original_surface.near(point, @limit).distance > @limit
+}
 
-  face_seats = @new_seats(@on_faces, faces.hosts, faces.pieces) else return false
-
-  // Under a loose limit, the place where the vertex began is usually near enough.
-  if point != points[kept]
-      and geometry.length_of(point - @original_points[kept]) > @limit
-      and @original_surface.near(point, @limit).distance > @limit {
-    return false
-  }
-
-  on_loop = if @loop_numbers[kept] is none { origin } else { kept }
-  if point != points[on_loop] and @stray(on_loop, point, @limit) > @limit { return false }
-
-  @on_lines.reseat(lines.hosts, line_seats)
-  @on_faces.reseat(faces.hosts, face_seats)
-  @loop_numbers[kept] = @loop_numbers[on_loop]
-  true
+// The end of a collapse whose boundary loop the merged vertex will be on, if it's on any.
+fn Gauge.end_on_loop(self, origin: Int, target: Int) -> Int {
+  if @loop_numbers[target] is none { origin } else { target }
 }
 
 // How far a point is from the original of a vertex's boundary loop, or 0 if the vertex isn't on
@@ -260,7 +266,8 @@ fn edge_after(topology: Topology, halfedge: Int, spared: Size?, edge: Int) -> In
 //
 // No seat is further off than some rider's has to be, however loose the limit is. Otherwise they'd
 // all crowd onto the first piece, and each collapse near it would move them on and add some more.
-fn Gauge.new_seats(self, riders: Riders, hosts: [Int], take pieces: List<Piece>) -> List<Seat>? {
+fn Gauge.reseating(self, riders: Riders, take change: Change) -> Reseating? {
+  Change { hosts, pieces } = take change
   tree = TriangleTree(pieces, @scale.grain())
   var seats = List<Seat>(), worst = 0.0, hint = 0
   all_fit = riders.all_on(hosts, vertex => {
@@ -274,7 +281,7 @@ fn Gauge.new_seats(self, riders: Riders, hosts: [Int], take pieces: List<Piece>)
     worst <= @limit
   })
 
-  if all_fit { seats } else { none }
+  if all_fit { Reseating { hosts, seats } } else { none }
 }
 
 // The greatest of the distances that the tolerance limits, as the caller measures them, rounded up.

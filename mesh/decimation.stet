@@ -237,9 +237,13 @@ fn Mesh.decimate_once(
       continue
     }
 
-    if edit gauge is some(limits)
-        and not limits.admit(@topology, constraints, decimator.points, halfedge, collapse.point) {
-      continue
+    if edit gauge is some(limits) {
+      fit = limits.fit(@topology, constraints, decimator.points, halfedge, collapse.point) else {
+        limits.pass_over(@topology, halfedge)
+        continue
+      }
+
+      limits.record(@topology, halfedge, fit)
     }
 
     rims = decimator.stretched_rims(@topology, constraints, collapse)
