@@ -12,7 +12,7 @@ part mesh/subdivision, mesh/decimation
 import math
 import ./core/candidate_queue { CandidateQueue }
 import ./core/constraints { Constraints }
-import ./core/decimator { Collapse, Decimator, crowded_valence }
+import ./core/decimator { Collapse, Decimator, is_crowded }
 import ./core/ears
 import ./core/gauge { Gauge }
 import ./core/geometry

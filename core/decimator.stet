@@ -1,13 +1,12 @@
 // The geometry of decimation: what each collapse would cost, and where it would put its vertex.
+part boundary
+
 import ./bend { Bend }
 import ./constraints { Constraints }
 import ./geometry { Point }
 import ./quadric { Quadric }
 import ./scale { Scale }
 import ./topology { Topology, edge_of, first_half, twin }
-
-// How much more it costs to move a boundary or a seam sideways than to move off the surface.
-const line_weight = 10.0
 
 // On a flat part every collapse is free, and one vertex would swallow all the others. A cost that's
 // just above rounding error puts short edges first there, and keeps their vertices in the middle.
@@ -19,20 +18,14 @@ const least_cosine = 0.2
 // A triangle whose height is less than this fraction of its length has no normal worth keeping.
 const sliver_ratio = 1e-6
 
-// A boundary edge's wall is too weak to hold it once it's this many times as long.
-const most_stretch = 100.0
-
-// A vertex's best point may move the boundary by this fraction of its width there. The walls of a
-// hole that's smaller than the triangles around it weigh too little to keep the point near.
-const leeway = 0.2
-
-// A rim that loses an edge needs more, or a round hole would shrink as it came down to a triangle.
-const thinning_leeway = 0.35
-
 // Trying a collapse takes time in proportion to its ends' edges, so trying each edge of the tip of
 // a fine cone would be quadratic. The edges of a vertex that has more than this wait for it to thin
 // out.
-pub const crowded_valence = 64
+const crowded_valence = 64
+
+pub fn is_crowded(topology: Topology, vertex: Int) -> Bool {
+  topology.has_more_edges_than(vertex, crowded_valence)
+}
 
 // The lists are by vertex. Points are measured in units, and quadrics and costs in steps.
 pub type Decimator {
@@ -43,6 +36,10 @@ pub type Decimator {
 
 // The half-edge's origin would merge into its target, which would then be at the point.
 pub data Collapse { halfedge: Int, point: Point, quadric: Quadric, cost: F64 }
+
+// Where a collapse puts its vertex. The offset is the same place, measured from the target in
+// steps. The surcharge is a cost that the quadric leaves out.
+data Placement { point: Point, offset: Point, surcharge: F64 = 0.0 }
 
 // The faces have to be triangles, and the positions have to be finite.
 pub fn Decimator.new(
@@ -80,20 +77,6 @@ fn area_in_steps(a: Point, b: Point, c: Point, step: F64) -> Point {
   ((b - a) / step).cross((c - a) / step)
 }
 
-// A plane that stands on a boundary or seam edge keeps its line in place. If the edge's triangle is
-// a line, there's no telling which way is sideways, so two planes hold it from every side.
-fn wall_on(origin: Point, target: Point, tip: Point, step: F64) -> Quadric {
-  along = (target - origin) / step
-  weight = line_weight * along.length_squared()
-  direction = along.normalize() else return Quadric.zero()
-  if clear_normal(origin, target, tip) is some(normal) {
-    return Quadric.of_plane(direction.cross(normal), weight)
-  }
-
-  across = direction.unit_perpendicular() else panic("the direction has a length of 1")
-  Quadric.of_plane(across, weight) + Quadric.of_plane(direction.cross(across), weight)
-}
-
 // A candidate's best collapse, or none if it has none.
 pub fn Decimator.plan(
   self,
@@ -111,31 +94,74 @@ pub fn Decimator.plan(
   (origin, target) = (topology.origin(halfedge), topology.target(halfedge))
   along = (@points[target] - @points[origin]) / @scale.step
   at_target = @quadrics[target] + @quadrics[origin].moved(along)
-  may_move = constraints.may_change(target)
-  var (start, offset) = (Point.zero(), Point.zero())
-  if may_move {
-    nearby = best_start(at_target, -along)
-    best = nearby + at_target.moved(nearby).best_offset()
-    if @scale.position_of(@points[target] + best * @scale.step).is_finite() {
-      (start, offset) = (nearby, best)
-    }
+  placement = if constraints.may_change(target) {
+    @best_placement(topology, constraints, halfedge, at_target, along)
+  } else {
+    @held_placement(topology, constraints, halfedge, at_target)
   }
 
-  var point = @points[target] + offset * @scale.step, shift_cost = 0.0
-  if @bend_at(topology, constraints, halfedge, start) is some(bend) {
-    shift = bend.shift_to(point)
-    allowed = if topology.is_on_boundary(halfedge) { thinning_leeway } else { leeway }
-    if not may_move {
-      // The boundary has to come to a locked vertex, and that counts as if everything there moved.
-      shift_cost = at_target.weight() * (shift / @scale.step).powi(2)
-    } else if shift > allowed * bend.width() {
-      (point, offset) = (bend.at, (bend.at - @points[target]) / @scale.step)
-    }
+  quadric = at_target.moved(placement.offset)
+  cost = quadric.error + placement.surcharge + tie_breaker * along.length_squared().powi(2)
+  Collapse {
+    halfedge,
+    point: placement.point,
+    quadric,
+    cost: if cost.is_finite() { cost } else { F64.infinity() },
+  }
+}
+
+// A free vertex goes where its quadric has the least error, unless that bends the boundary too far.
+// along is the half-edge, in steps.
+inline fn Decimator.best_placement(
+  self,
+  topology: Topology,
+  constraints: Constraints,
+  halfedge: Int,
+  at_target: Quadric,
+  along: Point,
+) -> Placement {
+  target = topology.target(halfedge)
+  (start, offset) = @search(target, at_target, along)
+  point = @point_from(target, offset)
+  if @bend_at(topology, constraints, halfedge, start) is some(bend)
+      and bends_too_far(topology, halfedge, bend, point) {
+    return Placement { point: bend.at, offset: (bend.at - @points[target]) / @scale.step }
   }
 
-  quadric = at_target.moved(offset)
-  cost = quadric.error + shift_cost + tie_breaker * along.length_squared().powi(2)
-  Collapse { halfedge, point, quadric, cost: if cost.is_finite() { cost } else { F64.infinity() } }
+  Placement { point, offset }
+}
+
+// A vertex that's fixed or on a seam stays where it is. If the boundary has to come to it, that
+// counts as if everything there moved.
+inline fn Decimator.held_placement(
+  self,
+  topology: Topology,
+  constraints: Constraints,
+  halfedge: Int,
+  at_target: Quadric,
+) -> Placement {
+  (origin, target) = (topology.origin(halfedge), topology.target(halfedge))
+  staying = Placement { point: @points[target], offset: Point.zero() }
+  if constraints.is_boundary_vertex(target) or not constraints.is_boundary_vertex(origin) {
+    return staying
+  }
+
+  shift = @bend_around(topology, origin).shift_to(staying.point)
+  Placement { ..staying, surcharge: at_target.weight() * (shift / @scale.step).powi(2) }
+}
+
+// Returns two offsets from a target: the place on the edge where the search starts, and the best
+// point. They're both zero if that point is too far out to be a position.
+inline fn Decimator.search(self, target: Int, at_target: Quadric, along: Point) -> (Point, Point) {
+  start = best_start(at_target, -along)
+  best = start + at_target.moved(start).best_offset()
+  if @scale.position_of(@point_from(target, best)).is_finite() { return (start, best) }
+  (Point.zero(), Point.zero())
+}
+
+// The point that's some steps away from a vertex.
+fn Decimator.point_from(self, vertex: Int, offset: Point) -> Point {
+  @points[vertex] + offset * @scale.step
 }
 
 // The search for the best point is damped, so it starts from the better end if that beats the
@@ -145,38 +171,6 @@ fn best_start(quadric: Quadric, other_end: Point) -> Point {
   var least = quadric.moved(start).error - tie_breaker * quadric.weight() * start.length_squared()
   if quadric.error < least { (start, least) = (Point.zero(), quadric.error) }
   if quadric.moved(other_end).error < least { other_end } else { start }
-}
-
-// The boundary that a collapse would leave if its vertex stayed on it, or none if there's none to
-// move. On a boundary edge, the vertex is at the given offset from the target.
-fn Decimator.bend_at(
-  self,
-  topology: Topology,
-  constraints: Constraints,
-  halfedge: Int,
-  offset: Point,
-) -> Bend? {
-  (origin, target) = (topology.origin(halfedge), topology.target(halfedge))
-  if constraints.is_boundary_vertex(target) and not constraints.may_change(target) { return none }
-  if constraints.is_boundary_vertex(origin) and constraints.is_boundary_vertex(target) {
-    hole = try [halfedge, twin(halfedge)].first_where(side => topology.is_on_hole(side))
-    return Bend {
-      before: @points[topology.origin(topology.previous(hole))],
-      at: @points[target] + offset * @scale.step,
-      after: @points[topology.target(topology.next(hole))],
-    }
-  }
-
-  end = try [origin, target].first_where(vertex => constraints.is_boundary_vertex(vertex))
-  at = @points[end]
-
-  // A crowded vertex's neighbors take too long to find, so it gets a bend that has no width.
-  if topology.has_more_edges_than(end, crowded_valence) {
-    return Bend { before: at, at, after: at }
-  }
-
-  sides = rims_at(topology, end)
-  Bend { before: @points[topology.target(sides[1])], at, after: @points[topology.target(sides[0])] }
 }
 
 // A planned collapse, with its vertex at the position that it was really given. This is none if
@@ -278,55 +272,4 @@ pub fn Decimator.fraction(self, topology: Topology, collapse: Collapse) -> F64 {
 pub fn Decimator.record(edit self, kept: Int, collapse: Collapse) {
   @points[kept] = collapse.point
   @quadrics[kept] = collapse.quadric
-}
-
-// Whether a collapse would take a boundary vertex far from both of its neighbors there. Its edges
-// have next to no walls, so it could drag a slit into the surface for free.
-pub fn Decimator.would_stretch_both(
-  self,
-  topology: Topology,
-  collapse: Collapse,
-  vertex: Int,
-) -> Bool {
-  rims_at(topology, vertex).all(side => @would_stretch(topology, collapse, side))
-}
-
-// The boundary half-edges that leave a collapse's ends, and that it would make far longer.
-pub fn Decimator.stretched_rims(
-  self,
-  topology: Topology,
-  constraints: Constraints,
-  collapse: Collapse,
-) -> List<Int> {
-  var stretched = List<Int>()
-  for end in [topology.origin(collapse.halfedge), topology.target(collapse.halfedge)] {
-    if not constraints.is_boundary_vertex(end) { continue }
-    for side in rims_at(topology, end) {
-      if @would_stretch(topology, collapse, side) { stretched.push(side) }
-    }
-  }
-
-  stretched
-}
-
-// The two half-edges that leave a vertex along the boundary.
-fn rims_at(topology: Topology, vertex: Int) -> [Int; 2] {
-  hole = topology.hole_at(vertex) else panic("the vertex is on the boundary")
-  [hole, twin(topology.previous(hole))]
-}
-
-// For a half-edge that leaves one of the collapse's ends.
-fn Decimator.would_stretch(self, topology: Topology, collapse: Collapse, side: Int) -> Bool {
-  (near, far) = (@points[topology.origin(side)], @points[topology.target(side)])
-  edge_of(side) != edge_of(collapse.halfedge)
-    and (far - collapse.point).max_abs_component() > most_stretch * (far - near).max_abs_component()
-}
-
-// Holds a half-edge's target to the line that it'll run along once a collapse has stretched it.
-// Otherwise, an edge that had next to no length would have no wall, and the corner at its target
-// could be cut for free.
-pub fn Decimator.record_stretch(edit self, topology: Topology, halfedge: Int, collapse: Collapse) {
-  on_face = if topology.is_on_hole(halfedge) { twin(halfedge) } else { halfedge }
-  (target, tip) = (topology.target(halfedge), topology.target(topology.next(on_face)))
-  @quadrics[target] += wall_on(collapse.point, @points[target], @points[tip], @scale.step)
 }

@@ -216,10 +216,7 @@ fn Mesh.decimate_once(
     halfedge = planned.halfedge
     if gauge is some(limits) and limits.has_ruled_out(@topology, halfedge) { continue }
     (gone, target) = (@topology.origin(halfedge), @topology.target(halfedge))
-    if puts_off_crowds
-        and [gone, target].any(end => @topology.has_more_edges_than(end, crowded_valence)) {
-      continue
-    }
+    if puts_off_crowds and [gone, target].any(end => is_crowded(@topology, end)) { continue }
 
     if constraints.would_pinch_boundary(@topology, halfedge)
         or constraints.would_join_lines(@topology, halfedge) {
@@ -230,7 +227,7 @@ fn Mesh.decimate_once(
     // The position is read back, since move_to may have rounded it or snapped it to a grid.
     merged = @merged_vertex(decimator, constraints, planned, move_to, blend)
     collapse = decimator.placed(planned, position(merged)) else continue
-    if would_slit(decimator, @topology, constraints, collapse)
+    if decimator.would_slit(@topology, constraints, collapse)
         or decimator.would_fold(@topology, collapse)
         or collapse_refusal(@topology, halfedge) is not none {
       is_waiting[gone] = true
@@ -268,27 +265,12 @@ fn Mesh.decimate_once(
     if not has_seams { continue }
     @topology.each_in_fan(@topology.vertex_starts[kept], spoke => {
       neighbor = @topology.target(spoke)
-      if is_waiting[neighbor] and not @topology.has_more_edges_than(neighbor, crowded_valence) {
+      if is_waiting[neighbor] and not is_crowded(@topology, neighbor) {
         is_waiting[neighbor] = false
         offer_around(edit queue, decimator, @topology, constraints, gauge, neighbor)
       }
     })
   }
-}
-
-// This is asked before the slower questions, so it mustn't turn all around a crowded vertex.
-fn would_slit(
-  decimator: Decimator,
-  topology: Topology,
-  constraints: Constraints,
-  collapse: Collapse,
-) -> Bool {
-  ends = [topology.origin(collapse.halfedge), topology.target(collapse.halfedge)]
-  not topology.is_on_boundary(collapse.halfedge) and ends.any(end => {
-    constraints.is_boundary_vertex(end)
-      and not topology.has_more_edges_than(end, crowded_valence)
-      and decimator.would_stretch_both(topology, collapse, end)
-  })
 }
 
 fn offer_around(
