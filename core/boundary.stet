@@ -93,22 +93,44 @@ pub fn Decimator.would_slit(
   })
 }
 
-// The boundary half-edges that leave a collapse's ends, and that it would make far longer.
-pub fn Decimator.stretched_rims(
+// An edge that a collapse stretches, by its far end and the new wall that holds that end to it.
+pub type Stretch { pub readonly far_end: Int, pub readonly is_seam: Bool, wall: Quadric }
+
+// The boundary edges that a collapse would make far longer. If it runs along a seam, there's also
+// the seam edge behind it, however little that grows.
+pub fn Decimator.stretches(
   self,
   topology: Topology,
   constraints: Constraints,
   collapse: Collapse,
-) -> List<Int> {
-  var stretched = List<Int>()
-  for end in [topology.origin(collapse.halfedge), topology.target(collapse.halfedge)] {
+) -> List<Stretch> {
+  halfedge = collapse.halfedge
+  var stretches = List<Stretch>()
+  for end in [topology.origin(halfedge), topology.target(halfedge)] {
     if not constraints.is_boundary_vertex(end) { continue }
     for side in rims_at(topology, end) {
-      if @would_stretch(topology, collapse, side) { stretched.push(side) }
+      if not @would_stretch(topology, collapse, side) { continue }
+      on_face = if topology.is_on_hole(side) { twin(side) } else { side }
+      stretches.push(
+        @stretch(collapse, topology.target(side), topology.tip(on_face), is_seam: false)
+      )
     }
   }
 
-  stretched
+  if constraints.seam_behind(topology, halfedge) is some(side) {
+    // If the collapse removes this side's triangle, the seam edge will border the one beyond it.
+    loses_face = side == topology.next(twin(halfedge))
+    on_face = if loses_face { twin(topology.next(side)) } else { side }
+    stretches.push(@stretch(collapse, topology.target(side), topology.tip(on_face), is_seam: true))
+  }
+
+  stretches
+}
+
+// The tip is the third corner of the triangle that the wall stands on.
+fn Decimator.stretch(self, collapse: Collapse, far_end: Int, tip: Int, is_seam: Bool) -> Stretch {
+  wall = wall_on(collapse.point, @points[far_end], @points[tip], @scale.step)
+  Stretch { far_end, is_seam, wall }
 }
 
 // The two half-edges that leave a vertex along the boundary.
@@ -122,13 +144,4 @@ fn Decimator.would_stretch(self, topology: Topology, collapse: Collapse, side: I
   (near, far) = (@points[topology.origin(side)], @points[topology.target(side)])
   edge_of(side) != edge_of(collapse.halfedge)
     and (far - collapse.point).max_abs_component() > most_stretch * (far - near).max_abs_component()
-}
-
-// Holds a half-edge's target to the line that it'll run along once a collapse has stretched it.
-// Otherwise, an edge that had next to no length would have no wall, and the corner at its target
-// could be cut for free.
-pub fn Decimator.record_stretch(edit self, topology: Topology, halfedge: Int, collapse: Collapse) {
-  on_face = if topology.is_on_hole(halfedge) { twin(halfedge) } else { halfedge }
-  (target, tip) = (topology.target(halfedge), topology.target(topology.next(on_face)))
-  @quadrics[target] += wall_on(collapse.point, @points[target], @points[tip], @scale.step)
 }

@@ -179,7 +179,7 @@ pub fn Constraints.edge_to_spare(self, topology: Topology, halfedge: Int) -> Siz
 }
 
 // The origin's other seam half-edge, which a collapse along a seam stretches to reach its target.
-pub fn Constraints.stretched_by(self, topology: Topology, halfedge: Int) -> Int? {
+pub fn Constraints.seam_behind(self, topology: Topology, halfedge: Int) -> Int? {
   if not @is_on_seam(halfedge) { return none }
   topology.find_in_fan(topology.origin(halfedge), side => side != halfedge and @is_on_seam(side))
 }

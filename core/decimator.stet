@@ -269,7 +269,9 @@ pub fn Decimator.fraction(self, topology: Topology, collapse: Collapse) -> F64 {
   geometry.fraction_along(@points[origin], @points[target], collapse.point)
 }
 
-pub fn Decimator.record(edit self, kept: Int, collapse: Collapse) {
+// Notes a collapse, whose merged vertex is kept.
+pub fn Decimator.record(edit self, kept: Int, collapse: Collapse, stretches: [Stretch]) {
   @points[kept] = collapse.point
   @quadrics[kept] = collapse.quadric
+  for stretch in stretches { @quadrics[stretch.far_end] += stretch.wall }
 }

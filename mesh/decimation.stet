@@ -243,23 +243,20 @@ fn Mesh.decimate_once(
       limits.record(@topology, halfedge, fit)
     }
 
-    rims = decimator.stretched_rims(@topology, constraints, collapse)
-    far_ends = rims.map(side => @topology.target(side))
-    for side in rims { decimator.record_stretch(@topology, side, collapse) }
+    stretches = decimator.stretches(@topology, constraints, collapse)
     spared = constraints.edge_to_spare(@topology, halfedge)
-    stretched = constraints.stretched_by(@topology, halfedge)
     kept = @merge_ends(halfedge, merged, blend, spared)
     constraints.record(gone, kept)
-    decimator.record(kept, collapse)
-    if stretched is some(side) {
-      // That changes the costs at its far end, so those have to be offered again.
-      decimator.record_stretch(@topology, side, collapse)
-      is_waiting[@topology.target(side)] = true
-    }
+    decimator.record(kept, collapse, stretches)
 
+    // A new wall changes the costs at its far end, so those have to be offered again.
     offer_around(edit queue, decimator, @topology, constraints, gauge, kept)
-    for end in far_ends {
-      offer_around(edit queue, decimator, @topology, constraints, gauge, end)
+    for stretch in stretches {
+      if stretch.is_seam {
+        is_waiting[stretch.far_end] = true
+      } else {
+        offer_around(edit queue, decimator, @topology, constraints, gauge, stretch.far_end)
+      }
     }
 
     if not has_seams { continue }
