@@ -10,12 +10,13 @@ part mesh/blend, mesh/splits, mesh/collapses, mesh/removal, mesh/filling
 part mesh/subdivision, mesh/decimation
 
 import math
-import ./core/candidate_queue { CandidateQueue }
+import ./core/agenda { Agenda }
 import ./core/constraints { Constraints }
-import ./core/decimator { Collapse, Decimator, is_crowded }
+import ./core/decimator { Collapse }
 import ./core/ears
-import ./core/gauge { Gauge }
+import ./core/gauge { Fit }
 import ./core/geometry
+import ./core/job { Job }
 import ./core/pool { Pool }
 import ./core/topology {
   Merge, Topology, chord_joins, edge_of, ends_are_here, first_half, has_no_slits,

@@ -110,6 +110,13 @@ pub spec fn Constraints.is_held(self, vertex: Int) -> Bool {
   0 <= vertex < @standings.size and @standings[vertex].role != :free
 }
 
+// Whether a half-edge is in the mesh, and its origin isn't fixed.
+pub spec fn Constraints.may_try(self, topology: Topology, halfedge: Int) -> Bool {
+  topology.is_linked(first_half(edge_of(halfedge)))
+    and halfedge >= 0
+    and not @is_fixed(topology.origin(halfedge))
+}
+
 pub spec fn Constraints.has_same_roles(self, earlier: Constraints) -> Bool {
   every vertex: Int {
     @is_fixed(vertex) == earlier.is_fixed(vertex) and @is_held(vertex) == earlier.is_held(vertex)

@@ -84,11 +84,7 @@ pub fn Decimator.plan(
   constraints: Constraints,
   candidate: Int,
 ) -> Collapse? {
-  claim if result is some(collapse) {
-    topology.is_linked(first_half(edge_of(collapse.halfedge)))
-      and collapse.halfedge >= 0
-      and not constraints.is_fixed(topology.origin(collapse.halfedge))
-  }
+  claim if result is some(collapse) { constraints.may_try(topology, collapse.halfedge) }
 
   halfedge = try constraints.direction(topology, candidate)
   (origin, target) = (topology.origin(halfedge), topology.target(halfedge))

@@ -49,11 +49,12 @@ pub type Gauge {
 pub fn Gauge.new(
   topology: Topology,
   constraints: Constraints,
-  take vertices: List<Int>,
   scale: Scale,
   points: [Point],
   tolerance: F64,
 ) -> Gauge {
+  vertices =
+    List.filled_by(points.size, vertex => Int(vertex)).filter(vertex => topology.has_vertex(vertex))
   var on_faces = Riders(topology.face_starts.size, points.size)
   var on_lines = Riders(topology.links.size / 2, points.size)
   for vertex in vertices {

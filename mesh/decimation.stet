@@ -49,10 +49,9 @@ pub fn Mesh.decimate(
 
   @check_triangles()
   positions = @positions(position)
-  var constraints = @constraints(pin_boundary, is_seam, is_locked)
-  var decimator = Decimator(@topology, @face_pool.indexes(), positions, constraints)
-  var gauge: Gauge? = none
-  @simplify(edit decimator, edit constraints, edit gauge, target_faces, position, move_to, blend)
+  constraints = @constraints(pin_boundary, is_seam, is_locked)
+  var job = Job(@topology, @face_pool.indexes(), constraints, positions, tolerance: none)
+  @simplify(edit job, target_faces, position, move_to, blend)
 }
 
 // Decimates in the same way, but passes over any collapse that would break a tolerance, which is a
@@ -89,23 +88,13 @@ pub fn Mesh.decimate_within(
     return MeasuredDecimation { outcome: :reached_target, error: 0.0 }
   }
 
-  var constraints = @constraints(pin_boundary, is_seam, is_locked)
-  var decimator = Decimator(@topology, @face_pool.indexes(), positions, constraints)
-  var gauge: Gauge? = Gauge(
-    @topology,
-    constraints,
-    @vertex_pool.indexes(),
-    decimator.scale,
-    decimator.points,
-    tolerance,
-  )
-  outcome =
-    @simplify(edit decimator, edit constraints, edit gauge, target_faces, position, move_to, blend)
+  constraints = @constraints(pin_boundary, is_seam, is_locked)
+  var job = Job(@topology, @face_pool.indexes(), constraints, positions, tolerance)
+  outcome = @simplify(edit job, target_faces, position, move_to, blend)
   if @face_count() == before { return MeasuredDecimation { outcome, error: 0.0 } }
 
   // The gauge has checked that only rounding can put its error above the tolerance.
-  error =
-    gauge?.error(@topology, constraints, decimator.points) else panic("simplify keeps its gauge")
+  error = job.error(@topology)
   MeasuredDecimation { outcome, error: if error <= tolerance { error } else { tolerance } }
 }
 
@@ -149,9 +138,7 @@ spec fn Mesh.keeps_held(self, earlier: Mesh<V, E, F>, constraints: Constraints) 
 
 fn Mesh.simplify(
   edit self,
-  edit decimator: Decimator,
-  edit constraints: Constraints,
-  edit gauge: Gauge?,
+  edit job: Job,
   target_faces: Int,
   position: fn(V) -> Point,
   move_to: fn(edit V, Point),
@@ -159,162 +146,116 @@ fn Mesh.simplify(
 ) -> Decimation {
   claim @euler_characteristic() == (old self).euler_characteristic()
   claim (result == :reached_target) == (@face_count() <= target_faces)
-  claim constraints.has_same_roles(old constraints) and @keeps_held(old self, old constraints)
+  claim job.constraints.has_same_roles(old job.constraints)
+    and @keeps_held(old self, old job.constraints)
 
   // A collapse that was turned down may be fine once its surroundings have changed. Crowded
   // vertices get their turn when nothing else can be done.
-  var puts_off_crowds = true
   while @face_count() > target_faces {
     before = @face_count()
-    @decimate_once(
-      edit decimator,
-      edit constraints,
-      edit gauge,
-      target_faces,
-      puts_off_crowds,
-      position,
-      move_to,
-      blend,
-    )
+    @decimate_once(edit job, target_faces, position, move_to, blend)
     if @face_count() < before { continue }
-    if not puts_off_crowds { return :stopped_short }
-    puts_off_crowds = false
+    if not job.puts_off_crowds { return :stopped_short }
+    job.puts_off_crowds = false
   }
 
   :reached_target
 }
 
-// Tries each edge, cheapest first. One that's turned down is tried again if an end of it moves. If
-// there are seams, it's also tried when a neighbor moves, so that no corner is cut while a straight
-// run waits for the next pass.
+// Makes one pass over the edges.
 fn Mesh.decimate_once(
   edit self,
-  edit decimator: Decimator,
-  edit constraints: Constraints,
-  edit gauge: Gauge?,
+  edit job: Job,
   target_faces: Int,
-  puts_off_crowds: Bool,
   position: fn(V) -> Point,
   move_to: fn(edit V, Point),
   blend: Blend<V, E, F>,
 ) {
   claim @euler_characteristic() == (old self).euler_characteristic()
-  claim constraints.has_same_roles(old constraints) and @keeps_held(old self, old constraints)
+  claim job.constraints.has_same_roles(old job.constraints)
+    and @keeps_held(old self, old job.constraints)
 
-  has_seams = constraints.has_seams()
-  var is_waiting = List.filled(@vertex_pool.index_limit(), false)
-  var queue = CandidateQueue(constraints.candidate_limit())
-  for edge in @edge_pool.indexes() {
-    offer(edit queue, decimator, @topology, constraints, gauge, edge)
-  }
-
+  var agenda = Agenda(@topology, @edge_pool.indexes(), job)
   while @face_count() > target_faces {
-    invariant constraints.has_same_roles(old constraints) and @keeps_held(old self, old constraints)
+    invariant job.constraints.has_same_roles(old job.constraints)
+      and @keeps_held(old self, old job.constraints)
 
-    candidate = queue.pop() else return
-    planned = decimator.plan(@topology, constraints, candidate) else continue
-    halfedge = planned.halfedge
-    if gauge is some(limits) and limits.has_ruled_out(@topology, halfedge) { continue }
-    (gone, target) = (@topology.origin(halfedge), @topology.target(halfedge))
-    if puts_off_crowds and [gone, target].any(end => is_crowded(@topology, end)) { continue }
-
-    if constraints.would_pinch_boundary(@topology, halfedge)
-        or constraints.would_join_lines(@topology, halfedge) {
-      is_waiting[gone] = true
-      continue
-    }
-
-    // The position is read back, since move_to may have rounded it or snapped it to a grid.
-    merged = @merged_vertex(decimator, constraints, planned, move_to, blend)
-    collapse = decimator.placed(planned, position(merged)) else continue
-    if decimator.would_slit(@topology, constraints, collapse)
-        or decimator.would_fold(@topology, collapse)
-        or collapse_refusal(@topology, halfedge) is not none {
-      is_waiting[gone] = true
-      continue
-    }
-
-    if edit gauge is some(limits) {
-      fit = limits.fit(@topology, constraints, decimator.points, halfedge, collapse.point) else {
-        limits.pass_over(@topology, halfedge)
-        continue
+    planned = agenda.next(@topology, job) else return
+    match take @judge(job, planned, position, move_to, blend) {
+      :allowed(collapse, merged, fit) => {
+        stretches = job.record(@topology, collapse, fit)
+        spared = job.constraints.edge_to_spare(@topology, collapse.halfedge)
+        kept = @merge_ends(collapse.halfedge, merged, blend, spared)
+        agenda.catch_up(@topology, job, kept, stretches)
       }
-
-      limits.record(@topology, halfedge, fit)
+      :turned_down => agenda.turn_down(@topology, planned.halfedge)
+      :over_tolerance => job.pass_over(@topology, planned.halfedge)
+      :unusable_position => {}
     }
-
-    stretches = decimator.stretches(@topology, constraints, collapse)
-    spared = constraints.edge_to_spare(@topology, halfedge)
-    kept = @merge_ends(halfedge, merged, blend, spared)
-    constraints.record(gone, kept)
-    decimator.record(kept, collapse, stretches)
-
-    // A new wall changes the costs at its far end, so those have to be offered again.
-    offer_around(edit queue, decimator, @topology, constraints, gauge, kept)
-    for stretch in stretches {
-      if stretch.is_seam {
-        is_waiting[stretch.far_end] = true
-      } else {
-        offer_around(edit queue, decimator, @topology, constraints, gauge, stretch.far_end)
-      }
-    }
-
-    if not has_seams { continue }
-    @topology.each_in_fan(@topology.vertex_starts[kept], spoke => {
-      neighbor = @topology.target(spoke)
-      if is_waiting[neighbor] and not is_crowded(@topology, neighbor) {
-        is_waiting[neighbor] = false
-        offer_around(edit queue, decimator, @topology, constraints, gauge, neighbor)
-      }
-    })
   }
 }
 
-fn offer_around(
-  edit queue: CandidateQueue,
-  decimator: Decimator,
-  topology: Topology,
-  constraints: Constraints,
-  gauge: Gauge?,
-  vertex: Int,
-) {
-  topology.each_in_fan(topology.vertex_starts[vertex], halfedge => {
-    offer(edit queue, decimator, topology, constraints, gauge, edge_of(halfedge))
-  })
-}
+type Verdict<V: Owned + Copy> =
+  // The collapse as it was really placed, its vertex's data, and its fit if there's a tolerance.
+  | allowed(Collapse, V, Fit?)
+  // It would spoil the connectivity, a seam, the boundary or a triangle.
+  | turned_down
+  | over_tolerance
+  | unusable_position
 
-inline fn offer(
-  edit queue: CandidateQueue,
-  decimator: Decimator,
-  topology: Topology,
-  constraints: Constraints,
-  gauge: Gauge?,
-  edge: Int,
-) {
-  constraints.each_candidate(edge, candidate => {
-    queue.prefetch(candidate)
-    if decimator.plan(topology, constraints, candidate) is some(collapse) {
-      if gauge is some(limits) and limits.has_ruled_out(topology, collapse.halfedge) { return }
-      queue.put(candidate, collapse.cost)
-    }
-  })
+// The quicker questions come first.
+fn Mesh.judge(
+  self,
+  job: Job,
+  planned: Collapse,
+  position: fn(V) -> Point,
+  move_to: fn(edit V, Point),
+  blend: Blend<V, E, F>,
+) -> Verdict<V> {
+  proved require job.constraints.may_try(@topology, planned.halfedge)
+  claim if result is :allowed(collapse, merged, _) {
+    collapse.halfedge == planned.halfedge
+      and @topology.can_collapse(planned.halfedge)
+      and if job.constraints.is_held(@topology.target(planned.halfedge)) {
+        identical(merged, @vertex_pool.at(@topology.target(planned.halfedge)))
+      }
+  }
+
+  halfedge = planned.halfedge
+  if job.constraints.would_pinch_boundary(@topology, halfedge)
+      or job.constraints.would_join_lines(@topology, halfedge) {
+    return :turned_down
+  }
+
+  // The position is read back, since move_to may have rounded it or snapped it to a grid.
+  merged = @merged_vertex(job, planned, move_to, blend)
+  collapse = job.decimator.placed(planned, position(merged)) else return :unusable_position
+  if job.decimator.would_slit(@topology, job.constraints, collapse)
+      or job.decimator.would_fold(@topology, collapse)
+      or collapse_refusal(@topology, halfedge) is not none {
+    return :turned_down
+  }
+
+  gauge = job.gauge else return :allowed(collapse, merged, none)
+  fit = gauge.fit(@topology, job.constraints, job.decimator.points, halfedge, collapse.point)
+    else return :over_tolerance
+  :allowed(collapse, merged, fit)
 }
 
 fn Mesh.merged_vertex(
   self,
-  decimator: Decimator,
-  constraints: Constraints,
+  job: Job,
   collapse: Collapse,
   move_to: fn(edit V, Point),
   blend: Blend<V, E, F>,
 ) -> V {
-  claim if constraints.is_held(@topology.target(collapse.halfedge)) {
+  claim if job.constraints.is_held(@topology.target(collapse.halfedge)) {
     identical(result, @vertex_pool.at(@topology.target(collapse.halfedge)))
   }
 
   target = @topology.target(collapse.halfedge)
-  if not constraints.may_change(target) { return @vertex_pool.at(target) }
-  var merged = @mix_along(collapse.halfedge, decimator.fraction(@topology, collapse), blend)
-  move_to(edit merged, decimator.position(collapse))
+  if not job.constraints.may_change(target) { return @vertex_pool.at(target) }
+  var merged = @mix_along(collapse.halfedge, job.decimator.fraction(@topology, collapse), blend)
+  move_to(edit merged, job.decimator.position(collapse))
   merged
 }
