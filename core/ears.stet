@@ -13,21 +13,39 @@ import ./geometry { Point }
 // The triangle of a corner and its two neighbors at the time, as positions in the polygon.
 pub data Ear { previous: Int, corner: Int, next: Int }
 
-// A gap that's less than this fraction of the lengths around it can only hold a sliver.
-const sliver_ratio = 1e-6
-
-// A gap that's less than this fraction of the coordinates may be nothing but rounding error.
+// The sharpest that an outline is seen, as a fraction of its coordinates. A gap that's less than
+// this may be nothing but rounding error.
 const rounding_ratio = 16.0 * F64.epsilon()
 
-// Corners that are closer than this are in one place. It's well above rounding_ratio, so that a cut
-// from a corner is clear of the neighbor that's left.
+// However far off an outline is, no more than this fraction of an average side is put down to
+// rounding.
+const most_rounding_ratio = 1e-6
+
+// How much a blurred outline is blurred by, as a fraction of its size.
+const blur_ratio = 1e-6
+
+// Corners that are closer than this fraction of an average side are in one place. It's well above
+// rounding_ratio, so that a cut from a corner is clear of the neighbor that's left.
 const repeat_ratio = 1e-11
+
+// Corners that are closer than this fraction of an average side may have been swapped by noise.
+const swap_ratio = 1e-6
+
+// A cut that passes a corner by less than this fraction of its ear's size leaves a sliver there.
+const sliver_ratio = 1e-6
+
+// Whether an outline's noise is just that of rounding, or is far more.
+type Focus = sharp | blurred
+
+// Where a corner is from a line, in order from right to left. An ear's inside is on the left of its
+// sides and its cut.
+type Side = right | on | left
 
 // From best to worst. A worse ear is clipped only if there's no better one.
 type Fit =
   | clean
-  // The outline also turns this corner the other way.
-  | has_a_twin
+  // The outline comes back along the ear's sides, and turns this corner the other way.
+  | is_retraced
   // The cut leaves a sliver beside another corner.
   | grazes_a_corner
   // Another corner is on the ear's edge, which may leave a triangle with no area.
@@ -44,20 +62,21 @@ fn is_better(a: Candidate, b: Candidate) -> Bool {
 
 // Returns the ears to clip, in order. They leave one triangle, unless every further cut would be
 // between corners that is_joined says already have an edge. The corners have to be finite.
+//
+// There are three tries, and each is made only if the one before couldn't avoid an overlap.
+// 1. The outline is taken as it is.
+// 2. It's started again, blurred. Noise may have made stretches cross that should run together, as
+//    32-bit floats do on a slope.
+// 3. What the first try left is clipped anyway.
 pub fn plan(corners: [Point], is_joined: fn(Int, Int) -> Bool) -> List<Ear> {
-  var outline = Outline(corners)
-  if outline.clip_without_overlap(is_joined) { return outline.clipped }
+  var sharp = Outline(corners, :sharp)
+  if sharp.clip_without_overlap(is_joined) { return sharp.clipped }
 
-  // Noise may have made stretches cross that should run together, as 32-bit floats do on a slope.
-  var blurred = Outline(corners)
-  blurred.noise = sliver_ratio * blurred.extent()
+  var blurred = Outline(corners, :blurred)
   if blurred.clip_without_overlap(is_joined) { return blurred.clipped }
 
-  // The outline may still cross itself only where noise has swapped corners that are close
-  // together.
-  outline.clip_repeats(sliver_ratio, is_joined)
-  outline.clip_ears(:not_convex, is_joined)
-  outline.clipped
+  sharp.clip_despite_overlap(is_joined)
+  sharp.clipped
 }
 
 // What's left of the polygon. A corner that has been clipped has no ear.
@@ -72,7 +91,7 @@ type Outline {
   clipped: List<Ear> = [],
 }
 
-fn Outline.new(corners: [Point]) -> Outline {
+fn Outline.new(corners: [Point], focus: Focus) -> Outline {
   unit = geometry.unit_for(corners)
   points = corners.map(corner => corner / unit - corners[0] / unit)
 
@@ -91,14 +110,17 @@ fn Outline.new(corners: [Point]) -> Outline {
   for corner, point in flat { perimeter += (flat[(corner + 1) % size] - point).length() }
   average_side = perimeter / F64(size)
 
-  // However far off the outline is, no more than a sliver is put down to rounding.
-  noise = min(rounding_ratio, sliver_ratio * average_side)
+  noise = match focus {
+    :sharp => min(rounding_ratio, most_rounding_ratio * average_side)
+    :blurred => blur_ratio * extent_of(points)
+  }
+
   Outline { points, tree: CornerTree(flat), flat, average_side, noise, ears }
 }
 
-fn Outline.extent(self) -> F64 {
+fn extent_of(points: [Point]) -> F64 {
   var extent = 0.0
-  for point in @points { extent = max(extent, point.max_abs_component()) }
+  for point in points { extent = max(extent, point.max_abs_component()) }
   extent
 }
 
@@ -123,7 +145,14 @@ fn Outline.clip_without_overlap(edit self, is_joined: fn(Int, Int) -> Bool) -> B
   _ = @clip_each(@all_corners(), Outline.is_spur, is_joined)
   @clip_repeats(repeat_ratio, is_joined)
   @clip_ears(:touches_a_corner, is_joined)
-  @is_triangle() and @ears.all(left => left is not some(ear) or @turn(ear) >= 0)
+  @is_triangle() and @ears.all(left => left is not some(ear) or @turn(ear) != :right)
+}
+
+// Clips until just a triangle is left, or every cut is forbidden. The outline may cross itself only
+// where noise has swapped corners that are close together, so those go first.
+fn Outline.clip_despite_overlap(edit self, is_joined: fn(Int, Int) -> Bool) {
+  @clip_repeats(swap_ratio, is_joined)
+  @clip_ears(:not_convex, is_joined)
 }
 
 // Clips the best ear each time, until none is left that fits as well as worst.
@@ -136,7 +165,7 @@ fn Outline.clip_ears(edit self, worst: Fit, is_joined: fn(Int, Int) -> Bool) {
     Candidate { fit, cost, ear } = candidates.pop(is_better) else return
     if Int(fit) > Int(worst) { return }
     if @ears[ear.corner] != ear { continue }
-    if fit is :has_a_twin | :grazes_a_corner | :touches_a_corner and @overlaps(ear) {
+    if fit is :is_retraced | :grazes_a_corner | :touches_a_corner and @overlaps(ear) {
       candidates.push(Candidate { fit: :covers_a_corner, cost, ear }, is_better)
       continue
     }
@@ -177,8 +206,8 @@ fn Outline.clip_each(
 fn Outline.is_spur(self, ear: Ear) -> Bool {
   corner = @points[ear.corner]
   (back, onward) = (@points[ear.previous] - corner, @points[ear.next] - corner)
-  slack = @noise * max(back.max_abs_component(), onward.max_abs_component())
-  back.dot(onward) >= -slack and back.cross(onward).max_abs_component() <= slack
+  margin = @noise * max(back.max_abs_component(), onward.max_abs_component())
+  back.dot(onward) >= -margin and back.cross(onward).max_abs_component() <= margin
 }
 
 // Clips each corner that's as close to a neighbor as this fraction of an average side. The outline
@@ -209,15 +238,15 @@ fn Outline.triangle(self, ear: Ear) -> [Vec2<F64>; 3] {
   [@flat[ear.previous], @flat[ear.corner], @flat[ear.next]]
 }
 
-// This is 1 if a corner is left of the line from start to end, -1 if it's right, and 0 if it's on
-// it.
-fn Outline.side_of(self, start: Int, end: Int, corner: Int) -> Int {
+// Where a corner is from the line that runs from start to end.
+fn Outline.side_of(self, start: Int, end: Int, corner: Int) -> Side {
   (along, offset) = (@flat[end] - @flat[start], @flat[corner] - @flat[start])
-  slack = @noise * max(along.max_abs_component(), offset.max_abs_component())
-  Int(along.cross(offset) > slack) - Int(along.cross(offset) < -slack)
+  margin = @noise * max(along.max_abs_component(), offset.max_abs_component())
+  leftward = along.cross(offset)
+  if leftward > margin { :left } else if leftward < -margin { :right } else { :on }
 }
 
-fn Outline.turn(self, ear: Ear) -> Int { @side_of(ear.previous, ear.corner, ear.next) }
+fn Outline.turn(self, ear: Ear) -> Side { @side_of(ear.previous, ear.corner, ear.next) }
 
 // An ear that has corners on or beside it may yet overlap. That can take long to settle, so it's
 // left until the ear's turn comes, which it seldom does.
@@ -247,47 +276,52 @@ fn Outline.any_near(self, ear: Ear, passes: fn(Ear) -> Bool) -> Bool {
 fn Outline.fit_beside(self, ear: Ear, other: Ear) -> Fit {
   (first, second) = @sides_of(ear, other.corner)
   cut = @side_of(ear.next, ear.previous, other.corner)
-  if min(min(first, second), cut) < 0 { return :grazes_a_corner }
-  if first == 1 and second == 1 {
-    return if cut == 1 { :covers_a_corner } else { :touches_a_corner }
+  if first == :right or second == :right or cut == :right { return :grazes_a_corner }
+  if first == :left and second == :left {
+    return if cut == :left { :covers_a_corner } else { :touches_a_corner }
   }
 
   // A side that comes in at an end of the cut can't get out again, so its far corner will tell.
-  if cut == 0 { return :clean }
+  if cut == :on { return :clean }
 
   // The other corner is on one or both of the ear's sides, and its own sides may lead inside.
   neighbors = [@sides_of(ear, other.previous), @sides_of(ear, other.next)]
-  if neighbors.any(sides => (first == 1 or sides.0 == 1) and (second == 1 or sides.1 == 1)) {
-    return :covers_a_corner
-  }
+  leads_inside = neighbors.any(sides => {
+    (first == :left or sides.0 == :left) and (second == :left or sides.1 == :left)
+  })
 
-  if first == 1 or second == 1 { return :touches_a_corner }
-  if neighbors == [(1, 0), (0, 1)] { :has_a_twin } else { :clean }
+  if leads_inside { return :covers_a_corner }
+  if first == :left or second == :left { return :touches_a_corner }
+
+  // It's at the ear's corner. It retraces the ear if it comes in along the second side, and goes
+  // out along the first.
+  if neighbors == [(:left, :on), (:on, :left)] { :is_retraced } else { :clean }
 }
 
-// Where a corner is from each of an ear's two sides, whose left is the ear's inside.
-fn Outline.sides_of(self, ear: Ear, corner: Int) -> (Int, Int) {
+// Where a corner is from each of an ear's two sides.
+fn Outline.sides_of(self, ear: Ear, corner: Int) -> (Side, Side) {
   (@side_of(ear.previous, ear.corner, corner), @side_of(ear.corner, ear.next, corner))
 }
 
-// Whether a convex ear covers a corner, or a twin runs between its sides and its inside. In that
+// Whether a convex ear covers a corner, or is retraced between its sides and its inside. In that
 // case, its corner is a bend in a corridor that has no width.
 fn Outline.overlaps(self, ear: Ear) -> Bool {
   @any_near(ear, other => {
     fit = @fit_beside(ear, other)
-    fit == :covers_a_corner or (fit == :has_a_twin and @runs_on_left(ear, other))
+    fit == :covers_a_corner or (fit == :is_retraced and @runs_on_left(ear, other))
   })
 }
 
-// Follows the outline forward from an ear, and backward from its twin, to see which way they part.
-fn Outline.runs_on_left(self, ear: Ear, twin: Ear) -> Bool {
-  var from = ear.previous, at = ear.corner, ours = ear.next, theirs = twin.previous
+// Follows the outline forward from an ear, and backward from the one that retraces it, to see which
+// way they part.
+fn Outline.runs_on_left(self, ear: Ear, retracing: Ear) -> Bool {
+  var from = ear.previous, at = ear.corner, ours = ear.next, theirs = retracing.previous
   for _ in 0..@ears.size {
     (our_way, their_way) = (@flat[ours] - @flat[at], @flat[theirs] - @flat[at])
     parting = @side_of(at, ours, theirs)
-    if parting != 0 or our_way.dot(their_way) <= 0.0 {
+    if parting != :on or our_way.dot(their_way) <= 0.0 {
       (our_turn, their_turn) = (@side_of(from, at, ours), @side_of(from, at, theirs))
-      return if our_turn == their_turn { parting == 1 } else { their_turn > our_turn }
+      return if our_turn == their_turn { parting == :left } else { Int(their_turn) > Int(our_turn) }
     }
 
     // Both go on to the nearer of their next corners.
