@@ -1,7 +1,7 @@
-// A priority queue in which a cost can be changed. It holds candidates, which are the numbers that
-// Constraints gives to the ways of collapsing edges.
+// A priority queue of candidates, which are the numbers that Constraints gives to collapses.
 //
-// std's Heap can't do that, and would fill up with stale entries, several for each collapse.
+// A candidate's cost can be changed. std's Heap can't do that, and would fill up with stale
+// entries, several for each collapse.
 
 // A node has four children, which halves the heap's depth, and keeps them together in memory.
 const branching = 4

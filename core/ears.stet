@@ -13,15 +13,14 @@ import ./geometry { Point }
 // The triangle of a corner and its two neighbors at the time, as positions in the polygon.
 pub data Ear { previous: Int, corner: Int, next: Int }
 
-// The sharpest that an outline is seen, as a fraction of its coordinates. A gap that's less than
-// this may be nothing but rounding error.
+// A gap that's less than this fraction of the coordinates may be nothing but rounding error.
 const rounding_ratio = 16.0 * F64.epsilon()
 
 // However far off an outline is, no more than this fraction of an average side is put down to
 // rounding.
 const most_rounding_ratio = 1e-6
 
-// How much a blurred outline is blurred by, as a fraction of its size.
+// A blurred outline's noise, as a fraction of its size.
 const blur_ratio = 1e-6
 
 // Corners that are closer than this fraction of an average side are in one place. It's well above

@@ -1,9 +1,9 @@
 // Keeps a decimation within a tolerance, and measures its error.
 //
 // Each original vertex rides on a face that's within the tolerance of it. One that was on a seam or
-// a boundary loop also rides on such an edge of that line. A collapse fits only if the
-// riders of all that it changes find new seats around the merged vertex. That vertex has to be near
-// the original surface too, and if it's on a boundary loop, near that loop as it was.
+// a boundary loop also rides on such an edge of that line. A collapse fits only if the riders of
+// all that it changes find new seats around the merged vertex. That vertex has to be near the
+// original surface too, and if it's on a boundary loop, near that loop as it was.
 import ./constraints { Constraints }
 import ./geometry { Point }
 import ./riders { Riders, Seat }
