@@ -24,7 +24,6 @@ None.
 - Filling or triangulating gives a triangle with no area where two corners in a row are in one place, or where the outline doubles straight back. A slit that ends inside the outline is closed up in that way, and then covered over.
 - Decimation removes one or two triangles at a time, so it may end one below its target.
 - A boundary's corner that has several vertices in one place is kept as well as one that has one. A vertex in the middle of such a run isn't moved away from both of its neighbors, since that would leave a slit, unless it has more than 64 edges.
-- With no tolerance, a crack or a thin slot may get shorter as its rim loses vertices.
 - A knot of slivers can block collapses that would cost nothing, so a very low target may be met by changing the shape elsewhere.
 - Decimation puts off the edges of a vertex that has more than 64, until it has fewer or nothing else can be done.
 - An edge is a seam edge if my function says so with its two faces in either order.
